@@ -1,0 +1,30 @@
+// Short ways to make sources, for the other tests.
+import ./library { Library }
+import ./source { Author, Detail, Kind, Source }
+
+// `names` is written as in "Smith, Jane; Jones, Al".
+pub fn authors(names: Str) -> List<Author> {
+  names.split(';').list().filter(it => not it.is_blank()).map(name => {
+    (family, given) = name.cut(',')
+    Author { family: family.trim(), given: (given else "").trim() }
+  })
+}
+
+pub fn work(key: Str, kind: Kind, names: Str, details: [(Detail, Str)]) -> Source {
+  Source {
+    key: "{key}",
+    kind,
+    authors: authors(names),
+    details: Map.of(details, it => (it.0, "{it.1}")),
+  }
+}
+
+pub fn book(key: Str, names: Str, year: Str, title: Str = "Tides") -> Source {
+  work(key, :book, names, [(:title, title), (:year, year), (:publisher, "Faber")])
+}
+
+pub fn library_of(sources: [Source]) -> Library {
+  var all = Library()
+  for added in sources { _ = all.add(added) }
+  all
+}
