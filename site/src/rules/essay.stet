@@ -1,0 +1,43 @@
+// An essay as it was typed, before any style has been applied.
+import ./rich { Span }
+
+// Where in a source to look. Pages are kept without their "p.", which only some styles print.
+pub type Locator = whole | pages(Text) | other(Text)
+
+// One key in a citation, with the words round it, as in "see @watson1968, p. 12".
+pub data Mention { key: Text, prefix: Text = "", locator: Locator = :whole }
+
+pub data Citation {
+  // Citations are counted through the essay from 0.
+  place: Int,
+  // These are the bytes of the essay's text that it takes up.
+  start: Int,
+  end: Int,
+  mentions: List<Mention>,
+  // A narrative citation makes its author part of the sentence, as in "Watson (1968) says".
+  is_narrative: Bool,
+}
+
+// An aside is a note in the writer's own words, which may cite sources too.
+pub type Inline = words(Span) | citation(Citation) | aside(List<Inline>)
+
+pub type BlockKind = title | heading | subheading | paragraph | quotation
+pub data Block { kind: BlockKind, inlines: List<Inline> }
+pub data Essay { blocks: List<Block> }
+
+pub fn Inline.citations(self) -> List<Citation> {
+  match self {
+    :words(_) => []
+    :citation(citation) => [citation]
+    :aside(inlines) => inlines.flat_map(it => it.citations())
+  }
+}
+
+pub fn Essay.citations(self) -> List<Citation> {
+  @blocks.flat_map(block => block.inlines.flat_map(it => it.citations()))
+}
+
+// The key of every mention, in reading order.
+pub fn Essay.cited_keys(self) -> List<Text> {
+  @citations().flat_map(citation => citation.mentions.map(it => it.key))
+}

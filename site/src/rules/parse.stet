@@ -1,0 +1,147 @@
+// Reads an essay's text. Any text is an essay, since whatever isn't markup is taken as words.
+import ./essay { Block, BlockKind, Citation, Essay, Inline, Mention }
+import ./keys { key_end }
+import ./mentions { begins_key, read_locator, read_mentions }
+import ./rich { Span, curl }
+
+const block_signs: [(Str, BlockKind)] = [
+  ("# ", :title), ("## ", :heading), ("### ", :subheading), ("> ", :quotation),
+]
+
+// Each line is a paragraph, as it is in text that's pasted from a word processor.
+pub fn parse_essay(text: Str) -> Essay {
+  var blocks = List<Block>(), offset = 0, place = 0
+  for line in text.split('\n') {
+    (sign, kind) = block_signs.first_where(it => line.starts_with(it.0)) else ("", :paragraph)
+    body = line[sign.size..].trim_start()
+    var reader = Reader { text: body.trim_end(), offset: offset + line.size - body.size, place }
+    if not body.is_blank() { blocks.push(Block { kind, inlines: reader.read_all() }) }
+    place = reader.place
+    offset += line.size + 1
+  }
+
+  Essay { blocks }
+}
+
+// Reads one paragraph, or one aside, which begins `offset` bytes into the essay.
+type Reader {
+  text: Str,
+  offset: Int,
+  place: Int,
+  is_in_aside: Bool = false,
+  at: Int = 0,
+  inlines: List<Inline> = [],
+  // These are the words since the last inline, with the emphasis that's in force.
+  words: Span = Span { text: "" },
+  previous: Char = ' ',
+}
+
+fn Reader.read_all(edit self) -> List<Inline> {
+  while @at < @text.size {
+    was_markup = match @text[@at] {
+      '[' => @read_bracketed()
+      '@' => @read_narrative()
+      '^' => @read_aside()
+      '*' => @read_emphasis()
+      else => false
+    }
+
+    if not was_markup { @read_letter() }
+  }
+
+  @end_words()
+  @inlines.take()
+}
+
+fn Reader.read_letter(edit self) {
+  if @text[@at] == '\\' and @text.get(@at + 1) is some('@' | '*' | '^' | '#' | '>') { @at += 1 }
+  var rest = @text[@at..]
+  @previous = curl(rest.next_char() else panic("there's text left"), @previous)
+  @words.text.push_char(@previous)
+  @at = @text.size - rest.size
+}
+
+fn Reader.read_bracketed(edit self) -> Bool {
+  inside = bracketed(@text, @at) else return false
+  found = read_mentions(inside)
+  if found.is_empty() or inside.has('[') { return false }
+  @add_citation(found, @at + inside.size + 2)
+  true
+}
+
+// Brackets after the key are its locator if they hold a page or a number, unlike "[sic]".
+fn Reader.read_narrative(edit self) -> Bool {
+  if not begins_key(@text, @at) { return false }
+  var end = key_end(@text, @at + 1), mention = Mention { key: @text[@at + 1..end] }
+  if @text.get(end) == ' ' and bracketed(@text, end + 1) is some(inside) and not inside.has('@') {
+    locator = read_locator(inside)
+    if locator is :pages(_) or inside.bytes.any(it => it.is_digit()) {
+      mention.locator = locator
+      end += inside.size + 3
+    }
+  }
+
+  @add_citation([mention], end, is_narrative: true)
+  true
+}
+
+fn Reader.read_aside(edit self) -> Bool {
+  if @is_in_aside { return false }
+  inside = bracketed(@text, @at + 1) else return false
+  var reader = Reader { text: inside, offset: @offset + @at + 2, place: @place, is_in_aside: true }
+  @add(:aside(reader.read_all()), @at + inside.size + 3)
+  @place = reader.place
+  true
+}
+
+// A star only begins emphasis if it's just before a word and is closed later, unlike in "2 * 3".
+fn Reader.read_emphasis(edit self) -> Bool {
+  is_bold = @text[@at..].starts_with("**")
+  sign = if is_bold { "**" } else { "*" }
+  rest = @text[@at + sign.size..]
+  is_open = if is_bold { @words.is_bold } else { @words.is_italic }
+  if not is_open and (rest.starts_with(" ") or not rest.contains(sign)) { return false }
+
+  @end_words()
+  if is_bold { @words.is_bold = not is_open } else { @words.is_italic = not is_open }
+  @at += sign.size
+  true
+}
+
+fn Reader.add_citation(edit self, found: List<Mention>, end: Int, is_narrative: Bool = false) {
+  citation = Citation {
+    place: @place,
+    start: @offset + @at,
+    end: @offset + end,
+    mentions: found,
+    is_narrative,
+  }
+
+  @add(:citation(citation), end)
+  @place += 1
+}
+
+fn Reader.add(edit self, take added: Inline, end: Int) {
+  @end_words()
+  @inlines.push(added)
+  @previous = ']'
+  @at = end
+}
+
+fn Reader.end_words(edit self) {
+  if not @words.text.is_empty() { @inlines.push(:words(@words)) }
+  @words.text = ""
+}
+
+// Returns what's between the bracket at `open` and the one that closes it.
+fn bracketed(text: Str, open: Int) -> Str? {
+  if text.get(open) != '[' { return none }
+  var depth = 0
+  for at in open..text.size {
+    if text[at] == '[' { depth += 1 }
+    if text[at] == ']' { depth -= 1 }
+    if depth == 0 { return text[open + 1..at] }
+  }
+
+  none
+}

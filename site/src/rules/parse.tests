@@ -1,0 +1,47 @@
+// Writes out what was read, with its structure in tags.
+fn outline(inlines: [Inline]) -> Text {
+  inlines
+    .map(it => match it {
+      :words(span) => "{if span.is_bold { "<b>" } else { "" }}{if span.is_italic { "<i>" } else { "" }}{span.text}"
+      :citation(citation) => "<{citation.mentions.map(mention => mention.key).join("+")}>"
+      :aside(inside) => "({outline(inside)})"
+    })
+    .join("|")
+}
+
+fn line(text: Str) -> Text { outline(parse_essay(text).blocks[0].inlines) }
+
+test "each line that isn't blank is a block" {
+  kinds = parse_essay("# A\n\n## B\r\n### C\nd\n  \n> e\n#f").blocks.map(it => it.kind)
+  expect kinds == [:title, :heading, :subheading, :paragraph, :quotation, :paragraph]
+}
+
+test "citations are found in brackets, in sentences and in asides" {
+  expect line("As @a says [@b; @c].^[But see [@d].]") == "As |<a>| says |<b+c>|.|(But see |<d>|.)"
+  expect line("@a [p. 4] and @b [sic] and @c [@d]") == "<a>| and |<b>| [sic] and |<c>| |<d>"
+  expect line("[@a and so on") == "[|<a>| and so on"
+  expect line(`me@a.org, a.org/@me, \@a, 2^3`) == "me@a.org, a.org/@me, @a, 2^3"
+}
+
+test "stars give emphasis, and quotation marks curl" {
+  expect line("*a [@k] b* **c** ***d***") == "<i>a |<k>|<i> b| |<b>c| |<b><i>d"
+  expect line("2 * 3 * 4 and 5*") == "2 * 3 * 4 and 5*"
+  expect line(`"It's 'odd'," is @a's view`) == "“It’s ‘odd’,” is |<a>|’s view"
+}
+
+test "a citation knows where it was typed" {
+  text = "# É\n\n>  né [@a] ^[ç @b [4]]"
+  expect parse_essay(text).citations().map(it => text[it.start..it.end]) == ["[@a]", "@b [4]"]
+}
+
+const scraps = ["[", "]", "@", "@a", "^[", "*", "\\", "\n", " ", ";", "é", "# ", "1", ","]
+
+test "any jumble of markup gives citations that are in order and don't overlap" (picks: List<u8>) {
+  text = picks.map(it => "{scraps[Int(it) % scraps.size]}").join("")
+  var end = 0
+  for place, citation in parse_essay(text).citations() {
+    expect citation.place == place and citation.start >= end
+    expect citation.mentions.all(it => text[citation.start..citation.end].contains("@{it.key}"))
+    end = citation.end
+  }
+}
