@@ -1,0 +1,99 @@
+// The pieces that every style builds its citations and references from.
+import ./mentions { with_en_dashes }
+import ./names { GivenNames, short_names }
+import ./rich { Rich, Span, curled, italic, quoted, upright }
+import ./source { Detail, Source, is_needed }
+
+// How much a citation has to say to tell its source from the others.
+pub data Naming {
+  given: GivenNames = :left_out,
+  authors_shown: Int = 1,
+  has_full_title: Bool = false,
+  has_year: Bool = false,
+  // This is 1 for the "a" in 1953a, and 0 if the year needs no letter.
+  letter: Int = 0,
+}
+
+// A source, with the choices about how to write it. If it `shows_gaps`, a detail that's missing is
+// written as a prompt, such as "publisher?".
+pub data Named { source: Source, naming: Naming = Naming {}, shows_gaps: Bool = false }
+
+pub fn Named.detail(self, detail: Detail) -> Rich {
+  text = @source.get(detail)
+  if text.is_empty() { return @gap(detail) }
+  upright(match detail {
+    :pages => with_en_dashes(text)
+    :link => if text.starts_with("10.") { "https://doi.org/{text}" } else { text }
+    else => curled(text)
+  })
+}
+
+pub fn Named.gap(self, detail: Detail) -> Rich {
+  if not @shows_gaps or not is_needed(@source.kind, detail) { return [] }
+  stand_in("{detail.label.lower_ascii()}?", detail)
+}
+
+fn stand_in(text: Str, detail: Detail) -> Rich { [Span { text, flaw: :missing(detail) }] }
+
+// Takes the authors as a style has listed them, and shows the gap if there are none.
+pub fn Named.byline(self, listed: Str) -> Rich {
+  if listed.is_empty() { @gap(:authors) } else { upright(curled(listed)) }
+}
+
+pub fn Named.short_authors(self, conjunction: Str = "and") -> Rich {
+  upright(curled(short_names(@source.authors, conjunction, @naming.given, @naming.authors_shown)))
+}
+
+// What a sentence calls the source. With no author, that's its title.
+pub fn Named.subject(self, conjunction: Str = "and") -> Rich {
+  if @source.authors.is_empty() { @short_title() } else { @short_authors(conjunction) }
+}
+
+pub fn Named.date(self) -> Rich {
+  year = @source.get(:year)
+  is_number = year.bytes.last() is some('0'..='9')
+  suffix = "{if is_number or @naming.letter == 0 { "" } else { "-" }}{year_letters(@naming.letter)}"
+  if year.is_empty() { stand_in("n.d.{suffix}", :year) } else { upright("{year}{suffix}") }
+}
+
+// Counts a, b and so on to z, and then aa.
+fn year_letters(letter: Int) -> Text {
+  if letter <= 0 { return "" }
+  "{year_letters((letter - 1) / 26)}{Char('a' + u8((letter - 1) % 26))}"
+}
+
+pub fn Named.bare_title(self) -> Rich {
+  if @source.get(:title).is_empty() { stand_in("Untitled", :title) } else { @detail(:title) }
+}
+
+pub fn Named.title(self) -> Rich { @set_as_title(@bare_title()) }
+
+pub fn Named.short_title(self) -> Rich {
+  if @naming.has_full_title { return @title() }
+  @set_as_title(@bare_title().map(it => Span { ..it, text: shortened(it.text) }))
+}
+
+fn Named.set_as_title(self, words: [Span]) -> Rich {
+  if @source.kind == :book { italic(words) } else { quoted(words) }
+}
+
+const short_title_words = 5
+const articles: [Str] = ["a", "an", "the"]
+
+const linking_words: [Str] = [
+  "and", "as", "at", "by", "for", "from", "in", "of", "on", "or", "to", "with",
+]
+
+// Drops the subtitle and an opening article. If the rest is still long, it stops before a linking
+// word, so as not to end in the middle of a phrase or a quotation.
+fn shortened(title: Str) -> Text {
+  var words = title.cut_text(": ").0.words().list()
+  if words.is_empty() { return title }
+  if words.size > 1 and articles.has(words[0].lower_ascii()) { words.remove(0) }
+  if words.size <= short_title_words { return words.join(" ") }
+
+  phrase_end = words[2..].find_where(it => linking_words.has(it.lower_ascii()))
+  words.truncate(phrase_end.map(it => it + 2) else words.size)
+  short = words.join(" ")
+  if short.count("“") == short.count("”") { short.trim_suffix(",") } else { title }
+}
