@@ -1,5 +1,6 @@
 // Short ways to make sources, for the other tests.
 import ./library { Library }
+import ./rich { Span }
 import ./source { Author, Detail, Kind, Source }
 
 // `names` is written as in "Smith, Jane; Jones, Al".
@@ -27,4 +28,14 @@ pub fn library_of(sources: [Source]) -> Library {
   var all = Library()
   for added in sources { _ = all.add(added) }
   all
+}
+
+// Shows italics between stars, and whatever is underlined between underscores.
+pub fn marked(spans: [Span]) -> Text {
+  spans
+    .map(span => {
+      sign = if span.flaw is not none { "_" } else if span.is_italic { "*" } else { "" }
+      "{sign}{span.text}{sign}"
+    })
+    .join("")
 }

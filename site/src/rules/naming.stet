@@ -28,7 +28,22 @@ pub fn Named.detail(self, detail: Detail) -> Rich {
   })
 }
 
-pub fn Named.gap(self, detail: Detail) -> Rich {
+pub fn Named.labeled_pages(self) -> Rich {
+  pages = with_en_dashes(@source.get(:pages))
+  if pages.is_empty() { @gap(:pages) } else { upright(with_page_label(pages)) }
+}
+
+pub fn with_page_label(pages: Str) -> Text {
+  are_several = pages.contains("–") or pages.has(',')
+  "{if are_several { "pp." } else { "p." }} {pages}"
+}
+
+pub fn Named.role_of_editors(self) -> Text {
+  editors = @source.get(:editors)
+  if [" and ", "&", ",", ";", " et al"].any(it => editors.contains(it)) { "Eds." } else { "Ed." }
+}
+
+fn Named.gap(self, detail: Detail) -> Rich {
   if not @shows_gaps or not is_needed(@source.kind, detail) { return [] }
   stand_in("{detail.label.lower_ascii()}?", detail)
 }

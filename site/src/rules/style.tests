@@ -1,0 +1,63 @@
+import ./fixtures { book, marked, work }
+import ./source { Source }
+
+// The reference in each of the three styles, and then the first footnote.
+fn written(cited: Source, shows_gaps: Bool = false) -> List<Text> {
+  references = Style.all.map(it => marked(it.reference(Named { source: cited, shows_gaps })))
+  references + [marked(Style.footnote.first_citation(Named { source: cited }, 1))]
+}
+
+test "a book" {
+  expect written(book("a", "Ng, Al Bo; O'Hara, Di", "2020")) == [
+    "Ng, A. B., & O’Hara, D. (2020). *Tides*. Faber.",
+    "A. B. Ng and D. O’Hara, *Tides*. Faber, 2020.",
+    "Ng, Al Bo, and Di O’Hara. *Tides*. Faber, 2020.",
+    "Al Bo Ng and Di O’Hara, *Tides* (Faber, 2020)",
+  ]
+}
+
+test "an article" {
+  article = work("a", :article, "Ng, Al; Ito, Bo; Roy, Cy; Fox, Di", [
+    (:title, "Why Tides?"), (:journal, "Sea"), (:year, "1999"), (:volume, "7"), (:issue, "2"),
+    (:pages, "10-19"), (:link, "10.1/x"),
+  ])
+  expect written(article) == [
+    "Ng, A., Ito, B., Roy, C., & Fox, D. (1999). Why Tides? *Sea*, *7*(2), 10–19. https://doi.org/10.1/x",
+    "A. Ng, B. Ito, C. Roy, and D. Fox, “Why Tides?,” *Sea*, vol. 7, no. 2, pp. 10–19, 1999. https://doi.org/10.1/x",
+    "Ng, Al, Bo Ito, Cy Roy, and Di Fox. “Why Tides?” *Sea* 7, no. 2 (1999): 10–19. https://doi.org/10.1/x.",
+    "Al Ng et al., “Why Tides?,” *Sea* 7, no. 2 (1999)",
+  ]
+}
+
+test "a chapter" {
+  chapter = work("a", :chapter, "Ng, Al", [
+    (:title, "Neaps"), (:book_title, "Tides"), (:editors, "Bo Ito"), (:publisher, "Faber"),
+    (:year, "2001"), (:pages, "5--9"),
+  ])
+  expect written(chapter) == [
+    "Ng, A. (2001). Neaps. In Bo Ito (Ed.), *Tides* (pp. 5–9). Faber.",
+    "A. Ng, “Neaps,” in *Tides*, Bo Ito, Ed. Faber, 2001, pp. 5–9.",
+    "Ng, Al. “Neaps.” In *Tides*, edited by Bo Ito, 5–9. Faber, 2001.",
+    "Al Ng, “Neaps,” in *Tides*, ed. Bo Ito (Faber, 2001)",
+  ]
+}
+
+test "an organization's web page, which has no date" {
+  expect written(work("a", :web_page, "Met Office", [(:title, "Fog"), (:link, "met.test/fog")]))
+    == [
+      "Met Office. (_n.d._). *Fog*. met.test/fog",
+      "Met Office, “Fog,” _n.d._ met.test/fog",
+      "Met Office. “Fog.” _n.d._ met.test/fog.",
+      "Met Office, “Fog,” _n.d._, met.test/fog",
+    ]
+}
+
+test "gaps are underlined in the preview, and close up neatly in what's handed in" {
+  article = work("a", :article, "", [(:title, "Fog"), (:year, "1999")])
+  expect written(article, shows_gaps: true)[..3] == [
+    "_author?_ Fog. (1999). _journal?_, _volume?_, _pages?_",
+    "_author?_, “Fog,” _journal?_, vol. _volume?_, _pages?_, 1999.",
+    "_author?_ “Fog.” _journal?_ _volume?_ (1999): _pages?_",
+  ]
+  expect written(article) == ["Fog. (1999).", "“Fog,” 1999.", "“Fog.” (1999).", "“Fog,” (1999)"]
+}

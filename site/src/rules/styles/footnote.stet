@@ -1,0 +1,67 @@
+// The footnote style, which follows Chicago's notes and bibliography.
+import ../names { forward, inverted, series }
+import ../naming { Named }
+import ../rich { Rich, italic, joined, punctuated, wrapped }
+
+const most_authors_in_a_note = 3
+
+// How a note first cites a source. The pages are added after it.
+pub fn full_note(work: Named) -> Rich {
+  opening = joined(", ", [note_byline(work), work.title()])
+  match work.source.kind {
+    :book => opening + wrapped(" (", imprint(work), ")")
+    :article => joined(", ", [opening, journal_issue(work)])
+    :web_page => joined(", ", [opening, work.detail(:site), work.date(), work.detail(:link)])
+    :chapter => {
+      book = wrapped("in ", italic(work.detail(:book_title)))
+      editors = wrapped("ed. ", work.detail(:editors))
+      joined(", ", [opening, book, editors]) + wrapped(" (", imprint(work), ")")
+    }
+  }
+}
+
+// How later notes cite it, as in "Watson, Double Helix".
+pub fn short_note(work: Named) -> Rich {
+  short = joined(", ", [work.short_authors(), work.short_title()])
+  if work.naming.has_year or work.naming.letter > 0 {
+    short + wrapped(" (", work.date(), ")")
+  } else {
+    short
+  }
+}
+
+pub fn reference(work: Named) -> Rich {
+  authors = work.source.authors
+  var listed = authors.map(it => forward(it, :in_full))
+  if authors.first() is some(first) { listed[0] = inverted(first, :in_full) }
+  byline = work.byline(series(listed, "and"))
+  punctuated(joined(". ", [byline, work.title(), publication(work), work.detail(:link)]), ".")
+}
+
+fn note_byline(work: Named) -> Rich {
+  listed = work.source.authors.map(it => forward(it, :in_full))
+  work.byline(
+    if listed.size > most_authors_in_a_note { "{listed[0]} et al." } else { series(listed, "and") }
+  )
+}
+
+fn publication(work: Named) -> Rich {
+  match work.source.kind {
+    :book => imprint(work)
+    :article => joined(": ", [journal_issue(work), work.detail(:pages)])
+    :web_page => joined(", ", [work.detail(:site), work.date()])
+    :chapter => {
+      book = wrapped("In ", italic(work.detail(:book_title)))
+      editors = wrapped("edited by ", work.detail(:editors))
+      joined(". ", [joined(", ", [book, editors, work.detail(:pages)]), imprint(work)])
+    }
+  }
+}
+
+fn imprint(work: Named) -> Rich { joined(", ", [work.detail(:publisher), work.date()]) }
+
+fn journal_issue(work: Named) -> Rich {
+  volume = joined(" ", [italic(work.detail(:journal)), work.detail(:volume)])
+  issue = joined(", ", [volume, wrapped("no. ", work.detail(:issue))])
+  joined(" ", [issue, wrapped("(", work.date(), ")")])
+}
