@@ -102,13 +102,17 @@ const linking_words: [Str] = [
 // Drops the subtitle and an opening article. If the rest is still long, it stops before a linking
 // word, so as not to end in the middle of a phrase or a quotation.
 fn shortened(title: Str) -> Text {
-  var words = title.cut_text(": ").0.words().list()
+  var words = without_article(title.cut_text(": ").0).words().list()
   if words.is_empty() { return title }
-  if words.size > 1 and articles.has(words[0].lower_ascii()) { words.remove(0) }
   if words.size <= short_title_words { return words.join(" ") }
 
   phrase_end = words[2..].find_where(it => linking_words.has(it.lower_ascii()))
   words.truncate(phrase_end.map(it => it + 2) else words.size)
   short = words.join(" ")
   if short.count("“") == short.count("”") { short.trim_suffix(",") } else { title }
+}
+
+pub fn without_article(title: Str) -> Str {
+  (first_word, some(rest)) = title.cut(' ') else return title
+  if articles.has(first_word.lower_ascii()) { rest } else { title }
 }

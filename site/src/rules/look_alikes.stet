@@ -1,0 +1,77 @@
+// Works out what to add to the citations of sources that would look alike. These are proposals,
+// and bibliography.stet has the last word on whether a citation is free.
+import ./label { look }
+import ./names { initials }
+import ./naming { Named, Naming }
+import ./rich { plain }
+import ./source { Source }
+import ./style { Style }
+
+type Addition = initials | given_names | authors(shown: Int) | full_title | year
+
+// These are tried in order, and year letters are the last resort.
+fn additions(chosen: Style) -> List<Addition> {
+  match chosen {
+    :author_date => [:initials, :given_names, :authors(2), :authors(3), :authors(4), :authors(5)]
+    :footnote => [:initials, :given_names, :full_title, :year]
+    :numbered => []
+  }
+}
+
+// `sources` are in the bibliography's order, which the year letters follow.
+pub fn propose_namings(chosen: Style, sources: [Source]) -> List<Naming> {
+  var works = sources.map(it => Named { source: it })
+  var groups = look_alikes(chosen, works, List.filled_by(works.size, at => at))
+  for addition in additions(chosen) {
+    groups = groups.flat_map(group => add_if_it_helps(chosen, edit works, group, addition))
+  }
+
+  for group in groups {
+    for position, at in group { works[at].naming.letter = position + 1 }
+  }
+
+  works.map(it => it.naming)
+}
+
+// Returns the groups that still look alike afterward.
+fn add_if_it_helps(
+  chosen: Style,
+  edit works: List<Named>,
+  group: [Int],
+  addition: Addition,
+) -> List<List<Int>> {
+  // "J. Smith" and "John Smith" may well be one person, so spelling one out wouldn't help.
+  if addition == :given_names and group.any(at => has_only_initials(works[at].source)) {
+    return [group]
+  }
+
+  before = group.map(at => works[at].naming)
+  for at in group { add(edit works[at].naming, addition) }
+  remaining = look_alikes(chosen, works, group)
+  if remaining.first() == group {
+    for position, at in group { works[at].naming = before[position] }
+  }
+
+  remaining
+}
+
+fn add(edit to: Naming, addition: Addition) {
+  match addition {
+    :initials => to.given = :initials
+    :given_names => to.given = :in_full
+    :authors(shown) => to.authors_shown = shown
+    :full_title => to.has_full_title = true
+    :year => to.has_year = true
+  }
+}
+
+fn has_only_initials(cited: Source) -> Bool {
+  given = cited.authors.first()?.given else ""
+  look(given) == look(initials(given))
+}
+
+// Groups those of the positions in `among` whose citations look like another's.
+fn look_alikes(chosen: Style, works: [Named], among: [Int]) -> List<List<Int>> {
+  by_look = among.group_by(at => look(plain(chosen.later_citation(works[at], at + 1))))
+  by_look.values().filter(group => group.size > 1)
+}
