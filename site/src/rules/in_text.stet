@@ -1,0 +1,79 @@
+// Writes a citation that stands in the text, in the author-date or the numbered style.
+import ./bibliography { Bibliography }
+import ./essay { Citation, Locator, Mention }
+import ./naming { with_page_label }
+import ./ranges { collapsed }
+import ./rich { Rich, Span, curled, joined, upright, wrapped }
+
+pub fn author_date_citation(listed: Bibliography, citation: Citation) -> Rich {
+  var words = Rich(), previous: Mention? = none
+  for mention in in_listed_order(listed, citation.mentions) {
+    // As in "(Ng, 2019, 2020)", where the name would only be said again.
+    repeats_name = previous is some(before) and shares_name(listed, before, mention)
+    label = match listed.entry(mention.key) {
+      some(entry) if citation.is_narrative or repeats_name => entry.work.date()
+      some(entry) => entry.first.spans
+      none => unknown(mention)
+    }
+
+    words = joined(if repeats_name { ", " } else { "; " }, [words, with_own_words(mention, label)])
+    previous = mention
+  }
+
+  joined(" ", [subject(listed, citation), wrapped("(", words, ")")])
+}
+
+// Words such as "but see" only make sense in the order that they were written.
+fn in_listed_order(listed: Bibliography, mentions: [Mention]) -> List<Mention> {
+  var ordered = List<Mention>()
+  for mention in mentions { ordered.push_unique(mention) }
+  if ordered.all(it => it.prefix.is_empty()) {
+    ordered.sort_by(it => listed.entry(it.key)?.number else Int.max_value())
+  }
+
+  ordered
+}
+
+fn shares_name(listed: Bibliography, before: Mention, mention: Mention) -> Bool {
+  if before.locator != :whole or not mention.prefix.is_empty() { return false }
+  first = listed.entry(before.key)?.work else return false
+  second = listed.entry(mention.key)?.work else return false
+  first.source.authors == second.source.authors and first.subject() == second.subject()
+}
+
+// A number that has a page or words of its own is kept out of the ranges.
+pub fn numbered_citation(listed: Bibliography, citation: Citation) -> Rich {
+  var parts = List<Rich>(), bare = List<Int>()
+  for mention in citation.mentions {
+    entry = listed.entry(mention.key)
+    if entry is some(found) and mention.prefix.is_empty() and mention.locator == :whole {
+      bare.push(found.number)
+    } else {
+      parts.push(upright(collapsed(bare.take())))
+      parts.push(with_own_words(mention, entry?.first.spans else unknown(mention)))
+    }
+  }
+
+  parts.push(upright(collapsed(bare)))
+  joined(" ", [subject(listed, citation), wrapped("[", joined("; ", parts), "]")])
+}
+
+// The name that a narrative citation puts in its sentence. Any other citation has none.
+pub fn subject(listed: Bibliography, citation: Citation) -> Rich {
+  if not citation.is_narrative { return [] }
+  listed.entry(citation.mentions[0].key)?.work.subject() else []
+}
+
+pub fn unknown(mention: Mention) -> Rich { [Span { text: "@{mention.key}", flaw: :unknown_key }] }
+
+fn with_own_words(mention: Mention, label: Rich) -> Rich {
+  joined(" ", [upright(curled(mention.prefix)), joined(", ", [label, labeled(mention.locator)])])
+}
+
+fn labeled(locator: Locator) -> Rich {
+  match locator {
+    :whole => []
+    :pages(pages) => upright(with_page_label(pages))
+    :other(words) => upright(curled(words))
+  }
+}

@@ -1,0 +1,98 @@
+import ./fixtures { book, library_of, work }
+import ./parse { parse_essay }
+import ./style { Style }
+
+fn set_in(chosen: Style, text: Str) -> Paper {
+  shelf = library_of([
+    book("ng", "Ng, Al", "2020"),
+    book("ng2", "Ng, Al", "2021", "Fog"),
+    book("other_ng", "Ng, Bo", "2022", "Ice"),
+    book("pair", "Ito, Bo; Roy, Cy", "1999", "The Mist: A Life"),
+    work("fox", :article, "Fox, Di", [
+      (:title, "Dew"), (:journal, "Sea"), (:year, "2001"), (:pages, "5-9"),
+    ]),
+  ])
+  typed = parse_essay(text)
+  typeset(typed, Bibliography(chosen, shelf, typed.cited_keys()))
+}
+
+fn flat(pieces: [Piece]) -> Text {
+  pieces
+    .map(it => match it {
+      :words(words) | :citation(_, words) => plain(words)
+      :note(note) => "^{note.number}"
+      :gap => " "
+    })
+    .join("")
+}
+
+fn body(chosen: Style, text: Str) -> Text { flat(set_in(chosen, text).paragraphs[0].pieces) }
+
+fn footnotes(text: Str) -> List<Text> { set_in(:footnote, text).notes().map(it => flat(it.pieces)) }
+
+test "one sentence in the three styles" {
+  text = "@pair [3-4] call it \"damp\" [see @ng, 7], twice."
+  expect Style.all.map(it => body(it, text)) == [
+    "Ito and Roy (1999, pp. 3–4) call it “damp” (see Ng, 2020, p. 7), twice.",
+    "Ito and Roy [1, pp. 3–4] call it “damp” [see 2, p. 7], twice.",
+    "Ito and Roy^1 call it “damp,”^2 twice.",
+  ]
+  expect footnotes(text) == [
+    "Bo Ito and Cy Roy, The Mist: A Life (Faber, 1999), 3–4.",
+    "See Al Ng, Tides (Faber, 2020), 7.",
+  ]
+}
+
+test "an author-date group is sorted, and says a name once only if it's the same person's" {
+  expect body(:author_date, "[@other_ng; @ng2; @pair; @ng; @ng]")
+    == "(Ito & Roy, 1999; Ng, 2020, 2021; Ng, 2022)"
+  expect body(:author_date, "[@ng, 4; @ng2]") == "(Ng, 2020, p. 4; Ng, 2021)"
+  expect body(:author_date, "[@ng; but see @fox]") == "(Ng, 2020; but see Fox, 2001)"
+}
+
+test "numbers follow first mentions, and collapse into ranges" {
+  text = "[@ng] [@fox; @ng2; @pair] [@other_ng; @ng; @ng2; @fox] [@ng; @fox, 6; @ng2]"
+  expect body(:numbered, text) == "[1] [2–4] [1–3, 5] [1; 2, p. 6; 3]"
+}
+
+test "notes shorten from the full form to ibid." {
+  expect footnotes("[@fox] [@fox] [@fox, 6]\n[@fox, p. 6] [@fox] [@ng, ch. 2] [see @ng, 3]") == [
+    "Di Fox, “Dew,” Sea (2001): 5–9.",
+    "Ibid.",
+    "Ibid., 6.",
+    "Ibid.",
+    "Fox, “Dew.”",
+    "Al Ng, Tides (Faber, 2020), ch. 2.",
+    "See ibid., 3.",
+  ]
+}
+
+test "there's no ibid. after a note that cites two sources, an unknown key or nothing" {
+  between = each(
+    "[@fox; @ng]",
+    "[@ng; @fox]",
+    "[@ng; @typo]",
+    "[@typo]",
+    "^[A remark.]",
+    "^[[@fox] and [@ng]]",
+  )
+  expect footnotes("[@ng] {between} [@ng]")[2] == "Ng, Tides."
+}
+
+test "only a note's first mention can be ibid." {
+  expect footnotes("[@fox] [@ng] [@ng; @fox]")[2] == "Ibid.; Fox, “Dew.”"
+  expect footnotes("[@fox] [@ng] [@fox; @ng]")[2] == "Fox, “Dew”; Ng, Tides."
+}
+
+test "an aside is a note in every style, and cites in that style" {
+  text = "Wet [@ng]^[Or not [@ng, 2].]."
+  expect body(:footnote, text) == "Wet.^1 ^2"
+  expect Style.all.map(it => flat(set_in(it, text).notes().last()?.pieces else []))
+    == ["Or not (Ng, 2020, p. 2).", "Or not [1, p. 2].", "Or not (ibid., 2)."]
+}
+
+test "an unknown key stays in sight, and takes no number" {
+  expect body(:author_date, "[@typo, 3; @ng]") == "(Ng, 2020; @typo, p. 3)"
+  expect body(:numbered, "[@typo] [@ng]") == "[@typo] [1]"
+  expect footnotes("[@typo] [@typo]") == ["@typo.", "@typo."]
+}
