@@ -5,10 +5,10 @@ import ./styles/author_date
 import ./styles/footnote
 import ./styles/numbered
 
-pub table Style | label: Str    | list_heading: Str {
-  author_date   | "Author–date" | "References"
-  numbered      | "Numbered"    | "References"
-  footnote      | "Footnotes"   | "Bibliography"
+pub table Style | label: Str    | list_heading: Str | model: Str {
+  author_date   | "Author–date" | "References"      | "APA"
+  numbered      | "Numbered"    | "References"      | "IEEE"
+  footnote      | "Footnotes"   | "Bibliography"    | "Chicago"
 }
 
 // `number` is the source's position in the bibliography, counted from 1.

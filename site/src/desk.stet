@@ -1,0 +1,24 @@
+// The project that's open, and all that follows from it.
+import storage
+import ./rules/bibliography { Bibliography }
+import ./rules/parse { parse_essay }
+import ./rules/style { Style }
+import ./rules/typeset { typeset }
+import ./sample { sample_project }
+
+// This area outlasts a crash of the browser.
+live saved = storage.slot("project", sample_project(), area: :unsent)
+
+pub live text = @saved.value.essay
+pub live shelf = @saved.value.library
+pub live chosen_style = @saved.value.style
+
+pub live essay = parse_essay(@text)
+pub live citations = @essay.citations()
+live cited_keys = @essay.cited_keys()
+pub live listed = Bibliography(@chosen_style, @shelf, @cited_keys)
+pub live paper = typeset(@essay, @listed)
+
+pub fn write(typed: Str) { @saved.change(it => it.essay = typed) }
+
+pub fn choose_style(chosen: Style) { @saved.change(it => it.style = chosen) }
