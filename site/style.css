@@ -41,6 +41,10 @@
   font-weight: 700;
 }
 
+.key {
+  color: var(--primary-text);
+}
+
 .flaw {
   color: var(--flaw);
   text-decoration: underline wavy 1px;

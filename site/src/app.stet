@@ -1,9 +1,17 @@
 import extra/panes { Pane, Panes }
+import widgets/dialog
+import widgets/toasts
 import ./views/editor { Editor }
 import ./views/preview { Preview }
+import ./views/source_form { SourceDialog }
+import ./views/sources { Sources }
 import ./views/top_bar { TopBar }
 
-const layout = [Pane { label: "Essay", least: 300 }, Pane { label: "Preview", least: 340 }]
+const layout = [
+  Pane { label: "Sources", size: 310, least: 250, collapses: true },
+  Pane { label: "Essay", least: 300 },
+  Pane { label: "Preview", least: 340 },
+]
 
 view Page() {
   <div class="app">
@@ -11,9 +19,16 @@ view Page() {
     <main>
       <Panes panes={layout}>
         view pane(index) {
-          if index == 0 { <Editor/> } else { <Preview/> }
+          match index {
+            0 => <Sources/>
+            1 => <Editor/>
+            else => <Preview/>
+          }
         }
       </Panes>
     </main>
+    <SourceDialog/>
+    <dialog.ConfirmDialog/>
+    <toasts.ToastList/>
   </div>
 }

@@ -1,7 +1,9 @@
 // The project that's open, and all that follows from it.
 import storage
+import widgets/toasts
 import ./rules/bibliography { Bibliography }
 import ./rules/parse { parse_essay }
+import ./rules/source { Source }
 import ./rules/style { Style }
 import ./rules/typeset { typeset }
 import ./sample { sample_project }
@@ -22,3 +24,18 @@ pub live paper = typeset(@essay, @listed)
 pub fn write(typed: Str) { @saved.change(it => it.essay = typed) }
 
 pub fn choose_style(chosen: Style) { @saved.change(it => it.style = chosen) }
+
+// Returns false if the key is another source's.
+pub fn save_source(edited: Source, replaced: Str?) -> Bool {
+  @saved.change(it => it.save_source(edited, replaced))
+}
+
+pub action delete_source(key: Text) {
+  overlap if running
+
+  deleted = copy (@shelf.get(key) else return)
+  @saved.change(it => it.library.remove(key))
+  if await toasts.show_with_button("Deleted @{key}.", "Undo") and not save_source(deleted, none) {
+    toasts.show("Another source now has the key @{key}.", kind: :error)
+  }
+}

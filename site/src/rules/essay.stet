@@ -18,6 +18,8 @@ pub data Citation {
   is_narrative: Bool,
 }
 
+pub fn Citation.cites(self, key: Str) -> Bool { @mentions.any(it => it.key == key) }
+
 // An aside is a note in the writer's own words, which may cite sources too.
 pub type Inline = words(Span) | citation(Citation) | aside(List<Inline>)
 

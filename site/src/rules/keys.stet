@@ -1,7 +1,5 @@
 // A key is the short name by which an essay cites a source, such as watson1953.
 
-pub const key_advice = "Use letters and digits, with no spaces or accents."
-
 pub type CiteKey = Text where is_key(it), "must be letters and digits"
 
 const key_letters = ascii_set_where(c => c is 'a'..='z' | 'A'..='Z' | '0'..='9' | '_')

@@ -1,0 +1,60 @@
+// A source while it's in the form, where it may be incomplete.
+import ./keys { CiteKey }
+import ./library { Library }
+import ./source { Author, Detail, Kind, Source, tidy }
+
+pub data Draft {
+  // This is the key that the source had when the form opened, or none for a new source.
+  replaced: Text? = none,
+  key: Text = "",
+  kind: Kind = :book,
+  authors: List<Author> = [Author { family: "" }],
+  // Details of other kinds are kept until it's saved, in case the kind is changed back.
+  details: Map<Detail, Text> = Map(),
+}
+
+pub table Mistake | advice: Str {
+  blank           | "Give an author or a title. The rest can wait."
+  malformed_key   | "A key can have letters and digits, but no spaces or accents."
+  key_is_taken    | "Another source has that key."
+}
+
+pub fn draft_of(saved: Source) -> Draft {
+  var draft = Draft {
+    replaced: saved.key,
+    key: saved.key,
+    kind: saved.kind,
+    details: saved.details,
+  }
+
+  if not saved.authors.is_empty() { draft.authors = saved.authors }
+  draft
+}
+
+pub fn Draft.get(self, detail: Detail) -> Text { @details.get(detail) else "" }
+
+// The key that the source gets if none is typed.
+pub fn Draft.default_key(self, shelf: Library) -> Text {
+  @replaced else shelf.suggest_key(@named_authors(), @get(:title), @get(:year))
+}
+
+pub fn Draft.finish(self, shelf: Library) -> Source {
+  authors = @named_authors()
+  if authors.is_empty() and tidy(@get(:title)).is_empty() { fail Mistake.blank }
+
+  typed: Text = @key.trim().trim_prefix("@")
+  key = CiteKey.of(if typed.is_empty() { @default_key(shelf) } else { typed })
+    else fail Mistake.malformed_key
+  if shelf.has(key) and @replaced != key { fail Mistake.key_is_taken }
+
+  Source { key, kind: @kind, authors, details: Map.of(@kind.details(), it => (it, tidy(@get(it)))) }
+}
+
+// A lone name, such as Plato's, is a family name whichever box it was typed in.
+fn Draft.named_authors(self) -> List<Author> {
+  @authors.filter_map(author => match (tidy(author.family), tidy(author.given)) {
+    ("", "") => none
+    ("", lone) => Author { family: lone }
+    (family, given) => Author { family, given }
+  })
+}

@@ -1,0 +1,41 @@
+// Finds sources by their key, authors, title or year.
+import text_search { fold }
+import extra/text_order { sort_key }
+import ./naming { Named }
+import ./rich { plain }
+import ./source { Source }
+
+// Every word of the query has to be found. The best matches come first, and then it's by author.
+pub fn search(sources: [Source], query: Str) -> List<Source> {
+  wanted = simplified(query)
+  words = wanted.words().list()
+  var ranked = List<(Int, Text, Source)>()
+  for candidate in sources {
+    score = if candidate.key == query { -1 } else { distance(candidate, words) else continue }
+    ranked.push((score, sort_key(byline(candidate)), candidate))
+  }
+
+  ranked.sorted_by(it => (it.0, it.1[..], it.2.key[..])).map(it => it.2)
+}
+
+// How a list names a source, as in "Watson and Crick 1953".
+pub fn byline(listed: Source) -> Text {
+  work = Named { source: listed }
+  "{if listed.authors.is_empty() { "No author" } else { plain(work.short_authors()) }} {plain(work.date())}"
+}
+
+fn distance(candidate: Source, words: [Str]) -> Int? {
+  authors = candidate.authors.map(it => "{it.family} {it.given}").join(" ")
+  names = simplified(" {candidate.key} {authors}")
+  others = simplified(" {candidate.get(:title)} {candidate.get(:year)}")
+  var total = 0
+  for word in words {
+    if names.contains(" {word}") { continue }
+    if not names.contains(word) and not others.contains(word) { return none }
+    total += if others.contains(" {word}") { 1 } else { 2 }
+  }
+
+  total
+}
+
+fn simplified(text: Str) -> Text { fold(text).replace("’", "'") }

@@ -1,0 +1,18 @@
+import ./fixtures { book }
+
+fn found(query: Str) -> Text {
+  sources = [
+    book("a", "Abel", "1990", "Smart Money"),
+    book("b", "Baker", "2001", "Mars Rising"),
+    book("m", "Márquez, Gabriel", "1967", "Solitude"),
+  ]
+  search(sources, query).map(it => "{it.key}").join(" ")
+}
+
+test "a whole key comes first, then an author, a title's word and a part of a word" {
+  expect found("") == "a b m"
+  expect found("MAR") == "m b a"
+  expect found("b") == "b a m"
+  expect found("sol gab 1967") == "m"
+  expect found("baker money") == ""
+}
