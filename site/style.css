@@ -75,3 +75,11 @@
     overflow-y: auto;
   }
 }
+
+.completions {
+  max-height: min(17rem, var(--available-height));
+}
+
+.completions [aria-selected="true"] {
+  background: color-mix(in srgb, var(--primary-text) 12%, transparent);
+}

@@ -58,3 +58,9 @@ li:hover {
   gap: 0 0.6rem;
   color: var(--muted-foreground);
 }
+
+.cite {
+  flex: none;
+  margin: 0.3rem 0.2rem 0 0;
+  color: var(--primary-text);
+}

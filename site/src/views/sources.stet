@@ -4,6 +4,7 @@ import ../desk
 import ../rules/naming { Named }
 import ../rules/search { byline, search }
 import ../rules/source { Source }
+import ./essay_field
 import ./source_form { add_source, edit_source }
 import ./words { Words }
 
@@ -59,6 +60,13 @@ view SourceRow(listed: Source) {
         </span>
         if not @missing.is_empty() { <span class="flaw">"no {@missing.join(", ")}"</span> }
       </small>
+    </button>
+    <button
+      class="ghost small cite"
+      aria-label="Cite {listed.key}"
+      on.click={essay_field.cite(listed.key)}
+    >
+      "Cite"
     </button>
   </li>
 }

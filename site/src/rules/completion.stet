@@ -1,0 +1,81 @@
+// Works out how to put a key into the essay's text. Positions are counted in bytes.
+import ./essay { Citation }
+import ./keys { key_end }
+import ./library { Library }
+import ./mentions { is_key_sign }
+
+const most_query_words = 4
+
+// `text` replaces the bytes from `start` to `end`. The caret is then left at `caret`.
+pub data Change { start: Int, end: Int, text: Text, caret: Int }
+
+// What has been typed after an @, which may be several words of a name or a title.
+pub data Query { start: Int, words: Text }
+
+pub fn query_at(text: Str, caret: Int, shelf: Library) -> Query? {
+  (before, some(words)) = (try text.slice(0, caret)).cut_last('@') else return none
+  if not is_key_sign(text, before.size) or words.starts_with(" ") { return none }
+  if words.bytes.any(it => it is '\n' | ']' | ';' | ',') { return none }
+
+  // After a whole key, a space just goes on with the sentence.
+  (first_word, rest) = words.cut(' ')
+  if (rest is not none and shelf.has(first_word)) or words.count(" ") >= most_query_words {
+    return none
+  }
+
+  Query { start: before.size + 1, words }
+}
+
+// Replaces the query with a key, and closes its bracket if that's still open. The caret stays
+// inside, ready for a page or another key.
+pub fn complete(text: Str, query: Query, key: Str) -> Change {
+  caret = query.start + query.words.size
+  word_end = key_end(text, caret)
+  var change = Change { start: query.start, end: caret, text: key, caret: query.start + key.size }
+  is_bracketed = is_after_open_bracket(text[..query.start])
+
+  if is_bracketed and has_unclosed_bracket(text, caret) {
+    change.text.add("]")
+  } else if is_bracketed or key.starts_with(text[query.start..word_end]) {
+    change.end = word_end
+  } else if word_end > caret {
+    // The letters after the caret are the sentence's next word, and not the rest of a key.
+    change.text.add(" ")
+  }
+
+  change
+}
+
+// Typing the bracket that `complete` has already added should only step over it.
+pub fn steps_over_bracket(text: Str, caret: Int) -> Bool {
+  text.get(caret) == ']' and not has_unclosed_bracket(text, caret)
+}
+
+// Cites a source at the caret. It joins a citation that the caret is in or just after.
+pub fn cite_at(text: Str, caret: Int, citations: [Citation], key: Str) -> Change {
+  around = citations.first_where(it => it.start < caret <= it.end)
+  if around is some(citation) and not citation.is_narrative {
+    added = if citation.cites(key) { "]" } else { "; @{key}]" }
+    return replacement(citation.end - 1, citation.end, added)
+  }
+
+  at = around?.end else caret
+  space = if at == 0 or text[at - 1].is_space() { "" } else { " " }
+  replacement(at, at, "{space}[@{key}]")
+}
+
+fn replacement(start: Int, end: Int, text: Str) -> Change {
+  Change { start, end, text, caret: start + text.size }
+}
+
+// The bracket of an aside doesn't count.
+fn is_after_open_bracket(before: Str) -> Bool {
+  at = before.bytes.find_last_where(it => it is '[' | ']' | '\n') else return false
+  before[at] == '[' and not before[..at].ends_with("^")
+}
+
+fn has_unclosed_bracket(text: Str, caret: Int) -> Bool {
+  start = text[..caret].bytes.find_last('\n').map(it => it + 1) else 0
+  line = text[start..].cut('\n').0
+  line.count("[") > line.count("]")
+}

@@ -1,0 +1,45 @@
+import ./fixtures { book, library_of }
+import ./parse { parse_essay }
+
+// In these tests, a bar stands for the caret.
+fn without_caret(typed: Str) -> (Text, Int) { (typed.replace("|", ""), typed.cut('|').0.size) }
+
+fn changed(text: Str, change: Change) -> Text {
+  after = "{text[..change.start]}{change.text}{text[change.end..]}"
+  "{after[..change.caret]}|{after[change.caret..]}"
+}
+
+fn completed(typed: Str) -> Text? {
+  (text, caret) = without_caret(typed)
+  query = try query_at(text, caret, library_of([book("ng20", "Ng", "2020")]))
+  changed(text, complete(text, query, "ng20"))
+}
+
+fn cited(typed: Str) -> Text {
+  (text, caret) = without_caret(typed)
+  changed(text, cite_at(text, caret, parse_essay(text).citations(), "ng"))
+}
+
+test "completion closes a bracket only if it's open" {
+  expect completed("é [@the tid|. [@b]") == "é [@ng20|]. [@b]"
+  expect completed("[@a; @x|yz, 4]") == "[@a; @ng20|, 4]"
+  expect completed("^[So [@| it is]") == "^[So [@ng20|] it is]"
+  expect completed("[\nAs @|") == "[\nAs @ng20|"
+}
+
+test "completion never swallows the next word" {
+  expect completed("As @n|says") == "As @ng20| says"
+  expect completed("^[As @n|says]") == "^[As @ng20| says]"
+  expect completed("[@n|says") == "[@ng20|]says"
+  expect completed("As @n|g2 says") == "As @ng20| says"
+}
+
+expect completed(each("me@n|", "5 @ |", "@ng20 t|", "[@n]|", "[@n, |", "@n\n|", "none|")) is none
+
+test "citing adds brackets, or joins those at the caret" {
+  expect cited("|") == "[@ng]|"
+  expect cited("Voilà|.") == "Voilà [@ng]|."
+  expect cited(each("[@a, 3]|.", "[@a|, 3].")) == "[@a, 3; @ng]|."
+  expect cited("[@ng]|") == "[@ng]|"
+  expect cited("@a|b says") == "@ab [@ng]| says"
+}

@@ -1,0 +1,52 @@
+import test_tabs { css, open_tab }
+
+with test_tabs
+
+test "a key is completed from an author, and typing goes on through its bracket" {
+  tab = open_tab("/")
+  tab.type("Essay text", "Café 😀 [@bragg")
+  expect tab.texts(css(".offer .key")) == ["@father", "@son"]
+  tab.press("down")
+  tab.press("enter")
+  expect tab.value("Essay text") == "Café 😀 [@son]"
+  expect tab.count(css(".offer")) == 0
+  for key in [",", "4", "]", "."] { tab.press(key) }
+  expect tab.texts(css(".paper p")) == ["Café 😀 (Bragg, 1913, p. 4)."]
+}
+
+test "a key is completed from words of a title, and Undo takes that back" {
+  tab = open_tab("/")
+  tab.type("Essay text", "As @dark lady")
+  tab.click(css(".offer"))
+  expect tab.texts(css(".paper p")) == ["As Maddox (2002)"]
+  tab.press("ctrl+z")
+  expect tab.value("Essay text") == "As @dark lady"
+}
+
+test "the list goes on Escape or when the caret moves, and says if nothing matches" {
+  tab = open_tab("/")
+  tab.type("Essay text", "@darwin")
+  expect tab.is_visible("No source matches.")
+  tab.type("Essay text", "@wat")
+  expect tab.texts(css(".offer .key")) == ["@watson", "@genetical", "@helix"]
+  tab.press(each("escape", "left", "home"))
+  expect tab.count(css(".offer")) == 0 and tab.value("Essay text") == "@wat"
+}
+
+test "Cite puts a source at the caret, and a second joins the first" {
+  tab = open_tab("/")
+  tab.type("Essay text", "Voilà.")
+  tab.press("left")
+  tab.click("Cite sayre")
+  tab.click("Cite cobb")
+  tab.click("Cite cobb")
+  expect tab.value("Essay text") == "Voilà [@sayre; @cobb]."
+  expect tab.is_focused("Essay text")
+}
+
+test "citations are highlighted, and those with an unknown key are marked" {
+  tab = open_tab("/")
+  tab.type("Essay text", "É @son [3] and [@sun], [sic].")
+  expect tab.texts(css("mark")) == ["@son [3]", "[@sun]"]
+  expect tab.texts(css("mark.unknown")) == ["[@sun]"]
+}
