@@ -6,6 +6,7 @@
   --font-serif: "Iowan Old Style", Charter, "Palatino Linotype", Georgia, "Liberation Serif", serif;
   --desk: light-dark(#efeae1, #161312);
   --paper: light-dark(#fffefb, #262220);
+  --marker: light-dark(#ffdf6e, #6f5710);
   --flaw: light-dark(#a85400, #f2ad5c);
 }
 
@@ -43,6 +44,10 @@
 
 .key {
   color: var(--primary-text);
+}
+
+.toured {
+  background: color-mix(in srgb, var(--marker) 35%, transparent);
 }
 
 .flaw {

@@ -1,6 +1,7 @@
 import extra/panes { Pane, Panes }
 import widgets/dialog
 import widgets/toasts
+import widgets/tooltips
 import ./views/editor { Editor }
 import ./views/preview { Preview }
 import ./views/source_form { SourceDialog }
@@ -30,5 +31,6 @@ view Page() {
     <SourceDialog/>
     <dialog.ConfirmDialog/>
     <toasts.ToastList/>
+    <tooltips.Tooltips/>
   </div>
 }

@@ -17,9 +17,12 @@ pub live chosen_style = @saved.value.style
 
 pub live essay = parse_essay(@text)
 pub live citations = @essay.citations()
+live places = @essay.places_by_key()
 live cited_keys = @essay.cited_keys()
 pub live listed = Bibliography(@chosen_style, @shelf, @cited_keys)
 pub live paper = typeset(@essay, @listed)
+
+pub fn places_citing(key: Str) -> List<Int> { @places.get(key) else [] }
 
 pub fn write(typed: Str) { @saved.change(it => it.essay = typed) }
 

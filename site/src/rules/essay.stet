@@ -43,3 +43,15 @@ pub fn Essay.citations(self) -> List<Citation> {
 pub fn Essay.cited_keys(self) -> List<Text> {
   @citations().flat_map(citation => citation.mentions.map(it => it.key))
 }
+
+// The places that cite each key, in reading order.
+pub fn Essay.places_by_key(self) -> Map<Text, List<Int>> {
+  var places = Map<Text, List<Int>>()
+  for citation in @citations() {
+    for mention in citation.mentions {
+      places.get_or_insert(mention.key, []).push_unique(citation.place)
+    }
+  }
+
+  places
+}

@@ -64,7 +64,9 @@ pub fn subject(listed: Bibliography, citation: Citation) -> Rich {
   listed.entry(citation.mentions[0].key)?.work.subject() else []
 }
 
-pub fn unknown(mention: Mention) -> Rich { [Span { text: "@{mention.key}", flaw: :unknown_key }] }
+pub fn unknown(mention: Mention) -> Rich {
+  [Span { text: "@{mention.key}", flaw: :unknown(mention.key) }]
+}
 
 fn with_own_words(mention: Mention, label: Rich) -> Rich {
   joined(" ", [upright(curled(mention.prefix)), joined(", ", [label, labeled(mention.locator)])])

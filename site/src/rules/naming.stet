@@ -45,10 +45,12 @@ pub fn Named.role_of_editors(self) -> Text {
 
 fn Named.gap(self, detail: Detail) -> Rich {
   if not @shows_gaps or not is_needed(@source.kind, detail) { return [] }
-  stand_in("{detail.label.lower_ascii()}?", detail)
+  @stand_in("{detail.label.lower_ascii()}?", detail)
 }
 
-fn stand_in(text: Str, detail: Detail) -> Rich { [Span { text, flaw: :missing(detail) }] }
+fn Named.stand_in(self, text: Str, detail: Detail) -> Rich {
+  [Span { text, flaw: :missing(@source.key, detail) }]
+}
 
 // Takes the authors as a style has listed them, and shows the gap if there are none.
 pub fn Named.byline(self, listed: Str) -> Rich {
@@ -68,7 +70,7 @@ pub fn Named.date(self) -> Rich {
   year = @source.get(:year)
   is_number = year.bytes.last() is some('0'..='9')
   suffix = "{if is_number or @naming.letter == 0 { "" } else { "-" }}{year_letters(@naming.letter)}"
-  if year.is_empty() { stand_in("n.d.{suffix}", :year) } else { upright("{year}{suffix}") }
+  if year.is_empty() { @stand_in("n.d.{suffix}", :year) } else { upright("{year}{suffix}") }
 }
 
 // Counts a, b and so on to z, and then aa.
@@ -78,7 +80,7 @@ fn year_letters(letter: Int) -> Text {
 }
 
 pub fn Named.bare_title(self) -> Rich {
-  if @source.get(:title).is_empty() { stand_in("Untitled", :title) } else { @detail(:title) }
+  if @source.get(:title).is_empty() { @stand_in("Untitled", :title) } else { @detail(:title) }
 }
 
 pub fn Named.title(self) -> Rich { @set_as_title(@bare_title()) }

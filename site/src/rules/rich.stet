@@ -2,7 +2,7 @@
 import ./source { Detail }
 
 // Something that the preview underlines.
-pub type Flaw = missing(Detail) | unknown_key
+pub type Flaw = missing(key: Text, detail: Detail) | unknown(key: Text)
 
 pub data Span { text: Text, is_italic: Bool = false, is_bold: Bool = false, flaw: Flaw? = none }
 pub type Rich = List<Span>

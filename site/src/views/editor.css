@@ -62,6 +62,10 @@ mark.unknown {
   text-underline-offset: 4px;
 }
 
+mark.visited {
+  background: var(--marker);
+}
+
 .offer {
   display: grid;
   grid-template-columns: minmax(0, 1fr) auto;

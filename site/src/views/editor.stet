@@ -6,6 +6,7 @@ import ../rules/naming { Named }
 import ../rules/search { byline, search }
 import ../rules/source { Source }
 import ./essay_field
+import ./tour
 import ./words { Words }
 
 const most_offers = 30
@@ -30,7 +31,11 @@ view Highlights() {
     for citation in desk.citations key citation.place {
       previous_end = desk.citations.get(citation.place - 1)?.end else 0
       {desk.text[previous_end..citation.start]}
-      <mark class.unknown={citation.mentions.any(it => not desk.shelf.has(it.key))}>
+      <mark
+        id="typed-{citation.place}"
+        class.visited={tour.current_place == citation.place}
+        class.unknown={citation.mentions.any(it => not desk.shelf.has(it.key))}
+      >
         {desk.text[citation.start..citation.end]}
       </mark>
     }
@@ -83,6 +88,7 @@ view Field() {
     value={desk.text}
     on.input={
       desk.write(value)
+      tour.end()
       @caret = event.selection?.1 else 0
       @list.start_over()
     }

@@ -1,4 +1,5 @@
 .preview {
+  position: relative;
   background: var(--desk);
 }
 
@@ -56,6 +57,12 @@
 .citation {
   border-radius: 3px;
   color: var(--primary-text);
+}
+
+.citation.visited {
+  background: var(--marker);
+  box-shadow: 0 0 0 3px var(--marker);
+  color: var(--foreground);
 }
 
 sup {

@@ -2,7 +2,8 @@
 import ../desk
 import ../rules/paper { Note, Paragraph, Piece }
 import ./references { References }
-import ./words { Words }
+import ./tour { TourBar }
+import ./words { FixableWords }
 
 pub view Preview() {
   <section class="column preview">
@@ -16,6 +17,7 @@ pub view Preview() {
         <References/>
       </article>
     </div>
+    <TourBar/>
   </section>
 }
 
@@ -32,7 +34,11 @@ view Block(paragraph: Paragraph) {
   }
   if not @notes.is_empty() {
     <ol class="notes" start={@notes[0].number}>
-      for note in @notes { <li><Pieces pieces={note.pieces}/></li> }
+      for note in @notes {
+        <li class.toured={note.place is some(place) and tour.places.has(place)}>
+          <Pieces pieces={note.pieces}/>
+        </li>
+      }
     </ol>
   }
 }
@@ -40,10 +46,25 @@ view Block(paragraph: Paragraph) {
 view Pieces(pieces: [Piece]) {
   for at, piece in pieces key at {
     match piece {
-      :words(spans) => <Words spans={spans}/>
-      :citation(_, spans) => <span class="citation"><Words spans={spans}/></span>
-      :note(note) => <sup class="citation">"{note.number}"</sup>
+      :words(spans) => <FixableWords spans={spans}/>
+      :citation(place, spans) => <Place place={place}><FixableWords spans={spans}/></Place>
+      :note(note) => if note.place is some(place) {
+        <sup><Place place={place}>"{note.number}"</Place></sup>
+      } else {
+        <sup>"{note.number}"</sup>
+      }
       :gap => <sup>","</sup>
     }
   }
+}
+
+view Place(place: Int, children: view()) {
+  <span
+    id="place-{place}"
+    class="citation"
+    class.toured={tour.places.has(place)}
+    class.visited={tour.current_place == place}
+  >
+    children()
+  </span>
 }

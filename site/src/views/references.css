@@ -36,3 +36,29 @@ ul:not(.numbered) .reference {
   padding-left: 1.6em;
   text-indent: -1.6em;
 }
+
+li:hover {
+  background: color-mix(in srgb, var(--marker) 25%, transparent);
+  cursor: pointer;
+}
+
+.hint {
+  display: block;
+  margin: -0.4em 0 0.8em;
+  text-align: center;
+}
+
+.hint,
+.times {
+  color: var(--muted-foreground);
+  font: 0.78rem var(--font-sans);
+}
+
+.times {
+  flex: none;
+  width: auto;
+  min-height: 0;
+  padding: 0.15rem 0.45rem;
+  border-radius: 1rem;
+  background: var(--desk);
+}

@@ -42,7 +42,7 @@ pub view Sources() {
 }
 
 view SourceRow(listed: Source) {
-  live times_cited = desk.citations.count(it => it.cites(listed.key))
+  live times_cited = desk.places_citing(listed.key).size
   live missing = listed.missing().map(it => it.label.lower_ascii())
 
   <li>
