@@ -1,0 +1,86 @@
+// The proofs cover the decisions. This follows the brief's rules all the way from the typed text to
+// the printed words, with sources that are drawn from so few details that most of them clash.
+import ./fixtures { library_of, work }
+import ./parse { parse_essay }
+import ./rich { plain }
+import ./source { Kind }
+import ./style { Style }
+import ./typeset { typeset }
+
+type Pick = Int where 0 <= it < 6
+type Clashing { kind: Kind, names: Pick, year: Pick, title: Pick }
+
+const names: [Str] = ["Ng, Al", "Ng, A.", "Ng, Amy; Ito; Roy", "Ng; Ito", "Ng and Ito", ""]
+const years: [Str] = ["2020", "2020", "2020a", "2020b", "n.d.", ""]
+const titles: [Str] = ["Tides", "Tides.", "The Tides: East", "Ng", "Untitled", ""]
+
+// Each group is a citation. An empty one is an aside, and a pick past the sources is an unknown
+// key.
+fn paper_of(chosen: Style, sources: [Clashing], groups: [List<Pick>]) -> Paper {
+  shelf = library_of(List.filled_by(sources.size, at => {
+    drawn = sources[at]
+    work("s{at}", drawn.kind, names[drawn.names], [
+      (:year, years[drawn.year]),
+      (:title, titles[drawn.title]),
+    ])
+  }))
+
+  lines = groups.map(group => if group.is_empty() {
+    "^[So.]"
+  } else {
+    "[{group.map(it => "@s{it}").join("; ")}]"
+  })
+
+  typed = parse_essay(lines.join("\n"))
+  typeset(typed, Bibliography(chosen, shelf, typed.cited_keys()))
+}
+
+fn printed(piece: Piece) -> Text {
+  match piece {
+    :words(words) | :citation(_, words) => plain(words)
+    :note(note) => note.pieces.map(printed).join("")
+    :gap => ""
+  }
+}
+
+test "two different sources are never printed alike" (chosen: Style, sources: [Clashing; 6]) {
+  // Each is cited twice, to see both its first and its later form.
+  groups = List.filled_by(12, at => List.filled(1, Pick(at % 6)))
+  citations = paper_of(chosen, sources, groups).paragraphs.map(it => printed(it.pieces[0]))
+  for j in 0..12 {
+    for i in 0..j {
+      expect citations[i] != citations[j] or groups[i] == groups[j]
+    }
+  }
+}
+
+test "the bibliography has each cited source once, and no other" (
+  chosen: Style,
+  sources: [Clashing; 5],
+  groups: List<List<Pick>>,
+) {
+  listed = paper_of(chosen, sources, groups).bibliography.entries.map(it => "{it.key()}")
+  var expected = List<Text>()
+  for pick in groups.flatten() {
+    if pick < sources.size { expected.push_unique("s{pick}") }
+  }
+
+  expect listed.sorted() == expected.sorted()
+  if chosen == :numbered { expect listed == expected }
+}
+
+test "ibid. is printed just where the previous note cites that source alone" (
+  sources: [Clashing; 5],
+  groups: List<List<Pick>>,
+) {
+  for at, note in paper_of(:footnote, sources, groups).notes() {
+    previous = groups.get(at - 1) else []
+    is_same_again = groups[at].first() is some(first)
+      and first < sources.size
+      and not previous.is_empty()
+      and previous.all(it => it == first)
+    words = printed(:note(note))
+    expect note.number == at + 1
+    expect words.starts_with("Ibid.") == is_same_again and not words.contains("ibid.")
+  }
+}
