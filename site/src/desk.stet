@@ -3,6 +3,7 @@ import storage
 import widgets/toasts
 import ./rules/bibliography { Bibliography }
 import ./rules/parse { parse_essay }
+import ./rules/problems { find_problems }
 import ./rules/source { Source }
 import ./rules/style { Style }
 import ./rules/typeset { typeset }
@@ -21,6 +22,7 @@ live places = @essay.places_by_key()
 live cited_keys = @essay.cited_keys()
 pub live listed = Bibliography(@chosen_style, @shelf, @cited_keys)
 pub live paper = typeset(@essay, @listed)
+pub live problems = find_problems(@cited_keys, @listed)
 
 pub fn places_citing(key: Str) -> List<Int> { @places.get(key) else [] }
 

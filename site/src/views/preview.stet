@@ -1,13 +1,14 @@
 // The essay as it will be read.
 import ../desk
 import ../rules/paper { Note, Paragraph, Piece }
+import ./checklist { Checklist }
 import ./references { References }
 import ./tour { TourBar }
 import ./words { FixableWords }
 
 pub view Preview() {
   <section class="column preview">
-    <header><h2>"Preview"</h2><small>"Modeled on {desk.chosen_style.model}"</small></header>
+    <header><h2>"Preview"</h2><small>"Modeled on {desk.chosen_style.model}"</small><Checklist/></header>
     <div class="scroller">
       <article class="paper">
         for at, paragraph in desk.paper.paragraphs key at { <Block paragraph={paragraph}/> }

@@ -39,7 +39,7 @@ fn remedy(flaw: Flaw) -> Text {
   }
 }
 
-pub fn fix(flaw: Flaw) {
+fn fix(flaw: Flaw) {
   match flaw {
     :missing(key, detail) => edit_source(key, detail)
     :unknown(key) => add_source(Draft { key })
