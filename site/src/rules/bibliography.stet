@@ -5,6 +5,7 @@ import ./label { Label }
 import ./library { Library }
 import ./look_alikes { propose_namings }
 import ./naming { Named, without_article }
+import ./rich { Rich, upright }
 import ./source { Source }
 import ./style { Style }
 
@@ -114,4 +115,12 @@ pub fn Bibliography.entry(self, key: Str) -> read Entry? {
   }
 
   @entries.first_where(it => it.key() == key)
+}
+
+// The entries as they're handed in, with no prompts for what's missing.
+pub fn Bibliography.fair_copy(self) -> List<Rich> {
+  @entries.map(entry => {
+    number = if @style == :numbered { "[{entry.number}]\t" } else { "" }
+    upright(number) + @style.reference(entry.work)
+  })
 }

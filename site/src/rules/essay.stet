@@ -55,3 +55,13 @@ pub fn Essay.places_by_key(self) -> Map<Text, List<Int>> {
 
   places
 }
+
+// What to call the essay's files.
+pub fn Essay.name(self) -> Text {
+  var name = ""
+  for part in @blocks.first_where(it => it.kind == :title)?.inlines else [] {
+    if part is :words(span) { name.add(span.text.replace("?", "")) }
+  }
+
+  if name.is_blank() { "Essay" } else { name.trim() }
+}

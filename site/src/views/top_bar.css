@@ -52,3 +52,9 @@ h1 small {
   background: var(--primary);
   color: var(--primary-foreground);
 }
+
+.actions {
+  display: flex;
+  justify-content: end;
+  gap: 0.3rem;
+}

@@ -1,5 +1,6 @@
 import ../desk
 import ../rules/style { Style }
+import ./file_menu { DownloadButton }
 
 table specimen(shown: Style) -> Str {
   :author_date => "(Ng, 2020a)"
@@ -23,5 +24,6 @@ pub view TopBar() {
         </button>
       }
     </div>
+    <div class="actions"><DownloadButton/></div>
   </header>
 }
