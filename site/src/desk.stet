@@ -4,6 +4,7 @@ import widgets/toasts
 import ./rules/bibliography { Bibliography }
 import ./rules/parse { parse_essay }
 import ./rules/problems { find_problems }
+import ./rules/project { Project }
 import ./rules/source { Source }
 import ./rules/style { Style }
 import ./rules/typeset { typeset }
@@ -12,9 +13,12 @@ import ./sample { sample_project }
 // This area outlasts a crash of the browser.
 live saved = storage.slot("project", sample_project(), area: :unsent)
 
-pub live text = @saved.value.essay
-pub live shelf = @saved.value.library
-pub live chosen_style = @saved.value.style
+pub live current = @saved.value
+pub live text = @current.essay
+pub live shelf = @current.library
+pub live chosen_style = @current.style
+pub live is_sample = @current == Project { ..sample_project(), style: @chosen_style }
+pub live is_blank = @text.is_blank() and @shelf.sources.is_empty()
 
 pub live essay = parse_essay(@text)
 pub live citations = @essay.citations()
@@ -25,6 +29,8 @@ pub live paper = typeset(@essay, @listed)
 pub live problems = find_problems(@cited_keys, @listed)
 
 pub fn places_citing(key: Str) -> List<Int> { @places.get(key) else [] }
+
+pub fn open(next: Project) { @saved.set(next) }
 
 pub fn write(typed: Str) { @saved.change(it => it.essay = typed) }
 

@@ -6,6 +6,7 @@ import ../rules/naming { Named }
 import ../rules/search { byline, search }
 import ../rules/source { Source }
 import ./essay_field
+import ./file_menu { start_afresh }
 import ./tour
 import ./words { Words }
 
@@ -15,6 +16,7 @@ pub view Editor() {
   <section class="column editor">
     <header>
       <h2>"Essay"</h2><small>"Type " <kbd>"[@"</kbd> " and an author or title to cite"</small>
+      if desk.is_sample { <button class="small" on.click={start_afresh()}>"Start your own"</button> }
     </header>
     <div class="scroller">
       <div class="layers">
@@ -94,7 +96,7 @@ view Field() {
     }
     on.keydown={press(event)}
     on.focus={essay_field.note_entry()}
-    on.click={@list.close()}
+    on.pointerdown={@list.close()}
     on.blur={@list.close()}
   ></textarea>
   <combobox.Listbox

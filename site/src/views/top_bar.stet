@@ -1,6 +1,6 @@
 import ../desk
 import ../rules/style { Style }
-import ./file_menu { DownloadButton }
+import ./file_menu { DownloadButton, FileMenu }
 
 table specimen(shown: Style) -> Str {
   :author_date => "(Ng, 2020a)"
@@ -24,6 +24,6 @@ pub view TopBar() {
         </button>
       }
     </div>
-    <div class="actions"><DownloadButton/></div>
+    <div class="actions"><DownloadButton/><FileMenu/></div>
   </header>
 }
