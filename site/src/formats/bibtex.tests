@@ -1,0 +1,43 @@
+import ../rules/fixtures { authors }
+
+test "an entry's values may be in braces, in quotes or bare" {
+  lines: List<Text> = [
+    `% Exported by me@example.org`,
+    `@comment{x} @Article { ng:20, Title = "The {"}Sea{"}, a=b", year = 2020, url={x.test},`,
+    `author={Ng, Al and Vincent van Gogh and {Food and Drug Agency}},`,
+    `doi={10.1/a\_b}, pages={1--9},}`,
+  ]
+
+  [entry] = read_entries(lines.join("\n")) else panic("there should be one entry")
+  expect (entry.key, entry.kind) == ("ng:20", :article)
+  expect entry.authors == authors("Ng, Al; van Gogh, Vincent; Food and Drug Agency")
+  expect [Detail.title, :year, :pages, :link].map(it => entry.get(it))
+    == [`The "Sea", a=b`, "2020", "1–9", "10.1/a_b"]
+}
+
+test "an entry that's cut short doesn't hide the next" {
+  entries = read_entries(
+    `@book{a, title={Ti @incollection{b, editor={Ito, Bo and Roy, Cy}, date={2001-05-01}}`
+  )
+  expect entries.map(it => (it.kind, it.get(:editors), it.get(:year)))
+    == [(:chapter, "Bo Ito and Cy Roy", "2001")]
+}
+
+const scraps: [Str] = [
+  `@book{k,`,
+  `{`,
+  `}`,
+  `"`,
+  `\`,
+  ",",
+  "=",
+  "author=",
+  "year=",
+  " and ",
+  "é",
+  " ",
+]
+
+test "no jumble makes the reader panic" (picks: List<u8>) {
+  _ = read_entries(picks.map(it => scraps[Int(it) % scraps.size]).join(""))
+}
