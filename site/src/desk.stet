@@ -2,6 +2,7 @@
 import storage
 import widgets/toasts
 import ./rules/bibliography { Bibliography }
+import ./rules/draft { Draft }
 import ./rules/parse { parse_essay }
 import ./rules/problems { find_problems }
 import ./rules/project { Project }
@@ -40,6 +41,8 @@ pub fn choose_style(chosen: Style) { @saved.change(it => it.style = chosen) }
 pub fn save_source(edited: Source, replaced: Str?) -> Bool {
   @saved.change(it => it.save_source(edited, replaced))
 }
+
+pub fn import_sources(drafts: [Draft]) -> Int { @saved.change(it => it.import_sources(drafts)) }
 
 pub action delete_source(key: Text) {
   overlap if running

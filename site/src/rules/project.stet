@@ -1,9 +1,11 @@
 // All that a person has made here, which is what the page saves.
 import json { Json }
-import ./keys { key_end }
+import ./draft { Draft }
+import ./keys { is_key, key_end }
 import ./library { Library }
 import ./mentions { begins_key }
 import ./parse { parse_essay }
+import ./problems { fingerprint }
 import ./source { Source }
 import ./style { Style }
 
@@ -20,6 +22,23 @@ pub fn Project.save_source(edit self, saved: Source, replaced: Str?) -> Bool {
   }
 
   @library.add(saved)
+}
+
+// Adds the sources that aren't blank or here already, and returns how many that was. Each keeps its
+// key if it can.
+pub fn Project.import_sources(edit self, drafts: [Draft]) -> Int {
+  before = @library.sources.size
+  for found in drafts {
+    key = if is_key(found.key) and not @library.has(found.key) { found.key } else { "" }
+    added = Draft { ..found, key }.finish(@library) catch _ { continue }
+
+    // An earlier import of it may since have been given another key, or had its gaps filled.
+    is_unchanged = @library.sources.any(it => it == Source { ..added, key: it.key })
+    is_edited = @library.get(found.key) is some(here) and fingerprint(here) == fingerprint(added)
+    if not is_unchanged and not is_edited { _ = @library.add(added) }
+  }
+
+  @library.sources.size - before
 }
 
 fn with_key_renamed(text: Str, old_key: Str, new_key: Str) -> Text {

@@ -5,11 +5,13 @@ import ../rules/naming { Named }
 import ../rules/search { byline, search }
 import ../rules/source { Source }
 import ./essay_field
+import ./import_dialog { ImportDialog }
 import ./source_form { add_source, edit_source }
 import ./words { Words }
 
 pub view Sources() {
   var query = ""
+  var is_importing = false
   live shown = search(desk.shelf.sources, @query)
 
   <section class="column">
@@ -27,7 +29,9 @@ pub view Sources() {
         placeholder="Find by author or title"
         value={edit @query}
       />
+      <button class="ghost" on.click={@is_importing = true}>"Import"</button>
     </div>
+    if @is_importing { <ImportDialog on.close={@is_importing = false}/> }
     <div class="scroller">
       <ul tabindex="-1">
         for listed in @shown { <SourceRow listed={listed}/> }

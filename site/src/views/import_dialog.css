@@ -1,0 +1,8 @@
+textarea {
+  height: 13rem;
+  font-family: ui-monospace, monospace;
+}
+
+.choose {
+  margin-right: auto;
+}

@@ -1,0 +1,59 @@
+// The dialog that takes sources as BibTeX, whether it's pasted or in a file.
+import uploads
+import widgets/dialog
+import widgets/toasts
+import ../desk
+import ../formats/bibtex
+
+const example =
+  `@book{darwin1859, author = {Darwin, Charles}, title = {On the Origin of Species}, …}`
+
+pub view ImportDialog(on.close) {
+  var text = ""
+  live drafts = bibtex.read_entries(@text)
+
+  action read_file(file: File) {
+    queue if running
+
+    match await Files.read_text(file) {
+      some(contents) => @text.add("{contents}\n")
+      none => toasts.show("{Files.name(file)} couldn’t be read as text.", kind: :error)
+    }
+  }
+
+  fn add_sources() {
+    added = desk.import_sources(@drafts)
+    skipped = @drafts.size - added
+    remark = if skipped > 0 { " Left out {skipped}, as blank or already here." } else { "" }
+    toasts.show("Added {added.with_noun("source", "sources")}.{remark}")
+    on.close()
+  }
+
+  <dialog.AlertDialog aria-label="Import sources" on.close={on.close()}>
+    <form on.submit={add_sources()} on.drop={for file in event.files { read_file(file) }}>
+      <h2>"Import sources"</h2>
+      <p class="muted">
+        "In Google Scholar, Zotero or your library’s catalog, choose Cite or Export, and then BibTeX. Paste that here."
+      </p>
+      <textarea
+        aria-label="BibTeX"
+        spellcheck="false"
+        placeholder={example}
+        value={edit @text}
+      ></textarea>
+      <footer>
+        <uploads.FileButton
+          class="ghost choose"
+          accept=".bib,.txt"
+          on.files={for file in value { read_file(file) }}
+        >
+          "Choose a file"
+        </uploads.FileButton>
+        <button type="button" on.click={on.close()}>"Cancel"</button>
+        <button class="primary" disabled={@drafts.is_empty()}>
+          "Add {@drafts.size.with_noun("source", "sources")}"
+        </button>
+      </footer>
+    </form>
+  </dialog.AlertDialog>
+}

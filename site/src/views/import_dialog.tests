@@ -1,0 +1,21 @@
+import test_tabs { css, open_tab }
+
+test "imported sources never replace others, and importing twice adds nothing" with test_tabs {
+  set_time_limit(120s)
+  pasted = `@book{origin, author={Charles Darwin}, year=1859} @book{watson, author={Watson, John}, year=1887}`
+  tab = open_tab("/")
+  tab.click("Import")
+  tab.type("BibTeX", "Darwin, C. (1859).")
+  expect tab.is_disabled("Add 0 sources")
+  tab.type("BibTeX", pasted)
+  tab.click("Add 2 sources")
+  tab.type("Essay text", "@origin, @watson, @watson1887")
+  expect tab.texts(css(".paper p")) == ["Darwin (1859), Watson (1968), Watson (1887)"]
+
+  tab.click("Import")
+  tab.add_file("same.bib", "text/plain", pasted)
+  tab.drop_files("BibTeX", ["same.bib"])
+  tab.click("Add 2 sources")
+  expect tab.is_visible("Added 0 sources. Left out 2, as blank or already here.")
+  expect tab.texts(css(".tally")) == ["3 of 12 cited"]
+}
