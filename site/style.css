@@ -10,7 +10,26 @@
   --flaw: light-dark(#a85400, #f2ad5c);
 }
 
+.app {
+  display: flex;
+  flex-direction: column;
+  height: 100dvh;
+}
+
 /* Each of the page's three parts is a column, with a heading above something that scrolls. */
+.column {
+  display: flex;
+  flex-direction: column;
+  height: 100%;
+}
+
+.scroller {
+  position: relative;
+  flex: 1;
+  min-height: 0;
+  overflow-y: auto;
+}
+
 .column > header {
   display: flex;
   flex: none;
@@ -30,7 +49,10 @@
 
 .column > header > small {
   flex: 1;
+  overflow: hidden;
   color: var(--muted-foreground);
+  line-height: 2;
+  text-overflow: ellipsis;
   white-space: nowrap;
 }
 
@@ -55,30 +77,6 @@
   text-decoration: underline wavy 1px;
   text-decoration-skip-ink: none;
   text-underline-offset: 3px;
-}
-
-@media screen {
-  .app,
-  .column {
-    display: flex;
-    flex-direction: column;
-    height: 100%;
-  }
-
-  .app {
-    height: 100dvh;
-  }
-
-  .app > main,
-  .scroller {
-    flex: 1;
-    min-height: 0;
-  }
-
-  .scroller {
-    position: relative;
-    overflow-y: auto;
-  }
 }
 
 .completions {

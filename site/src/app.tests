@@ -1,4 +1,4 @@
-import test_tabs { css, open_tab }
+import test_tabs { css, open_tab, role }
 
 with test_tabs
 
@@ -45,4 +45,20 @@ test "an empty essay has no bibliography" {
   tab.type("Essay text", "")
   expect not tab.is_visible("References")
   expect tab.has_text(css(".paper"), "Your essay will appear here")
+}
+
+test "on a phone, each part fits in a tab, and Cite returns to the caret" {
+  set_time_limit(120s)
+  tab = open_tab("/")
+  tab.resize(360, 740)
+  for part in ["Sources", "Preview", "Essay"] {
+    tab.click(role(:tab, part))
+    expect not tab.overflows_horizontally(css("html, .column, .scroller"))
+  }
+
+  tab.type("Essay text", "So.")
+  tab.press("left")
+  tab.click(role(:tab, "Sources"))
+  tab.click("Cite sayre")
+  expect tab.is_focused("Essay text") and tab.value("Essay text") == "So [@sayre]."
 }

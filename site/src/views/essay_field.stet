@@ -2,6 +2,7 @@
 import browser
 import ../desk
 import ../rules/completion { Change, cite_at }
+import ./workspace { show_essay }
 
 pub const id: Literal = "essay"
 
@@ -10,7 +11,11 @@ var has_been_entered = false
 pub fn note_entry() { @has_been_entered = true }
 
 // Until the essay has had the caret, a citation goes at its end.
-pub fn cite(key: Str) {
+pub action cite(key: Text) {
+  queue if running
+
+  show_essay()
+  await next_draw()
   caret = if @has_been_entered {
     String.slice(desk.text, 0, field().selection_end).size
   } else {

@@ -58,3 +58,23 @@ h1 small {
   justify-content: end;
   gap: 0.3rem;
 }
+
+@media (max-width: 1000px) {
+  h1 small {
+    display: none;
+  }
+}
+
+@media (max-width: 760px) {
+  header {
+    grid-template-columns: 1fr auto;
+  }
+
+  .styles {
+    grid-area: 2 / 1 / 3 / 3;
+  }
+
+  .styles button {
+    padding-inline: 0.3rem;
+  }
+}
