@@ -86,3 +86,7 @@
 .completions [aria-selected="true"] {
   background: color-mix(in srgb, var(--primary-text) 12%, transparent);
 }
+
+.help {
+  --popover-width: 24rem;
+}

@@ -7,6 +7,7 @@ import ../rules/search { byline, search }
 import ../rules/source { Source }
 import ./essay_field
 import ./file_menu { start_afresh }
+import ./help { Help }
 import ./tour
 import ./words { Words }
 
@@ -15,8 +16,9 @@ const most_offers = 30
 pub view Editor() {
   <section class="column editor">
     <header>
-      <h2>"Essay"</h2><small>"Type " <kbd>"[@"</kbd> " and an author or title to cite"</small>
+      <h2>"Essay"</h2><small>"Type " <kbd>"[@"</kbd> " to cite a source"</small>
       if desk.is_sample { <button class="small" on.click={start_afresh()}>"Start your own"</button> }
+      <Help/>
     </header>
     <div class="scroller">
       <div class="layers">
