@@ -25,7 +25,7 @@ test "the sample essay is cited in each style" {
   notes = tab.texts(css(".notes li"))
   expect notes[4..6] == ["Ibid., ch. 2.", "Ibid., epilogue."]
   expect notes[8] == "Franklin and Gosling, “Molecular Configuration in Sodium Thymonucleate,” 741."
-  expect tab.attribute(css(".notes:nth-of-type(2)"), "start") == "4"
+  expect tab.attribute(css("#block-2 .notes"), "start") == "4"
 }
 
 test "the essay and its style outlast a reload, and reach another tab" {

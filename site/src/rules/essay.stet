@@ -24,7 +24,7 @@ pub fn Citation.cites(self, key: Str) -> Bool { @mentions.any(it => it.key == ke
 pub type Inline = words(Span) | citation(Citation) | aside(List<Inline>)
 
 pub type BlockKind = title | heading | subheading | paragraph | quotation
-pub data Block { kind: BlockKind, inlines: List<Inline> }
+pub data Block { kind: BlockKind, start: Int, inlines: List<Inline> }
 pub data Essay { blocks: List<Block> }
 
 pub fn Inline.citations(self) -> List<Citation> {
@@ -55,6 +55,9 @@ pub fn Essay.places_by_key(self) -> Map<Text, List<Int>> {
 
   places
 }
+
+// The position of the block that has this byte of the text, or else of the one before.
+pub fn Essay.block_at(self, offset: Int) -> Int? { @blocks.find_last_where(it => it.start <= offset) }
 
 // What to call the essay's files.
 pub fn Essay.name(self) -> Text {

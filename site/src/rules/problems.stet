@@ -33,7 +33,8 @@ pub fn fingerprint(work: Source) -> Text {
 pub fn Problem.describe(self) -> Text {
   match self {
     :unknown_key(key) => "No source has the key @{key}."
-    :missing(key, details) => "@{key} has no {details.map(it => it.label.lower_ascii()).join(" or ")}."
+    :missing(key, details) =>
+      "@{key} has no {details.map(it => it.label.lower_ascii()).join(" or ")}."
     :typed_twice(key, other_key) => "@{key} may be the same work as @{other_key}."
   }
 }

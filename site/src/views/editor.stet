@@ -8,6 +8,7 @@ import ../rules/source { Source }
 import ./essay_field
 import ./file_menu { start_afresh }
 import ./help { Help }
+import ./preview { follow_caret }
 import ./tour
 import ./words { Words }
 
@@ -17,7 +18,9 @@ pub view Editor() {
   <section class="column editor">
     <header>
       <h2>"Essay"</h2><small>"Type " <kbd>"[@"</kbd> " to cite a source"</small>
-      if desk.is_sample { <button class="small" on.click={start_afresh()}>"Start your own"</button> }
+      if desk.is_sample {
+        <button class="small" on.click={start_afresh()}>"Start your own"</button>
+      }
       <Help/>
     </header>
     <div class="scroller">
@@ -58,6 +61,14 @@ view Field() {
 
   live list = combobox.choices(@offers, mode: :in_text, on.pick: pick(value))
 
+  fn write(text: Str, new_caret: Int) {
+    desk.write(text)
+    @caret = new_caret
+    @list.start_over()
+    tour.end()
+    follow_caret(new_caret)
+  }
+
   fn pick(chosen: Source) {
     essay_field.apply(complete(desk.text, @query else return, chosen.key))
     @list.close()
@@ -90,12 +101,7 @@ view Field() {
     aria-controls={@list.id}
     aria-activedescendant={@list.active_id}
     value={desk.text}
-    on.input={
-      desk.write(value)
-      tour.end()
-      @caret = event.selection?.1 else 0
-      @list.start_over()
-    }
+    on.input={write(value, event.selection?.1 else 0)}
     on.keydown={press(event)}
     on.focus={essay_field.note_entry()}
     on.pointerdown={@list.close()}

@@ -50,3 +50,11 @@ test "citations are highlighted, and those with an unknown key are marked" {
   expect tab.texts(css("mark")) == ["@son [3]", "[@sun]"]
   expect tab.texts(css("mark.unknown")) == ["[@sun]"]
 }
+
+test "the preview follows the paragraph that's being written" {
+  set_time_limit(120s)
+  tab = open_tab("/")
+  tab.resize(1200, 600)
+  tab.type("Essay text", "{"Filler.\n".repeat(40)}[@sayre]")
+  expect 100.0 < tab.bounding_box(css(".citation")).y < 580.0
+}

@@ -48,6 +48,10 @@
   font-size: 0.95em;
 }
 
+.block {
+  scroll-margin: 3rem;
+}
+
 .blank {
   color: var(--muted-foreground);
   font-style: italic;

@@ -6,12 +6,19 @@ import ./references { References }
 import ./tour { TourBar }
 import ./words { FixableWords }
 
+// Keeps the paragraph that's being written in sight.
+pub fn follow_caret(caret: Int) {
+  if desk.essay.block_at(caret) is some(at) { Window.scroll_into_view("block-{at}") }
+}
+
 pub view Preview() {
   <section class="column preview">
-    <header><h2>"Preview"</h2><small>"Modeled on {desk.chosen_style.model}"</small><Checklist/></header>
+    <header>
+      <h2>"Preview"</h2><small>"Modeled on {desk.chosen_style.model}"</small><Checklist/>
+    </header>
     <div class="scroller">
       <article class="paper">
-        for at, paragraph in desk.paper.paragraphs key at { <Block paragraph={paragraph}/> }
+        for at, paragraph in desk.paper.paragraphs key at { <div id="block-{at}" class="block"><Block paragraph={paragraph}/></div> }
         if desk.paper.paragraphs.is_empty() {
           <p class="blank">"Your essay will appear here, with its citations and bibliography."</p>
         }

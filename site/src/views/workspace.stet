@@ -6,9 +6,9 @@ import ./preview { Preview }
 import ./sources { Sources }
 
 table Part | label: Str {
-  sources | "Sources"
-  essay | "Essay"
-  preview | "Preview"
+  sources  | "Sources"
+  essay    | "Essay"
+  preview  | "Preview"
 }
 
 const narrow = "(max-width: 1000px)"
@@ -34,17 +34,27 @@ pub fn show_essay() { @open_tab = :essay }
 pub view Workspace() {
   if @is_narrow {
     <main class="tabbed">
-      <tabs.Tabs id="parts" aria-label="Parts of the page" items={Part.all} selected={@open_tab} on.select={@open_tab = value}>
+      <tabs.Tabs
+        id="parts"
+        aria-label="Parts of the page"
+        items={Part.all}
+        selected={@open_tab}
+        on.select={@open_tab = value}
+      >
         view label(part) { {part.label} }
       </tabs.Tabs>
       // The others are only hidden, so that the essay keeps its caret and its Undo.
       <tabs.Panel id="parts" class="panel">
-        for part in Part.all { <div class="part" class.behind={part != @open_tab}><Contents part={part}/></div> }
+        for part in Part.all {
+          <div class="part" class.behind={part != @open_tab}><Contents part={part}/></div>
+        }
       </tabs.Panel>
     </main>
   } else {
     <main>
-      <Panes panes={layout}>view pane(index) { <Contents part={Part.all[index]}/> }</Panes>
+      <Panes panes={layout}>
+        view pane(index) { <Contents part={Part.all[index]}/> }
+      </Panes>
     </main>
   }
 }
