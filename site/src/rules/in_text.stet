@@ -12,7 +12,7 @@ pub fn author_date_citation(listed: Bibliography, citation: Citation) -> Rich {
     repeats_name = previous is some(before) and shares_name(listed, before, mention)
     label = match listed.entry(mention.key) {
       some(entry) if citation.is_narrative or repeats_name => entry.work.date()
-      some(entry) => entry.first.spans
+      some(entry) => copy entry.first.spans
       none => unknown(mention)
     }
 
@@ -41,10 +41,13 @@ fn shares_name(listed: Bibliography, before: Mention, mention: Mention) -> Bool 
   first.source.authors == second.source.authors and first.subject() == second.subject()
 }
 
-// A number that has a page or words of its own is kept out of the ranges.
+// A number that has a page or words of its own is kept out of the ranges. The words before the
+// first, such as "see", introduce them all.
 pub fn numbered_citation(listed: Bibliography, citation: Citation) -> Rich {
   var parts = List<Rich>(), bare = List<Int>()
-  for mention in citation.mentions {
+  var mentions = copy citation.mentions
+  opening = upright(curled(replace(edit mentions[0].prefix, "")))
+  for mention in mentions {
     entry = listed.entry(mention.key)
     if entry is some(found) and mention.prefix.is_empty() and mention.locator == :whole {
       bare.push(found.number)
@@ -55,7 +58,8 @@ pub fn numbered_citation(listed: Bibliography, citation: Citation) -> Rich {
   }
 
   parts.push(upright(collapsed(bare)))
-  joined(" ", [subject(listed, citation), wrapped("[", joined("; ", parts), "]")])
+  inside = joined(" ", [opening, joined("; ", parts)])
+  joined(" ", [subject(listed, citation), wrapped("[", inside, "]")])
 }
 
 // The name that a narrative citation puts in its sentence. Any other citation has none.

@@ -53,6 +53,7 @@ test "an author-date group is sorted, and says a name once only if it's the same
 test "numbers follow first mentions, and collapse into ranges" {
   text = "[@ng] [@fox; @ng2; @pair] [@other_ng; @ng; @ng2; @fox] [@ng; @fox, 6; @ng2]"
   expect body(:numbered, text) == "[1] [2–4] [1–3, 5] [1; 2, p. 6; 3]"
+  expect body(:numbered, "[see @ng; @fox; @pair; but not @ng2]") == "[see 1–3; but not 4]"
 }
 
 test "notes shorten from the full form to ibid." {
