@@ -79,10 +79,6 @@
   text-underline-offset: 3px;
 }
 
-.completions {
-  max-height: min(17rem, var(--available-height));
-}
-
 .completions [aria-selected="true"] {
   background: color-mix(in srgb, var(--primary-text) 12%, transparent);
 }

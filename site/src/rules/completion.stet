@@ -53,7 +53,7 @@ pub fn steps_over_bracket(text: Str, caret: Int) -> Bool {
 
 // Cites a source at the caret. It joins a citation that the caret is in or just after.
 pub fn cite_at(text: Str, caret: Int, citations: [Citation], key: Str) -> Change {
-  around = citations.first_where(it => it.start < caret <= it.end)
+  around: read Citation? = citations.first_where(it => it.start < caret <= it.end)
   if around is some(citation) and not citation.is_narrative {
     added = if citation.cites(key) { "]" } else { "; @{key}]" }
     return replacement(citation.end - 1, citation.end, added)
@@ -61,7 +61,8 @@ pub fn cite_at(text: Str, caret: Int, citations: [Citation], key: Str) -> Change
 
   at = around?.end else caret
   space = if at == 0 or text[at - 1].is_space() { "" } else { " " }
-  replacement(at, at, "{space}[@{key}]")
+  space_after = if key_end(text, at) > at { " " } else { "" }
+  replacement(at, at, "{space}[@{key}]{space_after}")
 }
 
 fn replacement(start: Int, end: Int, text: Str) -> Change {

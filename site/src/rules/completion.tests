@@ -40,6 +40,7 @@ test "citing adds brackets, or joins those at the caret" {
   expect cited("|") == "[@ng]|"
   expect cited("Voilà|.") == "Voilà [@ng]|."
   expect cited(each("[@a, 3]|.", "[@a|, 3].")) == "[@a, 3; @ng]|."
+  expect cited("So |it is") == "So [@ng] |it is"
   expect cited("[@ng]|") == "[@ng]|"
   expect cited("@a|b says") == "@ab [@ng]| says"
 }

@@ -57,7 +57,9 @@ pub fn Essay.places_by_key(self) -> Map<Text, List<Int>> {
 }
 
 // The position of the block that has this byte of the text, or else of the one before.
-pub fn Essay.block_at(self, offset: Int) -> Int? { @blocks.find_last_where(it => it.start <= offset) }
+pub fn Essay.block_at(self, offset: Int) -> Int? {
+  @blocks.find_last_where(it => it.start <= offset)
+}
 
 // What to call the essay's files.
 pub fn Essay.name(self) -> Text {

@@ -15,7 +15,10 @@ pub fn parse_essay(text: Str) -> Essay {
     (sign, kind) = block_signs.first_where(it => line.starts_with(it.0)) else ("", :paragraph)
     body = line[sign.size..].trim_start()
     var reader = Reader { text: body.trim_end(), offset: offset + line.size - body.size, place }
-    if not body.is_blank() { blocks.push(Block { kind, start: offset, inlines: reader.read_all() }) }
+    if not body.is_blank() {
+      blocks.push(Block { kind, start: offset, inlines: reader.read_all() })
+    }
+
     place = reader.place
     offset += line.size + 1
   }

@@ -24,10 +24,11 @@ pub fn byline(listed: Source) -> Text {
   "{if listed.authors.is_empty() { "No author" } else { plain(work.short_authors()) }} {plain(work.date())}"
 }
 
+// A word matches best if it begins a key or a family name, and least if it begins nothing.
 fn distance(candidate: Source, words: [Str]) -> Int? {
-  authors = candidate.authors.map(it => "{it.family} {it.given}").join(" ")
-  names = simplified(" {candidate.key} {authors}")
-  others = simplified(" {candidate.get(:title)} {candidate.get(:year)}")
+  names = simplified(" {candidate.key} {candidate.authors.map(it => it.family).join(" ")}")
+  given_names = candidate.authors.map(it => it.given).join(" ")
+  others = simplified(" {given_names} {candidate.get(:title)} {candidate.get(:year)}")
   var total = 0
   for word in words {
     if names.contains(" {word}") { continue }

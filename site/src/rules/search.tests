@@ -2,7 +2,7 @@ import ./fixtures { book }
 
 fn found(query: Str) -> Text {
   sources = [
-    book("a", "Abel", "1990", "Smart Money"),
+    book("a", "Abel", "1990", "Smart Gold"),
     book("b", "Baker", "2001", "Mars Rising"),
     book("m", "Márquez, Gabriel", "1967", "Solitude"),
   ]
@@ -12,7 +12,8 @@ fn found(query: Str) -> Text {
 test "a whole key comes first, then an author, a title's word and a part of a word" {
   expect found("") == "a b m"
   expect found("MAR") == "m b a"
+  expect found("g") == "a m b"
   expect found("b") == "b a m"
   expect found("sol gab 1967") == "m"
-  expect found("baker money") == ""
+  expect found("baker gold") == ""
 }

@@ -6,6 +6,10 @@
   color: var(--primary-text);
 }
 
+.scroller {
+  scroll-padding-block: 3rem;
+}
+
 .layers {
   position: relative;
   max-width: 46rem;

@@ -12,7 +12,7 @@ import ./preview { follow_caret }
 import ./tour
 import ./words { Words }
 
-const most_offers = 30
+const most_offers = 8
 
 pub view Editor() {
   <section class="column editor">

@@ -58,3 +58,12 @@ test "the preview follows the paragraph that's being written" {
   tab.type("Essay text", "{"Filler.\n".repeat(40)}[@sayre]")
   expect 100.0 < tab.bounding_box(css(".citation")).y < 580.0
 }
+
+test "at the foot of the window, the list opens above the line and doesn't cover it" {
+  set_time_limit(120s)
+  tab = open_tab("/")
+  tab.resize(1200, 600)
+  tab.type("Essay text", "{"\n".repeat(25)}@w")
+  list = tab.bounding_box(css(".completions"))
+  expect 0.0 <= list.y and list.y + list.height <= tab.bounding_box(css("mark")).y + 1.0
+}

@@ -18,7 +18,9 @@ pub view Preview() {
     </header>
     <div class="scroller">
       <article class="paper">
-        for at, paragraph in desk.paper.paragraphs key at { <div id="block-{at}" class="block"><Block paragraph={paragraph}/></div> }
+        for at, paragraph in desk.paper.paragraphs key at {
+          <div id="block-{at}" class="block"><Block paragraph={paragraph}/></div>
+        }
         if desk.paper.paragraphs.is_empty() {
           <p class="blank">"Your essay will appear here, with its citations and bibliography."</p>
         }

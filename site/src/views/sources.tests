@@ -6,8 +6,8 @@ test "the list says how often each source is cited, and can be searched" {
   tab = open_tab("/")
   expect tab.texts(css(".tally")) == ["9 of 10 cited"]
   tab.type("Find a source", "rosalind")
-  expect tab.texts(css(".summary .key")) == ["@franklin", "@cobb", "@maddox", "@sayre"]
-  expect tab.texts(css(".use")) == ["cited 2×", "cited 1×", "cited 2×", "not cited"]
+  expect tab.texts(css(".summary .key")) == ["@cobb", "@franklin", "@maddox", "@sayre"]
+  expect tab.texts(css(".use")) == ["cited 1×", "cited 2×", "cited 2×", "not cited"]
   expect tab.texts(css(".summary .flaw")) == ["no publisher"]
   tab.type("Find a source", "darwin")
   expect tab.is_visible("No source matches that.")
