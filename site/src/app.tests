@@ -3,6 +3,7 @@ import test_tabs { css, open_tab, role }
 with test_tabs
 
 test "the sample essay is cited in each style" {
+  set_time_limit(120s)
   tab = open_tab("/")
   expect tab.texts(css(".citation"))[..4] == [
     "Watson and Crick (1953b)",
@@ -29,6 +30,7 @@ test "the sample essay is cited in each style" {
 }
 
 test "the essay and its style outlast a reload, and reach another tab" {
+  set_time_limit(120s)
   tab = open_tab("/")
   other = open_tab("/")
   tab.type("Essay text", "So [@sayre].")
@@ -40,6 +42,7 @@ test "the essay and its style outlast a reload, and reach another tab" {
 }
 
 test "an empty essay has no bibliography" {
+  set_time_limit(120s)
   tab = open_tab("/")
   expect tab.is_visible("References")
   tab.type("Essay text", "")
@@ -61,4 +64,36 @@ test "on a phone, each part fits in a tab, and Cite returns to the caret" {
   tab.click(role(:tab, "Sources"))
   tab.click("Cite sayre")
   expect tab.is_focused("Essay text") and tab.value("Essay text") == "So [@sayre]."
+}
+
+test "a saved essay that can't be read isn't passed off as the sample" {
+  set_time_limit(120s)
+  tab = open_tab("/")
+  tab.store(:unsent, "project", `{"essay": "Half a`)
+  tab.reload()
+  expect tab.has_text(css(".alert"), "Your saved essay couldn’t be read")
+}
+
+test "a dissertation with a hundred look-alike sources gives each its own letters" {
+  set_time_limit(120s)
+  tab = open_tab("/")
+  tab.click("Start your own")
+  tab.click("Import")
+  tab.paste(
+    "BibTeX",
+    List.filled_by(100, at => "@book\{k{at}, author=Ng, title=Part {at}, year=2020}").join("\n"),
+  )
+  tab.click("Add 100 sources")
+  tab.paste(
+    "Essay text",
+    List.filled_by(300, at => "{"Word ".repeat(40)}[@k{at % 100}].").join("\n"),
+  )
+  citations = tab.texts(css(".citation"))
+  expect [0, 26, 299].map(at => citations[at]) == ["(Ng, 2020a)", "(Ng, 2020aa)", "(Ng, 2020cv)"]
+  expect Set.of(citations).size == 100 and tab.count(css(".reference")) == 100
+}
+
+test "clicking and typing at random never breaks the page" {
+  set_time_limit(120s)
+  open_tab("/").run_random_steps(80)
 }

@@ -19,6 +19,7 @@ pub live text = @current.essay
 pub live shelf = @current.library
 pub live chosen_style = @current.style
 pub live is_sample = @current == Project { ..sample_project(), style: @chosen_style }
+pub live is_unreadable = @saved.is_unreadable
 pub live is_blank = @text.is_blank() and @shelf.sources.is_empty()
 
 pub live essay = parse_essay(@text)

@@ -11,7 +11,7 @@ pub fn initials(given: Str) -> Text {
 }
 
 fn initial(name: Str) -> Text? {
-  letters = name.char_list()
+  letters = unicode.nfc(name).char_list()
   "{unicode.upper_char(try letters.first_where(unicode.is_letter))}."
 }
 

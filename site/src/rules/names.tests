@@ -1,6 +1,7 @@
 import ./fixtures { authors }
 
 expect initials("Jean-Paul Charles") == "J.-P. C."
+expect initials("E\u{301}mile") == "É."
 expect initials("J.-P.") == "J.-P."
 expect initials("émile R.R.") == "É. R. R."
 

@@ -30,10 +30,12 @@ pub fn Project.import_sources(edit self, drafts: [Draft]) -> Int {
   before = @library.sources.size
   for found in drafts {
     key = if is_key(found.key) and not @library.has(found.key) { found.key } else { "" }
-    added = Draft { ..found, key }.finish(@library) catch _ { continue }
+    added = Draft { ..copy found, key }.finish(@library) catch _ { continue }
 
     // An earlier import of it may since have been given another key, or had its gaps filled.
-    is_unchanged = @library.sources.any(it => it == Source { ..added, key: it.key })
+    is_unchanged = @library.sources.any(
+      it => it.kind == added.kind and it.authors == added.authors and it.details == added.details
+    )
     is_edited = @library.get(found.key) is some(here) and fingerprint(here) == fingerprint(added)
     if not is_unchanged and not is_edited { _ = @library.add(added) }
   }

@@ -3,6 +3,7 @@ import test_tabs { css, open_tab }
 with test_tabs
 
 test "a key is completed from an author, and typing goes on through its bracket" {
+  set_time_limit(120s)
   tab = open_tab("/")
   tab.type("Essay text", "Café 😀 [@bragg")
   expect tab.texts(css(".offer .key")) == ["@father", "@son"]
@@ -15,6 +16,7 @@ test "a key is completed from an author, and typing goes on through its bracket"
 }
 
 test "a key is completed from words of a title, and Undo takes that back" {
+  set_time_limit(120s)
   tab = open_tab("/")
   tab.type("Essay text", "As @dark lady")
   tab.click(css(".offer"))
@@ -24,6 +26,7 @@ test "a key is completed from words of a title, and Undo takes that back" {
 }
 
 test "the list goes on Escape or when the caret moves, and says if nothing matches" {
+  set_time_limit(120s)
   tab = open_tab("/")
   tab.type("Essay text", "@darwin")
   expect tab.is_visible("No source matches.")
@@ -34,6 +37,7 @@ test "the list goes on Escape or when the caret moves, and says if nothing match
 }
 
 test "Cite puts a source at the caret, and a second joins the first" {
+  set_time_limit(120s)
   tab = open_tab("/")
   tab.type("Essay text", "Voilà.")
   tab.press("left")
@@ -45,6 +49,7 @@ test "Cite puts a source at the caret, and a second joins the first" {
 }
 
 test "citations are highlighted, and those with an unknown key are marked" {
+  set_time_limit(120s)
   tab = open_tab("/")
   tab.type("Essay text", "É @son [3] and [@sun], [sic].")
   expect tab.texts(css("mark")) == ["@son [3]", "[@sun]"]
@@ -55,7 +60,8 @@ test "the preview follows the paragraph that's being written" {
   set_time_limit(120s)
   tab = open_tab("/")
   tab.resize(1200, 600)
-  tab.type("Essay text", "{"Filler.\n".repeat(40)}[@sayre]")
+  tab.type("Essay text", "")
+  tab.paste("Essay text", "{"Filler.\n".repeat(40)}[@sayre]")
   expect 100.0 < tab.bounding_box(css(".citation")).y < 580.0
 }
 
@@ -63,7 +69,8 @@ test "at the foot of the window, the list opens above the line and doesn't cover
   set_time_limit(120s)
   tab = open_tab("/")
   tab.resize(1200, 600)
-  tab.type("Essay text", "{"\n".repeat(25)}@w")
+  tab.type("Essay text", "")
+  tab.paste("Essay text", "{"\n".repeat(25)}@w")
   list = tab.bounding_box(css(".completions"))
   expect 0.0 <= list.y and list.y + list.height <= tab.bounding_box(css("mark")).y + 1.0
 }

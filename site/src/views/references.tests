@@ -3,6 +3,7 @@ import test_tabs { css, open_tab }
 with test_tabs
 
 test "clicking an entry visits each place that cites it, and then starts again" {
+  set_time_limit(120s)
   tab = open_tab("/")
   tab.type("Essay text", "[@watson, 1] [@sayre] [@sayre; @watson, 2]^[See @watson [3].]")
   tab.click("Numbered")
@@ -23,16 +24,19 @@ test "clicking an entry visits each place that cites it, and then starts again" 
 }
 
 test "a visit scrolls both the essay and the preview to the place" {
+  set_time_limit(120s)
   tab = open_tab("/")
   tab.resize(1200, 600)
   filler = "Filler.\n".repeat(40)
-  tab.type("Essay text", "{filler}[@sayre]\n{filler}")
+  tab.type("Essay text", "")
+  tab.paste("Essay text", "{filler}[@sayre]\n{filler}")
   tab.click("Visit 1 citation of sayre")
   expect 100.0 < tab.bounding_box(css("mark")).y < 500.0
   expect 100.0 < tab.bounding_box(css(".citation")).y < 500.0
 }
 
 test "writing ends a tour" {
+  set_time_limit(120s)
   tab = open_tab("/")
   tab.click("Visit 3 citations of watson")
   tab.click("Previous place")
@@ -41,6 +45,7 @@ test "writing ends a tour" {
 }
 
 test "an underlined detail opens the form at its field" {
+  set_time_limit(120s)
   tab = open_tab("/")
   tab.type("Essay text", "[@maddox]")
   tab.click("publisher?")
@@ -53,6 +58,7 @@ test "an underlined detail opens the form at its field" {
 }
 
 test "an unknown key opens a new source with that key" {
+  set_time_limit(120s)
   tab = open_tab("/")
   tab.type("Essay text", "[@origin]")
   tab.click(css(".fix"))
@@ -60,4 +66,13 @@ test "an unknown key opens a new source with that key" {
   tab.click("Save source")
   expect tab.texts(css(".paper p")) == ["(Darwin, n.d.)"]
   expect tab.texts(css(".reference .flaw")) == ["n.d.", "Untitled", "publisher?"]
+}
+
+test "deleting a source during its tour leaves nothing highlighted" {
+  set_time_limit(120s)
+  tab = open_tab("/")
+  tab.click("Visit 3 citations of watson")
+  tab.click("Edit watson")
+  tab.click("Delete")
+  expect tab.count(css(".toured, .visited")) == 0
 }

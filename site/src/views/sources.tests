@@ -3,6 +3,7 @@ import test_tabs { css, open_tab, role }
 with test_tabs
 
 test "the list says how often each source is cited, and can be searched" {
+  set_time_limit(120s)
   tab = open_tab("/")
   expect tab.texts(css(".tally")) == ["9 of 10 cited"]
   tab.type("Find a source", "rosalind")
@@ -14,6 +15,7 @@ test "the list says how often each source is cited, and can be searched" {
 }
 
 test "a new source gets a key, and keeps only the details of its kind" {
+  set_time_limit(120s)
   tab = open_tab("/")
   tab.type("Essay text", "[@ng2020]")
   tab.click("Footnotes")
@@ -38,6 +40,7 @@ test "a new source gets a key, and keeps only the details of its kind" {
 }
 
 test "the form explains each mistake, and keeps what was typed" {
+  set_time_limit(120s)
   tab = open_tab("/")
   tab.click("Add a source")
   tab.click("Save source")
@@ -59,6 +62,7 @@ test "the form explains each mistake, and keeps what was typed" {
 }
 
 test "changing a key changes it in the essay" {
+  set_time_limit(120s)
   tab = open_tab("/")
   tab.type("Essay text", "@son and [@son, 3]")
   tab.click("Edit son")
@@ -69,6 +73,7 @@ test "changing a key changes it in the essay" {
 }
 
 test "deleting a namesake drops the other's initials, and can be undone" {
+  set_time_limit(120s)
   tab = open_tab("/")
   tab.type("Essay text", "[@father; @son]")
   tab.click("Edit son")

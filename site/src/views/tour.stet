@@ -7,7 +7,12 @@ import ../rules/search { byline }
 var toured_key: Text? = none
 var steps_taken = 0
 
-pub live places = if @toured_key is some(key) { desk.places_citing(key) } else { [] }
+pub live places = if @toured_key is some(key) and desk.shelf.has(key) {
+  desk.places_citing(key)
+} else {
+  []
+}
+
 live stop = @steps_taken.floor_mod(max(@places.size, 1))
 pub live current_place = @places.get(@stop)
 
