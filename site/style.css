@@ -4,7 +4,8 @@
 
 :root {
   --font-serif: "Iowan Old Style", Charter, "Palatino Linotype", Georgia, "Liberation Serif", serif;
-  --desk: light-dark(#efeae1, #161312);
+  --desk: light-dark(#efeae1, #0e0c0b);
+  --well: light-dark(#efeae1, #322d2a);
   --paper: light-dark(#fffefb, #262220);
   --marker: light-dark(#ffdf6e, #6f5710);
   --flaw: light-dark(#a85400, #f2ad5c);
@@ -85,4 +86,27 @@
 
 .help {
   --popover-width: 24rem;
+}
+
+/* A printout has only the paper. The panes set their sizes inline, so those have to be overridden. */
+@media print {
+  .app :not(.paper, .paper *, :has(.paper)),
+  .paper :is(.hint, .times) {
+    display: none !important;
+  }
+
+  .paper,
+  :has(.paper) {
+    display: block !important;
+    height: auto !important;
+    overflow: visible !important;
+    padding: 0 !important;
+    background: none !important;
+    box-shadow: none !important;
+  }
+
+  .paper {
+    --primary-text: black;
+    --marker: transparent;
+  }
 }

@@ -70,6 +70,7 @@
 }
 
 sup {
+  font-size: 0.72em;
   padding: 0 0.1em;
   font-weight: 700;
   line-height: 0;

@@ -60,5 +60,5 @@ li:hover {
   min-height: 0;
   padding: 0.15rem 0.45rem;
   border-radius: 1rem;
-  background: var(--desk);
+  background: var(--well);
 }

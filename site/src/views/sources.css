@@ -29,7 +29,7 @@ li {
 }
 
 li:hover {
-  background: var(--desk);
+  background: var(--well);
 }
 
 .summary {

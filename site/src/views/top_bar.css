@@ -26,7 +26,7 @@ h1 small {
   grid-template-columns: repeat(3, 1fr);
   padding: 3px;
   border-radius: 11px;
-  background: var(--desk);
+  background: var(--well);
 }
 
 .styles button {
