@@ -97,3 +97,28 @@ test "an unknown key stays in sight, and takes no number" {
   expect body(:numbered, "[@typo] [@ng]") == "[@typo] [1]"
   expect footnotes("[@typo] [@typo]") == ["@typo.", "@typo."]
 }
+
+const scraps: [Str] = [
+  "[",
+  "]",
+  "@ng",
+  "[@fox",
+  "@x",
+  "^[",
+  "*",
+  "\"",
+  "”",
+  ".",
+  ",",
+  ";",
+  " ",
+  "\u{a0}",
+  "é",
+  "p",
+  "1",
+]
+
+// The essay is saved before it's typeset, so a panic here would come back after every reload.
+test "no jumble of markup makes typesetting panic" (chosen: Style, picks: List<u8>) {
+  _ = set_in(chosen, picks.map(it => scraps[Int(it) % scraps.size]).join(""))
+}
