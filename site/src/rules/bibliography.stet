@@ -64,6 +64,7 @@ fn with_citations(chosen: Style, sources: [Source]) -> Bibliography {
   var entries = List<Entry>(), taken = Set<Text>()
   for at, listed in sources {
     invariant every other in entries { taken.has(other.first.look) and taken.has(other.later.look) }
+
     // Each new entry avoids all that is taken, so it differs from every one before it.
     invariant every j in 0..entries.size {
       every i in 0..j { are_told_apart(entries[i], entries[j]) }

@@ -1,4 +1,4 @@
-import ./fixtures { book, library_of }
+import ./fixtures { book, library_of, marked }
 
 // Cites all the sources, and returns how each is cited again, in the order that they were given.
 fn citations(chosen: Style, sources: [Source]) -> List<Text> {
@@ -82,4 +82,16 @@ test "each style has its own order" {
   )
   expect orders
     == ["accent anon early late pair", "pair late anon early accent", "accent anon late early pair"]
+}
+
+test "whatever tells two citations apart can be found in their entries" {
+  shelf = library_of([
+    book("a", "Ng, Al", "2020"), book("b", "Ng, Amy", "2020"), book("c", "Ng, Amy", "2020", "Fog"),
+  ])
+  entries = Bibliography(:author_date, shelf, ["a", "b", "c"]).fair_copy().map(it => marked(it))
+  expect entries == [
+    "Ng, Al. (2020). *Tides*. Faber.",
+    "Ng, Amy. (2020a). *Fog*. Faber.",
+    "Ng, Amy. (2020b). *Tides*. Faber.",
+  ]
 }

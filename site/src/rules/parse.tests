@@ -45,3 +45,7 @@ test "any jumble of markup gives citations that are in order and don't overlap" 
     end = citation.end
   }
 }
+
+test "a citation is one place, even if it mentions a source twice" {
+  expect parse_essay("[@a, 1; @a, 5] @b @a").places_by_key().get("a") == [0, 2]
+}

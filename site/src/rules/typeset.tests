@@ -122,3 +122,7 @@ const scraps: [Str] = [
 test "no jumble of markup makes typesetting panic" (chosen: Style, picks: List<u8>) {
   _ = set_in(chosen, picks.map(it => scraps[Int(it) % scraps.size]).join(""))
 }
+
+test "a source that's cited only in an aside is listed" {
+  expect set_in(:numbered, "^[So [@fox].]").bibliography.entry("fox") is not none
+}
