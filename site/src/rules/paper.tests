@@ -84,3 +84,9 @@ test "ibid. is printed just where the previous note cites that source alone" (
     expect words.starts_with("Ibid.") == is_same_again and not words.contains("ibid.")
   }
 }
+
+test "authors who are named in a sentence are told apart too" (sources: [Clashing; 6]) {
+  listed = paper_of(:author_date, sources, [[0, 1, 2, 3, 4, 5]]).bibliography
+  narrative = typeset(parse_essay("@s0\n@s1\n@s2\n@s3\n@s4\n@s5"), listed)
+  expect Set.of(narrative.paragraphs.map(it => printed(it.pieces[0]))).size == 6
+}
