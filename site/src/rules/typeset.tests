@@ -7,6 +7,8 @@ fn set_in(chosen: Style, text: Str) -> Paper {
     book("ng", "Ng, Al", "2020"),
     book("ng2", "Ng, Al", "2021", "Fog"),
     book("other_ng", "Ng, Bo", "2022", "Ice"),
+    book("ito", "Ito, Kei", "1999", "Salt"),
+    book("roy", "Roy, Uma", "2001", "Reeds"),
     book("pair", "Ito, Bo; Roy, Cy", "1999", "The Mist: A Life"),
     work("fox", :article, "Fox, Di", [
       (:title, "Dew"), (:journal, "Sea"), (:year, "2001"), (:pages, "5-9"),
@@ -26,9 +28,9 @@ fn flat(pieces: [Piece]) -> Text {
     .join("")
 }
 
-fn body(chosen: Style, text: Str) -> Text { flat(set_in(chosen, text).paragraphs[0].pieces) }
+pub fn body(chosen: Style, text: Str) -> Text { flat(set_in(chosen, text).paragraphs[0].pieces) }
 
-fn footnotes(text: Str) -> List<Text> { set_in(:footnote, text).notes().map(it => flat(it.pieces)) }
+pub fn footnotes(text: Str) -> List<Text> { set_in(:footnote, text).notes().map(it => flat(it.pieces)) }
 
 test "one sentence in the three styles" {
   text = "@pair [3-4] call it \"damp\" [see @ng, 7], twice."
