@@ -20,3 +20,59 @@ test "ibid. leaves out a repeated page, and keeps the remark" {
     "Ibid., 14, emphasis added.",
   ]
 }
+
+table Pages  | typed: Str        | label: Str | printed: Str {
+  one        | "12"              | "p."       | "12"
+  mislabeled | "pp. 12"          | "p."       | "12"
+  roman      | "p. xii"          | "p."       | "xii"
+  lettered   | "page A-4"        | "p."       | "A-4"
+  range      | "12-14"           | "pp."      | "12–14"
+  spaced     | "12 - 14"         | "pp."      | "12–14"
+  list       | "12, 15"          | "pp."      | "12, 15"
+  mixed      | "p. iv, ix-xi, 3" | "pp."      | "iv, ix–xi, 3"
+}
+
+table Remark | typed: Str                   | after_ibid: Str {
+  absent     | ""                           | "Ibid."
+  plain      | ", emphasis added"           | "Ibid., emphasis added."
+  hyphenated | ", my self-made translation" | "Ibid., my self-made translation."
+  twofold    | ", my italics, note omitted" | "Ibid., my italics, note omitted."
+  ordinal    | ", 2nd-hand copy"            | "Ibid., 2nd-hand copy."
+  dated      | ", 1999 edition"             | "Ibid., 1999 edition."
+  counted    | ", 3-fold"                   | "Ibid., 3-fold."
+  like_roman | ", vivid"                    | "Ibid., vivid."
+  enclosed   | " (well-known, I think)"     | "Ibid. (well-known, I think)."
+  unmarked   | " near-verbatim"             | "Ibid., near-verbatim."
+  set_off    | "; my italics"               | "Ibid.; my italics."
+}
+
+test "any pages and any remark are printed as themselves, in every style" {
+  pages = each(Pages.all)
+  remark = each(Remark.all)
+  typed = "{pages.typed}{remark.typed}"
+  printed = "{pages.printed}{remark.typed}"
+  expect author_date("[@ng, {typed}; @ito]") == "(Ito, 1999; Ng, 2020, {pages.label} {printed})"
+  expect author_date("@ng [{typed}]") == "Ng (2020, {pages.label} {printed})"
+  expect body(:numbered, "[@ng, {typed}; @ito]") == "[1, {pages.label} {printed}; 2]"
+  expect footnotes("[@fox, {typed}] [@typo, {typed}] [@fox, {typed}]")
+    == ["Di Fox, “Dew,” Sea (2001): {printed}.", "@typo, {printed}.", "Fox, “Dew,” {printed}."]
+}
+
+test "ibid. goes by the pages alone, whatever the remarks" (
+  before: (Pages, Remark),
+  pages: Pages,
+  remark: Remark,
+) {
+  again = "[@ng, {pages.typed}{remark.typed}]"
+  notes = footnotes("[@ng, {before.0.typed}{before.1.typed}] {again} {again}")
+  elsewhere = "Ibid., {pages.printed}{remark.typed}."
+  expect notes[1] == if before.0.printed == pages.printed { remark.after_ibid } else { elsewhere }
+  expect notes[2] == remark.after_ibid
+}
+
+test "sorting a citation never puts its remarks out of order" {
+  expect author_date("[@ng, 12, my italics; @ito, 4, likewise]")
+    == "(Ng, 2020, p. 12, my italics; Ito, 1999, p. 4, likewise)"
+  expect author_date("[@roy; @ito, 4, my italics; @ng, 12, likewise]")
+    == "(Ito, 1999, p. 4, my italics; Ng, 2020, p. 12, likewise; Roy, 2001)"
+}
