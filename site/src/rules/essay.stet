@@ -5,7 +5,13 @@ import ./rich { Span }
 pub type Locator = whole | pages(Text) | other(Text)
 
 // One key in a citation, with the words round it, as in "see @watson1968, p. 12".
-pub data Mention { key: Text, prefix: Text = "", locator: Locator = :whole }
+pub data Mention {
+  key: Text,
+  prefix: Text = "",
+  locator: Locator = :whole,
+  // These are the words after its pages, with the mark or space between, as in ", emphasis added".
+  remark: Text = "",
+}
 
 pub data Citation {
   // Citations are counted through the essay from 0.

@@ -3,7 +3,7 @@ import ./bibliography { Bibliography }
 import ./essay { Citation, Locator, Mention }
 import ./naming { with_page_label }
 import ./ranges { collapsed }
-import ./rich { Rich, Span, curled, joined, upright, wrapped }
+import ./rich { Rich, Span, curled, joined, punctuated, upright, wrapped }
 
 pub fn author_date_citation(listed: Bibliography, citation: Citation) -> Rich {
   var words = Rich(), previous: Mention? = none
@@ -23,7 +23,7 @@ pub fn author_date_citation(listed: Bibliography, citation: Citation) -> Rich {
   joined(" ", [subject(listed, citation), wrapped("(", words, ")")])
 }
 
-// Words such as "but see" only make sense in the order that they were written.
+// Words such as "but see" only make sense in the order that they were written, and so do remarks.
 fn in_listed_order(listed: Bibliography, mentions: [Mention]) -> List<Mention> {
   var ordered = List<Mention>()
   for mention in mentions { ordered.push_unique(mention) }
@@ -31,7 +31,11 @@ fn in_listed_order(listed: Bibliography, mentions: [Mention]) -> List<Mention> {
     ordered.sort_by(it => listed.entry(it.key)?.number else Int.max_value())
   }
 
-  ordered
+  if with_remarks(ordered) == with_remarks(mentions) { ordered } else { mentions }
+}
+
+fn with_remarks(mentions: [Mention]) -> List<Mention> {
+  mentions.filter(it => not it.remark.is_empty())
 }
 
 fn shares_name(listed: Bibliography, before: Mention, mention: Mention) -> Bool {
@@ -73,7 +77,8 @@ pub fn unknown(mention: Mention) -> Rich {
 }
 
 fn with_own_words(mention: Mention, label: Rich) -> Rich {
-  joined(" ", [upright(curled(mention.prefix)), joined(", ", [label, labeled(mention.locator)])])
+  cited = joined(", ", [label, labeled(mention.locator)])
+  joined(" ", [upright(curled(mention.prefix)), punctuated(cited, curled(mention.remark))])
 }
 
 fn labeled(locator: Locator) -> Rich {

@@ -2,10 +2,11 @@
 import unicode
 import ./essay { Locator, Mention }
 import ./keys { key_end }
+import ./pages { begins_with_page, leading_pages, with_en_dashes }
 import ./source { tidy }
 
 const separators = ascii_set(" ,;:")
-const page_letters = ascii_set("0123456789-,.f")
+const page_labels: [Str] = ["pp.", "p.", "pp ", "p ", "pages ", "page "]
 
 // An @ in the middle of a word or an address doesn't begin a key, and nor does an escaped one.
 pub fn is_key_sign(text: Str, at: Int) -> Bool {
@@ -27,12 +28,8 @@ pub fn read_mentions(text: Str) -> List<Mention> {
     next = next_key(text, end)
     between = text[end..next]
     (suffix, next_prefix) = if next < text.size { between.cut_last(';') } else { (between, none) }
-    found.push(Mention {
-      key: text[start + 1..end],
-      prefix: tidy(prefix),
-      locator: read_locator(suffix),
-    })
-
+    (locator, remark) = read_locator(suffix)
+    found.push(Mention { key: text[start + 1..end], prefix: tidy(prefix), locator, remark })
     prefix = next_prefix else ""
     start = next
   }
@@ -48,20 +45,14 @@ fn next_key(text: Str, from: Int) -> Int {
   text.size
 }
 
-pub fn read_locator(typed: Str) -> Locator {
+// Returns the locator, and the remark after it if it's pages.
+pub fn read_locator(typed: Str) -> (Locator, Text) {
   words = tidy(typed.trim_chars(separators))
-  if words is "" | "and" | "&" { return :whole }
+  label = page_labels.first_where(it => words.starts_with(it)) else ""
+  rest = words[label.size..].trim_start()
+  if rest.is_empty() or words is "and" | "&" { return (:whole, "") }
+  if label.is_empty() and not begins_with_page(rest) { return (:other(words), "") }
 
-  for label in ["pp.", "p.", "pp ", "p ", "pages ", "page "] {
-    pages = words.strip_prefix(label) else continue
-    return if pages.is_blank() { :whole } else { :pages(with_en_dashes(pages.trim())) }
-  }
-
-  first_word = words.cut(' ').0.replace("–", "-")
-  is_number = first_word[0].is_digit() and first_word.bytes.all(it => page_letters.has(it))
-  if is_number { :pages(with_en_dashes(words)) } else { :other(words) }
-}
-
-pub fn with_en_dashes(pages: Str) -> Text {
-  pages.replace("--", "-").replace(" - ", "-").replace("-", "–")
+  pages = leading_pages(rest)
+  (:pages(with_en_dashes(pages)), rest[pages.size..])
 }

@@ -11,6 +11,45 @@ test "keys are found even if the semicolon is forgotten" {
 }
 
 expect read_mentions(each("sic", "me@example.org", "josé@example.org", "@", `\@a`)).is_empty()
-expect read_locator(each(", 12", " p.12", ": 12", ", page 12")) == :pages("12")
-expect read_locator(", p. xii") == :pages("xii")
-expect read_locator(", 2nd preface") == :other("2nd preface")
+expect read_locator(each(", 12", " p.12", ": 12", ", page 12")) == (:pages("12"), "")
+expect read_locator(", p. xii") == (:pages("xii"), "")
+expect read_locator(", 2nd preface") == (:other("2nd preface"), "")
+
+test "the ways of listing pages leave no remark" {
+  pages = each(
+    "12,15",
+    "12ff.",
+    "12 ff.",
+    "12 and 15",
+    "12 to 14",
+    "12–",
+    "327a–c",
+    "S1–S4, S9",
+    "12, 15n3",
+    "XII, XIV",
+    "3:12–3:15",
+  )
+  expect read_locator("pp. {pages}") == (:pages(pages), "")
+}
+
+test "a remark may begin with something that's like a page" {
+  remark = each(
+    ", I think",
+    ", l. 4",
+    ", n3",
+    ", §3",
+    ", (1999)",
+    ", and 3 others",
+    " - mine",
+    "--mine",
+    "—mine",
+    ": mine",
+    ",mine",
+  )
+  expect read_locator("{each("", "p. ")}12{remark}") == (:pages("12"), remark)
+}
+
+test "words with no page before them are kept whole" {
+  words = each("ch. 2, emphasis added", "12-page summary", "3:16", "xii")
+  expect read_locator(words) == (:other(words), "")
+}

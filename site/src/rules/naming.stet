@@ -1,6 +1,6 @@
 // The pieces that every style builds its citations and references from.
-import ./mentions { with_en_dashes }
 import ./names { GivenNames, short_names }
+import ./pages { with_en_dashes }
 import ./rich { Rich, Span, curled, italic, quoted, upright }
 import ./source { Detail, Source, is_needed }
 

@@ -4,7 +4,8 @@ import ./bibliography { Bibliography, Entry }
 import ./essay { Citation, Locator, Mention }
 import ./ibid { form_of }
 import ./in_text { unknown }
-import ./rich { Rich, curled, joined, upright }
+import ./pages { begins_with_word }
+import ./rich { Rich, curled, joined, punctuated, upright }
 
 // The mentions in each note that has ended, and in the one that's being written.
 pub data Notes { earlier: List<List<Mention>> = [], current: List<Mention> = [] }
@@ -38,11 +39,13 @@ fn Notes.written(self, listed: Bibliography, mention: Mention, begins_sentence: 
     some(entry) => match form_of(mention, @earlier, @current) {
       :full => in_full(entry, mention.locator)
       :short => with_locator(entry.later.spans, mention.locator)
+      // A remark that ran straight on from its page needs a comma once that's left out.
+      :ibid(:whole) if begins_with_word(mention.remark) => upright("{same_again},")
       :ibid(locator) => with_locator(upright(same_again), locator)
     }
   }
 
-  joined(" ", [upright(curled(prefix)), words])
+  joined(" ", [upright(curled(prefix)), punctuated(words, curled(mention.remark))])
 }
 
 // If no page is cited, a first note gives all the pages of an article or a chapter.

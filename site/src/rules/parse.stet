@@ -77,9 +77,10 @@ fn Reader.read_narrative(edit self) -> Bool {
   if not begins_key(@text, @at) { return false }
   var end = key_end(@text, @at + 1), mention = Mention { key: @text[@at + 1..end] }
   if @text.get(end) == ' ' and bracketed(@text, end + 1) is some(inside) and not inside.has('@') {
-    locator = read_locator(inside)
+    (locator, remark) = read_locator(inside)
     if locator is :pages(_) or inside.bytes.any(it => it.is_digit()) {
       mention.locator = locator
+      mention.remark = remark
       end += inside.size + 3
     }
   }

@@ -30,7 +30,9 @@ fn flat(pieces: [Piece]) -> Text {
 
 pub fn body(chosen: Style, text: Str) -> Text { flat(set_in(chosen, text).paragraphs[0].pieces) }
 
-pub fn footnotes(text: Str) -> List<Text> { set_in(:footnote, text).notes().map(it => flat(it.pieces)) }
+pub fn footnotes(text: Str) -> List<Text> {
+  set_in(:footnote, text).notes().map(it => flat(it.pieces))
+}
 
 test "one sentence in the three styles" {
   text = "@pair [3-4] call it \"damp\" [see @ng, 7], twice."

@@ -42,7 +42,6 @@ table Remark | typed: Str                   | after_ibid: Str {
   counted    | ", 3-fold"                   | "Ibid., 3-fold."
   like_roman | ", vivid"                    | "Ibid., vivid."
   enclosed   | " (well-known, I think)"     | "Ibid. (well-known, I think)."
-  unmarked   | " near-verbatim"             | "Ibid., near-verbatim."
   set_off    | "; my italics"               | "Ibid.; my italics."
 }
 
@@ -68,6 +67,23 @@ test "ibid. goes by the pages alone, whatever the remarks" (
   elsewhere = "Ibid., {pages.printed}{remark.typed}."
   expect notes[1] == if before.0.printed == pages.printed { remark.after_ibid } else { elsewhere }
   expect notes[2] == remark.after_ibid
+}
+
+test "a remark may run straight on from its pages, but then takes a number that follows a comma" {
+  (typed, printed, again) = each(
+    ("12", "p. 12", "Ibid.,"),
+    ("pp. 12", "p. 12", "Ibid.,"),
+    ("p. xii", "p. xii", "Ibid.,"),
+    ("page A-4", "p. A-4", "Ibid.,"),
+    ("12-14", "pp. 12–14", "Ibid.,"),
+    ("12 - 14", "pp. 12–14", "Ibid.,"),
+    ("12, 15", "p. 12, 15", "Ibid., 15"),
+    ("p. iv, ix-xi, 3", "pp. iv, ix–xi, 3", "Ibid., 3"),
+  )
+  text = "[@ng, {typed} half-lines cut]"
+  expect author_date(text) == "(Ng, 2020, {printed} half-lines cut)"
+  expect body(:numbered, text) == "[1, {printed} half-lines cut]"
+  expect footnotes("{text} {text}")[1] == "{again} half-lines cut."
 }
 
 test "sorting a citation never puts its remarks out of order" {

@@ -1,0 +1,84 @@
+// Tells page numbers from the words after them.
+import unicode
+
+const gaps = ascii_set(" ,;-")
+const word_ends: [Str] = [" ", ",", ";", "-", "–", "—"]
+const plain_page_letters = ascii_set("0123456789-.f")
+const between_pages: [Str] = ["and", "&", "or", "to", "p.", "pp."]
+const roman_tens: [Str] = ["", "x", "xx", "xxx", "xl", "l", "lx", "lxx", "lxxx", "xc"]
+const roman_units: [Str] = ["", "i", "ii", "iii", "iv", "v", "vi", "vii", "viii", "ix"]
+
+// With no "p." before it, only a plain number or range is a page, unlike "2nd" or "12-page".
+pub fn begins_with_page(text: Str) -> Bool {
+  spaced = text.replace("--", " ").replace("—", " ").replace("–", "-")
+  word = spaced.cut_in(ascii_set(" ,;")).0.trim_suffix(":")
+  word.get(0) is some('0'..='9') and word.bytes.all(it => plain_page_letters.has(it))
+}
+
+// Returns the pages that `text` begins with. Its first word is known to be one.
+pub fn leading_pages(text: Str) -> Str {
+  var end = word_end(text, 0), at = end
+  while at < text.size {
+    start = gap_end(text, at)
+    is_after_dash = text[at..start] is "-" | "--" | "–"
+    at = word_end(text, start)
+    word = text[start..at]
+
+    // A range may be left open, or end in only a letter, as in "327a-c".
+    if is_page(word) or (is_after_dash and (word.size <= 1 or has_digit(word))) {
+      end = at
+    } else if not between_pages.has(word) {
+      break
+    }
+  }
+
+  // After a comma, a number that runs on into words is part of them, as in "12, 1999 edition".
+  pages = text[..end].trim_suffix(":")
+  runs_on = begins_with_word(text[pages.size..]) and not pages.ends_with(".")
+  if runs_on { pages.cut_last_text(", ").0 } else { pages }
+}
+
+// This is false if punctuation sets the words off, as a comma or a parenthesis does.
+pub fn begins_with_word(after_page: Str) -> Bool {
+  var rest = after_page.trim_prefix("-").trim_start()
+  rest.next_char() is some(first) and unicode.is_letter(first)
+}
+
+fn word_end(text: Str, start: Int) -> Int {
+  for at in start..text.size {
+    if word_ends.any(it => text.bytes[at..].starts_with(it)) { return at }
+  }
+
+  text.size
+}
+
+fn gap_end(text: Str, start: Int) -> Int {
+  text.size - text[start..].trim_start_chars(gaps).trim_prefix("–").trim_start().size
+}
+
+// Such as 12, 3.4, 12ff., 327a, 15n3, A4 or xii. "2nd" isn't one, and "n3" is a note.
+fn is_page(word: Str) -> Bool {
+  if word is "f." | "ff." | "ff" or is_roman(word) { return true }
+  letters = word.split_in(ascii_set("0123456789."))
+  begins_as_number = has_digit(word.first_chars(2)) and not word.starts_with("n")
+  begins_as_number and letters.all(it => it is "" | "ff" or it.bytes is ['a'..='z' | 'A'..='Z'])
+}
+
+// A lone "I" is likelier to be the writer.
+fn is_roman(word: Str) -> Bool {
+  if word is "" | "I" { return false }
+  small = word.lower_ascii()
+  rest = small.trim_start_chars(ascii_set("c"))
+  roman_tens.any(tens => rest.strip_prefix(tens) is some(units) and roman_units.has(units))
+}
+
+fn has_digit(text: Str) -> Bool { text.bytes.any(it => it.is_digit()) }
+
+// A section's page, such as A-4, isn't a range.
+pub fn with_en_dashes(pages: Str) -> Text {
+  if pages.bytes is ['A'..='Z', '-', ..] and pages[2..].parse_digits(10) is not none {
+    return pages
+  }
+
+  pages.replace("--", "-").replace(" - ", "-").replace("-", "–")
+}
