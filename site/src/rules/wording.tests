@@ -92,3 +92,28 @@ test "sorting a citation never puts its remarks out of order" {
   expect author_date("[@roy; @ito, 4, my italics; @ng, 12, likewise]")
     == "(Ito, 1999, p. 4, my italics; Ng, 2020, p. 12, likewise; Roy, 2001)"
 }
+
+// The citation in author-date and numbered style, and then its note.
+fn in_each_style(text: Str) -> List<Text> {
+  [author_date(text), body(:numbered, text), footnotes(text)[0]]
+}
+
+test "a source may be cited at second hand" {
+  expect in_each_style("[@ng, as cited in @ito, 4]") == [
+    "(Ng, 2020, as cited in Ito, 1999, p. 4)",
+    "[1, as cited in 2, p. 4]",
+    "Al Ng, Tides (Faber, 2020), as cited in Kei Ito, Salt (Faber, 1999), 4.",
+  ]
+  expect footnotes("[@ng, as cited in @ito, 4] [@ito, 4]")[1] == "Ito, Salt, 4."
+  expect in_each_style("[@roy; @ng, 12, quoted in @ito, 4]") == [
+    "(Roy, 2001; Ng, 2020, p. 12, quoted in Ito, 1999, p. 4)",
+    "[1; 2, p. 12, quoted in 3, p. 4]",
+    "Uma Roy, Reeds (Faber, 2001); Al Ng, Tides (Faber, 2020), 12, quoted in Kei Ito, Salt (Faber, 1999), 4.",
+  ]
+  expect author_date("[compare @ng with @ito]") == "(compare Ng, 2020, with Ito, 1999)"
+}
+
+test "a lone and only separates two keys, after a page too" {
+  expect author_date("[@ng, 12{each(" and", ", and", " &", ",", "")} @ito, 4]")
+    == "(Ito, 1999, p. 4; Ng, 2020, p. 12)"
+}
