@@ -13,10 +13,11 @@ type Clashing { kind: Kind, names: Pick, year: Pick, title: Pick }
 const names: [Str] = ["Ng, Al", "Ng, A.", "Ng, Amy; Ito; Roy", "Ng; Ito", "Ng and Ito", ""]
 const years: [Str] = ["2020", "2020", "2020a", "2020b", "n.d.", ""]
 const titles: [Str] = ["Tides", "Tides.", "The Tides: East", "Ng", "Untitled", ""]
+const between_keys: [Str] = ["; ", ", ", " and ", " with ", ", as cited in ", ", ch. 2, quoted in "]
 
 // Each group is a citation. An empty one is an aside, and a pick past the sources is an unknown
 // key.
-fn paper_of(chosen: Style, sources: [Clashing], groups: [List<Pick>]) -> Paper {
+fn paper_of(chosen: Style, sources: [Clashing], groups: [List<Pick>], between: Pick = 0) -> Paper {
   shelf = library_of(List.filled_by(sources.size, at => {
     drawn = sources[at]
     work("s{at}", drawn.kind, names[drawn.names], [
@@ -28,7 +29,7 @@ fn paper_of(chosen: Style, sources: [Clashing], groups: [List<Pick>]) -> Paper {
   lines = groups.map(group => if group.is_empty() {
     "^[So.]"
   } else {
-    "[{group.map(it => "@s{it}").join("; ")}]"
+    "[{group.map(it => "@s{it}").join(between_keys[between])}]"
   })
 
   typed = parse_essay(lines.join("\n"))
@@ -58,8 +59,10 @@ test "the bibliography has each cited source once, and no other" (
   chosen: Style,
   sources: [Clashing; 5],
   groups: List<List<Pick>>,
+  between: Pick,
 ) {
-  listed = paper_of(chosen, sources, groups).bibliography.entries.map(it => "{it.key()}")
+  listed =
+    paper_of(chosen, sources, groups, between: between).bibliography.entries.map(it => "{it.key()}")
   var expected = List<Text>()
   for pick in groups.flatten() {
     if pick < sources.size { expected.push_unique("s{pick}") }
@@ -72,8 +75,9 @@ test "the bibliography has each cited source once, and no other" (
 test "ibid. is printed just where the previous note cites that source alone" (
   sources: [Clashing; 5],
   groups: List<List<Pick>>,
+  between: Pick,
 ) {
-  for at, note in paper_of(:footnote, sources, groups).notes() {
+  for at, note in paper_of(:footnote, sources, groups, between: between).notes() {
     previous = groups.get(at - 1) else []
     is_same_again = groups[at].first() is some(first)
       and first < sources.size

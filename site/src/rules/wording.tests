@@ -117,3 +117,89 @@ test "a lone and only separates two keys, after a page too" {
   expect author_date("[@ng, 12{each(" and", ", and", " &", ",", "")} @ito, 4]")
     == "(Ito, 1999, p. 4; Ng, 2020, p. 12)"
 }
+
+// Two of these have one author, and one is unknown. The numbers aren't in alphabetical order.
+table Cited | dated: Str  | number: Str | short: Str {
+  roy       | "Roy, 2001" | "1"         | "Roy, Reeds"
+  ng        | "Ng, 2020"  | "2"         | "Ng, Tides"
+  ng2       | "Ng, 2021"  | "3"         | "Ng, Fog"
+  ito       | "Ito, 1999" | "4"         | "Ito, Salt"
+  typo      | "@typo"     | "@typo"     | "@typo"
+}
+
+table Joining     | words: Str {
+  second_hand     | "as cited in"
+  one_word        | "with"
+  hyphenated      | "re-quoted in"
+  after_and       | "and also"
+  like_a_range    | "to"
+  like_a_label    | "pages quoted in"
+  after_a_chapter | "ch. 2, quoted in"
+}
+
+type Drawn { cited: Cited, place: (Pages, Remark)? }
+type Link { has_comma: Bool, joining: Joining, to: Drawn }
+type Chain { first: Drawn, links: List<Link> } where 1 <= links.size <= 3
+
+// How it's typed, and then how it's printed in each style.
+fn Drawn.forms(self) -> List<Text> {
+  (typed, labeled, bare) = match @place {
+    none => ("", "", "")
+    some((pages, remark)) => (
+      ", {pages.typed}{remark.typed}",
+      ", {pages.label} {pages.printed}{remark.typed}",
+      ", {pages.printed}{remark.typed}",
+    )
+  }
+
+  [
+    "@{@cited.name}{typed}",
+    "{@cited.dated}{labeled}",
+    "{@cited.number}{labeled}",
+    "{@cited.short}{bare}",
+  ]
+}
+
+fn Chain.forms(self) -> List<Text> {
+  var forms = @first.forms()
+  for link in @links {
+    for at, next in link.to.forms() {
+      forms[at].add("{if at > 0 or link.has_comma { "," } else { "" }} {link.joining.words} {next}")
+    }
+  }
+
+  forms
+}
+
+test "joining words and remarks are all printed, in order and beside their sources" (
+  first: Chain,
+  second: Chain?,
+) {
+  var forms = first.forms()
+  for at, form in second?.forms() else [] { forms[at].add("; {form}") }
+  text = "[@roy; @ng; @ng2; @ito] [{forms[0]}]"
+  expect author_date(text) == "(Ito, 1999; Ng, 2020, 2021; Roy, 2001) ({forms[1]})"
+  expect body(:numbered, text) == "[1–4] [{forms[2]}]"
+  expect footnotes(text)[1] == "{forms[3]}."
+}
+
+test "the rest of a citation that has joining words keeps its order too" {
+  text = "[@ng; @ng2; @ito; @roy] [@roy; @ng; @ng2; @ito; @ng2; @ng, in @fox; @ito; @ng]"
+  expect body(:numbered, text) == "[1–4] [4, 1–3, 2; 1, in 5; 3, 1]"
+  expect author_date("[@roy; @ng; @ng2; @ito, in @ng; @ng2; @ng, in @fox]")
+    == "(Roy, 2001; Ng, 2020, 2021; Ito, 1999, in Ng, 2020; Ng, 2021; Ng, 2020, in Fox, 2001)"
+}
+
+test "joining words outlast ibid., and keep out of a title's quotation marks" {
+  text = "[@fox] [@fox, 6, quoted in @ito] [@fox, quoted in @ito] [@ng, 3] ^[So [@ng, 3, in @ito].]"
+  notes = footnotes(text)
+  expect notes[1] == "Ibid., 6, quoted in Kei Ito, Salt (Faber, 1999)."
+  expect notes[2] == "Fox, “Dew,” quoted in Ito, Salt."
+  expect notes[4] == "So (ibid., in Ito, Salt)."
+}
+
+test "words don't join two keys across a semicolon, or if they only number a place" {
+  expect author_date("[@ng, epilogue; @ito]") == "(Ito, 1999; Ng, 2020, epilogue)"
+  text = "[@ng, ch. 2{each(";", ",", " and", ", &")} @ito]"
+  expect in_each_style(text)[..2] == ["(Ito, 1999; Ng, 2020, ch. 2)", "[1, ch. 2; 2]"]
+}
