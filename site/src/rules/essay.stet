@@ -8,9 +8,16 @@ pub type Locator = whole | pages(Text) | other(Text)
 pub data Mention {
   key: Text,
   prefix: Text = "",
+  // The prefix joins it to the mention before, as in "@ng, as cited in @ito".
+  is_joined: Bool = false,
   locator: Locator = :whole,
   // These are the words after its pages, with the mark or space between, as in ", emphasis added".
   remark: Text = "",
+}
+
+// What goes between it and the mention before.
+pub fn Mention.separator(self) -> Str {
+  if @is_joined { ", " } else { "; " }
 }
 
 pub data Citation {
@@ -25,6 +32,8 @@ pub data Citation {
 }
 
 pub fn Citation.cites(self, key: Str) -> Bool { @mentions.any(it => it.key == key) }
+
+pub fn Citation.has_joining_words(self) -> Bool { @mentions.any(it => it.is_joined) }
 
 // An aside is a note in the writer's own words, which may cite sources too.
 pub type Inline = words(Span) | citation(Citation) | aside(List<Inline>)

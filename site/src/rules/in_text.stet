@@ -2,29 +2,38 @@
 import ./bibliography { Bibliography }
 import ./essay { Citation, Locator, Mention }
 import ./naming { with_page_label }
-import ./ranges { collapsed }
+import ./ranges { collapsed, collapsed_in_order }
 import ./rich { Rich, Span, curled, joined, punctuated, upright, wrapped }
 
 pub fn author_date_citation(listed: Bibliography, citation: Citation) -> Rich {
-  var words = Rich(), previous: Mention? = none
-  for mention in in_listed_order(listed, citation.mentions) {
-    // As in "(Ng, 2019, 2020)", where the name would only be said again.
-    repeats_name = previous is some(before) and shares_name(listed, before, mention)
+  mentions = in_listed_order(listed, citation)
+  var words = Rich()
+  for at, mention in mentions {
+    // As in "(Ng, 2019, 2020)", where the name would only be said again. Joining words on either
+    // side of that would seem to be about both works.
+    leads_on = mentions.get(at + 1)?.is_joined else false
+    repeats_name = mentions.get(at - 1) is some(before)
+      and not before.is_joined
+      and not leads_on
+      and shares_name(listed, before, mention)
     label = match listed.entry(mention.key) {
       some(entry) if citation.is_narrative or repeats_name => entry.work.date()
       some(entry) => copy entry.first.spans
       none => unknown(mention)
     }
 
-    words = joined(if repeats_name { ", " } else { "; " }, [words, with_own_words(mention, label)])
-    previous = mention
+    separator = if repeats_name { ", " } else { mention.separator() }
+    words = joined(separator, [words, with_own_words(mention, label)])
   }
 
   joined(" ", [subject(listed, citation), wrapped("(", words, ")")])
 }
 
 // Words such as "but see" only make sense in the order that they were written, and so do remarks.
-fn in_listed_order(listed: Bibliography, mentions: [Mention]) -> List<Mention> {
+fn in_listed_order(listed: Bibliography, citation: Citation) -> List<Mention> {
+  mentions = citation.mentions
+  if citation.has_joining_words() { return mentions }
+
   var ordered = List<Mention>()
   for mention in mentions { ordered.push_unique(mention) }
   if ordered.all(it => it.prefix.is_empty()) {
@@ -48,21 +57,26 @@ fn shares_name(listed: Bibliography, before: Mention, mention: Mention) -> Bool 
 // A number that has a page or words of its own is kept out of the ranges. The words before the
 // first, such as "see", introduce them all.
 pub fn numbered_citation(listed: Bibliography, citation: Citation) -> Rich {
-  var parts = List<Rich>(), bare = List<Int>()
+  numbers = if citation.has_joining_words() { collapsed_in_order } else { collapsed }
+  var words = Rich(), bare = List<Int>()
   var mentions = copy citation.mentions
   opening = upright(curled(replace(edit mentions[0].prefix, "")))
-  for mention in mentions {
+  for at, mention in mentions {
     entry = listed.entry(mention.key)
-    if entry is some(found) and mention.prefix.is_empty() and mention.locator == :whole {
+    leads_on = mentions.get(at + 1)?.is_joined else false
+    if entry is some(found)
+        and mention.prefix.is_empty()
+        and mention.locator == :whole
+        and not leads_on {
       bare.push(found.number)
     } else {
-      parts.push(upright(collapsed(bare.take())))
-      parts.push(with_own_words(mention, entry?.first.spans else unknown(mention)))
+      words = joined("; ", [words, upright(numbers(bare.take()))])
+      label = entry?.first.spans else unknown(mention)
+      words = joined(mention.separator(), [words, with_own_words(mention, label)])
     }
   }
 
-  parts.push(upright(collapsed(bare)))
-  inside = joined(" ", [opening, joined("; ", parts)])
+  inside = joined(" ", [opening, joined("; ", [words, upright(numbers(bare))])])
   joined(" ", [subject(listed, citation), wrapped("[", inside, "]")])
 }
 

@@ -2,7 +2,7 @@
 import unicode
 import ./essay { Locator, Mention }
 import ./keys { key_end }
-import ./pages { begins_with_page, leading_pages, with_en_dashes }
+import ./pages { begins_with_any_number, begins_with_plain_number, leading_pages, with_en_dashes }
 import ./source { tidy }
 
 const separators = ascii_set(" ,;:")
@@ -22,19 +22,53 @@ pub fn begins_key(text: Str, at: Int) -> Bool {
 
 // The result is empty if the text has no keys, as in "[sic]".
 pub fn read_mentions(text: Str) -> List<Mention> {
-  var found = List<Mention>(), start = next_key(text, 0), prefix = text[..start]
+  var found = List<Mention>(), start = next_key(text, 0)
+  var prefix = tidy(text[..start]), is_joined = false
   while start < text.size {
     end = key_end(text, start + 1)
     next = next_key(text, end)
     between = text[end..next]
-    (suffix, next_prefix) = if next < text.size { between.cut_last(';') } else { (between, none) }
-    (locator, remark) = read_locator(suffix)
-    found.push(Mention { key: text[start + 1..end], prefix: tidy(prefix), locator, remark })
-    prefix = next_prefix else ""
+    (suffix, next_prefix) = if next < text.size {
+      between.cut_last(';')
+    } else {
+      (between, some(""))
+    }
+
+    var mention = Mention { key: text[start + 1..end], prefix, is_joined }
+    if next_prefix is some(words) {
+      (mention.locator, mention.remark) = read_locator(suffix)
+      prefix = tidy(words)
+    } else {
+      (mention.locator, mention.remark, prefix) = read_between_keys(between)
+    }
+
+    found.push(mention)
+    is_joined = next_prefix is none and not prefix.is_empty()
     start = next
   }
 
   found
+}
+
+// Reads what's between two keys that no semicolon parts. Returns the first key's locator and
+// remark, and the words that join it to the second, if there are any.
+fn read_between_keys(typed: Str) -> (Locator, Text, Text) {
+  before_and = " {tidy(typed).trim_chars(separators)}".trim_suffix(" and").trim_suffix("&")
+  parted = split_off_joining_words(before_and)
+  if parted.2.is_empty() { parted } else { split_off_joining_words(typed) }
+}
+
+// Only a parenthesis shows where a remark ends. Any other is printed as part of the joining words.
+fn split_off_joining_words(typed: Str) -> (Locator, Text, Text) {
+  (locator, rest) = read_locator(typed, is_before_key: true)
+
+  // Words that end in a number, such as "ch. 2", name a place and don't lead on to a source.
+  if locator is :other(words) and words.bytes.last() is not some('0'..='9') {
+    return (:whole, "", words)
+  }
+
+  remark_end = if rest.starts_with(" (") and rest.bytes.find(')') is some(at) { at + 1 } else { 0 }
+  (locator, rest[..remark_end], rest[remark_end..].trim_chars(separators))
 }
 
 fn next_key(text: Str, from: Int) -> Int {
@@ -45,14 +79,18 @@ fn next_key(text: Str, from: Int) -> Int {
   text.size
 }
 
-// Returns the locator, and the remark after it if it's pages.
-pub fn read_locator(typed: Str) -> (Locator, Text) {
+// Returns the locator, and the remark after it if it's pages. If the text `is_before_key`, it
+// runs on to another key, so its last words may be joining words.
+pub fn read_locator(typed: Str, is_before_key: Bool = false) -> (Locator, Text) {
   words = tidy(typed.trim_chars(separators))
   label = page_labels.first_where(it => words.starts_with(it)) else ""
   rest = words[label.size..].trim_start()
   if rest.is_empty() or words is "and" | "&" { return (:whole, "") }
-  if label.is_empty() and not begins_with_page(rest) { return (:other(words), "") }
+  if label.is_empty() and not begins_with_plain_number(rest) { return (:other(words), "") }
 
-  pages = leading_pages(rest)
+  // In "@ng, pages quoted in @ito", the label is only a word.
+  if is_before_key and not begins_with_any_number(rest) { return (:other(words), "") }
+
+  pages = leading_pages(rest, is_before_key)
   (:pages(with_en_dashes(pages)), rest[pages.size..])
 }

@@ -22,13 +22,14 @@ pub fn Notes.cite(
   citation: Citation,
   begins_sentence: Bool,
 ) -> Rich {
-  var parts = List<Rich>()
+  var words = Rich()
   for mention in citation.mentions {
-    parts.push(@written(listed, mention, begins_sentence and parts.is_empty()))
+    written = @written(listed, mention, begins_sentence and words.is_empty())
+    words = joined(mention.separator(), [words, written])
     @current.push(mention)
   }
 
-  joined("; ", parts)
+  words
 }
 
 fn Notes.written(self, listed: Bibliography, mention: Mention, begins_sentence: Bool) -> Rich {

@@ -9,14 +9,32 @@ const roman_tens: [Str] = ["", "x", "xx", "xxx", "xl", "l", "lx", "lxx", "lxxx",
 const roman_units: [Str] = ["", "i", "ii", "iii", "iv", "v", "vi", "vii", "viii", "ix"]
 
 // With no "p." before it, only a plain number or range is a page, unlike "2nd" or "12-page".
-pub fn begins_with_page(text: Str) -> Bool {
+pub fn begins_with_plain_number(text: Str) -> Bool {
   spaced = text.replace("--", " ").replace("—", " ").replace("–", "-")
   word = spaced.cut_in(ascii_set(" ,;")).0.trim_suffix(":")
   word.get(0) is some('0'..='9') and word.bytes.all(it => plain_page_letters.has(it))
 }
 
+// Such as 12, xii or A-4.
+pub fn begins_with_any_number(text: Str) -> Bool {
+  has_digit(text.cut(' ').0) or is_roman(text[..word_end(text, 0)])
+}
+
 // Returns the pages that `text` begins with. Its first word is known to be one.
-pub fn leading_pages(text: Str) -> Str {
+pub fn leading_pages(text: Str, is_before_key: Bool) -> Str {
+  pages = text[..numbers_end(text)].trim_suffix(":")
+  words = text[pages.size..]
+  (earlier, some(last)) = pages.cut_last_text(", ") else return pages
+  if pages.ends_with(".") or not begins_with_word(words) { return pages }
+
+  // After a comma, a number that runs on into words is part of them, as in "12, 1999 edition". But
+  // joining words need no comma, as in "@ng, 12, 15 with @ito".
+  are_joining = is_before_key and words.starts_with(" ") and not words.has(',')
+  is_like_a_year = last.to_int() is some(1000..=9999)
+  if are_joining and not is_like_a_year { pages } else { earlier }
+}
+
+fn numbers_end(text: Str) -> Int {
   var end = word_end(text, 0), at = end
   while at < text.size {
     start = gap_end(text, at)
@@ -32,10 +50,7 @@ pub fn leading_pages(text: Str) -> Str {
     }
   }
 
-  // After a comma, a number that runs on into words is part of them, as in "12, 1999 edition".
-  pages = text[..end].trim_suffix(":")
-  runs_on = begins_with_word(text[pages.size..]) and not pages.ends_with(".")
-  if runs_on { pages.cut_last_text(", ").0 } else { pages }
+  end
 }
 
 // This is false if punctuation sets the words off, as a comma or a parenthesis does.

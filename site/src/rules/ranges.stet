@@ -45,6 +45,18 @@ fn runs(numbers: [Int]) -> List<Run> {
 
 pub fn collapsed(numbers: [Int]) -> Text { runs(numbers).map(written).join(", ") }
 
+// The same, but no number is moved ahead of one that was cited before it.
+pub fn collapsed_in_order(numbers: [Int]) -> Text {
+  var stretches = List<Text>(), start = 0
+  for end in 1..=numbers.size {
+    if end < numbers.size and numbers[end - 1] <= numbers[end] { continue }
+    stretches.push(collapsed(numbers[start..end]))
+    start = end
+  }
+
+  stretches.join(", ")
+}
+
 fn written(run: Run) -> Text {
   match run.high - run.low {
     0 => "{run.low}"
@@ -57,3 +69,4 @@ expect collapsed([5, 3, 1, 2, 2]) == "1–3, 5"
 expect collapsed([1, 2, 9, 10, 11, 12]) == "1, 2, 9–12"
 expect collapsed([4, 4]) == "4"
 expect collapsed([]) == ""
+expect collapsed_in_order([5, 1, 2, 2, 3, 1]) == "5, 1–3, 1"

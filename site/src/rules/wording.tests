@@ -137,7 +137,9 @@ table Joining     | words: Str {
   after_a_chapter | "ch. 2, quoted in"
 }
 
-type Drawn { cited: Cited, place: (Pages, Remark)? }
+// A semicolon between two keys would part them.
+type ChainedRemark = Remark where it != :set_off
+type Drawn { cited: Cited, place: (Pages, ChainedRemark)? }
 type Link { has_comma: Bool, joining: Joining, to: Drawn }
 type Chain { first: Drawn, links: List<Link> } where 1 <= links.size <= 3
 
@@ -161,10 +163,16 @@ fn Drawn.forms(self) -> List<Text> {
 }
 
 fn Chain.forms(self) -> List<Text> {
-  var forms = @first.forms()
+  var forms = @first.forms(), previous = @first
   for link in @links {
+    // If no mark ends a remark, there's no telling where the joining words begin.
+    gains_comma = previous.place is none | some((_, :absent | :enclosed))
+    is_after_list = previous.place is some((:list | :mixed, :absent))
+    has_comma = link.has_comma or (is_after_list and link.joining.words.has(','))
+    previous = link.to
     for at, next in link.to.forms() {
-      forms[at].add("{if at > 0 or link.has_comma { "," } else { "" }} {link.joining.words} {next}")
+      comma = if has_comma or (at > 0 and gains_comma) { "," } else { "" }
+      forms[at].add("{comma} {link.joining.words} {next}")
     }
   }
 
@@ -181,6 +189,17 @@ test "joining words and remarks are all printed, in order and beside their sourc
   expect author_date(text) == "(Ito, 1999; Ng, 2020, 2021; Roy, 2001) ({forms[1]})"
   expect body(:numbered, text) == "[1–4] [{forms[2]}]"
   expect footnotes(text)[1] == "{forms[3]}."
+}
+
+test "a listed number is a page just before joining words, but not if it begins a remark" {
+  (typed, printed) = each(
+    ("12, 15 with", "pp. 12, 15, with"),
+    ("12, 15 lines cut, quoted in", "p. 12, 15 lines cut, quoted in"),
+    ("12, 15 ch. 2, quoted in", "p. 12, 15 ch. 2, quoted in"),
+    ("12, 1999 reprint in", "p. 12, 1999 reprint in"),
+    ("1201, 1205 and", "pp. 1201, 1205;"),
+  )
+  expect author_date("[@ng, {typed} @roy]") == "(Ng, 2020, {printed} Roy, 2001)"
 }
 
 test "the rest of a citation that has joining words keeps its order too" {
@@ -200,6 +219,8 @@ test "joining words outlast ibid., and keep out of a title's quotation marks" {
 
 test "words don't join two keys across a semicolon, or if they only number a place" {
   expect author_date("[@ng, epilogue; @ito]") == "(Ito, 1999; Ng, 2020, epilogue)"
+  expect author_date("[@ng, 12; my italics, in @ito]")
+    == "(Ng, 2020, p. 12; my italics, in Ito, 1999)"
   text = "[@ng, ch. 2{each(";", ",", " and", ", &")} @ito]"
   expect in_each_style(text)[..2] == ["(Ito, 1999; Ng, 2020, ch. 2)", "[1, ch. 2; 2]"]
 }
