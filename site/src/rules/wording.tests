@@ -1,4 +1,5 @@
 // Follows the writer's own words round a citation, from the typed text to the printed one.
+import ./style { Style }
 import ./typeset { body, footnotes }
 
 fn author_date(text: Str) -> Text { body(:author_date, text) }
@@ -223,4 +224,10 @@ test "words don't join two keys across a semicolon, or if they only number a pla
     == "(Ng, 2020, p. 12; my italics, in Ito, 1999)"
   text = "[@ng, ch. 2{each(";", ",", " and", ", &")} @ito]"
   expect in_each_style(text)[..2] == ["(Ito, 1999; Ng, 2020, ch. 2)", "[1, ch. 2; 2]"]
+}
+
+test "a possessive goes on the name" {
+  expect Style.all.map(it => body(it, "@ng's view"))
+    == ["Ng’s (2020) view", "Ng’s [1] view", "Ng’s^1 view"]
+  expect author_date("@ng’s [12] view") == "Ng’s (2020, p. 12) view"
 }
