@@ -231,3 +231,26 @@ test "a possessive goes on the name" {
     == ["Ng’s (2020) view", "Ng’s [1] view", "Ng’s^1 view"]
   expect author_date("@ng’s [12] view") == "Ng’s (2020, p. 12) view"
 }
+
+test "a possessive adds to the name, and changes nothing else" {
+  chosen = each(Style.all)
+  (key, name) = each(("@ng", "Ng"), ("@pair", "Ito and Roy"))
+  (before, after) = each(("", ""), ("'", "' view"), ("It's ", "."), ("*", " [3, my italics] view*"))
+  possessive = "{before}{key}{each("'s", "’s")}{after}"
+  bare = "{before}{key}{after}"
+  expect body(chosen, possessive) == body(chosen, bare).replace(name, "{name}’s")
+  expect footnotes(possessive) == footnotes(bare)
+  expect footnotes("^[{possessive}]")[0]
+    == footnotes("^[{bare}]")[0].replace_first(name, "{name}’s")
+}
+
+test "an apostrophe is only a possessive if an s ends the word" {
+  ending = each("", " s", "ll", "sy", "sé", "s2")
+  expect author_date("@ng'{ending}") == "Ng (2020)’{ending}"
+}
+
+test "an unknown key has no name to put a possessive on, and doesn't lose it" {
+  expect Style.all.map(it => body(it, "@typo's view"))
+    == ["(@typo)’s view", "[@typo]’s view", "^1’s view"]
+  expect footnotes("^[@typo's view]") == ["(@typo)’s view"]
+}
