@@ -29,6 +29,8 @@ pub data Citation {
   mentions: List<Mention>,
   // A narrative citation makes its author part of the sentence, as in "Watson (1968) says".
   is_narrative: Bool,
+  // As in "Watson’s (1968) view".
+  is_possessive: Bool,
 }
 
 pub fn Citation.cites(self, key: Str) -> Bool { @mentions.any(it => it.key == key) }

@@ -1,6 +1,6 @@
 // Writes a citation that stands in the text, in the author-date or the numbered style.
 import ./bibliography { Bibliography }
-import ./essay { Citation, Locator, Mention }
+import ./essay { Citation, Inline, Locator, Mention }
 import ./naming { with_page_label }
 import ./ranges { collapsed, collapsed_in_order }
 import ./rich { Rich, Span, curled, joined, punctuated, upright, wrapped }
@@ -83,7 +83,18 @@ pub fn numbered_citation(listed: Bibliography, citation: Citation) -> Rich {
 // The name that a narrative citation puts in its sentence. Any other citation has none.
 pub fn subject(listed: Bibliography, citation: Citation) -> Rich {
   if not citation.is_narrative { return [] }
-  listed.entry(citation.mentions[0].key)?.work.subject() else []
+  name = listed.entry(citation.mentions[0].key)?.work.subject() else []
+  if citation.is_possessive { wrapped("", name, "’s") } else { name }
+}
+
+// An unknown key has no name to take a possessive, which then follows its citation.
+pub fn stranded_possessive(listed: Bibliography, part: Inline) -> Span? {
+  :citation(citation) = part else return none
+  if citation.is_possessive and subject(listed, citation).is_empty() {
+    Span { text: "’s" }
+  } else {
+    none
+  }
 }
 
 pub fn unknown(mention: Mention) -> Rich {

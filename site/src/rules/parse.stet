@@ -1,4 +1,5 @@
 // Reads an essay's text. Any text is an essay, since whatever isn't markup is taken as words.
+import unicode
 import ./essay { Block, BlockKind, Citation, Essay, Inline, Mention }
 import ./keys { key_end }
 import ./mentions { begins_key, read_locator, read_mentions }
@@ -76,6 +77,8 @@ fn Reader.read_bracketed(edit self) -> Bool {
 fn Reader.read_narrative(edit self) -> Bool {
   if not begins_key(@text, @at) { return false }
   var end = key_end(@text, @at + 1), mention = Mention { key: @text[@at + 1..end] }
+  possessive = possessive_size(@text[end..])
+  end += possessive
   if @text.get(end) == ' ' and bracketed(@text, end + 1) is some(inside) and not inside.has('@') {
     (locator, remark) = read_locator(inside)
     if locator is :pages(_) or inside.bytes.any(it => it.is_digit()) {
@@ -85,8 +88,15 @@ fn Reader.read_narrative(edit self) -> Bool {
     }
   }
 
-  @add_citation([mention], end, is_narrative: true)
+  @add_citation([mention], end, is_narrative: true, is_possessive: possessive > 0)
   true
+}
+
+// This is 0 unless the text begins with an apostrophe, and an s that ends the word.
+fn possessive_size(text: Str) -> Int {
+  ending = ["'s", "’s"].first_where(it => text.starts_with(it)) else return 0
+  var rest = text[ending.size..]
+  if rest.next_char() is some(next) and unicode.is_word_char(next) { 0 } else { ending.size }
 }
 
 fn Reader.read_aside(edit self) -> Bool {
@@ -112,13 +122,20 @@ fn Reader.read_emphasis(edit self) -> Bool {
   true
 }
 
-fn Reader.add_citation(edit self, found: List<Mention>, end: Int, is_narrative: Bool = false) {
+fn Reader.add_citation(
+  edit self,
+  found: List<Mention>,
+  end: Int,
+  is_narrative: Bool = false,
+  is_possessive: Bool = false,
+) {
   citation = Citation {
     place: @place,
     start: @offset + @at,
     end: @offset + end,
     mentions: found,
     is_narrative,
+    is_possessive,
   }
 
   @add(:citation(citation), end)

@@ -26,12 +26,16 @@ test "citations are found in brackets, in sentences and in asides" {
 test "stars give emphasis, and quotation marks curl" {
   expect line("*a [@k] b* **c** ***d***") == "<i>a |<k>|<i> b| |<b>c| |<b><i>d"
   expect line("2 * 3 * 4 and 5*") == "2 * 3 * 4 and 5*"
-  expect line(`"It's 'odd'," is @a's view`) == "“It’s ‘odd’,” is |<a>|’s view"
+  expect line(`"It's 'odd'," is [@a]'s view`) == "“It’s ‘odd’,” is |<a>|’s view"
 }
 
 test "a citation knows where it was typed" {
   text = "# É\n\n>  né [@a] ^[ç @b [4]]"
   expect parse_essay(text).citations().map(it => text[it.start..it.end]) == ["[@a]", "@b [4]"]
+}
+
+test "a possessive is part of its citation" {
+  expect line("@a's view and @b’s [4] view") == "<a>| view and |<b>| view"
 }
 
 const scraps = ["[", "]", "@", "@a", "^[", "*", "\\", "\n", " ", ";", "é", "# ", "1", ","]

@@ -1,7 +1,7 @@
 // Turns an essay into a paper.
 import ./bibliography { Bibliography }
 import ./essay { Citation, Essay, Inline }
-import ./in_text { author_date_citation, numbered_citation, subject }
+import ./in_text { author_date_citation, numbered_citation, stranded_possessive, subject }
 import ./notes { Notes }
 import ./paper { Note, Paper, Paragraph, Piece }
 import ./rich { Span, joined, plain, punctuated, wrapped }
@@ -30,6 +30,8 @@ fn Typesetter.paragraph(edit self, inlines: [Inline]) -> List<Piece> {
       }
       :citation(citation) => pieces.push(@citation(citation))
     }
+
+    if stranded_possessive(@listed, part) is some(ending) { add_words(edit pieces, ending) }
   }
 
   pieces
@@ -48,6 +50,8 @@ fn Typesetter.aside(edit self, inlines: [Inline]) -> Note {
       :citation(citation) => pieces.push(@citation(citation))
       :aside(_) => panic("an aside is never read inside another")
     }
+
+    if stranded_possessive(@listed, part) is some(ending) { add_words(edit pieces, ending) }
   }
 
   Note { number: @notes.end_note(), place: none, pieces }

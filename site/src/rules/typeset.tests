@@ -120,6 +120,13 @@ const scraps: [Str] = [
   "é",
   "p",
   "1",
+  "'s",
+  "’",
+  "-",
+  "–",
+  "(",
+  ")",
+  " and ",
 ]
 
 // The essay is saved before it's typeset, so a panic here would come back after every reload.
