@@ -19,3 +19,23 @@ test "imported sources never replace others, and importing twice adds nothing" w
   expect tab.is_visible("Added 0 sources. Left out 2, as blank or already here.")
   expect tab.texts(css(".tally")) == ["3 of 12 cited"]
 }
+
+test "a list of authors that ends in others is cited with et al." with test_tabs {
+  set_time_limit(120s)
+  tab = open_tab("/")
+  tab.click("Import")
+  tab.type(
+    "BibTeX",
+    `@book{lecun, author={LeCun, Yann and others}, title={Nets}, publisher={Faber}, year=1998}`,
+  )
+  tab.click("Add 1 source")
+  tab.type("Essay text", "[@lecun]")
+  tab.reload()
+  expect tab.texts(css(".citation, .reference"))
+    == ["(LeCun et al., 1998)", "LeCun, Y., et al. (1998). Nets. Faber."]
+  tab.click("Numbered")
+  expect tab.texts(css(".citation, .reference")) == ["[1]", "Y. LeCun et al., Nets. Faber, 1998."]
+  tab.click("Footnotes")
+  expect tab.texts(css(".notes li, .reference"))
+    == ["Yann LeCun et al., Nets (Faber, 1998).", "LeCun, Yann, et al. Nets. Faber, 1998."]
+}
