@@ -31,6 +31,17 @@ test "et al. gives way to as many names as it takes" {
   expect citations(:author_date, sources) == ["Ng, Ito, et al., 2020", "Ng, Day, et al., 2020"]
 }
 
+test "a list that was cut short keeps its et al., however many names it has to give" {
+  sources = [
+    book("a", "Ng; others", "2020"), book("b", "Ng; Ito; others", "2020"),
+    book("c", "Ng; Ito; Roy", "2020"),
+  ]
+  expect citations(:author_date, sources)
+    == ["Ng et al., 2020", "Ng, Ito, et al., 2020", "Ng, Ito, & Roy, 2020"]
+  expect citations(:author_date, [book("a", "Ng; others", "2020"), book("b", "Ng; others", "2020")])
+    == ["Ng et al., 2020a", "Ng et al., 2020b"]
+}
+
 test "sources with no date or no author are told apart too" {
   sources = [book("a", "Ng", ""), book("b", "Ng", ""), book("c", "", "", ""), book("d", "", "", "")]
   expect citations(:author_date, sources)

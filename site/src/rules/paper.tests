@@ -8,9 +8,14 @@ import ./style { Style }
 import ./typeset { typeset }
 
 type Pick = Int where 0 <= it < 6
-type Clashing { kind: Kind, names: Pick, year: Pick, title: Pick }
+type NamePick = Int where 0 <= it < 9
+type Clashing { kind: Kind, names: NamePick, year: Pick, title: Pick }
 
-const names: [Str] = ["Ng, Al", "Ng, A.", "Ng, Amy; Ito; Roy", "Ng; Ito", "Ng and Ito", ""]
+const names: [Str] = [
+  "Ng, Al", "Ng, A.", "Ng, Amy; Ito; Roy", "Ng; Ito", "Ng and Ito", "Ng, Al; others",
+  "Ng; Ito; others", "Ng et al.", "",
+]
+
 const years: [Str] = ["2020", "2020", "2020a", "2020b", "n.d.", ""]
 const titles: [Str] = ["Tides", "Tides.", "The Tides: East", "Ng", "Untitled", ""]
 const between_keys: [Str] = ["; ", ", ", " and ", " with ", ", as cited in ", ", ch. 2, quoted in "]

@@ -17,3 +17,9 @@ test "a whole key comes first, then an author, a title's word and a part of a wo
   expect found("sol gab 1967") == "m"
   expect found("baker gold") == ""
 }
+
+test "the end of a list that was cut short isn't a name to find" {
+  cut = book("a", "Ng; others", "2020")
+  expect byline(cut) == "Ng et al. 2020"
+  expect search([cut], "others").is_empty()
+}

@@ -1,5 +1,5 @@
-import ./fixtures { book, marked, work }
-import ./source { Source }
+import ./fixtures { authors, book, marked, work }
+import ./source { Kind, Source }
 
 // The reference in each of the three styles, and then the first footnote.
 fn written(cited: Source, shows_gaps: Bool = false) -> List<Text> {
@@ -60,4 +60,32 @@ test "gaps are underlined in the preview, and close up neatly in what's handed i
     "_author?_ “Fog.” _journal?_ _volume?_ (1999): _pages?_",
   ]
   expect written(article) == ["Fog. (1999).", "“Fog,” 1999.", "“Fog.” (1999).", "“Fog,” (1999)"]
+}
+
+// "others" is how a library has always held the end of a list that was cut short.
+test "a list that was cut short names its authors with no conjunction, and then says et al." {
+  expect written(book("a", "LeCun, Yann; Ng, Al; others", "1998", "Nets")) == [
+    "LeCun, Y., Ng, A., et al. (1998). *Nets*. Faber.",
+    "Y. LeCun, A. Ng, et al., *Nets*. Faber, 1998.",
+    "LeCun, Yann, Al Ng, et al. *Nets*. Faber, 1998.",
+    "Yann LeCun et al., *Nets* (Faber, 1998)",
+  ]
+  expect written(book("a", "Ng, Al; Others, Pat", "1998"))[3]
+    == "Al Ng and Pat Others, *Tides* (Faber, 1998)"
+}
+
+test "a list that was cut short is cited as a long one is" {
+  chosen = each(Style.all)
+  kind = each(Kind.all)
+  named = each("Met Office", "Ng, Al", "Ng, Al; Ito, Bo", "Ng; Ito; Roy", "Ng; Ito; Roy; Fox")
+  cut = Named { source: work("a", kind, "{named}; others", []) }
+  long = Named { source: work("a", kind, "{named}; Day; Orr; Poe", []) }
+  expect chosen.first_citation(cut, 1) == chosen.first_citation(long, 1)
+  expect chosen.later_citation(cut, 1) == chosen.later_citation(long, 1)
+  expect cut.subject() == long.subject()
+
+  entry = marked(chosen.reference(cut))
+  (byline, rest) = entry.cut_text(" et al.")
+  expect rest is not none and authors(named).all(it => byline.contains(it.family))
+  expect not ["others", " and ", "&"].any(it => entry.contains(it))
 }
