@@ -4,6 +4,15 @@ import ./source { Author, tidy }
 
 pub type GivenNames = left_out | initials | in_full
 
+// BibTeX cuts a list of authors short with "and others", and a source keeps that as one of them.
+const others = Author { family: "others" }
+
+pub fn is_cut_short(authors: [Author]) -> Bool { authors.has(others) and authors[0] != others }
+
+pub fn named(authors: [Author]) -> List<Author> {
+  if is_cut_short(authors) { authors.filter(it => it != others) } else { authors }
+}
+
 // "Jean-Paul Charles" becomes "J.-P. C.".
 pub fn initials(given: Str) -> Text {
   spaced = given.replace(".-", "-").replace(".", " ")
@@ -40,6 +49,13 @@ pub fn series(names: [Text], conjunction: Str) -> Text {
   "{names[..names.size - 1].join(", ")}{comma} {conjunction} {names[names.size - 1]}"
 }
 
+// The authors as a bibliography lists them, given the `names` of those who are named.
+pub fn all_names(authors: [Author], names: [Text], conjunction: Str) -> Text {
+  if not is_cut_short(authors) { return series(names, conjunction) }
+  listed = names.join(", ")
+  "{listed}{if listed.has(',') { "," } else { "" }} et al."
+}
+
 // The authors as a citation names them. Only the first can have given names, and "et al." stands
 // for those past `shown`, unless that's just one.
 pub fn short_names(
@@ -48,8 +64,10 @@ pub fn short_names(
   given: GivenNames = :left_out,
   shown: Int = 1,
 ) -> Text {
-  count = if authors.size <= shown + 1 { authors.size } else { shown }
-  names = List.filled_by(count, i => forward(authors[i], if i == 0 { given } else { :left_out }))
-  if count == authors.size { return series(names, conjunction) }
+  known = named(authors)
+  shows_all = authors.size <= shown + 1 and not is_cut_short(authors)
+  count = if shows_all { known.size } else { min(shown, known.size) }
+  names = List.filled_by(count, i => forward(known[i], if i == 0 { given } else { :left_out }))
+  if shows_all { return series(names, conjunction) }
   "{names.join(", ")}{if count > 1 { "," } else { "" }} et al."
 }

@@ -1,6 +1,7 @@
 // Finds sources by their key, authors, title or year.
 import text_search { fold }
 import extra/text_order { sort_key }
+import ./names { named }
 import ./naming { Named }
 import ./rich { plain }
 import ./source { Source }
@@ -26,7 +27,7 @@ pub fn byline(listed: Source) -> Text {
 
 // A word matches best if it begins a key or a family name, and least if it begins nothing.
 fn distance(candidate: Source, words: [Str]) -> Int? {
-  names = simplified(" {candidate.key} {candidate.authors.map(it => it.family).join(" ")}")
+  names = simplified(" {candidate.key} {named(candidate.authors).map(it => it.family).join(" ")}")
   given_names = candidate.authors.map(it => it.given).join(" ")
   others = simplified(" {given_names} {candidate.get(:title)} {candidate.get(:year)}")
   var total = 0

@@ -1,5 +1,5 @@
 // The author-date style, which follows APA's.
-import ../names { GivenNames, inverted, series }
+import ../names { GivenNames, all_names, inverted, named }
 import ../naming { Named }
 import ../rich { Rich, italic, joined, punctuated, wrapped }
 
@@ -26,11 +26,11 @@ pub fn reference(work: Named) -> Rich {
 
 // If a citation spells out a given name, the reader has to be able to find that here.
 fn byline(work: Named) -> Rich {
-  authors = work.source.authors
+  authors = named(work.source.authors)
   first = if work.naming.given == :in_full { GivenNames.in_full } else { :initials }
   listed =
     List.filled_by(authors.size, i => inverted(authors[i], if i == 0 { first } else { :initials }))
-  work.byline(series(listed, "&"))
+  work.byline(all_names(work.source.authors, listed, "&"))
 }
 
 fn publication(work: Named) -> Rich {

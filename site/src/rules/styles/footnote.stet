@@ -1,5 +1,5 @@
 // The footnote style, which follows Chicago's notes and bibliography.
-import ../names { forward, inverted, series }
+import ../names { all_names, forward, inverted, is_cut_short, named, series }
 import ../naming { Named }
 import ../rich { Rich, italic, joined, punctuated, wrapped }
 
@@ -31,18 +31,17 @@ pub fn short_note(work: Named) -> Rich {
 }
 
 pub fn reference(work: Named) -> Rich {
-  authors = work.source.authors
+  authors = named(work.source.authors)
   var listed = authors.map(it => forward(it, :in_full))
   if authors.first() is some(first) { listed[0] = inverted(first, :in_full) }
-  byline = work.byline(series(listed, "and"))
+  byline = work.byline(all_names(work.source.authors, listed, "and"))
   punctuated(joined(". ", [byline, work.title(), publication(work), work.detail(:link)]), ".")
 }
 
 fn note_byline(work: Named) -> Rich {
   listed = work.source.authors.map(it => forward(it, :in_full))
-  work.byline(
-    if listed.size > most_authors_in_a_note { "{listed[0]} et al." } else { series(listed, "and") }
-  )
+  are_many = listed.size > most_authors_in_a_note or is_cut_short(work.source.authors)
+  work.byline(if are_many { "{listed[0]} et al." } else { series(listed, "and") })
 }
 
 fn publication(work: Named) -> Rich {

@@ -1,10 +1,11 @@
 // The numbered style, which follows IEEE's.
-import ../names { forward, series }
+import ../names { all_names, forward, named }
 import ../naming { Named }
 import ../rich { Rich, italic, joined, punctuated, wrapped }
 
 pub fn reference(work: Named) -> Rich {
-  byline = work.byline(series(work.source.authors.map(it => forward(it, :initials)), "and"))
+  listed = named(work.source.authors).map(it => forward(it, :initials))
+  byline = work.byline(all_names(work.source.authors, listed, "and"))
   sentences = joined(", ", [byline, publication(work)])
   joined(" ", [punctuated(sentences, "."), work.detail(:link)])
 }
