@@ -2,7 +2,9 @@
 import unicode
 import ./essay { Locator, Mention }
 import ./keys { key_end }
-import ./pages { begins_with_any_number, begins_with_plain_number, leading_pages, with_en_dashes }
+import ./pages {
+  begins_with_any_number, begins_with_plain_number, ends_in_number, leading_pages, with_en_dashes,
+}
 import ./source { tidy }
 
 const separators = ascii_set(" ,;:")
@@ -63,9 +65,8 @@ fn split_off_joining_words(typed: Str) -> (Locator, Text, Text) {
   (locator, rest) = read_locator(typed, is_before_key: true)
 
   // Words that end in a number, such as "ch. 2", name a place and don't lead on to a source.
-  if locator is :other(words) and words.bytes.last() is not some('0'..='9') {
-    return (:whole, "", words)
-  }
+  if ends_in_number(rest) { return (locator, rest, "") }
+  if locator is :other(words) and not ends_in_number(words) { return (:whole, "", words) }
 
   remark_end = if rest.starts_with(" (") and rest.bytes.find(')') is some(at) { at + 1 } else { 0 }
   (locator, rest[..remark_end], rest[remark_end..].trim_chars(separators))
@@ -92,5 +93,5 @@ pub fn read_locator(typed: Str, is_before_key: Bool = false) -> (Locator, Text) 
   if is_before_key and not begins_with_any_number(rest) { return (:other(words), "") }
 
   pages = leading_pages(rest, is_before_key)
-  (:pages(with_en_dashes(pages)), rest[pages.size..])
+  (:pages(with_en_dashes(pages)), rest[pages.size..].replace(" ,", ","))
 }

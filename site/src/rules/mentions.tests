@@ -23,6 +23,9 @@ test "the ways of listing pages leave no remark" {
     "12 and 15",
     "12 to 14",
     "12–",
+    "12–end",
+    "12—14",
+    "12(a), 13(b)",
     "327a–c",
     "S1–S4, S9",
     "12, 15n3",
@@ -50,6 +53,6 @@ test "a remark may begin with something that's like a page" {
 }
 
 test "words with no page before them are kept whole" {
-  words = each("ch. 2, emphasis added", "12-page summary", "3:16", "xii")
+  words = each("ch. 2, emphasis added", "12-page summary", "3:16", "2: 14-16", "12; 15", "xii")
   expect read_locator(words) == (:other(words), "")
 }

@@ -5,13 +5,21 @@ const gaps = ascii_set(" ,;-")
 const word_ends: [Str] = [" ", ",", ";", "-", "–", "—"]
 const plain_page_letters = ascii_set("0123456789-.f")
 const between_pages: [Str] = ["and", "&", "or", "to", "p.", "pp."]
+const after_pages: [Str] = [" n.", " nn.", " passim", " et seq"]
 const roman_tens: [Str] = ["", "x", "xx", "xxx", "xl", "l", "lx", "lxx", "lxxx", "xc"]
 const roman_units: [Str] = ["", "i", "ii", "iii", "iv", "v", "vi", "vii", "viii", "ix"]
 
 // With no "p." before it, only a plain number or range is a page, unlike "2nd" or "12-page".
 pub fn begins_with_plain_number(text: Str) -> Bool {
-  spaced = text.replace("--", " ").replace("—", " ").replace("–", "-")
-  word = spaced.cut_in(ascii_set(" ,;")).0.trim_suffix(":")
+  simplified = text.replace("--", " ").replace("—", ";").replace("–", "-")
+  (word, rest) = simplified.cut_in(ascii_set(" ,;:"))
+
+  // The first number of "2: 14" is a volume or a chapter.
+  if simplified.get(word.size) is some(':' | ';')
+      and has_digit((rest else "").trim_start().first_chars(1)) {
+    return false
+  }
+
   word.get(0) is some('0'..='9') and word.bytes.all(it => plain_page_letters.has(it))
 }
 
@@ -20,12 +28,19 @@ pub fn begins_with_any_number(text: Str) -> Bool {
   has_digit(text.cut(' ').0) or is_roman(text[..word_end(text, 0)])
 }
 
+// As "ch. 2", "n. 3" and "book iv" do. A "v" is likelier to mean versus.
+pub fn ends_in_number(words: Str) -> Bool {
+  last = words.cut_last(' ').1 else words
+  last.bytes.last() is some('0'..='9') or (is_page(last) and last != "v")
+}
+
 // Returns the pages that `text` begins with. Its first word is known to be one.
 pub fn leading_pages(text: Str, is_before_key: Bool) -> Str {
   pages = text[..numbers_end(text)].trim_suffix(":")
   words = text[pages.size..]
   (earlier, some(last)) = pages.cut_last_text(", ") else return pages
   if pages.ends_with(".") or not begins_with_word(words) { return pages }
+  if after_pages.any(it => words.starts_with(it)) { return pages }
 
   // After a comma, a number that runs on into words is part of them, as in "12, 1999 edition". But
   // joining words need no comma, as in "@ng, 12, 15 with @ito".
@@ -43,7 +58,7 @@ fn numbers_end(text: Str) -> Int {
     word = text[start..at]
 
     // A range may be left open, or end in only a letter, as in "327a-c".
-    if is_page(word) or (is_after_dash and (word.size <= 1 or has_digit(word))) {
+    if is_page(word) or (is_after_dash and (word.size <= 1 or word == "end" or has_digit(word))) {
       end = at
     } else if not between_pages.has(word) {
       break
@@ -68,14 +83,15 @@ fn word_end(text: Str, start: Int) -> Int {
 }
 
 fn gap_end(text: Str, start: Int) -> Int {
-  text.size - text[start..].trim_start_chars(gaps).trim_prefix("–").trim_start().size
+  text.size
+    - text[start..].trim_start_chars(gaps).trim_prefix("–").trim_prefix("—").trim_start().size
 }
 
 // Such as 12, 3.4, 12ff., 327a, 15n3, A4 or xii. "2nd" isn't one, and "n3" is a note.
 fn is_page(word: Str) -> Bool {
   if word is "f." | "ff." | "ff" or is_roman(word) { return true }
-  letters = word.split_in(ascii_set("0123456789."))
-  begins_as_number = has_digit(word.first_chars(2)) and not word.starts_with("n")
+  letters = word.split_in(ascii_set("0123456789.()"))
+  begins_as_number = has_digit(word.first_chars(2)) and word[0] is not 'n' | '('
   begins_as_number and letters.all(it => it is "" | "ff" or it.bytes is ['a'..='z' | 'A'..='Z'])
 }
 

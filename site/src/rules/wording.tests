@@ -10,6 +10,9 @@ test "only the pages decide between p. and pp., and only they get dashes" {
     == "(Ng, 2020, pp. 12–14, my self-made translation)"
   expect author_date("[@ng, 12, 15]") == "(Ng, 2020, pp. 12, 15)"
   expect author_date("[@ng, p. xii]") == "(Ng, 2020, p. xii)"
+  expect author_date("[@ng, 12 , my italics]") == "(Ng, 2020, p. 12, my italics)"
+  expect author_date("[@ng, 12, 15 n. 3]") == "(Ng, 2020, pp. 12, 15 n. 3)"
+  expect author_date("[@ng, 12, 15-17 passim]") == "(Ng, 2020, pp. 12, 15–17 passim)"
 }
 
 test "ibid. leaves out a repeated page, and keeps the remark" {
@@ -224,6 +227,8 @@ test "words don't join two keys across a semicolon, or if they only number a pla
     == "(Ng, 2020, p. 12; my italics, in Ito, 1999)"
   text = "[@ng, ch. 2{each(";", ",", " and", ", &")} @ito]"
   expect in_each_style(text)[..2] == ["(Ito, 1999; Ng, 2020, ch. 2)", "[1, ch. 2; 2]"]
+  place = each("p. 12 n. 3", "p. 12, fig. 3", "xii", "12a")
+  expect author_date("[@ng, {place} and @ito]") == "(Ito, 1999; Ng, 2020, {place})"
 }
 
 test "a possessive goes on the name" {
