@@ -23,7 +23,7 @@ pub fn author_date_citation(listed: Bibliography, citation: Citation) -> Rich {
     }
 
     separator = if repeats_name { ", " } else { mention.separator() }
-    words = joined(separator, [words, with_own_words(mention, label)])
+    words = punctuated(words, separator) + with_own_words(mention, label)
   }
 
   joined(" ", [subject(listed, citation), wrapped("(", words, ")")])
@@ -70,9 +70,12 @@ pub fn numbered_citation(listed: Bibliography, citation: Citation) -> Rich {
         and not leads_on {
       bare.push(found.number)
     } else {
-      words = joined("; ", [words, upright(numbers(bare.take()))])
+      if not bare.is_empty() {
+        words = punctuated(words, "; ") + upright(numbers(bare.take()))
+      }
+
       label = entry?.first.spans else unknown(mention)
-      words = joined(mention.separator(), [words, with_own_words(mention, label)])
+      words = punctuated(words, mention.separator()) + with_own_words(mention, label)
     }
   }
 

@@ -25,7 +25,7 @@ pub fn Notes.cite(
   var words = Rich()
   for mention in citation.mentions {
     written = @written(listed, mention, begins_sentence and words.is_empty())
-    words = joined(mention.separator(), [words, written])
+    words = punctuated(words, mention.separator()) + written
     @current.push(mention)
   }
 
