@@ -45,6 +45,7 @@ test "a remark may begin with something that's like a page" {
     ", and 3 others",
     " - mine",
     "--mine",
+    "--a slip",
     "—mine",
     ": mine",
     ",mine",

@@ -53,19 +53,18 @@ fn numbers_end(text: Str) -> Int {
   var end = word_end(text, 0), at = end
   while at < text.size {
     start = gap_end(text, at)
-    is_after_dash = text[at..start] is "-" | "--" | "–"
-    at = word_end(text, start)
-    word = text[start..at]
-
-    // A range may be left open, or end in only a letter, as in "327a-c".
-    if is_page(word) or (is_after_dash and (word.size <= 1 or word == "end" or has_digit(word))) {
-      end = at
-    } else if not between_pages.has(word) {
-      break
-    }
+    word = text[start..word_end(text, start)]
+    ends_range = text[at..start] is "-" | "--" | "–" and can_end_range(text[..at], word)
+    at = start + word.size
+    if is_page(word) or ends_range { end = at } else if not between_pages.has(word) { break }
   }
 
   end
+}
+
+// A range may be left open, or end in only a letter if it began with one, as in "327a-c".
+fn can_end_range(before: Str, word: Str) -> Bool {
+  word is "" | "end" or has_digit(word) or (word.size == 1 and not has_digit(before.last_bytes(1)))
 }
 
 // This is false if punctuation sets the words off, as a comma or a parenthesis does.
@@ -83,8 +82,8 @@ fn word_end(text: Str, start: Int) -> Int {
 }
 
 fn gap_end(text: Str, start: Int) -> Int {
-  text.size
-    - text[start..].trim_start_chars(gaps).trim_prefix("–").trim_prefix("—").trim_start().size
+  rest = text[start..].trim_start_chars(gaps).trim_prefix("–").trim_prefix("—").trim_start()
+  text.size - rest.size
 }
 
 // Such as 12, 3.4, 12ff., 327a, 15n3, A4 or xii. "2nd" isn't one, and "n3" is a note.
