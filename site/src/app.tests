@@ -41,6 +41,24 @@ test "the essay and its style outlast a reload, and reach another tab" {
     == ["A. Sayre, Rosalind Franklin and DNA. W. W. Norton, 1975."]
 }
 
+test "joining words, a remark and a possessive reach the page" {
+  set_time_limit(120s)
+  tab = open_tab("/")
+  tab.type(
+    "Essay text",
+    "@watson's [12, my italics] view [@watson, 12, my italics, quoted in @sayre, 4].",
+  )
+  expect tab.texts(css(".citation")) == [
+    "Watson’s (1968, p. 12, my italics)",
+    "(Watson, 1968, p. 12, my italics, quoted in Sayre, 1975, p. 4)",
+  ]
+  expect tab.count(css(".reference")) == 2
+  tab.click("Footnotes")
+  expect tab.texts(css(".paper p")) == ["Watson’s1 view.2"]
+  expect tab.texts(css(".notes li"))[1]
+    == "Ibid., my italics, quoted in Anne Sayre, Rosalind Franklin and DNA (W. W. Norton, 1975), 4."
+}
+
 test "an empty essay has no bibliography" {
   set_time_limit(120s)
   tab = open_tab("/")
