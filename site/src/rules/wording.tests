@@ -231,6 +231,25 @@ test "words don't join two keys across a semicolon, or if they only number a pla
   expect author_date("[@ng, {place} and @ito]") == "(Ito, 1999; Ng, 2020, {place})"
 }
 
+const scraps: [Str] = [
+  " @ito ", "é", "é", "12", "xii", "p.", " and ", "&", " ", ", ", ",", ";", ":", "-", "–", "—",
+  " (", ")", "\"",
+]
+
+test "no jumble of pages and marks loses a word" (chosen: Style, picks: List<u8>) {
+  // The words all differ, so that no mention that has one is an exact repeat.
+  typed =
+    List.filled_by(picks.size, at => scraps[Int(picks[at]) % scraps.size].replace("é", "é{at}é"))
+  text = "[@ng, {typed.join("")}]"
+  expect in_each_style(text)[Int(chosen)].count("é") == text.count("é")
+}
+
+test "author-date gives an exact repeat once, unless it has a remark" {
+  expect author_date("[@ito, ch. 2 @ito, ch. 2]") == "(Ito, 1999, ch. 2)"
+  expect author_date("[@ito, 2, sic; @ito, 2, sic]")
+    == "(Ito, 1999, p. 2, sic; Ito, 1999, p. 2, sic)"
+}
+
 test "a possessive goes on the name" {
   expect Style.all.map(it => body(it, "@ng's view"))
     == ["Ng’s (2020) view", "Ng’s [1] view", "Ng’s^1 view"]
