@@ -25,8 +25,9 @@ pub live is_blank = @text.is_blank() and @shelf.sources.is_empty()
 pub live essay = parse_essay(@text)
 pub live citations = @essay.citations()
 live places = @essay.places_by_key()
-live cited_keys = @essay.cited_keys()
-pub live listed = Bibliography(@chosen_style, @shelf, @cited_keys)
+live mentions = @essay.mentions()
+live cited_keys = @mentions.map(it => it.key)
+pub live listed = Bibliography(@chosen_style, @shelf, @mentions)
 pub live paper = typeset(@essay, @listed)
 pub live problems = find_problems(@cited_keys, @listed)
 

@@ -7,7 +7,7 @@ import ../rules/typeset { typeset }
 fn set_in(chosen: Style) -> Paper {
   typed = parse_essay("# Wet\nFog & mist [@ng, 4]. Dew [@ng, 4].")
   shelf = library_of([work("ng", :book, "Ng, Al", [(:title, "Tides"), (:year, "2020")])])
-  typeset(typed, Bibliography(chosen, shelf, typed.cited_keys()))
+  typeset(typed, Bibliography(chosen, shelf, typed.mentions()))
 }
 
 // The words of some XML, with signs for the tags that matter.

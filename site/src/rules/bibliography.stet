@@ -1,11 +1,12 @@
 // The bibliography decides which sources are listed, in what order, and how each one is cited.
 // Every citation in the essay takes its words from an entry here.
 import extra/text_order { sort_key }
-import ./label { Label }
+import ./essay { Mention }
+import ./label { Label, look_with_pages }
 import ./library { Library }
 import ./look_alikes { propose_namings }
 import ./naming { Named, without_article }
-import ./rich { Rich, upright }
+import ./rich { Rich, plain, upright }
 import ./source { Source }
 import ./style { Style }
 
@@ -14,6 +15,19 @@ import ./style { Style }
 pub data Entry { work: Named, number: Int, first: Label, later: Label }
 
 pub fn Entry.key(self) -> Str { @work.source.key }
+
+// How a mention cites it, with its pages and its remark.
+pub fn Entry.citation(self, chosen: Style, mention: Mention, is_first: Bool) -> Rich {
+  if is_first {
+    chosen.first_with_pages(@work, @first.spans, mention)
+  } else {
+    chosen.with_pages(@later.spans, mention)
+  }
+}
+
+fn Entry.look(self, chosen: Style, mention: Mention, is_first: Bool) -> Text {
+  look_with_pages(plain(@citation(chosen, mention, is_first)))
+}
 
 spec fn differ(a: Label, b: Label) -> Bool { a.text != b.text and a.look != b.look }
 
@@ -24,23 +38,37 @@ spec fn are_told_apart(a: Entry, b: Entry) -> Bool {
     and differ(a.later, b.later)
 }
 
+// No mention of one looks like any mention of the other, whether either is its first or a later
+// one.
+spec fn are_cited_apart(chosen: Style, a: Entry, b: Entry, cited: [Mention]) -> Bool {
+  every of_a in cited {
+    every of_b in cited {
+      if of_a.key == a.key() and of_b.key == b.key() {
+        every is_first: (Bool, Bool) {
+          a.look(chosen, of_a, is_first.0) != b.look(chosen, of_b, is_first.1)
+        }
+      }
+    }
+  }
+}
+
 pub type Bibliography { pub readonly style: Style, pub readonly entries: List<Entry> }
   // Two different sources never get the same citation, or even two that look alike.
   claim every j in 0..@entries.size {
     every i in 0..j { are_told_apart(@entries[i], @entries[j]) }
   }
 
-// `cited` has the key of each mention in the essay, in reading order.
-pub fn Bibliography.new(chosen: Style, shelf: Library, cited: [Text]) -> Bibliography {
+// `cited` has each mention in the essay, in reading order.
+pub fn Bibliography.new(chosen: Style, shelf: Library, cited: [Mention]) -> Bibliography {
   // Every cited source is listed, no other is, and none is listed twice.
   claim every wanted in shelf.sources {
-    if cited.has(wanted.key) {
+    if cited.any(it => it.key == wanted.key) {
       any entry in result.entries { entry.work.source == wanted }
     }
   }
 
   claim every entry in result.entries {
-    cited.has(entry.work.source.key) and shelf.sources.has(entry.work.source)
+    cited.any(it => it.key == entry.key()) and shelf.sources.has(entry.work.source)
   }
 
   claim every j in 0..result.entries.size {
@@ -49,41 +77,101 @@ pub fn Bibliography.new(chosen: Style, shelf: Library, cited: [Text]) -> Bibliog
 
   claim every at, entry in result.entries { entry.number == at + 1 }
 
-  var sources = shelf.sources.filter(it => cited.has(it.key))
+  // Two different sources still don't look alike once their pages and remarks are added.
+  claim every j in 0..result.entries.size {
+    every i in 0..j {
+      are_cited_apart(chosen, result.entries[i], result.entries[j], cited)
+    }
+  }
+
+  var sources = shelf.sources.filter(listed => cited.any(it => it.key == listed.key))
   sources.sort_by(it => position(chosen, it, cited))
-  with_citations(chosen, sources)
+  with_citations(chosen, sources, cited)
 }
 
-fn with_citations(chosen: Style, sources: [Source]) -> Bibliography {
+fn with_citations(chosen: Style, sources: [Source], cited: [Mention]) -> Bibliography {
   claim result.entries.size == sources.size
   claim every at, entry in result.entries {
     identical(entry.work.source, sources[at]) and entry.number == at + 1
   }
 
-  proposed = propose_namings(chosen, sources)
+  claim every j in 0..result.entries.size {
+    every i in 0..j {
+      are_cited_apart(chosen, result.entries[i], result.entries[j], cited)
+    }
+  }
+
+  mentions = sources.map(it => mentions_of(it.key, cited))
+  proposed = propose_namings(chosen, sources, mentions)
   var entries = List<Entry>(), taken = Set<Text>()
   for at, listed in sources {
     invariant every other in entries { taken.has(other.first.look) and taken.has(other.later.look) }
+    invariant every other in entries { are_looks_taken(chosen, other, cited, taken) }
 
     // Each new entry avoids all that is taken, so it differs from every one before it.
     invariant every j in 0..entries.size {
       every i in 0..j { are_told_apart(entries[i], entries[j]) }
     }
 
-    entry = first_free(chosen, Named { source: listed, naming: proposed[at] }, at + 1, taken)
-    taken.add(entry.first.look)
-    taken.add(entry.later.look)
+    invariant every j in 0..entries.size {
+      every i in 0..j { are_cited_apart(chosen, entries[i], entries[j], cited) }
+    }
+
+    work = Named { source: listed, naming: proposed[at] }
+    (entry, looks) = first_free(chosen, work, at + 1, mentions[at], taken)
+    prove every mention in cited { mention.key != entry.key() or mentions[at].has(mention) }
+    prove every mention in cited {
+      every is_first: Bool {
+        mention.key != entry.key() or looks.has(entry.look(chosen, mention, is_first))
+      }
+    }
+
+    prove every other in entries { are_cited_apart(chosen, other, entry, cited) }
+    for used in looks { taken.add(used) }
+    prove every used in looks { taken.has(used) }
+    prove are_looks_taken(chosen, entry, cited, taken)
     entries.push(entry)
   }
 
   Bibliography { style: chosen, entries }
 }
 
+spec fn are_looks_taken(chosen: Style, entry: Entry, cited: [Mention], taken: Set<Text>) -> Bool {
+  every mention in cited {
+    every is_first: Bool {
+      mention.key != entry.key() or taken.has(entry.look(chosen, mention, is_first))
+    }
+  }
+}
+
+// A source may always be read as cited whole, even if the essay only cites its pages.
+fn mentions_of(key: Str, cited: [Mention]) -> List<Mention> {
+  claim every mention in cited { mention.key != key or result.has(mention) }
+
+  var found: List<Mention> = [Mention { key }]
+  for mention in cited {
+    if mention.key == key { found.push_unique(mention) }
+  }
+
+  found
+}
+
 // A proposal is nearly always free. It may not be if, say, someone has typed "1953a" as a year, and
-// then the source gets the next year letter that is.
-fn first_free(chosen: Style, proposed: Named, number: Int, taken: Set<Text>) -> Entry {
-  claim not taken.has(result.first.look) and not taken.has(result.later.look)
-  claim identical(result.work.source, proposed.source) and result.number == number
+// then the source gets the next year letter that is. Returns the entry, and each look that it has.
+fn first_free(
+  chosen: Style,
+  proposed: Named,
+  number: Int,
+  mentions: [Mention],
+  taken: Set<Text>,
+) -> (Entry, List<Text>) {
+  claim every used in result.1 { not taken.has(used) }
+  claim result.1.has(result.0.first.look) and result.1.has(result.0.later.look)
+  claim every mention in mentions {
+    every is_first: Bool { result.1.has(result.0.look(chosen, mention, is_first)) }
+  }
+
+  claim identical(result.0.work.source, proposed.source) and result.0.number == number
 
   var work = proposed
   loop {
@@ -94,15 +182,24 @@ fn first_free(chosen: Style, proposed: Named, number: Int, taken: Set<Text>) -> 
       later: Label(chosen.later_citation(work, number)),
     }
 
-    if not taken.has(entry.first.look) and not taken.has(entry.later.look) { return entry }
+    var looks: List<Text> = [entry.first.look, entry.later.look]
+    for mention in mentions {
+      looks.push(entry.look(chosen, mention, is_first: true))
+      looks.push(entry.look(chosen, mention, is_first: false))
+    }
+
+    if not looks.any(it => taken.has(it)) { return (entry, looks) }
     work.naming.letter += 1
   }
 }
 
 // Numbers follow the essay. The other styles go by author, and the key settles a tie, so that
 // moving a sentence never swaps two year letters.
-fn position(chosen: Style, listed: Source, cited: [Text]) -> (Int, List<Text>, List<Text>) {
-  if chosen == :numbered { return (cited.find(listed.key) else cited.size, [], []) }
+fn position(chosen: Style, listed: Source, cited: [Mention]) -> (Int, List<Text>, List<Text>) {
+  if chosen == :numbered {
+    return (cited.find_where(it => it.key == listed.key) else cited.size, [], [])
+  }
+
   title = sort_key(without_article(listed.get(:title)))
   authors = listed.authors.flat_map(it => [sort_key(it.family), sort_key(it.given)])
   year = if chosen == :author_date { sort_key(listed.get(:year)) } else { "" }

@@ -1,8 +1,10 @@
 import ./fixtures { book, library_of, marked }
 
+fn mentions(keys: [Text]) -> List<Mention> { keys.map(it => Mention { key: it }) }
+
 // Cites all the sources, and returns how each is cited again, in the order that they were given.
 fn citations(chosen: Style, sources: [Source]) -> List<Text> {
-  listed = Bibliography(chosen, library_of(sources), sources.map(it => "{it.key}"))
+  listed = Bibliography(chosen, library_of(sources), sources.map(it => Mention { key: it.key }))
   sources.map(it => listed.entry(it.key)?.later.text else "unlisted")
 }
 
@@ -75,7 +77,8 @@ test "short notes gain initials, the whole title, the year, and at last a letter
 
 test "a source that isn't cited changes no citation" {
   shelf = library_of([book("a", "Ng", "2020"), book("b", "Ng", "2020")])
-  expect Bibliography(:author_date, shelf, ["b", "typo", "b"]).entries.map(it => it.first.text)
+  expect Bibliography(:author_date, shelf, mentions(["b", "typo", "b"])).entries
+      .map(it => it.first.text)
     == ["Ng, 2020"]
 }
 
@@ -87,7 +90,7 @@ test "each style has its own order" {
     book("anon", "", "2000", "A Guide"),
     book("accent", "Éluard", "2000"),
   ])
-  cited: List<Text> = ["pair", "late", "pair", "anon", "early", "accent"]
+  cited = mentions(["pair", "late", "pair", "anon", "early", "accent"])
   orders = Style.all.map(
     it => Bibliography(it, shelf, cited).entries.map(entry => "{entry.key()}").join(" ")
   )
@@ -99,7 +102,8 @@ test "whatever tells two citations apart can be found in their entries" {
   shelf = library_of([
     book("a", "Ng, Al", "2020"), book("b", "Ng, Amy", "2020"), book("c", "Ng, Amy", "2020", "Fog"),
   ])
-  entries = Bibliography(:author_date, shelf, ["a", "b", "c"]).fair_copy().map(it => marked(it))
+  entries =
+    Bibliography(:author_date, shelf, mentions(["a", "b", "c"])).fair_copy().map(it => marked(it))
   expect entries == [
     "Ng, Al. (2020). *Tides*. Faber.",
     "Ng, Amy. (2020a). *Fog*. Faber.",

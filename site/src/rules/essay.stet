@@ -56,10 +56,8 @@ pub fn Essay.citations(self) -> List<Citation> {
   @blocks.flat_map(block => block.inlines.flat_map(it => it.citations()))
 }
 
-// The key of every mention, in reading order.
-pub fn Essay.cited_keys(self) -> List<Text> {
-  @citations().flat_map(citation => citation.mentions.map(it => it.key))
-}
+// Every mention, in reading order.
+pub fn Essay.mentions(self) -> List<Mention> { @citations().flat_map(it => it.mentions) }
 
 // The places that cite each key, in reading order.
 pub fn Essay.places_by_key(self) -> Map<Text, List<Int>> {

@@ -1,7 +1,6 @@
 // Writes a citation that stands in the text, in the author-date or the numbered style.
 import ./bibliography { Bibliography }
-import ./essay { Citation, Inline, Locator, Mention }
-import ./naming { with_page_label }
+import ./essay { Citation, Inline, Mention }
 import ./ranges { collapsed, collapsed_in_order }
 import ./rich { Rich, Span, curled, joined, punctuated, upright, wrapped }
 
@@ -23,7 +22,7 @@ pub fn author_date_citation(listed: Bibliography, citation: Citation) -> Rich {
     }
 
     separator = if repeats_name { ", " } else { mention.separator() }
-    words = punctuated(words, separator) + with_own_words(mention, label)
+    words = punctuated(words, separator) + with_own_words(listed, mention, label)
   }
 
   joined(" ", [subject(listed, citation), wrapped("(", words, ")")])
@@ -75,7 +74,7 @@ pub fn numbered_citation(listed: Bibliography, citation: Citation) -> Rich {
       }
 
       label = entry?.first.spans else unknown(mention)
-      words = punctuated(words, mention.separator()) + with_own_words(mention, label)
+      words = punctuated(words, mention.separator()) + with_own_words(listed, mention, label)
     }
   }
 
@@ -104,15 +103,6 @@ pub fn unknown(mention: Mention) -> Rich {
   [Span { text: "@{mention.key}", flaw: :unknown(mention.key) }]
 }
 
-fn with_own_words(mention: Mention, label: Rich) -> Rich {
-  cited = joined(", ", [label, labeled(mention.locator)])
-  joined(" ", [upright(curled(mention.prefix)), punctuated(cited, curled(mention.remark))])
-}
-
-fn labeled(locator: Locator) -> Rich {
-  match locator {
-    :whole => []
-    :pages(pages) => upright(with_page_label(pages))
-    :other(words) => upright(curled(words))
-  }
+fn with_own_words(listed: Bibliography, mention: Mention, label: Rich) -> Rich {
+  joined(" ", [upright(curled(mention.prefix)), listed.style.with_pages(label, mention)])
 }

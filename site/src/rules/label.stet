@@ -22,3 +22,22 @@ pub fn look(text: Str) -> Text {
 
   noticed
 }
+
+// The same for a citation with its pages, where "Letters 1, 23" isn't taken for "Letters 12, 3".
+pub fn look_with_pages(text: Str) -> Text {
+  var noticed = "", last_noticed = Char(' '), previous = Char(' ')
+  for letter in fold(text.replace("&", "and")).chars {
+    if letter.is_digit() and last_noticed.is_digit() and not previous.is_digit() {
+      noticed.push(' ')
+    }
+
+    if unicode.is_word_char(letter) {
+      noticed.push_char(letter)
+      last_noticed = letter
+    }
+
+    previous = letter
+  }
+
+  noticed
+}

@@ -1,6 +1,7 @@
 // Works out what to add to the citations of sources that would look alike. These are proposals,
 // and bibliography.stet has the last word on whether a citation is free.
-import ./label { look }
+import ./essay { Mention }
+import ./label { look, look_with_pages }
 import ./names { initials }
 import ./naming { Named, Naming }
 import ./rich { plain }
@@ -18,12 +19,18 @@ fn additions(chosen: Style) -> List<Addition> {
   }
 }
 
-// `sources` are in the bibliography's order, which the year letters follow.
-pub fn propose_namings(chosen: Style, sources: [Source]) -> List<Naming> {
+// `sources` are in the bibliography's order, which the year letters follow, and `mentions` has
+// the mentions of each.
+pub fn propose_namings(
+  chosen: Style,
+  sources: [Source],
+  mentions: [List<Mention>],
+) -> List<Naming> {
   var works = sources.map(it => Named { source: it })
-  var groups = look_alikes(chosen, works, List.filled_by(works.size, at => at))
+  var groups = look_alikes(chosen, works, mentions, List.filled_by(works.size, at => at))
   for addition in additions(chosen) {
-    groups = groups.flat_map(group => add_if_it_helps(chosen, edit works, group, addition))
+    groups =
+      groups.flat_map(group => add_if_it_helps(chosen, edit works, mentions, group, addition))
   }
 
   for group in groups {
@@ -37,6 +44,7 @@ pub fn propose_namings(chosen: Style, sources: [Source]) -> List<Naming> {
 fn add_if_it_helps(
   chosen: Style,
   edit works: List<Named>,
+  mentions: [List<Mention>],
   group: [Int],
   addition: Addition,
 ) -> List<List<Int>> {
@@ -47,7 +55,7 @@ fn add_if_it_helps(
 
   before = group.map(at => works[at].naming)
   for at in group { add(edit works[at].naming, addition) }
-  remaining = look_alikes(chosen, works, group)
+  remaining = look_alikes(chosen, works, mentions, group)
   if remaining.first() == group {
     for position, at in group { works[at].naming = before[position] }
   }
@@ -70,8 +78,24 @@ fn has_only_initials(cited: Source) -> Bool {
   look(given) == look(initials(given))
 }
 
-// Groups those of the positions in `among` whose citations look like another's.
-fn look_alikes(chosen: Style, works: [Named], among: [Int]) -> List<List<Int>> {
-  by_look = among.group_by(at => look(plain(chosen.later_citation(works[at], at + 1))))
-  by_look.values().filter(group => group.size > 1)
+// Groups those of the positions in `among` whose citations look like another's, with or without
+// their pages.
+fn look_alikes(
+  chosen: Style,
+  works: [Named],
+  mentions: [List<Mention>],
+  among: [Int],
+) -> List<List<Int>> {
+  // A group goes by the first position in it.
+  var groups = Map<Int, List<Int>>(), group_by_look = Map<Text, Int>()
+  for at in among {
+    words = chosen.later_citation(works[at], at + 1)
+    looks = [look(plain(words))]
+      + mentions[at].map(it => look_with_pages(plain(chosen.with_pages(words, it))))
+    group = looks.filter_map(it => group_by_look.get(it)).first() else at
+    for seen in looks { _ = group_by_look.get_or_insert(seen, group) }
+    groups.get_or_insert(group, []).push(at)
+  }
+
+  groups.values().filter(group => group.size > 1)
 }

@@ -1,7 +1,7 @@
 // Counts an essay's notes, and writes the citations in them.
 import unicode
-import ./bibliography { Bibliography, Entry }
-import ./essay { Citation, Locator, Mention }
+import ./bibliography { Bibliography }
+import ./essay { Citation, Mention }
 import ./ibid { form_of }
 import ./in_text { unknown }
 import ./pages { begins_with_word }
@@ -36,34 +36,19 @@ fn Notes.written(self, listed: Bibliography, mention: Mention, begins_sentence: 
   prefix = if begins_sentence { capitalized(mention.prefix) } else { mention.prefix }
   same_again = if begins_sentence and prefix.is_empty() { "Ibid." } else { "ibid." }
   words = match listed.entry(mention.key) {
-    none => with_locator(unknown(mention), mention.locator)
+    none => listed.style.with_pages(unknown(mention), mention)
     some(entry) => match form_of(mention, @earlier, @current) {
-      :full => in_full(entry, mention.locator)
-      :short => with_locator(entry.later.spans, mention.locator)
-      // A remark that ran straight on from its page needs a comma once that's left out.
-      :ibid(:whole) if begins_with_word(mention.remark) => upright("{same_again},")
-      :ibid(locator) => with_locator(upright(same_again), locator)
+      :full => entry.citation(listed.style, mention, is_first: true)
+      :short => entry.citation(listed.style, mention, is_first: false)
+      :ibid(locator) => {
+        // A remark that ran straight on from its page needs a comma once that's left out.
+        comma = if locator == :whole and begins_with_word(mention.remark) { "," } else { "" }
+        listed.style.with_pages(upright("{same_again}{comma}"), Mention { ..mention, locator })
+      }
     }
   }
 
-  joined(" ", [upright(curled(prefix)), punctuated(words, curled(mention.remark))])
-}
-
-// If no page is cited, a first note gives all the pages of an article or a chapter.
-fn in_full(entry: Entry, locator: Locator) -> Rich {
-  before_pages = if entry.work.source.kind == :article { ": " } else { ", " }
-  match locator {
-    :whole => joined(before_pages, [entry.first.spans, entry.work.detail(:pages)])
-    :pages(pages) => joined(before_pages, [entry.first.spans, upright(pages)])
-    :other(_) => with_locator(entry.first.spans, locator)
-  }
-}
-
-fn with_locator(words: Rich, locator: Locator) -> Rich {
-  match locator {
-    :whole => words
-    :pages(place) | :other(place) => joined(", ", [words, upright(curled(place))])
-  }
+  joined(" ", [upright(curled(prefix)), words])
 }
 
 fn capitalized(text: Str) -> Text {

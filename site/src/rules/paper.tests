@@ -1,9 +1,9 @@
 // The proofs cover the decisions. This follows the brief's rules all the way from the typed text to
 // the printed words, with sources that are drawn from so few details that most of them clash.
-import ./fixtures { library_of, work }
+import ./fixtures { book, library_of, work }
 import ./parse { parse_essay }
 import ./rich { plain }
-import ./source { Kind }
+import ./source { Kind, Source }
 import ./style { Style }
 import ./typeset { typeset }
 
@@ -38,7 +38,7 @@ fn paper_of(chosen: Style, sources: [Clashing], groups: [List<Pick>], between: P
   })
 
   typed = parse_essay(lines.join("\n"))
-  typeset(typed, Bibliography(chosen, shelf, typed.cited_keys()))
+  typeset(typed, Bibliography(chosen, shelf, typed.mentions()))
 }
 
 fn printed(piece: Piece) -> Text {
@@ -98,4 +98,65 @@ test "authors who are named in a sentence are told apart too" (sources: [Clashin
   listed = paper_of(:author_date, sources, [[0, 1, 2, 3, 4, 5]]).bibliography
   narrative = typeset(parse_essay("@s0\n@s1\n@s2\n@s3\n@s4\n@s5"), listed)
   expect Set.of(narrative.paragraphs.map(it => printed(it.pieces[0]))).size == 6
+}
+
+// Cites @a and @b once, and returns how each of the `later` citations is then printed.
+fn cited_again(chosen: Style, sources: [Source], later: [Str]) -> List<Text> {
+  typed = parse_essay("[@a; @b]\n{later.join("\n")}")
+  finished = typeset(typed, Bibliography(chosen, library_of(sources), typed.mentions()))
+  finished.paragraphs[1..].map(it => printed(it.pieces[0]))
+}
+
+fn by_ng(title: Str, other_title: Str) -> List<Source> {
+  [book("a", "Ng, Al", "2020", title), book("b", "Ng, Al", "2021", other_title)]
+}
+
+test "a page, a place or a remark doesn't turn one title into another" {
+  ending = each("1914", "1914–18", "Part 2", "1914 and After")
+  title = "War{each(", ", " ")}{ending}"
+  expect cited_again(:footnote, by_ng("War", title), ["[@a, {ending}]", "[@b]"])
+    == ["Ng, War (2020), {ending}.", "Ng, {title} (2021)."]
+  expect cited_again(:footnote, by_ng("War", title), ["[@a, {ending}]", "[@b, 5]"])
+    == ["Ng, War (2020), {ending}.", "Ng, {title} (2021), 5."]
+}
+
+test "sources that a page makes alike are told apart in the usual order" {
+  war = book("a", "Ng, Al", "2020", "War")
+  later: [Str] = ["[@a, 1914]", "[@b]"]
+  expect cited_again(:footnote, [war, book("b", "Ng, Bo", "2020", "War, 1914")], later)
+    == ["A. Ng, War, 1914.", "B. Ng, War, 1914."]
+  expect cited_again(:footnote, [war, book("b", "Ng, Al", "2020", "War, 1914")], later)
+    == ["Ng, War (2020), 1914.", "Ng, War, 1914 (2020)."]
+}
+
+test "a place doesn't turn one year into another" {
+  sources = [book("a", "Ng", "2020"), book("b", "Ng", "2020, May 4")]
+  expect cited_again(:author_date, sources, ["[@a, May 4]", "[@b]"])
+    == ["(Ng, 2020a, May 4)", "(Ng, 2020, May 4b)"]
+}
+
+test "a page doesn't turn a short note into another source's first" {
+  sources = [
+    work("a", :web_page, "NASA", [(:title, "Moon"), (:year, "2001")]),
+    work("b", :web_page, "NASA", [(:title, "Moon, 12"), (:year, "1969")]),
+  ]
+  listed =
+    Bibliography(:footnote, library_of(sources), parse_essay("[@a, 12, 1969; @b]").mentions())
+  expect listed.entries.map(it => it.first.text)
+    == ["NASA, “Moon,” 2001", "NASA, “Moon, 12,” 1969a"]
+}
+
+test "nothing is added for pages that leave two sources apart" {
+  expect cited_again(:footnote, by_ng("War", "War, 1914"), ["[@a, 191]", "[@b]"])
+    == ["Ng, War, 191.", "Ng, War, 1914."]
+  expect cited_again(:footnote, by_ng("Letters 1", "Letters 12"), ["[@a, 23]", "[@b, 3]"])
+    == ["Ng, Letters 1, 23.", "Ng, Letters 12, 3."]
+}
+
+// A number can't take a letter, so the search for a free citation would never end.
+test "section 2 of source 1 isn't taken for source 12" {
+  sources = List.filled_by(12, at => book("s{at}", "Ng", "2020"))
+  typed = parse_essay("[{sources.map(it => "@{it.key}").join("; ")}]\n[@s0, §2; @s11]")
+  finished = typeset(typed, Bibliography(:numbered, library_of(sources), typed.mentions()))
+  expect printed(finished.paragraphs[1].pieces[0]) == "[1, §2; 12]"
 }

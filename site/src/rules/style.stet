@@ -1,6 +1,7 @@
 // The three citation styles, and what each one writes for a single source.
-import ./naming { Named }
-import ./rich { Rich, upright }
+import ./essay { Locator, Mention }
+import ./naming { Named, with_page_label }
+import ./rich { Rich, curled, joined, punctuated, upright }
 import ./styles/author_date
 import ./styles/footnote
 import ./styles/numbered
@@ -21,6 +22,31 @@ pub fn Style.later_citation(self, work: Named, number: Int) -> Rich {
     :author_date => author_date.label(work)
     :numbered => upright("{number}")
     :footnote => footnote.short_note(work)
+  }
+}
+
+// Follows the `words` that name a source with a mention's pages and remark.
+pub fn Style.with_pages(self, words: Rich, mention: Mention) -> Rich {
+  located = if self == :footnote {
+    footnote.with_locator(words, mention.locator)
+  } else {
+    joined(", ", [words, labeled(mention.locator)])
+  }
+
+  punctuated(located, curled(mention.remark))
+}
+
+// The same, for the `words` that first cite it.
+pub fn Style.first_with_pages(self, work: Named, words: Rich, mention: Mention) -> Rich {
+  if self != :footnote { return @with_pages(words, mention) }
+  punctuated(footnote.full_note_with_locator(work, words, mention.locator), curled(mention.remark))
+}
+
+fn labeled(locator: Locator) -> Rich {
+  match locator {
+    :whole => []
+    :pages(pages) => upright(with_page_label(pages))
+    :other(words) => upright(curled(words))
   }
 }
 

@@ -15,7 +15,7 @@ fn set_in(chosen: Style, text: Str) -> Paper {
     ]),
   ])
   typed = parse_essay(text)
-  typeset(typed, Bibliography(chosen, shelf, typed.cited_keys()))
+  typeset(typed, Bibliography(chosen, shelf, typed.mentions()))
 }
 
 fn flat(pieces: [Piece]) -> Text {

@@ -1,7 +1,8 @@
 // The footnote style, which follows Chicago's notes and bibliography.
+import ../essay { Locator }
 import ../names { all_names, forward, inverted, is_cut_short, named, series }
 import ../naming { Named }
-import ../rich { Rich, italic, joined, punctuated, wrapped }
+import ../rich { Rich, curled, italic, joined, punctuated, upright, wrapped }
 
 const most_authors_in_a_note = 3
 
@@ -27,6 +28,23 @@ pub fn short_note(work: Named) -> Rich {
     short + wrapped(" (", work.date(), ")")
   } else {
     short
+  }
+}
+
+// If no page is cited, a first note gives all the pages of an article or a chapter.
+pub fn full_note_with_locator(work: Named, words: Rich, locator: Locator) -> Rich {
+  before_pages = if work.source.kind == :article { ": " } else { ", " }
+  match locator {
+    :whole => joined(before_pages, [words, work.detail(:pages)])
+    :pages(pages) => joined(before_pages, [words, upright(pages)])
+    :other(_) => with_locator(words, locator)
+  }
+}
+
+pub fn with_locator(words: Rich, locator: Locator) -> Rich {
+  match locator {
+    :whole => words
+    :pages(place) | :other(place) => joined(", ", [words, upright(curled(place))])
   }
 }
 
