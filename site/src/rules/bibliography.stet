@@ -57,6 +57,8 @@ pub type Bibliography { pub readonly style: Style, pub readonly entries: List<En
   claim every j in 0..@entries.size {
     every i in 0..j { are_told_apart(@entries[i], @entries[j]) }
   }
+  // None is named so that it reads as "the same source again".
+  claim every entry in @entries { entry.first.look != "ibid" and entry.later.look != "ibid" }
 
 // `cited` has each mention in the essay, in reading order.
 pub fn Bibliography.new(chosen: Style, shelf: Library, cited: [Mention]) -> Bibliography {
@@ -104,7 +106,10 @@ fn with_citations(chosen: Style, sources: [Source], cited: [Mention]) -> Bibliog
   mentions = sources.map(it => mentions_of(it.key, cited))
   proposed = propose_namings(chosen, sources, mentions)
   var entries = List<Entry>(), taken = Set<Text>()
+  taken.add("ibid")
   for at, listed in sources {
+    invariant taken.has("ibid")
+    invariant every other in entries { other.first.look != "ibid" and other.later.look != "ibid" }
     invariant every other in entries { taken.has(other.first.look) and taken.has(other.later.look) }
     invariant every other in entries { are_looks_taken(chosen, other, cited, taken) }
 

@@ -160,3 +160,9 @@ test "section 2 of source 1 isn't taken for source 12" {
   finished = typeset(typed, Bibliography(:numbered, library_of(sources), typed.mentions()))
   expect printed(finished.paragraphs[1].pieces[0]) == "[1, §2; 12]"
 }
+
+test "a book that's called Ibid isn't taken for the source before it" {
+  sources = [book("a", "Ng", "2020"), book("b", "", "2004", "Ibid: A Life")]
+  expect cited_again(:footnote, sources, ["[@a]", "[@a]", "[@b]"])
+    == ["Ng, Tides.", "Ibid.", "Ibid (2004a)."]
+}
