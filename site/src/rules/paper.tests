@@ -166,3 +166,37 @@ test "a book that's called Ibid isn't taken for the source before it" {
   expect cited_again(:footnote, sources, ["[@a]", "[@a]", "[@b]"])
     == ["Ng, Tides.", "Ibid.", "Ibid (2004a)."]
 }
+
+// Each of these is another with a page, a place or a remark after it.
+const endings: [Str] = ["", ", 12", ", 12, 14", ", ch. 2", ", 12, my italics", ", 2020"]
+
+type Extended { kind: Kind, has_given_name: Bool, title_ending: Pick, year_ending: Pick }
+
+test "two different sources are never printed alike with their pages" (
+  chosen: Style,
+  sources: [Extended; 4],
+  cited_at: [[Pick; 3]; 4],
+) {
+  shelf = library_of(List.filled_by(sources.size, at => {
+    drawn = sources[at]
+    work("s{at}", drawn.kind, if drawn.has_given_name { "Ng, Al" } else { "Ng" }, [
+      (:title, "Tides{endings[drawn.title_ending]}"),
+      (:year, "2020{endings[drawn.year_ending]}"),
+    ])
+  }))
+
+  for form in ["[KEY, PLACE]", "[see KEY, PLACE]", "KEY [PLACE]", "^[So [KEY, PLACE].]"] {
+    lines = List.filled_by(12, at => {
+      place = endings[cited_at[at % 4][at / 4]].trim_prefix(", ")
+      form.replace("KEY", "@s{at % 4}").replace("PLACE", place).replace(" []", "")
+    })
+
+    typed = parse_essay(lines.join("\n"))
+    var cited_by = Map<List<u8>, Int>()
+    for at, paragraph in typeset(typed, Bibliography(chosen, shelf, typed.mentions())).paragraphs {
+      citation = printed(paragraph.pieces[paragraph.pieces.size - 1])
+      unpunctuated = citation.bytes.filter(it => it is 'a'..='z' | 'A'..='Z' | '0'..='9')
+      expect cited_by.get_or_insert(unpunctuated, at % 4) == at % 4
+    }
+  }
+}

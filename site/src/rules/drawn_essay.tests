@@ -1,0 +1,115 @@
+// Essays for generated tests. They cite the keys s0 to s5, in each way that a writer can.
+
+pub type Pick = Int where 0 <= it < 6
+
+// `number` is what a reader would look up. Each is too high to be a source's number.
+pub table Place | typed: Str         | number: Str {
+  whole         | ""                 | ""
+  page          | ", 12"             | "12"
+  labeled       | ", p. 12"          | "12"
+  other_page    | ", 14"             | "14"
+  range         | ", 12-14"          | "12–14"
+  remarked      | ", 12, my italics" | "12"
+  chapter       | ", ch. 20"         | "20"
+}
+
+pub table Opening | typed: Str {
+  bare            | ""
+  see             | "see "
+  example         | "see, e.g., "
+}
+
+pub table Between | typed: Str {
+  semicolon       | "; "
+  comma           | ", "
+  lone_and        | " and "
+  contrast        | "; but see "
+  joining         | ", as cited in "
+}
+
+// The writer's own words, some of which mean something to XML or HTML.
+pub table Prose | typed: Str {
+  nothing       | ""
+  word          | " so "
+  full_stop     | ". "
+  quotation     | ` "damp" `
+  emphasis      | " *wet* **cold** ***gray*** "
+  signs         | " R&D &lt; <b> é🌊 "
+}
+
+pub table LineKind | sign: Str {
+  paragraph        | ""
+  title            | "# "
+  heading          | "## "
+  subheading       | "### "
+  quotation        | "> "
+}
+
+pub data DrawnMention { between: Between = :semicolon, source: Pick, place: Place }
+
+pub type DrawnMentions = List<DrawnMention> where 1 <= it.size <= 6
+
+pub type DrawnCitation =
+  | single(Opening, DrawnMention)
+  | group(Opening, DrawnMentions)
+  | narrative(DrawnMention, is_possessive: Bool)
+
+pub type DrawnAside = List<(DrawnCitation, Prose)> where it.size <= 3
+pub type DrawnPart = citation(DrawnCitation) | aside(DrawnAside)
+pub data DrawnLine { kind: LineKind, parts: List<(DrawnPart, Prose)> } where parts.size <= 8
+pub data DrawnEssay { lines: List<DrawnLine> } where lines.size <= 5
+
+pub fn DrawnCitation.mentions(self) -> List<DrawnMention> {
+  match self {
+    :single(_, mention) | :narrative(mention, _) => [mention]
+    :group(_, mentions) => mentions
+  }
+}
+
+pub fn DrawnCitation.text(self) -> Text {
+  match self {
+    :single(opening, _) | :group(opening, _) => {
+      var inside: Text = opening.typed
+      for at, mention in @mentions() {
+        if at > 0 { inside.add(mention.between.typed) }
+        inside.add("@s{mention.source}{mention.place.typed}")
+      }
+
+      "[{inside}]"
+    }
+    :narrative(mention, is_possessive) => {
+      place = mention.place.typed.strip_prefix(", ").map(it => " [{it}]") else ""
+      " @s{mention.source}{if is_possessive { "'s" } else { "" }}{place}"
+    }
+  }
+}
+
+pub fn DrawnPart.citations(self) -> List<DrawnCitation> {
+  match self {
+    :citation(citation) => [citation]
+    :aside(inside) => inside.map(it => it.0)
+  }
+}
+
+fn DrawnPart.text(self) -> Text {
+  match self {
+    :citation(citation) => citation.text()
+    :aside(inside) => "^[Also {inside.map(it => "{it.0.text()}{it.1.typed}").join("")}]"
+  }
+}
+
+// In the footnote style, each of these is a note.
+pub fn DrawnEssay.parts(self) -> List<DrawnPart> {
+  @lines.flat_map(line => line.parts.map(it => it.0))
+}
+
+pub fn DrawnEssay.citations(self) -> List<DrawnCitation> { @parts().flat_map(it => it.citations()) }
+
+pub fn DrawnEssay.text(self) -> Text {
+  @lines
+    .map(line => {
+      parts = line.parts.map(it => "{it.0.text()}{it.1.typed}")
+      "{line.kind.sign}Thus {parts.join("")}"
+    })
+    .join("\n")
+}
