@@ -59,6 +59,22 @@ test "joining words, a remark and a possessive reach the page" {
     == "Ibid., my italics, quoted in Anne Sayre, Rosalind Franklin and DNA (W. W. Norton, 1975), 4."
 }
 
+test "typing a page that makes two sources look alike tells them apart" {
+  set_time_limit(120s)
+  tab = open_tab("/")
+  tab.click("Import")
+  tab.paste(
+    "BibTeX",
+    `@book{a, author=Ng, title=War, year=2020} @book{b, author=Ng, title={War, 1914}, year=2021}`,
+  )
+  tab.click("Add 2 sources")
+  tab.click("Footnotes")
+  tab.type("Essay text", "[@a; @b] [@a, 191] [@b]")
+  expect tab.texts(css(".notes li"))[1..] == ["Ng, War, 191.", "Ng, War, 1914."]
+  tab.type("Essay text", "[@a; @b] [@a, 1914] [@b]")
+  expect tab.texts(css(".notes li"))[1..] == ["Ng, War (2020), 1914.", "Ng, War, 1914 (2021)."]
+}
+
 test "an empty essay has no bibliography" {
   set_time_limit(120s)
   tab = open_tab("/")

@@ -1,10 +1,13 @@
 // The Word file and the copy are what gets handed in, so they have to say what the preview does.
+import json
+import test_tabs { BrowserTab, css, open_tab }
 import ../rules/bibliography { Bibliography }
-import ../rules/drawn_essay { DrawnEssay }
+import ../rules/drawn_essay { DrawnEssay, seeded_essay }
 import ../rules/fixtures { library_of, work }
 import ../rules/library { Library }
 import ../rules/paper { Paper, Piece }
 import ../rules/parse { parse_essay }
+import ../rules/project { Project }
 import ../rules/source { Detail, Kind }
 import ../rules/style { Style }
 import ../rules/typeset { typeset }
@@ -123,5 +126,79 @@ test "a copy has them too, as HTML and as plain text" (
   ] {
     expect read_html(copied.html) == lines
     expect copied.text == as_plain_text(lines)
+  }
+}
+
+// A browser shows any run of spaces as one.
+fn as_shown(text: Str) -> Text { text.words().list().join(" ") }
+
+fn letters_of(text: Str) -> Text { text.bytes.filter(it => not " ,.:()".has(it)).utf8_lossy() }
+
+const prompts: [Str] = [
+  "vol. volume?", "In book title?", "in book title?", "volume?", "book title?", "author?",
+  "journal?", "publisher?", "pages?", "link?",
+]
+
+// A prompt is left out of what's handed in, and takes its punctuation with it.
+fn expect_same_entry(shown: Str, handed_in: Str) {
+  var bare: Text = shown
+  for prompt in prompts { bare = bare.replace(prompt, "") }
+  if bare == shown {
+    expect handed_in == shown
+  } else {
+    expect letters_of(handed_in) == letters_of(bare)
+  }
+}
+
+fn expect_preview_is_handed_in(tab: BrowserTab, chosen: Style) {
+  tab.click("Download for Word")
+  file = read_word_file(tab.downloads().last()?.body else [])
+  paragraphs = tab.texts(css(".block > :first-child"))
+  (body, references) = (file.lines[..paragraphs.size], file.lines[paragraphs.size..])
+  expect body.map(it => as_shown(it.text())) == paragraphs
+  expect file.notes.map(it => as_shown(it.text())) == tab.texts(css(".notes li"))
+
+  entries = tab.texts(css(".reference"))
+  numbers = tab.texts(css(".entry-number"))
+  expect references.first_items(1).map(it => it.text()) == tab.texts(css(".paper > h3"))
+  expect references.count(it => it.kind == :paragraph) == entries.size
+  for at, entry in entries {
+    number = if chosen == :numbered { "{numbers[at]} " } else { "" }
+    expect_same_entry("{number}{entry}", as_shown(references[at + 1].text()))
+  }
+
+  tab.click("More")
+  tab.click("Copy the essay")
+  notes = List.filled_by(file.notes.size, at => line_of("{at + 1}.{file.notes[at].text()}", []))
+  expect tab.copied() == as_plain_text(body + headed("Notes", notes) + references)
+  tab.click("More")
+  tab.click("Copy the bibliography")
+  expect tab.copied() == as_plain_text(references)
+}
+
+// The clipboard needs Chromium, where an essay takes some seconds, so this draws only a few.
+test "the page downloads and copies what its preview shows, after each change of style"
+    with test_tabs {
+  set_time_limit(120s)
+  seed = each(0..8)
+  drawn = seeded_essay(seed)
+  sources = List.filled_by(5, at => DrawnSource {
+    kind: Kind.all[at % 4],
+    byline: Byline.all[(seed + at / 2) % 4],
+    left_out: Detail.all.get((seed * 5 + at) % 17),
+  })
+
+  tab = open_tab("/")
+  tab.store(:unsent, "project", json.encode(Project {
+    essay: drawn.text(),
+    library: shelf_of(sources),
+  }))
+
+  for chosen in Style.all {
+    tab.click(chosen.label)
+    finished = paper_of(chosen, sources, drawn)
+    expect tab.texts(css(".block > :first-child"))
+      == body_of(finished).map(it => as_shown(it.text()))
+    expect_preview_is_handed_in(tab, chosen)
   }
 }

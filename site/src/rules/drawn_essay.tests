@@ -1,4 +1,5 @@
 // Essays for generated tests. They cite the keys s0 to s5, in each way that a writer can.
+import random
 
 pub type Pick = Int where 0 <= it < 6
 
@@ -113,3 +114,32 @@ pub fn DrawnEssay.text(self) -> Text {
     })
     .join("\n")
 }
+
+// For a test that's too slow to take a few hundred generated essays.
+pub fn seeded_essay(seed: Int) -> DrawnEssay {
+  var dice = random.new(seed)
+  DrawnEssay {
+    lines: LineKind.all.map(kind => DrawnLine {
+      kind,
+      parts: List.filled_by(3, _ => (draw_part(edit dice), pick(edit dice, Prose.all))),
+    }),
+  }
+}
+
+fn draw_part(edit dice: random.Rng) -> DrawnPart {
+  if dice.below(4) > 0 { return :citation(draw_citation(edit dice)) }
+  :aside(List.filled_by(dice.below(3), _ => (draw_citation(edit dice), pick(edit dice, Prose.all))))
+}
+
+fn draw_citation(edit dice: random.Rng) -> DrawnCitation {
+  mentions = List.filled_by(pick(edit dice, [1, 1, 2, 4]), _ => DrawnMention {
+    between: pick(edit dice, Between.all),
+    source: pick(edit dice, [0, 0, 0, 1, 2, 3, 4, 5]),
+    place: pick(edit dice, Place.all),
+  })
+
+  if dice.below(4) > 0 { return :group(pick(edit dice, Opening.all), mentions) }
+  :narrative(mentions[0], dice.below(2) == 0)
+}
+
+fn pick<T: Copy>(edit dice: random.Rng, choices: [T]) -> T { choices[dice.below(choices.size)] }
