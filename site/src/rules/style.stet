@@ -1,7 +1,7 @@
 // The three citation styles, and what each one writes for a single source.
 import ./essay { Locator, Mention }
 import ./naming { Named, with_page_label }
-import ./rich { Rich, curled, joined, punctuated, upright }
+import ./rich { Rich, curled, joined, punctuated, shows, upright }
 import ./styles/author_date
 import ./styles/footnote
 import ./styles/numbered
@@ -27,6 +27,8 @@ pub fn Style.later_citation(self, work: Named, number: Int) -> Rich {
 
 // Follows the `words` that name a source with a mention's pages and remark.
 pub fn Style.with_pages(self, words: Rich, mention: Mention) -> Rich {
+  claim shows(result, words)
+
   located = if self == :footnote {
     footnote.with_locator(words, mention.locator)
   } else {
@@ -38,6 +40,8 @@ pub fn Style.with_pages(self, words: Rich, mention: Mention) -> Rich {
 
 // The same, for the `words` that first cite it.
 pub fn Style.first_with_pages(self, work: Named, words: Rich, mention: Mention) -> Rich {
+  claim shows(result, words)
+
   if self != :footnote { return @with_pages(words, mention) }
   punctuated(footnote.full_note_with_locator(work, words, mention.locator), curled(mention.remark))
 }
