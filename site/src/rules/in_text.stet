@@ -1,13 +1,66 @@
 // Writes a citation that stands in the text, in the author-date or the numbered style.
-import ./bibliography { Bibliography }
+import ./bibliography { Bibliography, Entry }
 import ./essay { Citation, Inline, Mention }
-import ./ranges { collapsed, collapsed_in_order }
-import ./rich { Rich, Span, curled, joined, punctuated, upright, wrapped }
+import ./ranges { collapsed, collapsed_in_order, takes_in }
+import ./rich { Rich, Span, curled, followed, joined, shows, upright, wrapped }
+
+// `words` have the mention's entry and its pages, or else the key that has no entry.
+spec fn prints_label(listed: Bibliography, words: [Span], mention: Mention) -> Bool {
+  shows(
+    words,
+    listed.style.with_pages(listed.entry(mention.key)?.first.spans else unknown(mention), mention),
+  )
+}
+
+// A year may stand by itself, if its authors are named too.
+pub spec fn prints_by_date(listed: Bibliography, words: [Span], mention: Mention) -> Bool {
+  prints_label(listed, words, mention)
+    or (listed.entry(mention.key) is some(entry)
+      and shows(words, listed.style.with_pages(entry.work.date(), mention))
+      and names_authors(listed, words, entry))
+}
+
+spec fn names_authors(listed: Bibliography, words: [Span], entry: Entry) -> Bool {
+  any named in listed.entries {
+    named.work.source.authors == entry.work.source.authors
+      and (shows(words, named.first.spans) or shows(words, named.work.subject()))
+  }
+}
+
+// A number that has no pages may be inside a range.
+pub spec fn prints_by_number(listed: Bibliography, words: [Span], mention: Mention) -> Bool {
+  prints_label(listed, words, mention)
+    or (listed.entry(mention.key) is some(entry)
+      and mention.locator == :whole
+      and has_in_ranges(words, entry.number))
+}
+
+spec fn has_in_ranges(words: [Span], number: Int) -> Bool {
+  any ranges: Rich {
+    shows(words, ranges) and ranges is [span] and takes_in(span.text, number)
+  }
+}
 
 pub fn author_date_citation(listed: Bibliography, citation: Citation) -> Rich {
+  claim every mention in citation.mentions { prints_by_date(listed, result, mention) }
+
   mentions = in_listed_order(listed, citation)
   var words = Rich()
   for at, mention in mentions {
+    invariant every done in mentions[..at] {
+      if citation.is_narrative and listed.entry(done.key) is some(entry) {
+        shows(words, listed.style.with_pages(entry.work.date(), done))
+      } else {
+        prints_by_date(listed, words, done)
+      }
+    }
+
+    invariant every done in mentions[..at] {
+      if not citation.is_narrative and listed.entry(done.key) is some(entry) {
+        names_authors(listed, words, entry)
+      }
+    }
+
     // As in "(Ng, 2019, 2020)", where the name would only be said again. Joining words on either
     // side of that would seem to be about both works.
     leads_on = mentions.get(at + 1)?.is_joined else false
@@ -22,7 +75,7 @@ pub fn author_date_citation(listed: Bibliography, citation: Citation) -> Rich {
     }
 
     separator = if repeats_name { ", " } else { mention.separator() }
-    words = punctuated(words, separator) + with_own_words(listed, mention, label)
+    words = followed(words, separator, with_own_words(listed, mention, label))
   }
 
   joined(" ", [subject(listed, citation), wrapped("(", words, ")")])
@@ -30,6 +83,9 @@ pub fn author_date_citation(listed: Bibliography, citation: Citation) -> Rich {
 
 // Words such as "but see" only make sense in the order that they were written, and so do remarks.
 fn in_listed_order(listed: Bibliography, citation: Citation) -> List<Mention> {
+  claim every mention in citation.mentions { result.has(mention) }
+  claim every mention in result { citation.mentions.has(mention) }
+
   mentions = citation.mentions
   if citation.has_joining_words() { return mentions }
 
@@ -56,11 +112,30 @@ fn shares_name(listed: Bibliography, before: Mention, mention: Mention) -> Bool 
 // A number that has a page or words of its own is kept out of the ranges. The words before the
 // first, such as "see", introduce them all.
 pub fn numbered_citation(listed: Bibliography, citation: Citation) -> Rich {
-  numbers = if citation.has_joining_words() { collapsed_in_order } else { collapsed }
+  claim every mention in citation.mentions { prints_by_number(listed, result, mention) }
+
+  // Its ranges take in no source that it doesn't cite.
+  claim before as_ranges(_, numbers) {
+    every number in numbers {
+      any mention in citation.mentions { listed.entry(mention.key)?.number == number }
+    }
+  }
+
   var words = Rich(), bare = List<Int>()
   var mentions = copy citation.mentions
   opening = upright(curled(replace(edit mentions[0].prefix, "")))
   for at, mention in mentions {
+    invariant every done in citation.mentions[..at] {
+      prints_by_number(listed, words, done)
+        or (listed.entry(done.key) is some(waiting)
+          and done.locator == :whole
+          and bare.has(waiting.number))
+    }
+
+    invariant every number in bare {
+      any cited in citation.mentions { listed.entry(cited.key)?.number == number }
+    }
+
     entry = listed.entry(mention.key)
     leads_on = mentions.get(at + 1)?.is_joined else false
     if entry is some(found)
@@ -70,16 +145,26 @@ pub fn numbered_citation(listed: Bibliography, citation: Citation) -> Rich {
       bare.push(found.number)
     } else {
       if not bare.is_empty() {
-        words = punctuated(words, "; ") + upright(numbers(bare.take()))
+        words = followed(words, "; ", as_ranges(citation, bare.take()))
       }
 
       label = entry?.first.spans else unknown(mention)
-      words = punctuated(words, mention.separator()) + with_own_words(listed, mention, label)
+      words = followed(words, mention.separator(), with_own_words(listed, mention, label))
     }
   }
 
-  inside = joined(" ", [opening, joined("; ", [words, upright(numbers(bare))])])
+  inside = joined(" ", [opening, joined("; ", [words, as_ranges(citation, bare)])])
   joined(" ", [subject(listed, citation), wrapped("[", inside, "]")])
+}
+
+fn as_ranges(citation: Citation, numbers: [Int]) -> Rich {
+  claim every number: Int {
+    (result is [span] and takes_in(span.text, number)) == numbers.has(number)
+  }
+
+  upright(
+    if citation.has_joining_words() { collapsed_in_order(numbers) } else { collapsed(numbers) }
+  )
 }
 
 // The name that a narrative citation puts in its sentence. Any other citation has none.
@@ -104,5 +189,7 @@ pub fn unknown(mention: Mention) -> Rich {
 }
 
 fn with_own_words(listed: Bibliography, mention: Mention, label: Rich) -> Rich {
+  claim shows(result, listed.style.with_pages(label, mention)) and shows(result, label)
+
   joined(" ", [upright(curled(mention.prefix)), listed.style.with_pages(label, mention)])
 }
