@@ -2,7 +2,7 @@
 import ./bibliography { Bibliography }
 import ./essay { Citation, Essay, Inline }
 import ./in_text { author_date_citation, numbered_citation, stranded_possessive, subject }
-import ./notes { Notes }
+import ./notes { Notes, note_citation }
 import ./paper { Note, Paper, Paragraph, Piece }
 import ./rich { Span, joined, plain, punctuated, wrapped }
 
@@ -15,7 +15,7 @@ pub fn typeset(typed: Essay, listed: Bibliography) -> Paper {
   Paper { paragraphs, bibliography: setter.listed }
 }
 
-type Typesetter { listed: Bibliography, notes: Notes = Notes {} }
+type Typesetter { listed: Bibliography, notes: Notes = Notes() }
 
 fn Typesetter.paragraph(edit self, inlines: [Inline]) -> List<Piece> {
   var pieces = List<Piece>()
@@ -38,7 +38,8 @@ fn Typesetter.paragraph(edit self, inlines: [Inline]) -> List<Piece> {
 }
 
 fn Typesetter.footnote(edit self, citation: Citation) -> Note {
-  words = punctuated(@notes.cite(@listed, citation, begins_sentence: true), ".")
+  words =
+    punctuated(note_citation(@listed, @notes.cite(citation.mentions), begins_sentence: true), ".")
   Note { number: @notes.end_note(), place: citation.place, pieces: [:words(words)] }
 }
 
@@ -64,7 +65,7 @@ fn Typesetter.citation(edit self, citation: Citation) -> Piece {
     :author_date => author_date_citation(@listed, citation)
     :numbered => numbered_citation(@listed, citation)
     :footnote => {
-      note = @notes.cite(@listed, citation, begins_sentence: false)
+      note = note_citation(@listed, @notes.cite(citation.mentions), begins_sentence: false)
       joined(" ", [subject(@listed, citation), wrapped("(", note, ")")])
     }
   }
