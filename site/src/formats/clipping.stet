@@ -1,7 +1,7 @@
 // Writes a paper for the clipboard. Pasted text can't have footnotes, so its notes come at the end.
 import markup
 import ../rules/bibliography { Bibliography }
-import ../rules/paper { Paper, Paragraph, Piece }
+import ../rules/paper { Paper, Paragraph, Piece, Printed }
 import ../rules/rich { Span, plain, upright }
 
 // A word processor takes the HTML, which keeps the italics, and anything else takes the text.
@@ -50,7 +50,7 @@ fn paragraph_html(paragraph: Paragraph) -> Html {
 
 fn piece_html(piece: Piece) -> Html {
   match piece {
-    :words(spans) | :citation(_, spans) => Html.join(spans.map(span_html))
+    :words(spans) | :citation(Printed { words: spans, .. }) => Html.join(spans.map(span_html))
     :note(note) => "<sup>{note.number}</sup>"
     :gap => "<sup>,</sup>"
   }
@@ -65,7 +65,7 @@ fn span_html(span: Span) -> Html {
 
 fn piece_text(piece: Piece) -> Text {
   match piece {
-    :words(spans) | :citation(_, spans) => plain(spans)
+    :words(spans) | :citation(Printed { words: spans, .. }) => plain(spans)
     :note(note) => "{note.number}".bytes.map(digit => raised_digits[digit - '0']).join("")
     :gap => " "
   }

@@ -1,7 +1,7 @@
 // Writes a paper as a Word document, in which the notes are Word's own footnotes.
 import codec { escape_markup }
 import ../rules/essay { BlockKind }
-import ../rules/paper { Note, Paper, Piece }
+import ../rules/paper { Note, Paper, Piece, Printed }
 import ../rules/rich { Span, upright }
 import ./zip { archive }
 
@@ -69,7 +69,7 @@ fn paragraph(style: Str, content: Str) -> Text {
 fn piece_runs(pieces: [Piece]) -> Text {
   pieces
     .map(piece => match piece {
-      :words(spans) | :citation(_, spans) => runs(spans)
+      :words(spans) | :citation(Printed { words: spans, .. }) => runs(spans)
       :note(note) => raised("<w:footnoteReference w:id='{note.number}'/>")
       :gap => raised("<w:t>,</w:t>")
     })

@@ -5,7 +5,7 @@ import ../rules/bibliography { Bibliography }
 import ../rules/drawn_essay { DrawnEssay, seeded_essay }
 import ../rules/fixtures { library_of, work }
 import ../rules/library { Library }
-import ../rules/paper { Paper, Piece }
+import ../rules/paper { Paper, Piece, Printed }
 import ../rules/parse { parse_essay }
 import ../rules/project { Project }
 import ../rules/source { Detail, Kind }
@@ -53,7 +53,7 @@ fn line_of(opening: Str, pieces: [Piece]) -> Line {
   line.add(opening)
   for piece in pieces {
     match piece {
-      :words(spans) | :citation(_, spans) => for span in spans {
+      :words(spans) | :citation(Printed { words: spans, .. }) => for span in spans {
         line.add(span.text, face: Face { is_italic: span.is_italic, is_bold: span.is_bold })
       }
       :note(note) => line.add("{note.number}", face: Face { is_raised: true })

@@ -56,8 +56,34 @@ pub fn Essay.citations(self) -> List<Citation> {
   @blocks.flat_map(block => block.inlines.flat_map(it => it.citations()))
 }
 
+pub spec fn mentions_in(part: Inline) -> [Mention] {
+  match part {
+    :words(_) => []
+    :citation(citation) => citation.mentions
+    :aside(inlines) => inlines.flat_map(it => mentions_in(it))
+  }
+}
+
+pub spec fn mentions_in_blocks(blocks: [Block]) -> [Mention] {
+  blocks.flat_map(block => block.inlines.flat_map(it => mentions_in(it)))
+}
+
 // Every mention, in reading order.
-pub fn Essay.mentions(self) -> List<Mention> { @citations().flat_map(it => it.mentions) }
+pub fn Essay.mentions(self) -> List<Mention> {
+  claim result == mentions_in_blocks(@blocks)
+
+  @blocks.flat_map(block => block.inlines.flat_map(it => it.mentions()))
+}
+
+fn Inline.mentions(self) -> List<Mention> {
+  claim result == mentions_in(self)
+
+  match self {
+    :words(_) => []
+    :citation(citation) => citation.mentions
+    :aside(inlines) => inlines.flat_map(it => it.mentions())
+  }
+}
 
 // The places that cite each key, in reading order.
 pub fn Essay.places_by_key(self) -> Map<Text, List<Int>> {

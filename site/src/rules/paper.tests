@@ -43,7 +43,7 @@ fn paper_of(chosen: Style, sources: [Clashing], groups: [List<Pick>], between: P
 
 fn printed(piece: Piece) -> Text {
   match piece {
-    :words(words) | :citation(_, words) => plain(words)
+    :words(words) | :citation(Printed { words, .. }) => plain(words)
     :note(note) => note.pieces.map(printed).join("")
     :gap => ""
   }

@@ -3,7 +3,7 @@
 import ./bibliography { Bibliography }
 import ./drawn_essay { DrawnCitation, DrawnEssay, DrawnPart }
 import ./fixtures { book, library_of }
-import ./paper { Paper, Piece }
+import ./paper { Paper, Piece, Printed }
 import ./parse { parse_essay }
 import ./rich { plain }
 import ./style { Style }
@@ -37,7 +37,7 @@ fn words_of(text: Str) -> List<Text> {
 
 fn words_in(pieces: [Piece]) -> List<Text> {
   pieces.flat_map(piece => match piece {
-    :words(spans) | :citation(_, spans) => words_of(plain(spans))
+    :words(spans) | :citation(Printed { words: spans, .. }) => words_of(plain(spans))
     :note(_) | :gap => []
   })
 }
@@ -45,7 +45,9 @@ fn words_in(pieces: [Piece]) -> List<Text> {
 // Each citation's place and words, in reading order.
 fn citations_in(pieces: [Piece]) -> List<(Int, List<Text>)> {
   pieces.flat_map(piece => match piece {
-    :citation(place, _) => [(place, words_in([piece]))]
+    :citation(printed) => [
+      (printed.place else panic("only a footnote has its place instead"), words_in([piece])),
+    ]
     :note(note) => if note.place is some(place) {
       [(place, words_in(note.pieces))]
     } else {

@@ -1,12 +1,29 @@
 // Turns an essay into a paper.
 import ./bibliography { Bibliography }
-import ./essay { Citation, Essay, Inline }
-import ./in_text { author_date_citation, numbered_citation, stranded_possessive, subject }
-import ./notes { Notes, note_citation }
-import ./paper { Note, Paper, Paragraph, Piece }
+import ./essay { Citation, Essay, Inline, mentions_in, mentions_in_blocks }
+import ./ibid { Cite }
+import ./in_text {
+  author_date_citation, numbered_citation, prints_by_date, prints_by_number, stranded_possessive,
+  subject,
+}
+import ./notes { Notes, note_citation, prints_in_note }
+import ./paper {
+  Note, Paper, Paragraph, Piece, Printed, citations_among, cites_among, notes_among, pieces_of,
+}
 import ./rich { Span, joined, plain, punctuated, wrapped }
 
 const closing_marks = ascii_set(".,;:!?")
+
+// A citation's words have all that it cites.
+pub spec fn is_faithful(listed: Bibliography, printed: Printed) -> Bool {
+  every cite in printed.cites {
+    match listed.style {
+      :author_date => prints_by_date(listed, printed.words, cite.mention)
+      :numbered => prints_by_number(listed, printed.words, cite.mention)
+      :footnote => prints_in_note(listed, printed.words, cite)
+    }
+  }
+}
 
 pub fn typeset(typed: Essay, listed: Bibliography) -> Paper {
   var setter = Typesetter { listed }
@@ -28,7 +45,7 @@ fn Typesetter.paragraph(edit self, inlines: [Inline]) -> List<Piece> {
         if not name.is_empty() { pieces.push(:words(name)) }
         add_note(edit pieces, @footnote(citation))
       }
-      :citation(citation) => pieces.push(@citation(citation))
+      :citation(citation) => pieces.push(:citation(@citation(citation)))
     }
 
     if stranded_possessive(@listed, part) is some(ending) { add_words(edit pieces, ending) }
@@ -38,9 +55,13 @@ fn Typesetter.paragraph(edit self, inlines: [Inline]) -> List<Piece> {
 }
 
 fn Typesetter.footnote(edit self, citation: Citation) -> Note {
-  words =
-    punctuated(note_citation(@listed, @notes.cite(citation.mentions), begins_sentence: true), ".")
-  Note { number: @notes.end_note(), place: citation.place, pieces: [:words(words)] }
+  cites = @notes.cite(citation.mentions)
+  words = punctuated(note_citation(@listed, cites, begins_sentence: true), ".")
+  Note {
+    number: @notes.end_note(),
+    place: citation.place,
+    pieces: [:citation(Printed { place: none, words, cites })],
+  }
 }
 
 fn Typesetter.aside(edit self, inlines: [Inline]) -> Note {
@@ -48,7 +69,7 @@ fn Typesetter.aside(edit self, inlines: [Inline]) -> Note {
   for part in inlines {
     match part {
       :words(span) => add_words(edit pieces, span)
-      :citation(citation) => pieces.push(@citation(citation))
+      :citation(citation) => pieces.push(:citation(@citation(citation)))
       :aside(_) => panic("an aside is never read inside another")
     }
 
@@ -60,17 +81,23 @@ fn Typesetter.aside(edit self, inlines: [Inline]) -> Note {
 
 // Writes a citation where it stands. In the footnote style, that only happens inside an aside,
 // whose sentence was written round a citation in parentheses.
-fn Typesetter.citation(edit self, citation: Citation) -> Piece {
+fn Typesetter.citation(edit self, citation: Citation) -> Printed {
+  cites = if @listed.style == :footnote {
+    @notes.cite(citation.mentions)
+  } else {
+    citation.mentions.map(it => Cite { mention: it })
+  }
+
   words = match @listed.style {
     :author_date => author_date_citation(@listed, citation)
     :numbered => numbered_citation(@listed, citation)
     :footnote => {
-      note = note_citation(@listed, @notes.cite(citation.mentions), begins_sentence: false)
+      note = note_citation(@listed, cites, begins_sentence: false)
       joined(" ", [subject(@listed, citation), wrapped("(", note, ")")])
     }
   }
 
-  :citation(citation.place, words)
+  Printed { place: citation.place, words, cites }
 }
 
 // Punctuation that was typed just after a note goes before the note's number.

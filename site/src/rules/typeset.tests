@@ -21,7 +21,7 @@ fn set_in(chosen: Style, text: Str) -> Paper {
 fn flat(pieces: [Piece]) -> Text {
   pieces
     .map(it => match it {
-      :words(words) | :citation(_, words) => plain(words)
+      :words(words) | :citation(Printed { words, .. }) => plain(words)
       :note(note) => "^{note.number}"
       :gap => " "
     })

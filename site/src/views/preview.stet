@@ -57,7 +57,11 @@ view Pieces(pieces: [Piece]) {
   for at, piece in pieces key at {
     match piece {
       :words(spans) => <FixableWords spans={spans}/>
-      :citation(place, spans) => <Place place={place}><FixableWords spans={spans}/></Place>
+      :citation(printed) => if printed.place is some(place) {
+        <Place place={place}><FixableWords spans={printed.words}/></Place>
+      } else {
+        <FixableWords spans={printed.words}/>
+      }
       :note(note) => if note.place is some(place) {
         <sup><Place place={place}>"{note.number}"</Place></sup>
       } else {
