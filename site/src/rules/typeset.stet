@@ -1,21 +1,25 @@
 // Turns an essay into a paper.
 import ./bibliography { Bibliography }
-import ./essay { Citation, Essay, Inline, mentions_in, mentions_in_blocks }
+import ./essay { Citation, Essay, Inline, Mention, mentions_in, mentions_in_blocks }
 import ./ibid { Cite }
 import ./in_text {
   author_date_citation, numbered_citation, prints_by_date, prints_by_number, stranded_possessive,
   subject,
 }
-import ./notes { Notes, note_citation, prints_in_note }
+import ./notes { Notes, has_right_forms, note_citation, prints_in_note }
 import ./paper {
   Note, Paper, Paragraph, Piece, Printed, citations_among, cites_among, notes_among, pieces_of,
 }
 import ./rich { Span, joined, plain, punctuated, wrapped }
+import ./style { Style }
+
+part proofs/typeset
 
 const closing_marks = ascii_set(".,;:!?")
 
 // A citation's words have all that it cites.
 pub spec fn is_faithful(listed: Bibliography, printed: Printed) -> Bool {
+  opaque
   every cite in printed.cites {
     match listed.style {
       :author_date => prints_by_date(listed, printed.words, cite.mention)
@@ -25,29 +29,89 @@ pub spec fn is_faithful(listed: Bibliography, printed: Printed) -> Bool {
   }
 }
 
+// The citations among `pieces` print just these mentions, in order.
+spec fn prints_just(listed: Bibliography, pieces: [Piece], mentions: [Mention]) -> Bool {
+  cites_among(pieces).map(it => it.mention) == mentions
+    and every printed in citations_among(pieces) { is_faithful(listed, printed) }
+}
+
 pub fn typeset(typed: Essay, listed: Bibliography) -> Paper {
-  var setter = Typesetter { listed }
-  paragraphs =
-    typed.blocks.map(it => Paragraph { kind: it.kind, pieces: setter.paragraph(it.inlines) })
+  claim identical(result.bibliography, listed)
+
+  // The paper prints each mention in the essay, in order, whether or not it's in an aside.
+  claim prints_just(listed, pieces_of(result.paragraphs), mentions_in_blocks(typed.blocks))
+
+  // The notes are numbered from 1, as they come.
+  claim every at, note in notes_among(pieces_of(result.paragraphs)) { note.number == at + 1 }
+
+  // In the footnote style, each citation is in a note, and is shortened by the notes that are
+  // printed before it.
+  claim if listed.style == :footnote { are_shortened_rightly(pieces_of(result.paragraphs)) }
+
+  var setter = Typesetter { listed }, paragraphs = List<Paragraph>()
+  for at, block in typed.blocks {
+    invariant identical(setter.listed, listed) and setter.notes.current.is_empty()
+    invariant prints_just(listed, pieces_of(paragraphs), mentions_in_blocks(typed.blocks[..at]))
+    invariant remembers(listed.style, [], pieces_of(paragraphs), setter.notes.earlier)
+
+    pieces = setter.paragraph(block.inlines)
+    proof printed_in_turn(
+      listed,
+      pieces_of(paragraphs),
+      mentions_in_blocks(typed.blocks[..at]),
+      pieces,
+      block.inlines.flat_map(it => mentions_in(it)),
+    )
+    spec so_far = pieces_of(paragraphs) + pieces
+    paragraphs.push(Paragraph { kind: block.kind, pieces })
+    prove pieces_of(paragraphs) == so_far
+    prove mentions_in_blocks(typed.blocks[..at + 1])
+      == mentions_in_blocks(typed.blocks[..at]) + block.inlines.flat_map(it => mentions_in(it))
+  }
+
+  prove if listed.style == :footnote {
+    notes_among(pieces_of(paragraphs)).map(it => cites_among(it.pieces)) == setter.notes.earlier
+  }
+
   Paper { paragraphs, bibliography: setter.listed }
+}
+
+spec fn are_shortened_rightly(pieces: [Piece]) -> Bool {
+  cited = notes_among(pieces).map(it => cites_among(it.pieces))
+  (every piece in pieces { piece is not :citation(_) })
+    and every at, note in cited { has_right_forms(note, cited[..at]) }
 }
 
 type Typesetter { listed: Bibliography, notes: Notes = Notes() }
 
 fn Typesetter.paragraph(edit self, inlines: [Inline]) -> List<Piece> {
+  proved require @notes.current.is_empty()
+  claim @notes.current.is_empty()
+  claim prints_just(@listed, result, inlines.flat_map(it => mentions_in(it)))
+  claim remembers(@listed.style, old @notes.earlier, result, @notes.earlier)
+
   var pieces = List<Piece>()
-  for part in inlines {
+  for at, part in inlines {
+    invariant @notes.current.is_empty()
+    invariant prints_just(@listed, pieces, inlines[..at].flat_map(it => mentions_in(it)))
+    invariant remembers(@listed.style, old @notes.earlier, pieces, @notes.earlier)
+
+    spec before = pieces
     match part {
       :words(span) => add_words(edit pieces, span)
       :aside(inside) => add_note(edit pieces, @aside(inside))
       :citation(citation) if @listed.style == :footnote => {
         name = subject(@listed, citation)
         if not name.is_empty() { pieces.push(:words(name)) }
+        prove citations_among(pieces) == citations_among(before)
         add_note(edit pieces, @footnote(citation))
       }
       :citation(citation) => pieces.push(:citation(@citation(citation)))
     }
 
+    prove cites_among(pieces).map(it => it.mention)
+      == cites_among(before).map(it => it.mention) + mentions_in(part)
+    prove every printed in citations_among(pieces) { is_faithful(@listed, printed) }
     if stranded_possessive(@listed, part) is some(ending) { add_words(edit pieces, ending) }
   }
 
@@ -55,18 +119,31 @@ fn Typesetter.paragraph(edit self, inlines: [Inline]) -> List<Piece> {
 }
 
 fn Typesetter.footnote(edit self, citation: Citation) -> Note {
+  proved require @notes.current.is_empty() and @listed.style == :footnote
+  claim @notes.current.is_empty()
+  claim prints_just(@listed, result.pieces, citation.mentions)
+  claim remembers(@listed.style, old @notes.earlier, [:note(result)], @notes.earlier)
+
   cites = @notes.cite(citation.mentions)
   words = punctuated(note_citation(@listed, cites, begins_sentence: true), ".")
-  Note {
-    number: @notes.end_note(),
-    place: citation.place,
-    pieces: [:citation(Printed { place: none, words, cites })],
-  }
+  printed = Printed { place: none, words, cites }
+  prove is_faithful(@listed, printed)
+  prove citations_among([:citation(printed)]) == [printed]
+  Note { number: @notes.end_note(), place: citation.place, pieces: [:citation(printed)] }
 }
 
 fn Typesetter.aside(edit self, inlines: [Inline]) -> Note {
+  proved require @notes.current.is_empty()
+  claim @notes.current.is_empty()
+  claim prints_just(@listed, result.pieces, inlines.flat_map(it => mentions_in(it)))
+  claim remembers(@listed.style, old @notes.earlier, [:note(result)], @notes.earlier)
+
   var pieces = List<Piece>()
-  for part in inlines {
+  for at, part in inlines {
+    invariant prints_just(@listed, pieces, inlines[..at].flat_map(it => mentions_in(it)))
+    invariant @notes.earlier == old @notes.earlier
+    invariant if @listed.style == :footnote { @notes.current == cites_among(pieces) }
+
     match part {
       :words(span) => add_words(edit pieces, span)
       :citation(citation) => pieces.push(:citation(@citation(citation)))
@@ -82,6 +159,10 @@ fn Typesetter.aside(edit self, inlines: [Inline]) -> Note {
 // Writes a citation where it stands. In the footnote style, that only happens inside an aside,
 // whose sentence was written round a citation in parentheses.
 fn Typesetter.citation(edit self, citation: Citation) -> Printed {
+  claim result.cites.map(it => it.mention) == citation.mentions and is_faithful(@listed, result)
+  claim @notes.earlier == old @notes.earlier
+  claim if @listed.style == :footnote { @notes.current == old @notes.current + result.cites }
+
   cites = if @listed.style == :footnote {
     @notes.cite(citation.mentions)
   } else {
@@ -102,6 +183,11 @@ fn Typesetter.citation(edit self, citation: Citation) -> Printed {
 
 // Punctuation that was typed just after a note goes before the note's number.
 fn add_words(edit pieces: List<Piece>, span: Span) {
+  claim citations_among(pieces) == citations_among(old pieces)
+  claim cites_among(pieces) == cites_among(old pieces)
+  claim notes_among(pieces) == notes_among(old pieces)
+  claim every piece in pieces { piece is not :citation(_) or (old pieces).has(piece) }
+
   var rest = span.text[..]
   if pieces.last() is some(:note(_))
       and edit pieces.last_where(it => it is not :note(_) | :gap) is some(:words(words)) {
@@ -114,6 +200,11 @@ fn add_words(edit pieces: List<Piece>, span: Span) {
 
 // A note's number sits right against the word before it.
 fn add_note(edit pieces: List<Piece>, take note: Note) {
+  claim citations_among(pieces) == citations_among(old pieces) + citations_among(note.pieces)
+  claim cites_among(pieces) == cites_among(old pieces) + cites_among(note.pieces)
+  claim notes_among(pieces) == notes_among(old pieces) + [note]
+  claim every piece in pieces { piece is not :citation(_) or (old pieces).has(piece) }
+
   if edit pieces.last() is some(:words(words)) and edit words.last() is some(span) {
     span.text.truncate(span.text.trim_end().size)
     if plain(words).is_empty() { pieces.pop() }
