@@ -1,13 +1,12 @@
-import ../rules/bibliography { Bibliography }
 import ../rules/fixtures { library_of, work }
 import ../rules/parse { parse_essay }
+import ../rules/promises { finished_paper }
 import ../rules/style { Style }
-import ../rules/typeset { typeset }
 
 fn set_in(chosen: Style) -> Paper {
   typed = parse_essay("# Wet\nFog & mist [@ng, 4]. Dew [@ng, 4].")
   shelf = library_of([work("ng", :book, "Ng, Al", [(:title, "Tides"), (:year, "2020")])])
-  typeset(typed, Bibliography(chosen, shelf, typed.mentions()))
+  finished_paper(typed, chosen, shelf)
 }
 
 // The words of some XML, with signs for the tags that matter.

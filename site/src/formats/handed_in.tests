@@ -8,9 +8,9 @@ import ../rules/library { Library }
 import ../rules/paper { Paper, Piece, Printed }
 import ../rules/parse { parse_essay }
 import ../rules/project { Project }
+import ../rules/promises { finished_paper }
 import ../rules/source { Detail, Kind }
 import ../rules/style { Style }
-import ../rules/typeset { typeset }
 import ./clipping
 import ./docx
 import ./read_back { Face, Line, read_html, read_word_file }
@@ -44,8 +44,7 @@ fn shelf_of(sources: [DrawnSource]) -> Library {
 }
 
 fn paper_of(chosen: Style, sources: [DrawnSource], drawn: DrawnEssay) -> Paper {
-  typed = parse_essay(drawn.text())
-  typeset(typed, Bibliography(chosen, shelf_of(sources), typed.mentions()))
+  finished_paper(parse_essay(drawn.text()), chosen, shelf_of(sources))
 }
 
 fn line_of(opening: Str, pieces: [Piece]) -> Line {

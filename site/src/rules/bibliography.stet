@@ -25,7 +25,8 @@ pub fn Entry.citation(self, chosen: Style, mention: Mention, is_first: Bool) -> 
   }
 }
 
-fn Entry.look(self, chosen: Style, mention: Mention, is_first: Bool) -> Text {
+// What a reader notices of that.
+pub fn Entry.look(self, chosen: Style, mention: Mention, is_first: Bool) -> Text {
   look_with_pages(plain(@citation(chosen, mention, is_first)))
 }
 
@@ -44,11 +45,20 @@ spec fn are_cited_apart(chosen: Style, a: Entry, b: Entry, cited: [Mention]) -> 
   every of_a in cited {
     every of_b in cited {
       if of_a.key == a.key() and of_b.key == b.key() {
-        every is_first: (Bool, Bool) {
-          a.look(chosen, of_a, is_first.0) != b.look(chosen, of_b, is_first.1)
+        every a_is_first: Bool {
+          every b_is_first: Bool {
+            a.look(chosen, of_a, a_is_first) != b.look(chosen, of_b, b_is_first)
+          }
         }
       }
     }
+  }
+}
+
+pub spec fn are_all_cited_apart(chosen: Style, entries: [Entry], cited: [Mention]) -> Bool {
+  opaque
+  every j in 0..entries.size {
+    every i in 0..j { are_cited_apart(chosen, entries[i], entries[j], cited) }
   }
 }
 
@@ -59,6 +69,8 @@ pub type Bibliography { pub readonly style: Style, pub readonly entries: List<En
   }
   // None is named so that it reads as "the same source again".
   claim every entry in @entries { entry.first.look != "ibid" and entry.later.look != "ibid" }
+  // In the numbered style, a source is cited by the number that it's listed under.
+  claim every entry in @entries { @style != :numbered or entry.first.text == "{entry.number}" }
 
 // `cited` has each mention in the essay, in reading order.
 pub fn Bibliography.new(chosen: Style, shelf: Library, cited: [Mention]) -> Bibliography {
@@ -78,13 +90,10 @@ pub fn Bibliography.new(chosen: Style, shelf: Library, cited: [Mention]) -> Bibl
   }
 
   claim every at, entry in result.entries { entry.number == at + 1 }
+  claim result.style == chosen
 
   // Two different sources still don't look alike once their pages and remarks are added.
-  claim every j in 0..result.entries.size {
-    every i in 0..j {
-      are_cited_apart(chosen, result.entries[i], result.entries[j], cited)
-    }
-  }
+  claim are_all_cited_apart(chosen, result.entries, cited)
 
   var sources = shelf.sources.filter(listed => cited.any(it => it.key == listed.key))
   sources.sort_by(it => position(chosen, it, cited))
@@ -92,16 +101,12 @@ pub fn Bibliography.new(chosen: Style, shelf: Library, cited: [Mention]) -> Bibl
 }
 
 fn with_citations(chosen: Style, sources: [Source], cited: [Mention]) -> Bibliography {
-  claim result.entries.size == sources.size
+  claim result.style == chosen and result.entries.size == sources.size
   claim every at, entry in result.entries {
     identical(entry.work.source, sources[at]) and entry.number == at + 1
   }
 
-  claim every j in 0..result.entries.size {
-    every i in 0..j {
-      are_cited_apart(chosen, result.entries[i], result.entries[j], cited)
-    }
-  }
+  claim are_all_cited_apart(chosen, result.entries, cited)
 
   mentions = sources.map(it => mentions_of(it.key, cited))
   proposed = propose_namings(chosen, sources, mentions)
@@ -170,6 +175,7 @@ fn first_free(
   mentions: [Mention],
   taken: Set<Text>,
 ) -> (Entry, List<Text>) {
+  claim chosen != :numbered or result.0.first.text == "{number}"
   claim every used in result.1 { not taken.has(used) }
   claim result.1.has(result.0.first.look) and result.1.has(result.0.later.look)
   claim every mention in mentions {
@@ -223,6 +229,12 @@ pub fn Bibliography.entry(self, key: Str) -> read Entry? {
 
 // The entries as they're handed in, with no prompts for what's missing.
 pub fn Bibliography.fair_copy(self) -> List<Rich> {
+  claim result.size == @entries.size
+  claim every at, entry in @entries {
+    result[at].ends_with(@style.reference(entry.work))
+      and (@style != :numbered or result[at].starts_with(upright("[{entry.number}]\t")))
+  }
+
   @entries.map(entry => {
     number = if @style == :numbered { "[{entry.number}]\t" } else { "" }
     upright(number) + @style.reference(entry.work)

@@ -31,7 +31,7 @@ pub data Citation {
   is_narrative: Bool,
   // As in "Watson’s (1968) view".
   is_possessive: Bool,
-} where mentions.size == 1 or not is_narrative
+} where mentions.size == 1 or (mentions.size > 1 and not is_narrative)
 
 pub fn Citation.cites(self, key: Str) -> Bool { @mentions.any(it => it.key == key) }
 

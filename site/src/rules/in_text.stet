@@ -6,10 +6,10 @@ import ./rich { Rich, Span, curled, followed, joined, shows, upright, wrapped }
 
 // `words` have the mention's entry and its pages, or else the key that has no entry.
 spec fn prints_label(listed: Bibliography, words: [Span], mention: Mention) -> Bool {
-  shows(
-    words,
-    listed.style.with_pages(listed.entry(mention.key)?.first.spans else unknown(mention), mention),
-  )
+  match listed.entry(mention.key) {
+    some(entry) => shows(words, entry.citation(listed.style, mention, is_first: true))
+    none => shows(words, unknown(mention))
+  }
 }
 
 // A year may stand by itself, if its authors are named too.
@@ -42,6 +42,7 @@ spec fn has_in_ranges(words: [Span], number: Int) -> Bool {
 }
 
 pub fn author_date_citation(listed: Bibliography, citation: Citation) -> Rich {
+  proved require listed.style == :author_date
   claim every mention in citation.mentions { prints_by_date(listed, result, mention) }
 
   mentions = in_listed_order(listed, citation)
@@ -112,6 +113,7 @@ fn shares_name(listed: Bibliography, before: Mention, mention: Mention) -> Bool 
 // A number that has a page or words of its own is kept out of the ranges. The words before the
 // first, such as "see", introduce them all.
 pub fn numbered_citation(listed: Bibliography, citation: Citation) -> Rich {
+  proved require listed.style == :numbered
   claim every mention in citation.mentions { prints_by_number(listed, result, mention) }
 
   // Its ranges take in no source that it doesn't cite.

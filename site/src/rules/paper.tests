@@ -2,6 +2,7 @@
 // the printed words, with sources that are drawn from so few details that most of them clash.
 import ./fixtures { book, library_of, work }
 import ./parse { parse_essay }
+import ./promises { finished_paper }
 import ./rich { plain }
 import ./source { Kind, Source }
 import ./style { Style }
@@ -37,8 +38,7 @@ fn paper_of(chosen: Style, sources: [Clashing], groups: [List<Pick>], between: P
     "[{group.map(it => "@s{it}").join(between_keys[between])}]"
   })
 
-  typed = parse_essay(lines.join("\n"))
-  typeset(typed, Bibliography(chosen, shelf, typed.mentions()))
+  finished_paper(parse_essay(lines.join("\n")), chosen, shelf)
 }
 
 fn printed(piece: Piece) -> Text {
@@ -103,7 +103,7 @@ test "authors who are named in a sentence are told apart too" (sources: [Clashin
 // Cites @a and @b once, and returns how each of the `later` citations is then printed.
 fn cited_again(chosen: Style, sources: [Source], later: [Str]) -> List<Text> {
   typed = parse_essay("[@a; @b]\n{later.join("\n")}")
-  finished = typeset(typed, Bibliography(chosen, library_of(sources), typed.mentions()))
+  finished = finished_paper(typed, chosen, library_of(sources))
   finished.paragraphs[1..].map(it => printed(it.pieces[0]))
 }
 
@@ -157,7 +157,7 @@ test "nothing is added for pages that leave two sources apart" {
 test "section 2 of source 1 isn't taken for source 12" {
   sources = List.filled_by(12, at => book("s{at}", "Ng", "2020"))
   typed = parse_essay("[{sources.map(it => "@{it.key}").join("; ")}]\n[@s0, §2; @s11]")
-  finished = typeset(typed, Bibliography(:numbered, library_of(sources), typed.mentions()))
+  finished = finished_paper(typed, :numbered, library_of(sources))
   expect printed(finished.paragraphs[1].pieces[0]) == "[1, §2; 12]"
 }
 
@@ -193,7 +193,7 @@ test "two different sources are never printed alike with their pages" (
 
     typed = parse_essay(lines.join("\n"))
     var cited_by = Map<List<u8>, Int>()
-    for at, paragraph in typeset(typed, Bibliography(chosen, shelf, typed.mentions())).paragraphs {
+    for at, paragraph in finished_paper(typed, chosen, shelf).paragraphs {
       citation = printed(paragraph.pieces[paragraph.pieces.size - 1])
       unpunctuated = citation.bytes.filter(it => it is 'a'..='z' | 'A'..='Z' | '0'..='9')
       expect cited_by.get_or_insert(unpunctuated, at % 4) == at % 4

@@ -1,13 +1,12 @@
 // Reads a drawn essay's paper as a person would, from its printed words alone. Each citation is
 // looked up in the bibliography, and has to lead to the source and the page that were typed.
-import ./bibliography { Bibliography }
 import ./drawn_essay { DrawnCitation, DrawnEssay, DrawnPart }
 import ./fixtures { book, library_of }
 import ./paper { Paper, Piece, Printed }
 import ./parse { parse_essay }
+import ./promises { finished_paper }
 import ./rich { plain }
 import ./style { Style }
-import ./typeset { typeset }
 
 // These are s0 to s4, and s5 is unknown. A title or a year is enough to find one.
 const works: [(Str, Str, Str)] = [
@@ -18,8 +17,7 @@ const works: [(Str, Str, Str)] = [
 fn paper_of(chosen: Style, drawn: DrawnEssay) -> Paper {
   sources = List.filled_by(works.size, at => book("s{at}", works[at].0, works[at].1, works[at].2))
   shelf = library_of(sources + [book("uncited", "Fox, Di", "1990", "Dew")])
-  typed = parse_essay(drawn.text())
-  typeset(typed, Bibliography(chosen, shelf, typed.mentions()))
+  finished_paper(parse_essay(drawn.text()), chosen, shelf)
 }
 
 // Where a mention sends its reader.

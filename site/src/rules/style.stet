@@ -41,6 +41,7 @@ pub fn Style.with_pages(self, words: Rich, mention: Mention) -> Rich {
 // The same, for the `words` that first cite it.
 pub fn Style.first_with_pages(self, work: Named, words: Rich, mention: Mention) -> Rich {
   claim shows(result, words)
+  claim if self != :footnote { result == @with_pages(words, mention) }
 
   if self != :footnote { return @with_pages(words, mention) }
   punctuated(footnote.full_note_with_locator(work, words, mention.locator), curled(mention.remark))

@@ -1,5 +1,6 @@
 import ./fixtures { book, library_of, work }
 import ./parse { parse_essay }
+import ./promises { finished_paper }
 import ./style { Style }
 
 fn set_in(chosen: Style, text: Str) -> Paper {
@@ -14,8 +15,7 @@ fn set_in(chosen: Style, text: Str) -> Paper {
       (:title, "Dew"), (:journal, "Sea"), (:year, "2001"), (:pages, "5-9"),
     ]),
   ])
-  typed = parse_essay(text)
-  typeset(typed, Bibliography(chosen, shelf, typed.mentions()))
+  finished_paper(parse_essay(text), chosen, shelf)
 }
 
 fn flat(pieces: [Piece]) -> Text {
