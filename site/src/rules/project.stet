@@ -15,6 +15,12 @@ pub Project is Json
 // Adds a source, in place of the one whose key was `replaced` if there is one. The essay follows a
 // change of key. Returns false if the key is another source's.
 pub fn Project.save_source(edit self, saved: Source, replaced: Str?) -> Bool {
+  claim result == (replaced == saved.key or not old @library.has(saved.key))
+  claim if result { @library.sources.has(saved) } else { identical(self, old self) }
+
+  // No other source is lost or changed, which would take it out of the bibliography.
+  claim every other in old @library.sources { replaced == other.key or @library.sources.has(other) }
+
   if @library.has(saved.key) and replaced != saved.key { return false }
   if replaced is some(old_key) {
     @library.remove(old_key)
@@ -27,6 +33,10 @@ pub fn Project.save_source(edit self, saved: Source, replaced: Str?) -> Bool {
 // Adds the sources that aren't blank or here already, and returns how many that was. Each keeps its
 // key if it can.
 pub fn Project.import_sources(edit self, drafts: [Draft]) -> Int {
+  // An import never loses or changes a source that was here, so each key still cites the same one.
+  claim every kept in old @library.sources { @library.sources.has(kept) }
+  claim @essay == old @essay
+
   before = @library.sources.size
   for found in drafts {
     key = if is_key(found.key) and not @library.has(found.key) { found.key } else { "" }

@@ -1,5 +1,6 @@
 import ./fixtures { authors, book, marked, work }
-import ./source { Kind, Source }
+import ./rich { Flaw }
+import ./source { Detail, Kind, Source }
 
 // The reference in each of the three styles, and then the first footnote.
 fn written(cited: Source, shows_gaps: Bool = false) -> List<Text> {
@@ -60,6 +61,33 @@ test "gaps are underlined in the preview, and close up neatly in what's handed i
     "_author?_ “Fog.” _journal?_ _volume?_ (1999): _pages?_",
   ]
   expect written(article) == ["Fog. (1999).", "“Fog,” 1999.", "“Fog.” (1999).", "“Fog,” (1999)"]
+}
+
+const needed: [(Kind, [Detail])] = [
+  (:book, [:authors, :title, :year, :publisher]),
+  (:article, [:authors, :title, :year, :journal, :volume, :pages]),
+  (:chapter, [:authors, :title, :year, :book_title, :publisher, :pages]),
+  (:web_page, [:authors, :title, :year, :link]),
+]
+
+test "whichever details are left out, each style underlines just those that are needed" {
+  (kind, wanted) = each(needed)
+  details = [Detail.authors] + kind.details()
+  for choice in 0..1 << details.size {
+    var given = List<Detail>()
+    for at, detail in details {
+      if ((choice >> at) & 1) == 1 { given.push(detail) }
+    }
+
+    names = if given.has(:authors) { "Ng" } else { "" }
+    cited = work("a", kind, names, given.map(it => (it, "7"[..])))
+    expected = wanted.filter(it => not given.has(it)).map(it => Flaw.missing("a", it))
+    for chosen in Style.all {
+      spans = chosen.reference(Named { source: cited, shows_gaps: true })
+      expect Set.of(spans.filter_map(it => it.flaw)) == Set.of(expected)
+      expect not marked(chosen.reference(Named { source: cited })).has('?')
+    }
+  }
 }
 
 // "others" is how a library has always held the end of a list that was cut short.
