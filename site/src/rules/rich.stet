@@ -71,9 +71,7 @@ pub fn joined(separator: Str, parts: [Rich]) -> Rich {
   claim every part in parts { shows(result, part) }
 
   var whole = Rich()
-  for at, part in parts {
-    invariant every done in parts[..at] { shows(whole, done) }
-
+  for part in parts {
     if not part.is_empty() { whole = followed(whole, separator, part) }
   }
 
@@ -85,7 +83,6 @@ pub fn followed(take spans: Rich, separator: Str, next: [Span]) -> Rich {
   claim shows(result, old spans) and shows(result, next)
 
   before = punctuated(spans, separator)
-  proof is_shown_between([], before, next)
   proof is_shown_between(before, next, [])
   before + next
 }

@@ -50,7 +50,7 @@ pub fn typeset(typed: Essay, listed: Bibliography) -> Paper {
 
   var setter = Typesetter { listed }, paragraphs = List<Paragraph>()
   for at, block in typed.blocks {
-    invariant identical(setter.listed, listed) and setter.notes.current.is_empty()
+    // The paragraphs so far print the blocks so far, and the setter remembers just their notes.
     invariant prints_just(listed, pieces_of(paragraphs), mentions_in_blocks(typed.blocks[..at]))
     invariant remembers(listed.style, [], pieces_of(paragraphs), setter.notes.earlier)
 
@@ -62,11 +62,7 @@ pub fn typeset(typed: Essay, listed: Bibliography) -> Paper {
       pieces,
       block.inlines.flat_map(it => mentions_in(it)),
     )
-    spec so_far = pieces_of(paragraphs) + pieces
     paragraphs.push(Paragraph { kind: block.kind, pieces })
-    prove pieces_of(paragraphs) == so_far
-    prove mentions_in_blocks(typed.blocks[..at + 1])
-      == mentions_in_blocks(typed.blocks[..at]) + block.inlines.flat_map(it => mentions_in(it))
   }
 
   prove if listed.style == :footnote {
@@ -139,9 +135,7 @@ fn Typesetter.aside(edit self, inlines: [Inline]) -> Note {
   claim remembers(@listed.style, old @notes.earlier, [:note(result)], @notes.earlier)
 
   var pieces = List<Piece>()
-  for at, part in inlines {
-    invariant prints_just(@listed, pieces, inlines[..at].flat_map(it => mentions_in(it)))
-    invariant @notes.earlier == old @notes.earlier
+  for part in inlines {
     invariant if @listed.style == :footnote { @notes.current == cites_among(pieces) }
 
     match part {

@@ -1,15 +1,9 @@
 // Lemmas on reading printed numbers back.
 part of ranges
 
-proof fn digits_are_plain(number: Int) {
-  claim every byte in signed_decimal(number) { byte is '0'..='9' | '-' }
-}
-
 proof fn item_stands_alone(item: [u8]) {
   require every byte in item { byte is not ' ' | ',' }
   claim every number: Int { takes_in(item, number) == item_takes_in(item, number) }
-
-  prove item.filter(it => it != ' ') == item
 
   parts_one(item, ',')
 }
@@ -19,22 +13,15 @@ proof fn single_reads_back(single: Int) {
     takes_in(signed_decimal(single), number) == (number == single)
   }
 
-  digits_are_plain(single)
   item_stands_alone(signed_decimal(single))
-  int_reads_back(single, 0)
-  cut_join(signed_decimal(single), "–".bytes[0], [])
 }
 
 proof fn range_reads_back(low: Int, high: Int) {
   spec range = signed_decimal(low) + "–".bytes + signed_decimal(high)
   claim every number: Int { takes_in(range, number) == (low <= number <= high) }
 
-  digits_are_plain(low)
-  digits_are_plain(high)
   item_stands_alone(range)
   cut_join(signed_decimal(low), "–".bytes[0], "–".bytes[1..] + signed_decimal(high))
-  int_reads_back(low, 0)
-  int_reads_back(high, 0)
 }
 
 proof fn pair_reads_back(first: [u8], last: [u8]) {
@@ -46,7 +33,6 @@ proof fn pair_reads_back(first: [u8], last: [u8]) {
   spec before = first.filter(it => it != ' ')
   spec after = last.filter(it => it != ' ')
   prove (first + ", ".bytes + last).filter(it => it != ' ') == before + [','] + after
-  parts_join(before, ',', after)
 }
 
 proof fn list_reads_back(items: [Text]) {

@@ -10,8 +10,6 @@ proof fn printed_in_turn(
 ) {
   require prints_just(listed, first, of_first) and prints_just(listed, second, of_second)
   claim prints_just(listed, first + second, of_first + of_second)
-
-  prove citations_among(first + second) == citations_among(first) + citations_among(second)
 }
 
 // `before` and `after` are what the typesetter remembers of the notes, either side of `pieces`.
