@@ -53,6 +53,8 @@ pub type DrawnMentions = List<DrawnMention> where 1 <= it.size <= 6
 pub type DrawnCitation =
   | single(Opening, DrawnMention)
   | group(Opening, DrawnMentions)
+  // These have no pages or words between them, so their numbers often make a range.
+  | bare_group(Opening, [Pick; 5])
   | narrative(DrawnMention, is_possessive: Bool)
 
 pub type DrawnAside = List<(DrawnCitation, Prose)> where it.size <= 3
@@ -64,12 +66,13 @@ pub fn DrawnCitation.mentions(self) -> List<DrawnMention> {
   match self {
     :single(_, mention) | :narrative(mention, _) => [mention]
     :group(_, mentions) => mentions
+    :bare_group(_, picks) => picks.map(it => DrawnMention { source: it, place: :whole })
   }
 }
 
 pub fn DrawnCitation.text(self) -> Text {
   match self {
-    :single(opening, _) | :group(opening, _) => {
+    :single(opening, _) | :group(opening, _) | :bare_group(opening, _) => {
       var inside: Text = opening.typed
       for at, mention in @mentions() {
         if at > 0 { inside.add(mention.between.typed) }

@@ -1,6 +1,6 @@
 // The brief's three rules, proved of the finished paper for any essay, style and library. They
 // begin once the essay has been parsed, and end before the paper is drawn or exported.
-import ./bibliography { Bibliography, Entry, are_all_cited_apart }
+import ./bibliography { Bibliography, are_all_cited_apart }
 import ./essay { Essay, Mention }
 import ./ibid { cites_alone }
 import ./library { Library }

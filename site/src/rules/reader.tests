@@ -181,7 +181,7 @@ test "the words before a citation's first key are printed first" (
 ) {
   printed = paper_of(chosen, drawn).paragraphs.flat_map(it => citations_in(it.pieces))
   for at, citation in drawn.citations() {
-    if citation is :single(opening, _) | :group(opening, _) {
+    if citation is :single(opening, _) | :group(opening, _) | :bare_group(opening, _) {
       expect printed[at].1.map(it => it.lower_ascii()).starts_with(words_of(opening.typed))
     }
   }
