@@ -52,3 +52,57 @@ test "an entry that needs a new key doesn't take a later entry's" {
   ])
   expect shelf.get("ng2020")?.get(:title) == "Tides"
 }
+
+// These all have one family name, title and year, and some have the keys that would be suggested.
+const entry_keys: [Str] = ["a", "b", "ng2020", "ng2020-2", "Ng.2020"]
+
+type EntryKey = Int where 0 <= it < 5
+type Work { is_chapter: Bool, is_by_al: Bool, is_at_sea: Bool, is_short: Bool }
+type Entries = List<(EntryKey, Work)> where it.size <= 6
+
+fn Work.draft(self, key: Str) -> Draft {
+  venue = if @is_at_sea { "Sea" } else { "Land" }
+  fields = [
+    "author=\{Ng, {if @is_by_al { "Al" } else { "Bo" }}}, title=Editorial, year=2020",
+    "journal={venue}, booktitle={venue}, pages={if @is_short { "1" } else { "1--9" }}",
+  ]
+  entry_type = if @is_chapter { "incollection" } else { "article" }
+  read_entries("@{entry_type}\{{key}, {fields.join(", ")}}")[0]
+}
+
+fn Work.matches(self, listed: Source) -> Bool {
+  wanted = @draft("")
+  (listed.kind, listed.authors) == (wanted.kind, wanted.authors)
+    and listed.kind.details().all(it => listed.get(it) == wanted.get(it))
+}
+
+test "an import has every work, under its own key if that's free, and a repeat adds nothing" (
+  imports: [Entries; 3],
+) {
+  var open = Project { essay: "", library: Library() }
+  for entries in imports {
+    before = copy open.library
+    drafts = entries.map(it => it.1.draft(entry_keys[it.0]))
+    _ = open.import_sources(drafts)
+
+    for at, (pick, work) in entries {
+      expect open.library.sources.any(it => work.matches(it))
+      key = entry_keys[pick]
+      is_free = is_key(key) and not before.has(key) and not entries[..at].any(it => it.0 == pick)
+      if is_free and not before.sources.any(it => work.matches(it)) {
+        expect open.library.get(key) is some(cited) and work.matches(cited)
+      }
+    }
+
+    expect open.import_sources(drafts) == 0
+  }
+}
+
+test "a source that was renamed or had its gaps filled isn't imported again" {
+  drafts = read_entries(`@book{ng, author={Ng, A.}, title={tides}, year=2020}`)
+  var open = Project { essay: "", library: Library() }
+  expect open.import_sources(drafts) == 1
+  renamed = Source { ..open.library.sources[0], key: "mine" }
+  expect open.save_source(each(renamed, book("ng", "Ng, Al Bo", "2020")), "ng")
+  expect open.import_sources(drafts) == 0
+}
