@@ -2,8 +2,10 @@
 import json { Json }
 import ./draft { Draft }
 import ./keys { is_key, key_end }
+import ./label { look }
 import ./library { Library }
 import ./mentions { begins_key }
+import ./names { initials }
 import ./parse { parse_essay }
 import ./problems { fingerprint }
 import ./source { Source }
@@ -38,20 +40,57 @@ pub fn Project.import_sources(edit self, drafts: [Draft]) -> Int {
   claim @essay == old @essay
 
   before = @library.sources.size
+  var entry_keys = Map<Text, Text>(), keyless = List<Draft>()
   for found in drafts {
-    key = if is_key(found.key) and not @library.has(found.key) { found.key } else { "" }
-    added = Draft { ..copy found, key }.finish(@library) catch _ { continue }
-
-    // An earlier import of it may since have been given another key, or had its gaps filled.
-    is_unchanged = @library.sources.any(
-      it => it.kind == added.kind and it.authors == added.authors and it.details == added.details
-    )
-    is_edited = @library.get(found.key) is some(here) and fingerprint(here) == fingerprint(added)
-    if not is_unchanged and not is_edited { _ = @library.add(added) }
+    if is_under_its_key(found, @library) { entry_keys[found.key] = found.key }
   }
 
+  // New keys are made last, so that none is taken from an entry further on.
+  for found in drafts {
+    if is_key(found.key) and not @library.has(found.key) {
+      import_entry(edit @library, found, found.key, edit entry_keys)
+    } else if not is_under_its_key(found, @library) {
+      keyless.push(found)
+    }
+  }
+
+  for found in keyless { import_entry(edit @library, found, "", edit entry_keys) }
   @library.sources.size - before
 }
+
+// `entry_keys` says which of this import's keys each source stands for. It can only stand for one,
+// since entries that look the same here may be two volumes or editions.
+fn import_entry(edit shelf: Library, found: Draft, key: Str, edit entry_keys: Map<Text, Text>) {
+  claim every kept in old shelf.sources { shelf.sources.has(kept) }
+
+  added = Draft { ..copy found, key }.finish(shelf) catch _ { return }
+
+  // An earlier import of it may have been given another key.
+  same: read Source? = shelf.sources.first_where(
+    it => it.kind == added.kind
+      and it.authors == added.authors
+      and it.details == added.details
+      and (entry_keys.get(it.key) else found.key) == found.key
+  )
+  entry_keys[same?.key else added.key] = found.key
+  if same is none { _ = shelf.add(added) }
+}
+
+// Its gaps may have been filled since it was imported, but a detail that disagrees means that it's
+// another work.
+fn is_under_its_key(found: Draft, shelf: Library) -> Bool {
+  here = shelf.get(found.key) else return false
+  entry = Draft { ..copy found, replaced: found.key }.finish(shelf) catch _ { return false }
+  here.kind == entry.kind
+    and fingerprint(here) == fingerprint(entry)
+    and (first_initials(here).starts_with(first_initials(entry))
+      or first_initials(entry).starts_with(first_initials(here)))
+    and here.kind.details().all(it => may_agree(here.get(it), entry.get(it)))
+}
+
+fn first_initials(work: Source) -> Text { initials(work.authors.first()?.given else "") }
+
+fn may_agree(a: Str, b: Str) -> Bool { a.is_empty() or b.is_empty() or look(a) == look(b) }
 
 fn with_key_renamed(text: Str, old_key: Str, new_key: Str) -> Text {
   var renamed = "", copied = 0
