@@ -278,3 +278,15 @@ test "an unknown key has no name to put a possessive on, and doesn't lose it" {
     == ["(@typo)’s view", "[@typo]’s view", "^1’s view"]
   expect footnotes("^[@typo's view]") == ["(@typo)’s view"]
 }
+
+test "in the numbered style, a second page isn't taken for another source" {
+  expect body(:numbered, "[@ng; @ito; @roy] [@ng, p. 2; 3] [@ng, 2; @roy]")
+    == "[1–3] [1 (pp. 2; 3)] [1, p. 2; 3]"
+  expect body(:numbered, "[@ng, chs. 2; 3]") == "[1 (chs. 2; 3)]"
+}
+
+test "a range is pages, whichever dash was pasted into it" {
+  (typed, printed) =
+    each(("\u{2010}", "–"), ("\u{2011}", "–"), ("\u{2012}", "–"), ("\u{2212}", "–"), ("—", "—"))
+  expect body(:numbered, "[@ng, 2{typed}4]") == "[1, pp. 2{printed}4]"
+}
