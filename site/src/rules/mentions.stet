@@ -4,6 +4,7 @@ import ./essay { Locator, Mention }
 import ./keys { key_end }
 import ./pages {
   begins_with_any_number, begins_with_plain_number, ends_in_number, leading_pages, with_en_dashes,
+  with_usual_dashes,
 }
 import ./source { tidy }
 
@@ -83,7 +84,7 @@ fn next_key(text: Str, from: Int) -> Int {
 // Returns the locator, and the remark after it if it's pages. If the text `is_before_key`, it
 // runs on to another key, so its last words may be joining words.
 pub fn read_locator(typed: Str, is_before_key: Bool = false) -> (Locator, Text) {
-  words = tidy(typed.trim_chars(separators))
+  words = with_usual_dashes(tidy(typed.trim_chars(separators)))
   label = page_labels.first_where(it => words.starts_with(it)) else ""
   rest = words[label.size..].trim_start()
   if rest.is_empty() or words is "and" | "&" { return (:whole, "") }

@@ -34,7 +34,7 @@ pub fn Named.labeled_pages(self) -> Rich {
 }
 
 pub fn with_page_label(pages: Str) -> Text {
-  are_several = pages.contains("–") or pages.has(',')
+  are_several = ["–", "—", ",", ";"].any(it => pages.contains(it))
   "{if are_several { "pp." } else { "p." }} {pages}"
 }
 

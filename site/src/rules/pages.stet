@@ -9,9 +9,15 @@ const after_pages: [Str] = [" n.", " nn.", " passim", " et seq"]
 const roman_tens: [Str] = ["", "x", "xx", "xxx", "xl", "l", "lx", "lxx", "lxxx", "xc"]
 const roman_units: [Str] = ["", "i", "ii", "iii", "iv", "v", "vi", "vii", "viii", "ix"]
 
+// Text that's pasted from a PDF may have signs that only look like a hyphen or an en dash.
+pub fn with_usual_dashes(text: Str) -> Text {
+  hyphenated = text.replace("\u{2010}", "-").replace("\u{2011}", "-")
+  hyphenated.replace("\u{2012}", "–").replace("\u{2212}", "–")
+}
+
 // With no "p." before it, only a plain number or range is a page, unlike "2nd" or "12-page".
 pub fn begins_with_plain_number(text: Str) -> Bool {
-  simplified = text.replace("--", " ").replace("—", ";").replace("–", "-")
+  simplified = text.replace("--", " ").replace("—", " ").replace("–", "-")
   (word, rest) = simplified.cut_in(ascii_set(" ,;:"))
 
   // The first number of "2: 14" is a volume or a chapter.

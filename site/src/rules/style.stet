@@ -1,7 +1,8 @@
 // The three citation styles, and what each one writes for a single source.
+import unicode
 import ./essay { Locator, Mention }
 import ./naming { Named, with_page_label }
-import ./rich { Rich, curled, joined, punctuated, shows, upright }
+import ./rich { Rich, curled, joined, plain, punctuated, shows, upright, wrapped }
 import ./styles/author_date
 import ./styles/footnote
 import ./styles/numbered
@@ -29,6 +30,13 @@ pub fn Style.later_citation(self, work: Named, number: Int) -> Rich {
 pub fn Style.with_pages(self, words: Rich, mention: Mention) -> Rich {
   claim shows(result, words)
 
+  if self == :numbered {
+    place = punctuated(labeled(mention.locator), curled(mention.remark))
+    if reads_as_another_source(plain(place)) {
+      return joined(" ", [words, wrapped("(", place, ")")])
+    }
+  }
+
   located = if self == :footnote {
     footnote.with_locator(words, mention.locator)
   } else {
@@ -38,7 +46,13 @@ pub fn Style.with_pages(self, words: Rich, mention: Mention) -> Rich {
   punctuated(located, curled(mention.remark))
 }
 
-// The same, for the `words` that first cite it.
+// In "[1, p. 2; 3]", the 3 would be a source.
+fn reads_as_another_source(place: Str) -> Bool {
+  parts = place.split(';').list()
+  parts[1..].any(it => it.char_list().first_where(unicode.is_word_char) is some('0'..='9'))
+}
+
+// Adds them to the `words` that first cite it.
 pub fn Style.first_with_pages(self, work: Named, words: Rich, mention: Mention) -> Rich {
   claim shows(result, words)
   claim if self != :footnote { result == @with_pages(words, mention) }

@@ -283,6 +283,7 @@ test "in the numbered style, a second page isn't taken for another source" {
   expect body(:numbered, "[@ng; @ito; @roy] [@ng, p. 2; 3] [@ng, 2; @roy]")
     == "[1–3] [1 (pp. 2; 3)] [1, p. 2; 3]"
   expect body(:numbered, "[@ng, chs. 2; 3]") == "[1 (chs. 2; 3)]"
+  expect body(:numbered, "[@ng, 7; —7]") == "[1 (7; —7)]"
 }
 
 test "a range is pages, whichever dash was pasted into it" {
