@@ -320,3 +320,10 @@ test "no place reads as a source's number" (picks: List<u8>) {
   expect source_numbers(body(:numbered, "[@ng, p. 7{place}; @ito]")) == ["1", "2"]
   expect source_numbers(body(:numbered, "[@ng; @ito, ch. 7{place}]")) == ["1", "2"]
 }
+
+test "ibid. neither drops a page nor lends one, where the pages run on into a remark" {
+  expect footnotes("[@ng, 12] [@ng, 12, 15 and elsewhere] [@ng, 12]")[1..]
+    == ["Ibid., 12, 15 and elsewhere.", "Ibid., 12."]
+  expect footnotes("[@ng, 12] [@ng, 12 et seq.] [@ng, 12]")[1..]
+    == ["Ibid., 12 et seq.", "Ibid., 12."]
+}
