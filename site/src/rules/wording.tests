@@ -327,3 +327,29 @@ test "ibid. neither drops a page nor lends one, where the pages run on into a re
   expect footnotes("[@ng, 12] [@ng, 12 et seq.] [@ng, 12]")[1..]
     == ["Ibid., 12 et seq.", "Ibid., 12."]
 }
+
+// What may follow a page, with the further page that it names, if any.
+table Sequel    | typed: Str              | page: Str {
+  nothing       | ""                      | ""
+  remark        | ", my italics"          | ""
+  listed        | ", 35"                  | "35"
+  running_on    | ", 35 my italics"       | "35"
+  range         | ", 35-37 and elsewhere" | "35–37"
+  roman         | ", xii in the preface"  | "xii"
+  after_a_gloss | " (table) and 36"       | "36"
+  labeled       | ", my italics; p. 36"   | "36"
+  onward        | " et seq."              | "seq"
+}
+
+test "a reader who follows ibid. reaches just the pages that were typed" (
+  cited: [(Bool, Sequel); 4],
+) {
+  places = cited.map(((is_early, sequel)) => (if is_early { "12" } else { "14" }, sequel))
+  pages = ["12", "14"] + Sequel.all.map(it => it.page).filter(it => not it.is_empty())
+  var reached = ""
+  for at, note in footnotes(places.map(it => "[@ng, {it.0}{it.1.typed}]").join(" ")) {
+    shown = note.split_in(ascii_set(" ,;.")).list().filter(it => pages.has(it))
+    if not shown.is_empty() { reached = shown.join(" ") }
+    expect reached == "{places[at].0} {places[at].1.page}".trim()
+  }
+}
