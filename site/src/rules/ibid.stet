@@ -1,5 +1,6 @@
 // Decides how far a footnote may shorten a mention, given the notes before it.
 import ./essay { Locator, Mention }
+import ./pages { may_add_pages }
 
 // `ibid` holds the place that still has to be printed, or `whole` if there is none to print.
 pub type Form = full | short | ibid(Locator)
@@ -27,7 +28,9 @@ spec fn has_right_source(cite: Cite, previous: [Cite], so_far: [Cite]) -> Bool {
 spec fn has_right_page(cite: Cite, previous: [Cite]) -> Bool {
   if cite.form is :ibid(shown) {
     if shown == :whole {
-      every other in previous { other.mention.locator == cite.mention.locator }
+      (every other in previous { other.mention.locator == cite.mention.locator })
+        and (cite.mention.locator == :whole
+          or every other in previous + [cite] { not may_add_pages(other.mention.remark) })
     } else {
       shown == cite.mention.locator
     }
@@ -74,8 +77,10 @@ pub fn form_of(mention: Mention, earlier: [List<Cite>], so_far: [Cite]) -> Form 
     return :short
   }
 
-  if last.all(it => it.mention.locator == mention.locator) { return :ibid(:whole) }
-  if mention.locator == :whole { :short } else { :ibid(mention.locator) }
+  is_same_place = last.all(it => it.mention.locator == mention.locator)
+  if mention.locator == :whole { return if is_same_place { :ibid(:whole) } else { :short } }
+  has_more = may_add_pages(mention.remark) or last.any(it => may_add_pages(it.mention.remark))
+  :ibid(if is_same_place and not has_more { :whole } else { mention.locator })
 }
 
 fn cites(note: [Cite], key: Str) -> Bool { note.any(it => it.mention.key == key) }

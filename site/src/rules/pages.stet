@@ -51,8 +51,18 @@ pub fn leading_pages(text: Str, is_before_key: Bool) -> Str {
   // After a comma, a number that runs on into words is part of them, as in "12, 1999 edition". But
   // joining words need no comma, as in "@ng, 12, 15 with @ito".
   are_joining = is_before_key and words.starts_with(" ") and not words.has(',')
-  is_like_a_year = last.to_int() is some(1000..=9999)
-  if are_joining and not is_like_a_year { pages } else { earlier }
+  if are_joining and not is_like_a_year(last) { pages } else { earlier }
+}
+
+fn is_like_a_year(word: Str) -> Bool { word.to_int() is some(1000..=9999) }
+
+// As ", 15 and elsewhere", " (table) and 15" and " et seq." do.
+pub fn may_add_pages(remark: Str) -> Bool {
+  if after_pages.any(it => remark.starts_with(it)) { return true }
+  remark.replace(" and ", ",").split_in(ascii_set(",;")).list().any(item => {
+    first = item.words().list().first_where(it => not between_pages.has(it)) else ""
+    (is_page(first) or begins_with_plain_number(first)) and not is_like_a_year(first)
+  })
 }
 
 fn numbers_end(text: Str) -> Int {

@@ -81,8 +81,8 @@ test "a remark may run straight on from its pages, but then takes a number that 
     ("page A-4", "p. A-4", "Ibid.,"),
     ("12-14", "pp. 12–14", "Ibid.,"),
     ("12 - 14", "pp. 12–14", "Ibid.,"),
-    ("12, 15", "p. 12, 15", "Ibid., 15"),
-    ("p. iv, ix-xi, 3", "pp. iv, ix–xi, 3", "Ibid., 3"),
+    ("12, 15", "p. 12, 15", "Ibid., 12, 15"),
+    ("p. iv, ix-xi, 3", "pp. iv, ix–xi, 3", "Ibid., iv, ix–xi, 3"),
   )
   text = "[@ng, {typed} half-lines cut]"
   expect author_date(text) == "(Ng, 2020, {printed} half-lines cut)"
@@ -334,7 +334,7 @@ table Sequel    | typed: Str              | page: Str {
   remark        | ", my italics"          | ""
   listed        | ", 35"                  | "35"
   running_on    | ", 35 my italics"       | "35"
-  range         | ", 35-37 and elsewhere" | "35–37"
+  range         | ", 35-37 and elsewhere" | "35-37"
   roman         | ", xii in the preface"  | "xii"
   after_a_gloss | " (table) and 36"       | "36"
   labeled       | ", my italics; p. 36"   | "36"
