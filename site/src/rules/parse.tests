@@ -53,3 +53,8 @@ test "any jumble of markup gives citations that are in order and don't overlap" 
 test "a citation is one place, even if it mentions a source twice" {
   expect parse_essay("[@a, 1; @a, 5] @b @a").places_by_key().get("a") == [0, 2]
 }
+
+test "stars that give no emphasis are printed" {
+  text = each("5*3 and 4*2", "*p < .05, **p < .01", "f**k and s**t", "(*p) and (*q)")
+  expect line(text) == text
+}
