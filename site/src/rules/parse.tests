@@ -58,3 +58,45 @@ test "stars that give no emphasis are printed" {
   text = each("5*3 and 4*2", "*p < .05, **p < .01", "f**k and s**t", "(*p) and (*q)")
   expect line(text) == text
 }
+
+// What's printed for each, with its italics between underscores and its bold between equals signs.
+table Starred       | typed: Str      | printed: Str {
+  word              | "so"            | "so"
+  italic            | "*wet sand*"    | "_wet sand_"
+  bold              | "**cold**"      | "=cold="
+  both              | "***gray***"    | "=_gray_="
+  nested            | "*a **b** c*"   | "_a _=_b_=_ c_"
+  enclosed          | "(*Why?*)"      | "(_Why?_)"
+  plural            | "*New Yorker*s" | "_New Yorker_s"
+  within_a_word     | "un*happi*ness" | "un_happi_ness"
+  round_a_sum       | "*2 * 3*"       | "_2 * 3_"
+  product           | "5*3*2"         | "5*3*2"
+  spaced            | "2 * 3"         | "2 * 3"
+  significance      | "*p"            | "*p"
+  high_significance | "(***p)"        | "(***p)"
+  censored          | "h****r"        | "h****r"
+  escaped           | `x\*`           | "x*"
+  aside             | "^[*Tides*]"    | "_Tides_"
+}
+
+fn with_emphasis(inlines: [Inline]) -> Text {
+  inlines
+    .map(it => match it {
+      :words(span) => {
+        (bold, italic) = ("=".repeat(Int(span.is_bold)), "_".repeat(Int(span.is_italic)))
+        "{bold}{italic}{span.text}{italic}{bold}"
+      }
+      :citation(_) => ""
+      :aside(inside) => with_emphasis(inside)
+    })
+    .join("")
+}
+
+test "a phrase's stars mean the same whatever else is in its paragraph" (
+  first: Starred,
+  rest: List<Starred>,
+) {
+  phrases = [first] + rest
+  inlines = parse_essay(phrases.map(it => it.typed).join(" ")).blocks[0].inlines
+  expect with_emphasis(inlines) == phrases.map(it => it.printed).join(" ")
+}
