@@ -96,3 +96,16 @@ pub fn read_locator(typed: Str, is_before_key: Bool = false) -> (Locator, Text) 
   pages = leading_pages(rest, is_before_key)
   (:pages(with_en_dashes(pages)), rest[pages.size..].replace(" ,", ","))
 }
+
+// Returns what's between the bracket at `open` and the one that closes it.
+pub fn bracketed(text: Str, open: Int) -> Str? {
+  if text.get(open) != '[' { return none }
+  var depth = 0
+  for at in open..text.size {
+    if text[at] == '[' { depth += 1 }
+    if text[at] == ']' { depth -= 1 }
+    if depth == 0 { return text[open + 1..at] }
+  }
+
+  none
+}

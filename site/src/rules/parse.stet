@@ -1,8 +1,9 @@
 // Reads an essay's text. Any text is an essay, since whatever isn't markup is taken as words.
 import unicode
+import ./emphasis { Switch, find_switches }
 import ./essay { Block, BlockKind, Citation, Essay, Inline, Mention }
 import ./keys { key_end }
-import ./mentions { begins_key, read_locator, read_mentions }
+import ./mentions { begins_key, bracketed, read_locator, read_mentions }
 import ./rich { Span, curl }
 
 const block_signs: [(Str, BlockKind)] = [
@@ -41,12 +42,13 @@ type Reader {
 }
 
 fn Reader.read_all(edit self) -> List<Inline> {
+  switches = find_switches(@text)
   while @at < @text.size {
     was_markup = match @text[@at] {
       '[' => @read_bracketed()
       '@' => @read_narrative()
       '^' => @read_aside()
-      '*' => @read_emphasis()
+      '*' => @read_emphasis(switches.get(@at))
       else => false
     }
 
@@ -108,17 +110,11 @@ fn Reader.read_aside(edit self) -> Bool {
   true
 }
 
-// A star only begins emphasis if it's just before a word and is closed later, unlike in "2 * 3".
-fn Reader.read_emphasis(edit self) -> Bool {
-  is_bold = @text[@at..].starts_with("**")
-  sign = if is_bold { "**" } else { "*" }
-  rest = @text[@at + sign.size..]
-  is_open = if is_bold { @words.is_bold } else { @words.is_italic }
-  if not is_open and (rest.starts_with(" ") or not rest.contains(sign)) { return false }
-
+fn Reader.read_emphasis(edit self, switch: Switch?) -> Bool {
+  Switch { is_bold, is_on } = switch else return false
   @end_words()
-  if is_bold { @words.is_bold = not is_open } else { @words.is_italic = not is_open }
-  @at += sign.size
+  if is_bold { @words.is_bold = is_on } else { @words.is_italic = is_on }
+  @at += if is_bold { 2 } else { 1 }
   true
 }
 
@@ -152,17 +148,4 @@ fn Reader.add(edit self, take added: Inline, end: Int) {
 fn Reader.end_words(edit self) {
   if not @words.text.is_empty() { @inlines.push(:words(@words)) }
   @words.text = ""
-}
-
-// Returns what's between the bracket at `open` and the one that closes it.
-fn bracketed(text: Str, open: Int) -> Str? {
-  if text.get(open) != '[' { return none }
-  var depth = 0
-  for at in open..text.size {
-    if text[at] == '[' { depth += 1 }
-    if text[at] == ']' { depth -= 1 }
-    if depth == 0 { return text[open + 1..at] }
-  }
-
-  none
 }

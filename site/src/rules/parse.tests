@@ -69,6 +69,7 @@ table Starred       | typed: Str      | printed: Str {
   enclosed          | "(*Why?*)"      | "(_Why?_)"
   plural            | "*New Yorker*s" | "_New Yorker_s"
   within_a_word     | "un*happi*ness" | "un_happi_ness"
+  run_in            | "**Note:**so"   | "=Note:=so"
   round_a_sum       | "*2 * 3*"       | "_2 * 3_"
   product           | "5*3*2"         | "5*3*2"
   spaced            | "2 * 3"         | "2 * 3"
