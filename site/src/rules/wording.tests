@@ -353,3 +353,8 @@ test "a reader who follows ibid. reaches just the pages that were typed" (
     expect reached == "{places[at].0} {places[at].1.page}".trim()
   }
 }
+
+test "a page stays with its citation if the remark is in brackets, or if no space comes before it" {
+  expect author_date("[@ng, 12 [emphasis added]]") == "(Ng, 2020, p. 12 [emphasis added])"
+  expect body(:numbered, "@ng[12] says") == "Ng [1, p. 12] says"
+}
