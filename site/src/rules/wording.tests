@@ -358,3 +358,22 @@ test "a page stays with its citation if the remark is in brackets, or if no spac
   expect author_date("[@ng, 12 [emphasis added]]") == "(Ng, 2020, p. 12 [emphasis added])"
   expect body(:numbered, "@ng[12] says") == "Ng [1, p. 12] says"
 }
+
+test "pages and their remark all go in the note, however they're spaced or bracketed" (
+  pages: Pages,
+  remark: Remark,
+) {
+  gloss = each("", " [emphasis added]", ", “thier” [sic]", " [1859] [2nd ed.]")
+  place = "{pages.typed}{remark.typed}{gloss}"
+  for gap in ["", " ", "  ", "\u{a0}"] {
+    expect body(:footnote, "So [@ng,{gap}{place}] it is") == "So^1 it is"
+    expect body(:footnote, "So @ng{gap}[{place}] says") == "So Ng^1 says"
+    expect footnotes("@ng{gap}[{place}]") == footnotes("[@ng,{gap}{place}]")
+  }
+}
+
+test "brackets round a citation or an aside are the writer's own" {
+  expect author_date("[as @ng [12] says]") == "[as Ng (2020, p. 12) says]"
+  expect author_date("[as @ng says [@ito]]") == "[as Ng (2020) says (Ito, 1999)]"
+  expect author_date("[as @ng says^[Twice.]]") == "[as Ng (2020) says^1]"
+}
