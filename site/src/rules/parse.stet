@@ -70,9 +70,21 @@ fn Reader.read_letter(edit self) {
 fn Reader.read_bracketed(edit self) -> Bool {
   inside = bracketed(@text, @at) else return false
   found = read_mentions(inside)
-  if found.is_empty() or inside.has('[') { return false }
+  if found.is_empty() or encloses_markup(inside) { return false }
   @add_citation(found, @at + inside.size + 2)
   true
+}
+
+// Brackets may go round a citation or an aside, as in "[but @ng [12] says no]". Any others inside
+// them are part of a remark, as in "[@ng, 12 [emphasis added]]".
+fn encloses_markup(text: Str) -> Bool {
+  for at in 0..text.size {
+    inner = bracketed(text, at) else continue
+    last_word = unicode.trim(text[..at]).split_in(ascii_set(" ,;")).list().last() else ""
+    if inner.has('@') or last_word.has('@') or last_word.ends_with("^") { return true }
+  }
+
+  false
 }
 
 // Brackets after the key are its locator if they hold a page or a number, unlike "[sic]".
@@ -81,12 +93,13 @@ fn Reader.read_narrative(edit self) -> Bool {
   var end = key_end(@text, @at + 1), mention = Mention { key: @text[@at + 1..end] }
   possessive = possessive_size(@text[end..])
   end += possessive
-  if @text.get(end) == ' ' and bracketed(@text, end + 1) is some(inside) and not inside.has('@') {
+  open = @text.size - @text[end..].trim_start().trim_prefix("\u{a0}").size
+  if bracketed(@text, open) is some(inside) and not inside.has('@') {
     (locator, remark) = read_locator(inside)
     if locator is :pages(_) or inside.bytes.any(it => it.is_digit()) {
       mention.locator = locator
       mention.remark = remark
-      end += inside.size + 3
+      end = open + inside.size + 2
     }
   }
 
