@@ -41,3 +41,10 @@ const scraps: [Str] = [
 test "no jumble makes the reader panic" (picks: List<u8>) {
   _ = read_entries(picks.map(it => scraps[Int(it) % scraps.size]).join(""))
 }
+
+fn only_entry(fields: Str) -> Draft { read_entries("@article\{key, {fields}}")[0] }
+
+test "authors may be parted by AND, and their names joined by ties" {
+  expect only_entry(`author={Ng, Al AND Ito, Bo}`).authors == authors("Ng, Al; Ito, Bo")
+  expect only_entry(`author={J.~Smith}`).authors == authors("Smith, J.")
+}
