@@ -48,3 +48,35 @@ test "authors may be parted by AND, and their names joined by ties" {
   expect only_entry(`author={Ng, Al AND Ito, Bo}`).authors == authors("Ng, Al; Ito, Bo")
   expect only_entry(`author={J.~Smith}`).authors == authors("Smith, J.")
 }
+
+// The words of each name, with a bar between them, and the name that's meant.
+table Person   | forward: Str       | inverted: Str       | meant: Str {
+  plain        | `Al|Ng`            | `Ng,|Al`            | "Ng, Al"
+  initials     | `D.|E.|Knuth`      | `Knuth,|D.|E.`      | "Knuth, D. E."
+  particle     | `Vincent|van|Gogh` | `van|Gogh,|Vincent` | "van Gogh, Vincent"
+  tilde        | `Andr\'e|Pe\~na`   | `Pe\~na,|Andr\'e`   | "Peña, André"
+  like_and     | `Andy|Rand`        | `Rand,|Andy`        | "Rand, Andy"
+  organization | `{Food|AND|Drug}`  | `{Food|AND|Drug}`   | "Food AND Drug"
+}
+
+table Gap  | typed: Str {
+  space    | " "
+  tie      | "~"
+  new_line | "\n\t"
+}
+
+type Written { person: Person, is_inverted: Bool, gap: Gap }
+
+test "authors are read as themselves, in each way that BibTeX lets them be written" (
+  written: [Written; 3],
+) {
+  names = written.map(it => {
+    words = if it.is_inverted { it.person.inverted } else { it.person.forward }
+    words.replace("|", it.gap.typed)
+  })
+
+  for between in [" and ", " AND ", " And\n  "] {
+    expect only_entry("author=\{{names.join(between)}}").authors
+      == authors(written.map(it => it.person.meant).join(";"))
+  }
+}
