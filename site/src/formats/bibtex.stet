@@ -104,7 +104,8 @@ fn read_name(name: Str) -> Author {
     return Author { family: parts[..parts.size - 1].join(" "), given: parts[parts.size - 1] }
   }
 
-  words = split_outside_braces(name, " ").map(from_latex)
+  words =
+    split_outside_braces(name, " ").flat_map(it => split_outside_braces(it, "~")).map(from_latex)
   particle =
     words.find_where(word => word.char_list().first() is some(first) and unicode.is_lower(first))
   start = particle else (words.size - 1)
@@ -121,11 +122,13 @@ fn split_outside_braces(text: Str, separator: Str) -> List<Str> {
   parts + [rest]
 }
 
+// BibTeX ignores capitals, as in "AND".
 fn find_outside_braces(text: Str, wanted: Str) -> Int? {
   var depth = 0
   for at, byte in text.bytes {
     if text.get(at - 1) == '\\' { continue }
-    if depth == 0 and text.bytes[at..].starts_with(wanted) { return at }
+    next = text.bytes[at..min(at + wanted.size, text.size)]
+    if depth == 0 and next.equals_no_case_ascii(wanted) { return at }
     if byte == '{' { depth += 1 }
     if byte == '}' { depth -= 1 }
   }
