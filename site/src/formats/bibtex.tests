@@ -80,3 +80,8 @@ test "authors are read as themselves, in each way that BibTeX lets them be writt
       == authors(written.map(it => it.person.meant).join(";"))
   }
 }
+
+test "a command for punctuation or emphasis isn't printed as a word" {
+  title = `Alzheimer{\textquoteright}s and CO\textsubscript{2} {\textbar} {BBC}`
+  expect only_entry("title=\{{title}}").get(:title) == "Alzheimer’s and CO2 | BBC"
+}
