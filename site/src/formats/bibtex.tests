@@ -1,3 +1,4 @@
+import text_search { fold }
 import ../rules/fixtures { authors }
 
 test "an entry's values may be in braces, in quotes or bare" {
@@ -84,4 +85,53 @@ test "authors are read as themselves, in each way that BibTeX lets them be writt
 test "a command for punctuation or emphasis isn't printed as a word" {
   title = `Alzheimer{\textquoteright}s and CO\textsubscript{2} {\textbar} {BBC}`
   expect only_entry("title=\{{title}}").get(:title) == "Alzheimer’s and CO2 | BBC"
+}
+
+// These are the commands that LaTeX itself has for text, in the groups that its manual gives.
+const sign_commands = """
+  textquoteleft textquoteright textquotedblleft textquotedblright textquotesingle textquotedbl
+  guillemotleft guillemotright textendash textemdash ldots dots textellipsis textbar textless
+  textgreater textbackslash textunderscore textasciitilde textasciicircum textasteriskcentered
+  textbraceleft textbraceright textdollar textsterling pounds textsection S textparagraph P
+  textdagger dag textbullet textperiodcentered textdegree textcopyright copyright textregistered
+  texttrademark textexclamdown textquestiondown
+  """
+
+const letter_commands = "aa AA ae AE oe OE o O l L ss i j dh DH dj DJ th TH ng NG"
+const accent_commands = "` ' ^ ~ = . \" u v H r c k d b"
+
+const font_commands = """
+  emph textit textbf textsc textsl textrm textsf texttt textup textmd textnormal textsuperscript
+  textsubscript mbox mathrm mathit mathbf
+  """
+
+const font_declarations = "em it bf sc sl rm sf tt itshape bfseries scshape upshape relax"
+
+fn title_of(latex: Str) -> Text { only_entry("title=\{{latex}}").get(:title) }
+
+test "each of LaTeX's signs and letters is one character, which isn't its command's name" {
+  command = each("{sign_commands} {letter_commands}".words().list().map(it => "{it}"))
+  for form in [`1{\C}2`, `1\C{}2`, `1\C 2`] {
+    title = title_of(form.replace("C", command))
+    expect title.char_count() == 3 and not title.bytes.any(it => it is 'a'..='z' | 'A'..='Z')
+  }
+}
+
+test "an accent goes on its letter, and a font leaves just its words" {
+  for command in accent_commands.words() {
+    for letter in ["s", `\i`] {
+      title = title_of("\\{command}\{{letter}}")
+      expect fold(title) == letter.last_bytes(1) and title != fold(title)
+    }
+  }
+
+  for command in font_commands.words() {
+    expect title_of("On \\{command}\{Tides} now") == "On Tides now"
+  }
+
+  for command in font_declarations.words() {
+    expect title_of("On \{\\{command} Tides} now") == "On Tides now"
+  }
+
+  expect title_of(each(`J.\,R.`, `J.\;R.`, `J.\ R.`, `J.\\ R.`, `J.\/ R.`)) == "J. R."
 }
