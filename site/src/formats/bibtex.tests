@@ -135,3 +135,12 @@ test "an accent goes on its letter, and a font leaves just its words" {
 
   expect title_of(each(`J.\,R.`, `J.\;R.`, `J.\ R.`, `J.\\ R.`, `J.\/ R.`)) == "J. R."
 }
+
+test "a detail isn't lost to an empty field, a comment, an abbreviation or a join" {
+  expect only_entry(`url={x.test}, doi={}`).get(:link) == "x.test"
+  expect only_entry("title=\{T}, % checked\n year=2020").get(:year) == "2020"
+  expect only_entry(`organization={IEEE}, publisher={Faber}`).get(:publisher) == "Faber"
+  expect only_entry(`title="Salt " # "Tides"`).get(:title) == "Salt Tides"
+  entries = read_entries(`@string{jos = {Journal of Seas}} @article{a, journal=jos}`)
+  expect entries.map(it => it.get(:journal)) == ["Journal of Seas"]
+}
