@@ -144,3 +144,37 @@ test "a detail isn't lost to an empty field, a comment, an abbreviation or a joi
   entries = read_entries(`@string{jos = {Journal of Seas}} @article{a, journal=jos}`)
   expect entries.map(it => it.get(:journal)) == ["Journal of Seas"]
 }
+
+// The ways of writing the value "Salt Tides".
+table Value   | typed: Str {
+  braces      | `{Salt Tides}`
+  quotes      | `"Salt Tides"`
+  abbreviated | `Both`
+  joined      | `"Salt" # { } # second`
+}
+
+// What may come before a field, and changes nothing.
+table Clutter   | typed: Str {
+  nothing       | ""
+  comment       | "% checked, twice\n"
+  commented_out | "% title = \{Old},\n"
+  blanks        | `doi={}, year="", number={ },`
+  sponsor       | `organization={IEEE},`
+  unknown       | `abstract={50% of a=b, "c" # d}, month=jan,`
+}
+
+const given: [(Str, Detail)] = [
+  ("title", :title), ("date", :year), ("journal", :journal), ("publisher", :publisher),
+  ("issue", :issue), ("url", :link),
+]
+
+test "each detail is read as it was given, however it's written and whatever is round it" (
+  written: [(Clutter, Value); 6],
+  last: Clutter,
+) {
+  lines = List.filled_by(6, at => "{written[at].0.typed} {given[at].0} = {written[at].1.typed},")
+  abbreviations = `@string{second = "Tides"} @STRING{BOTH = {Salt } # second}`
+  entries = read_entries("{abbreviations} @article\{key,\n{lines.join("\n")}\n{last.typed}}")
+  expect entries.size == 1
+  for (_, detail) in given { expect entries[0].get(detail) == "Salt Tides" }
+}
