@@ -7,7 +7,7 @@ import ./latex { from_latex }
 
 // Whatever isn't an entry is passed over.
 pub fn read_entries(text: Str) -> List<Draft> {
-  var drafts = List<Draft>(), rest = text
+  var drafts = List<Draft>(), abbreviations = Map<Text, Text>(), rest = text
   while rest.cut('@').1 is some(after_sign) {
     rest = after_sign
     (entry_type, some(after_brace)) = rest.cut('{') else break
@@ -16,49 +16,72 @@ pub fn read_entries(text: Str) -> List<Draft> {
 
     body = after_brace[..find_outside_braces(after_brace, "}") else continue]
     rest = after_brace[body.size..]
-    if type_name is not "comment" | "string" | "preamble" {
-      drafts.push(read_entry(type_name, body))
+    if type_name == "string" {
+      for name, value in read_fields(body, abbreviations) { abbreviations[name] = value }
+    } else if type_name is not "comment" | "preamble" {
+      drafts.push(read_entry(type_name, body, abbreviations))
     }
   }
 
   drafts
 }
 
-fn read_entry(type_name: Str, body: Str) -> Draft {
+fn read_entry(type_name: Str, body: Str, abbreviations: Map<Text, Text>) -> Draft {
   (key, rest) = body.cut(',')
-  fields = read_fields(rest else "")
+  fields = read_fields(rest else "", abbreviations)
   var entry = Draft {
     key: key.trim(),
     kind: kind_of(type_name),
     authors: read_names(fields.get("author") else ""),
   }
 
-  for name, latex in fields {
-    detail = detail_of(name) else continue
-    if name == "doi" or not entry.details.has(detail) {
-      entry.details[detail] = read_detail(detail, latex)
-    }
+  for (name, detail) in detail_fields {
+    latex = fields.get(name) else continue
+    if entry.get(detail).is_blank() { entry.details[detail] = read_detail(detail, latex) }
   }
 
   entry
 }
 
-fn read_fields(text: Str) -> Map<Text, Text> {
+fn read_fields(text: Str, abbreviations: Map<Text, Text>) -> Map<Text, Text> {
   var fields = Map<Text, Text>(), rest = text
-  while rest.cut('=') is (name, some(after_sign)) {
-    value = after_sign.trim_start()
-    (inside, closer) = match value.first_chars(1) {
-      "\{" => (value[1..], "}")
-      "\"" => (value[1..], "\"")
-      else => (value, ",")
+  while after_comments(rest).cut('=') is (name, some(after_sign)) {
+    rest = after_sign
+    var value = take_piece(edit rest, abbreviations)
+    while rest.trim_start().strip_prefix("#") is some(joined) {
+      rest = joined
+      value.add(take_piece(edit rest, abbreviations))
     }
 
-    end = find_outside_braces(inside, closer) else inside.size
-    fields[name.trim().lower_ascii()] = inside[..end]
-    rest = inside[end..].cut(',').1 else ""
+    fields[name.trim().lower_ascii()] = value
+    rest = rest.cut(',').1 else ""
   }
 
   fields
+}
+
+fn after_comments(text: Str) -> Str {
+  var rest = text.trim_start()
+  while rest.starts_with("%") { rest = (rest.cut('\n').1 else "").trim_start() }
+  rest
+}
+
+// A value is one piece, or several that are joined by #.
+fn take_piece(edit rest: Str, abbreviations: Map<Text, Text>) -> Text {
+  rest = rest.trim_start()
+  if rest.first_chars(1) is "\{" | "\"" {
+    closer = if rest.starts_with("\{") { "}" } else { "\"" }
+    inside = rest[1..]
+    end = find_outside_braces(inside, closer) else inside.size
+    rest = inside[end..].trim_prefix(closer)
+    return inside[..end]
+  }
+
+  bare = rest[..find_outside_braces(rest, ",") else rest.size]
+  name = bare.cut('#').0
+  meaning: read Text? = abbreviations.get(name.trim().lower_ascii())
+  rest = rest[(if meaning is none { bare.size } else { name.size })..]
+  meaning else bare
 }
 
 table kind_of(type_name: Str) -> Kind {
@@ -68,19 +91,20 @@ table kind_of(type_name: Str) -> Kind {
   else                               => :book
 }
 
-table detail_of(field: Str) -> Detail? {
-  "title"                     => :title
-  "year" or "date"            => :year
-  "journal" or "journaltitle" => :journal
-  "booktitle"                 => :book_title
-  "editor"                    => :editors
-  "publisher" or "school" or "institution" or "organization" => :publisher
-  "volume"                    => :volume
-  "number" or "issue"         => :issue
-  "pages"                     => :pages
-  "doi" or "url"              => :link
-  else                        => none
-}
+// Where several fields give one detail, the first of these that isn't blank is used.
+const detail_fields: [(Str, Detail)] = [
+  ("title", :title),
+  ("year", :year), ("date", :year),
+  ("journal", :journal), ("journaltitle", :journal),
+  ("booktitle", :book_title),
+  ("editor", :editors),
+  ("publisher", :publisher), ("school", :publisher), ("institution", :publisher),
+  ("organization", :publisher),
+  ("volume", :volume),
+  ("number", :issue), ("issue", :issue),
+  ("pages", :pages),
+  ("doi", :link), ("url", :link),
+]
 
 fn read_detail(detail: Detail, latex: Str) -> Text {
   match detail {

@@ -37,6 +37,11 @@ const scraps: [Str] = [
   " and ",
   "é",
   " ",
+  "#",
+  "%",
+  "~",
+  "\n",
+  `@string{é=`,
 ]
 
 test "no jumble makes the reader panic" (picks: List<u8>) {
