@@ -78,7 +78,10 @@ pub fn form_of(mention: Mention, earlier: [List<Cite>], so_far: [Cite]) -> Form 
   }
 
   is_same_place = last.all(it => it.mention.locator == mention.locator)
-  if mention.locator == :whole { return if is_same_place { :ibid(:whole) } else { :short } }
+  if mention.locator == :whole {
+    return if is_same_place { :ibid(:whole) } else { :short }
+  }
+
   has_more = may_add_pages(mention.remark) or last.any(it => may_add_pages(it.mention.remark))
   :ibid(if is_same_place and not has_more { :whole } else { mention.locator })
 }
