@@ -328,6 +328,18 @@ test "ibid. neither drops a page nor lends one, where the pages run on into a re
     == ["Ibid., 12 et seq.", "Ibid., 12."]
 }
 
+test "ibid. repeats a page that a four-digit one follows" {
+  expect footnotes("[@ng, 1204] [@ng, 1204, 1205 and elsewhere] [@ng, 1204] [@ng, 1204]") == [
+    "Al Ng, Tides (Faber, 2020), 1204.",
+    "Ibid., 1204, 1205 and elsewhere.",
+    "Ibid., 1204.",
+    "Ibid.",
+  ]
+  expect footnotes("[@ng, 12] [@ng, 12, 1999 edition]")[1] == "Ibid., 12, 1999 edition."
+  expect footnotes("[@ng, 1204] [@ng, 1204, 1205 with @ito]")[1]
+    == "Ibid., 1204, 1205 with Kei Ito, Salt (Faber, 1999)."
+}
+
 // What may follow a page, with the further page that it names, if any.
 table Sequel    | typed: Str              | page: Str {
   nothing       | ""                      | ""
