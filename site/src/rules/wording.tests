@@ -353,16 +353,42 @@ table Sequel    | typed: Str              | page: Str {
   onward        | " et seq."              | "seq"
 }
 
-test "a reader who follows ibid. reaches just the pages that were typed" (
-  cited: [(Bool, Sequel); 4],
+// Puts `hundreds` before the two digits of each page.
+fn lengthened(text: Str, hundreds: Str) -> Text {
+  var longer = "", previous = Char(' ')
+  for letter in text.chars {
+    if letter.is_digit() and not previous.is_digit() { longer.add(hundreds) }
+    longer.push_char(letter)
+    previous = letter
+  }
+
+  longer
+}
+
+// Words after a semicolon would belong to the source that a citation leads on to.
+type Visit { is_early: Bool, sequel: Sequel, leads_on: Bool }
+  where not (leads_on and sequel.typed.has(';'))
+
+fn Visit.page(self) -> Str {
+  if @is_early { "12" } else { "14" }
+}
+
+fn Visit.typed(self) -> Text {
+  "[@ng, {@page()}{@sequel.typed}{if @leads_on { ", quoted in @ito" } else { "" }}]"
+}
+
+test "a reader who follows ibid. reaches just the pages that were typed, however long they are" (
+  visits: [Visit; 4],
 ) {
-  places = cited.map(((is_early, sequel)) => (if is_early { "12" } else { "14" }, sequel))
-  pages = ["12", "14"] + Sequel.all.map(it => it.page).filter(it => not it.is_empty())
-  var reached = ""
-  for at, note in footnotes(places.map(it => "[@ng, {it.0}{it.1.typed}]").join(" ")) {
-    shown = note.split_in(ascii_set(" ,;.")).list().filter(it => pages.has(it))
-    if not shown.is_empty() { reached = shown.join(" ") }
-    expect reached == "{places[at].0} {places[at].1.page}".trim()
+  short_pages = ["12", "14"] + Sequel.all.map(it => it.page).filter(it => not it.is_empty())
+  for hundreds in ["", "1", "12", "99", "123"] {
+    pages = short_pages.map(it => lengthened(it, hundreds))
+    var reached = ""
+    for at, note in footnotes(lengthened(visits.map(it => it.typed()).join(" "), hundreds)) {
+      shown = note.split_in(ascii_set(" ,;.")).list().filter(it => pages.has(it))
+      if not shown.is_empty() { reached = shown.join(" ") }
+      expect reached == lengthened("{visits[at].page()} {visits[at].sequel.page}".trim(), hundreds)
+    }
   }
 }
 
