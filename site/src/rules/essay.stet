@@ -1,4 +1,5 @@
 // An essay as it was typed, before any style has been applied.
+import ./pages { may_add_pages }
 import ./rich { Span }
 
 // Where in a source to look. Pages are kept without their "p.", which only some styles print.
@@ -13,7 +14,11 @@ pub data Mention {
   locator: Locator = :whole,
   // These are the words after its pages, with the mark or space between, as in ", emphasis added".
   remark: Text = "",
+  // The words that join it to the next mention may add to its pages, as in "12, 1205 with @ito".
+  has_pages_in_join: Bool = false,
 }
+
+pub fn Mention.may_have_more_pages(self) -> Bool { may_add_pages(@remark) or @has_pages_in_join }
 
 // What goes between it and the mention before.
 pub fn Mention.separator(self) -> Str {

@@ -1,6 +1,5 @@
 // Decides how far a footnote may shorten a mention, given the notes before it.
 import ./essay { Locator, Mention }
-import ./pages { may_add_pages }
 
 // `ibid` holds the place that still has to be printed, or `whole` if there is none to print.
 pub type Form = full | short | ibid(Locator)
@@ -30,7 +29,7 @@ spec fn has_right_page(cite: Cite, previous: [Cite]) -> Bool {
     if shown == :whole {
       (every other in previous { other.mention.locator == cite.mention.locator })
         and (cite.mention.locator == :whole
-          or every other in previous + [cite] { not may_add_pages(other.mention.remark) })
+          or every other in previous + [cite] { not other.mention.may_have_more_pages() })
     } else {
       shown == cite.mention.locator
     }
@@ -82,7 +81,7 @@ pub fn form_of(mention: Mention, earlier: [List<Cite>], so_far: [Cite]) -> Form 
     return if is_same_place { :ibid(:whole) } else { :short }
   }
 
-  has_more = may_add_pages(mention.remark) or last.any(it => may_add_pages(it.mention.remark))
+  has_more = mention.may_have_more_pages() or last.any(it => it.mention.may_have_more_pages())
   :ibid(if is_same_place and not has_more { :whole } else { mention.locator })
 }
 

@@ -3,8 +3,8 @@ import unicode
 import ./essay { Locator, Mention }
 import ./keys { key_end }
 import ./pages {
-  begins_with_any_number, begins_with_plain_number, ends_in_number, leading_pages, with_en_dashes,
-  with_usual_dashes,
+  begins_with_any_number, begins_with_plain_number, ends_in_number, leading_pages, may_add_pages,
+  with_en_dashes, with_usual_dashes,
 }
 import ./source { tidy }
 
@@ -43,6 +43,7 @@ pub fn read_mentions(text: Str) -> List<Mention> {
       prefix = tidy(words)
     } else {
       (mention.locator, mention.remark, prefix) = read_between_keys(between)
+      mention.has_pages_in_join = may_add_pages(" {prefix}")
     }
 
     found.push(mention)

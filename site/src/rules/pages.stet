@@ -56,12 +56,13 @@ pub fn leading_pages(text: Str, is_before_key: Bool) -> Str {
 
 fn is_like_a_year(word: Str) -> Bool { word.to_int() is some(1000..=9999) }
 
-// As ", 15 and elsewhere", " (table) and 15" and " et seq." do.
+// As ", 15 and elsewhere", " (table) and 15" and " et seq." do. A year counts too, since it
+// could be a page, and a repeated page is never wrong.
 pub fn may_add_pages(remark: Str) -> Bool {
   if after_pages.any(it => remark.starts_with(it)) { return true }
   remark.replace(" and ", ",").split_in(ascii_set(",;")).list().any(item => {
     first = item.words().list().first_where(it => not between_pages.has(it)) else ""
-    (is_page(first) or begins_with_plain_number(first)) and not is_like_a_year(first)
+    is_page(first) or begins_with_plain_number(first)
   })
 }
 

@@ -42,7 +42,7 @@ table Remark | typed: Str                   | after_ibid: Str {
   hyphenated | ", my self-made translation" | "Ibid., my self-made translation."
   twofold    | ", my italics, note omitted" | "Ibid., my italics, note omitted."
   ordinal    | ", 2nd-hand copy"            | "Ibid., 2nd-hand copy."
-  dated      | ", 1999 edition"             | "Ibid., 1999 edition."
+  dated      | ", 1999 edition"             | "Ibid., PAGES, 1999 edition."
   counted    | ", 3-fold"                   | "Ibid., 3-fold."
   like_roman | ", vivid"                    | "Ibid., vivid."
   enclosed   | " (well-known, I think)"     | "Ibid. (well-known, I think)."
@@ -61,7 +61,7 @@ test "any pages and any remark are printed as themselves, in every style" {
     == ["Di Fox, “Dew,” Sea (2001): {printed}.", "@typo, {printed}.", "Fox, “Dew,” {printed}."]
 }
 
-test "ibid. goes by the pages alone, whatever the remarks" (
+test "ibid. goes by the pages alone, unless a remark could add to them" (
   before: (Pages, Remark),
   pages: Pages,
   remark: Remark,
@@ -69,8 +69,12 @@ test "ibid. goes by the pages alone, whatever the remarks" (
   again = "[@ng, {pages.typed}{remark.typed}]"
   notes = footnotes("[@ng, {before.0.typed}{before.1.typed}] {again} {again}")
   elsewhere = "Ibid., {pages.printed}{remark.typed}."
-  expect notes[1] == if before.0.printed == pages.printed { remark.after_ibid } else { elsewhere }
-  expect notes[2] == remark.after_ibid
+  same_place = remark.after_ibid.replace("PAGES", pages.printed)
+
+  // The year in the note before could have been one of its pages.
+  is_same = before.0.printed == pages.printed and before.1 != :dated
+  expect notes[1] == if is_same { same_place } else { elsewhere }
+  expect notes[2] == same_place
 }
 
 test "a remark may run straight on from its pages, but then takes a number that follows a comma" {
