@@ -121,6 +121,17 @@ test "a source may be cited at second hand" {
   expect author_date("[compare @ng with @ito]") == "(compare Ng, 2020, with Ito, 1999)"
 }
 
+test "a comma at the end of joining words is kept" {
+  expect in_each_style("[@ng, see, e.g., @ito]") == [
+    "(Ng, 2020, see, e.g., Ito, 1999)",
+    "[1, see, e.g., 2]",
+    "Al Ng, Tides (Faber, 2020), see, e.g., Kei Ito, Salt (Faber, 1999).",
+  ]
+  expect author_date("[@ng, 12, emphasis added, @ito, 4]")
+    == "(Ng, 2020, p. 12, emphasis added, Ito, 1999, p. 4)"
+  expect author_date("[@ng, 12, @ito, 4]") == "(Ito, 1999, p. 4; Ng, 2020, p. 12)"
+}
+
 test "a lone and only separates two keys, after a page too" {
   expect author_date("[@ng, 12{each(" and", ", and", " &", ",", "")} @ito, 4]")
     == "(Ito, 1999, p. 4; Ng, 2020, p. 12)"
