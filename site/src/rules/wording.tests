@@ -159,7 +159,7 @@ table Joining     | words: Str {
 // A semicolon between two keys would part them.
 type ChainedRemark = Remark where it != :set_off
 type Drawn { cited: Cited, place: (Pages, ChainedRemark)? }
-type Link { has_comma: Bool, joining: Joining, to: Drawn }
+type Link { has_comma: Bool, joining: Joining, ends_in_comma: Bool, to: Drawn }
 type Chain { first: Drawn, links: List<Link> } where 1 <= links.size <= 3
 
 // How it's typed, and then how it's printed in each style.
@@ -187,11 +187,12 @@ fn Chain.forms(self) -> List<Text> {
     // If no mark ends a remark, there's no telling where the joining words begin.
     gains_comma = previous.place is none | some((_, :absent | :enclosed))
     is_after_list = previous.place is some((:list | :mixed, :absent))
+    words = "{link.joining.words}{if link.ends_in_comma { "," } else { "" }}"
     has_comma = link.has_comma or (is_after_list and link.joining.words.has(','))
     previous = link.to
     for at, next in link.to.forms() {
       comma = if has_comma or (at > 0 and gains_comma) { "," } else { "" }
-      forms[at].add("{comma} {link.joining.words} {next}")
+      forms[at].add("{comma} {words} {next}")
     }
   }
 
@@ -208,6 +209,12 @@ test "joining words and remarks are all printed, in order and beside their sourc
   expect author_date(text) == "(Ito, 1999; Ng, 2020, 2021; Roy, 2001) ({forms[1]})"
   expect body(:numbered, text) == "[1–4] [{forms[2]}]"
   expect footnotes(text)[1] == "{forms[3]}."
+}
+
+test "the comma that ends joining words is printed once, however it's spaced" {
+  typed = "[@ng, {each("", "12, ", "12 (sic) ")}see, e.g.{each(",", " ,", ",,")}{each("", " ", "\u{a0}")}@ito]"
+  expect in_each_style(typed) == in_each_style("{typed.cut_text("e.g.").0}e.g., @ito]")
+  expect in_each_style(typed).all(it => it.contains("see, e.g., "))
 }
 
 test "a listed number is a page just before joining words, but not if it begins a remark" {
