@@ -59,7 +59,11 @@ pub fn read_mentions(text: Str) -> List<Mention> {
 fn read_between_keys(typed: Str) -> (Locator, Text, Text) {
   before_and = " {tidy(typed).trim_chars(separators)}".trim_suffix(" and").trim_suffix("&")
   parted = split_off_joining_words(before_and)
-  if parted.2.is_empty() { parted } else { split_off_joining_words(typed) }
+  if parted.2.is_empty() { return parted }
+
+  (locator, remark, words) = split_off_joining_words(tidy(typed))
+  keeps_comma = not words.is_empty() and tidy(typed).ends_with(",")
+  (locator, remark, if keeps_comma { "{words}," } else { words })
 }
 
 // Only a parenthesis shows where a remark ends. Any other is printed as part of the joining words.
