@@ -272,6 +272,17 @@ test "author-date gives an exact repeat once, unless it has a remark" {
     == "(Ito, 1999, p. 2, sic; Ito, 1999, p. 2, sic)"
 }
 
+test "a slash parts two keys, but not the words of a web address" {
+  expect Style.all.map(it => body(it, "@ng/@ito agree"))
+    == ["Ng (2020)/Ito (1999) agree", "Ng [1]/Ito [2] agree", "Ng^1/Ito^2 agree"]
+  expect in_each_style("[@ng/@ito]") == [
+    "(Ito, 1999; Ng, 2020)",
+    "[1, 2]",
+    "Al Ng, Tides (Faber, 2020); Kei Ito, Salt (Faber, 1999).",
+  ]
+  expect body(each(Style.all), "medium.com/@ng/@ito") == "medium.com/@ng/@ito"
+}
+
 test "a possessive goes on the name" {
   expect Style.all.map(it => body(it, "@ng's view"))
     == ["Ng’s (2020) view", "Ng’s [1] view", "Ng’s^1 view"]
