@@ -26,6 +26,7 @@ pub table Between | typed: Str {
   lone_and        | " and "
   contrast        | "; but see "
   joining         | ", as cited in "
+  slash           | "/"
 }
 
 // The writer's own words, some of which mean something to XML or HTML.
@@ -36,6 +37,7 @@ pub table Prose | typed: Str {
   quotation     | ` "damp" `
   emphasis      | " *wet* **cold** ***gray*** "
   signs         | " R&D &lt; <b> é🌊 "
+  address       | " medium.com/@ng/@ito "
 }
 
 pub table LineKind | sign: Str {
@@ -75,7 +77,10 @@ pub fn DrawnCitation.text(self) -> Text {
     :single(opening, _) | :group(opening, _) | :bare_group(opening, _) => {
       var inside: Text = opening.typed
       for at, mention in @mentions() {
-        if at > 0 { inside.add(mention.between.typed) }
+        // A slash only parts two keys if no page comes between them.
+        is_after_page = at > 0 and @mentions()[at - 1].place != :whole
+        between = if is_after_page and mention.between == :slash { Between.comma } else { mention.between }
+        if at > 0 { inside.add(between.typed) }
         inside.add("@s{mention.source}{mention.place.typed}")
       }
 

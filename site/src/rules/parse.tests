@@ -101,3 +101,20 @@ test "a phrase's stars mean the same whatever else is in its paragraph" (
   inlines = parse_essay(phrases.map(it => it.typed).join(" ")).blocks[0].inlines
   expect with_emphasis(inlines) == phrases.map(it => it.printed).join(" ")
 }
+
+type RunKey = a | ab | x1
+type KeyRun = List<RunKey> where 1 <= it.size <= 5
+
+test "keys with slashes between them are all cited, or else are all part of an address" (
+  run: KeyRun,
+) {
+  keys = run.map(it => "{it.name}-2")
+  typed = keys.map(it => "@{it}").join("/")
+  for (before, after) in [("", ""), ("é ", "’s."), ("[see ", ", 4]"), ("^[", " [4]]"), ("*", "*")] {
+    expect parse_essay("{before}{typed}{after}").mentions().map(it => it.key) == keys
+  }
+
+  for address in ["/", "a.org/", "https://a.org/@me/", "me@host/", "@/", "é/", "me"] {
+    expect line("{address}{typed}") == "{address}{typed}"
+  }
+}
