@@ -2,7 +2,7 @@
 import ./essay { Citation }
 import ./keys { key_end }
 import ./library { Library }
-import ./mentions { is_key_sign }
+import ./mentions { begins_key, is_key_sign }
 
 const most_query_words = 4
 
@@ -59,7 +59,12 @@ pub fn cite_at(text: Str, caret: Int, citations: [Citation], key: Str) -> Change
     return replacement(citation.end - 1, citation.end, added)
   }
 
-  at = around?.end else caret
+  // Between a key and its slash, a citation would stop the next key from being one.
+  var at = around?.end else caret
+  while text.get(at) == '/' and begins_key(text, at + 1) {
+    at = citations.first_where(it => it.end > at + 1)?.end else break
+  }
+
   space = if at == 0 or text[at - 1].is_space() { "" } else { " " }
   space_after = if key_end(text, at) > at { " " } else { "" }
   replacement(at, at, "{space}[@{key}]{space_after}")

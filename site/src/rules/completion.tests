@@ -44,3 +44,10 @@ test "citing adds brackets, or joins those at the caret" {
   expect cited("[@ng]|") == "[@ng]|"
   expect cited("@a|b says") == "@ab [@ng]| says"
 }
+
+test "keys with a slash between them are completed, and Cite doesn't part them" {
+  expect completed("@a/@n|") == "@a/@ng20|"
+  expect completed("a.org/@a/@n|") is none
+  expect cited(each("@a|/@b/@c [4] say", "@a/@|b/@c [4] say")) == "@a/@b/@c [4] [@ng]| say"
+  expect cited("[@a|/@b]") == "[@a/@b; @ng]|"
+}

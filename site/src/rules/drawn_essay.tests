@@ -79,7 +79,12 @@ pub fn DrawnCitation.text(self) -> Text {
       for at, mention in @mentions() {
         // A slash only parts two keys if no page comes between them.
         is_after_page = at > 0 and @mentions()[at - 1].place != :whole
-        between = if is_after_page and mention.between == :slash { Between.comma } else { mention.between }
+        between = if is_after_page and mention.between == :slash {
+          Between.comma
+        } else {
+          mention.between
+        }
+
         if at > 0 { inside.add(between.typed) }
         inside.add("@s{mention.source}{mention.place.typed}")
       }

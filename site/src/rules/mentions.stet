@@ -1,7 +1,7 @@
 // Reads what's between a citation's brackets, such as "see @watson1968, p. 12; @maddox2002".
 import unicode
 import ./essay { Locator, Mention }
-import ./keys { key_end }
+import ./keys { is_key, key_end }
 import ./pages {
   begins_with_any_number, begins_with_plain_number, ends_in_number, leading_pages, may_add_pages,
   with_en_dashes, with_usual_dashes,
@@ -11,12 +11,19 @@ import ./source { tidy }
 const separators = ascii_set(" ,;:")
 const page_labels: [Str] = ["pp.", "p.", "pp ", "p ", "pages ", "page "]
 
-// An @ in the middle of a word or an address doesn't begin a key, and nor does an escaped one.
+// An @ in the middle of a word or an address doesn't begin a key, and nor does an escaped one. In
+// "@ng/@ito", the first decides for both.
 pub fn is_key_sign(text: Str, at: Int) -> Bool {
   if text.get(at) != '@' { return false }
   var before = text[..at]
+  while before.strip_suffix("/") is some(up_to_slash) {
+    (earlier, some(word)) = up_to_slash.cut_last('@') else return false
+    if not is_key(word) { return false }
+    before = earlier
+  }
+
   previous = before.next_back() else return true
-  not unicode.is_word_char(previous) and previous is not '/' | '\\'
+  not unicode.is_word_char(previous) and previous != '\\'
 }
 
 pub fn begins_key(text: Str, at: Int) -> Bool {
@@ -30,7 +37,7 @@ pub fn read_mentions(text: Str) -> List<Mention> {
   while start < text.size {
     end = key_end(text, start + 1)
     next = next_key(text, end)
-    between = text[end..next]
+    between = if text[end..next] == "/" and next < text.size { "," } else { text[end..next] }
     (suffix, next_prefix) = if next < text.size {
       between.cut_last(';')
     } else {

@@ -12,6 +12,16 @@ test "a change of key reaches its citations, and nothing that only resembles one
   expect open.library.sources == [book("ng", "Ng", "2020")]
 }
 
+test "a change of key reaches a key after a slash, and not a web address" {
+  var open = Project {
+    essay: "@a/@a [@b/@a] a.org/@a/@a",
+    library: library_of([book("a", "Ng", "2020")]),
+  }
+
+  expect open.save_source(book("ng", "Ng", "2020"), "a")
+  expect open.essay == "@ng/@ng [@b/@ng] a.org/@a/@a"
+}
+
 test "a source can't take another's key" {
   before = Project {
     essay: "@a @b",
