@@ -1,0 +1,28 @@
+// Opens the page on a project that has just two books, for the other tests.
+import json
+import test_tabs { BrowserTab, open_tab }
+import ./rules/fixtures { book, library_of }
+import ./rules/project { Project }
+
+pub fn two_books(essay: Str) -> Project {
+  Project {
+    essay,
+    library: library_of([book("ng", "Ng, Al", "2020"), book("ito", "Ito, Kei", "1999", "Salt")]),
+  }
+}
+
+pub fn open_two_books(essay: Str) -> BrowserTab {
+  tab = open_tab("/")
+  tab.store(:unsent, "project", json.encode(two_books(essay)))
+  tab.reload()
+  tab
+}
+
+// Opens a source's form, changes one of its fields and saves it.
+pub fn correct(tab: BrowserTab, key: Str, label: Str, typed: Str) {
+  tab.click("Edit {key}")
+  tab.type(label, typed)
+  tab.click("Save source")
+}
+
+pub fn rename(tab: BrowserTab, key: Str, new_key: Str) { correct(tab, key, "Key to cite it by", new_key) }
