@@ -23,6 +23,9 @@ pub fn Project.save_source(edit self, saved: Source, replaced: Str?) -> Bool {
   // No other source is lost or changed, which would take it out of the bibliography.
   claim every other in old @library.sources { replaced == other.key or @library.sources.has(other) }
 
+  // A correction never doubles a source.
+  claim if replaced is not none { @library.sources.size == old @library.sources.size }
+
   if @library.has(saved.key) and replaced != saved.key { return false }
   if replaced is some(old_key) {
     @library.remove(old_key)
