@@ -6,7 +6,6 @@ import ./rules/draft { Draft }
 import ./rules/parse { parse_essay }
 import ./rules/problems { find_problems }
 import ./rules/project { Project }
-import ./rules/source { Source }
 import ./rules/style { Style }
 import ./rules/typeset { typeset }
 import ./sample { sample_project }
@@ -39,10 +38,7 @@ pub fn write(typed: Str) { @saved.change(it => it.essay = typed) }
 
 pub fn choose_style(chosen: Style) { @saved.change(it => it.style = chosen) }
 
-// Returns false if the key is another source's.
-pub fn save_source(edited: Source, replaced: Str?) -> Bool {
-  @saved.change(it => it.save_source(edited, replaced))
-}
+pub fn save_form(typed: Draft) { @saved.change(it => it.save_form(typed)) }
 
 pub fn import_sources(drafts: [Draft]) -> Int { @saved.change(it => it.import_sources(drafts)) }
 
@@ -51,7 +47,7 @@ pub action delete_source(key: Text) {
 
   deleted = copy (@shelf.get(key) else return)
   @saved.change(it => it.library.remove(key))
-  if await toasts.show_with_button("Deleted @{key}.", "Undo") and not save_source(deleted, none) {
+  if await toasts.show_with_button("Deleted @{key}.", "Undo") and not @saved.change(it => it.save_source(deleted, none)) {
     toasts.show("Another source now has the key @{key}.", kind: :error)
   }
 }

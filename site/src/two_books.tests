@@ -3,12 +3,13 @@ import json
 import test_tabs { BrowserTab, open_tab }
 import ./rules/fixtures { book, library_of }
 import ./rules/project { Project }
+import ./rules/source { Source }
 
-pub fn two_books(essay: Str) -> Project {
-  Project {
-    essay,
-    library: library_of([book("ng", "Ng, Al", "2020"), book("ito", "Ito, Kei", "1999", "Salt")]),
-  }
+// They're as the form saves them, with an empty link.
+fn two_books(essay: Str) -> Project {
+  var books: List<Source> = [book("ng", "Ng, Al", "2020"), book("ito", "Ito, Kei", "1999", "Salt")]
+  for edit listed in books { listed.details[:link] = "" }
+  Project { essay, library: library_of(books) }
 }
 
 pub fn open_two_books(essay: Str) -> BrowserTab {

@@ -4,8 +4,8 @@ import ./library { Library }
 import ./source { Author, Detail, Kind, Source, tidy }
 
 pub data Draft {
-  // This is the key that the source had when the form opened, or none for a new source.
-  replaced: Text? = none,
+  // This is the source as it was when the form opened, or none for a new source.
+  replaced: Source? = none,
   key: Text = "",
   kind: Kind = :book,
   authors: List<Author> = [Author { family: "" }],
@@ -17,11 +17,12 @@ pub table Mistake | advice: Str {
   blank           | "Give an author or a title. The rest can wait."
   malformed_key   | "A key can have letters and digits, but no spaces or accents."
   key_is_taken    | "Another source has that key."
+  gone | "This source was renamed or deleted in another tab, or replaced there, so nothing has been changed."
 }
 
 pub fn draft_of(saved: Source) -> Draft {
   var draft = Draft {
-    replaced: saved.key,
+    replaced: saved,
     key: saved.key,
     kind: saved.kind,
     details: saved.details,
@@ -35,7 +36,7 @@ pub fn Draft.get(self, detail: Detail) -> Text { @details.get(detail) else "" }
 
 // The key that the source gets if none is typed.
 pub fn Draft.default_key(self, shelf: Library) -> Text {
-  @replaced else shelf.suggest_key(@named_authors(), @get(:title), @get(:year))
+  @replaced?.key else shelf.suggest_key(@named_authors(), @get(:title), @get(:year))
 }
 
 pub fn Draft.finish(self, shelf: Library) -> Source {
@@ -45,9 +46,22 @@ pub fn Draft.finish(self, shelf: Library) -> Source {
   typed: Text = @key.trim().trim_prefix("@")
   key = CiteKey.of(if typed.is_empty() { @default_key(shelf) } else { typed })
     else fail Mistake.malformed_key
-  if shelf.has(key) and @replaced != key { fail Mistake.key_is_taken }
+  if shelf.has(key) and @replaced?.key != key { fail Mistake.key_is_taken }
 
   Source { key, kind: @kind, authors, details: Map.of(@kind.details(), it => (it, tidy(@get(it)))) }
+}
+
+// Takes in what another tab has corrected since the form opened, wherever nothing else was typed.
+pub fn Draft.caught_up(self, shelf: Library) -> Draft {
+  opened = @replaced else return self
+  (start, now) = (draft_of(opened), draft_of(shelf.still_here(opened) else fail Mistake.gone))
+  var merged = copy self
+  if @authors == start.authors { merged.authors = now.authors }
+  for detail in Detail.all {
+    if @get(detail) == start.get(detail) { merged.details[detail] = now.get(detail) }
+  }
+
+  merged
 }
 
 // A lone name, such as Plato's, is a family name whichever box it was typed in.

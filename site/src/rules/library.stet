@@ -2,6 +2,7 @@
 import json { Json }
 import text_search { fold }
 import ./keys { CiteKey }
+import ./label { may_agree }
 import ./source { Author, Source }
 
 pub type Library { pub readonly sources: List<Source> }
@@ -18,6 +19,26 @@ pub fn Library.new() -> Library { Library { sources: [] } }
 pub fn Library.has(self, key: Str) -> Bool { @sources.any(it => it.key == key) }
 
 pub fn Library.get(self, key: Str) -> read Source? { @sources.first_where(it => it.key == key) }
+
+// Returns a source as it is now, or none if it has gone from under its key. The key may have passed
+// to another work since then, which mustn't be taken for a correction.
+pub fn Library.still_here(self, earlier: Source) -> read Source? {
+  now = try @get(earlier.key)
+  if now == earlier { return now }
+  was_renamed = @sources.any(it => it == Source { ..copy earlier, key: it.key })
+  if was_renamed or not may_be_corrected_to(earlier, now) { none } else { now }
+}
+
+fn may_be_corrected_to(before: Source, after: Source) -> Bool {
+  agreements = [
+    may_agree(full_names(before), full_names(after)),
+    may_agree(before.get(:title), after.get(:title)),
+    may_agree(before.get(:year), after.get(:year)),
+  ]
+  before.kind == after.kind and agreements.count(it => it) >= 2
+}
+
+fn full_names(work: Source) -> Text { work.authors.map(it => "{it.given}{it.family}").join("") }
 
 // Returns false if the key is taken.
 pub fn Library.add(edit self, added: Source) -> Bool {

@@ -1,8 +1,8 @@
 // All that a person has made here, which is what the page saves.
 import json { Json }
-import ./draft { Draft }
+import ./draft { Draft, Mistake }
 import ./keys { is_key, key_end }
-import ./label { look }
+import ./label { may_agree }
 import ./library { Library }
 import ./mentions { begins_key }
 import ./names { initials }
@@ -14,10 +14,20 @@ import ./style { Style }
 pub data Project { essay: Text, library: Library, style: Style = :author_date }
 pub Project is Json
 
+pub fn Project.save_form(edit self, typed: Draft) {
+  claim if fails { identical(self, old self) }
+  claim if typed.replaced is some(opened) and not (old @library).has(opened.key) { fails }
+  claim if typed.replaced is not none { @library.sources.size == old @library.sources.size }
+
+  finished = typed.caught_up(@library).finish(@library)
+  if not @save_source(finished, typed.replaced?.key) { fail Mistake.key_is_taken }
+}
+
 // Adds a source, in place of the one whose key was `replaced` if there is one. The essay follows a
-// change of key. Returns false if the key is another source's.
+// change of key. Returns false if the key is another source's, or if `replaced` has gone.
 pub fn Project.save_source(edit self, saved: Source, replaced: Str?) -> Bool {
-  claim result == (replaced == saved.key or not old @library.has(saved.key))
+  spec has_gone = replaced is some(key) and not (old @library).has(key)
+  claim result == (not has_gone and (replaced == saved.key or not old @library.has(saved.key)))
   claim if result { @library.sources.has(saved) } else { identical(self, old self) }
 
   // No other source is lost or changed, which would take it out of the bibliography.
@@ -28,6 +38,7 @@ pub fn Project.save_source(edit self, saved: Source, replaced: Str?) -> Bool {
 
   if @library.has(saved.key) and replaced != saved.key { return false }
   if replaced is some(old_key) {
+    if not @library.has(old_key) { return false }
     @library.remove(old_key)
     @essay = with_key_renamed(@essay, old_key, saved.key)
   }
@@ -83,7 +94,7 @@ fn import_entry(edit shelf: Library, found: Draft, key: Str, edit entry_keys: Ma
 // another work.
 fn is_under_its_key(found: Draft, shelf: Library) -> Bool {
   here = shelf.get(found.key) else return false
-  entry = Draft { ..copy found, replaced: found.key }.finish(shelf) catch _ { return false }
+  entry = Draft { ..copy found, replaced: here }.finish(shelf) catch _ { return false }
   here.kind == entry.kind
     and fingerprint(here) == fingerprint(entry)
     and (first_initials(here).starts_with(first_initials(entry))
@@ -92,8 +103,6 @@ fn is_under_its_key(found: Draft, shelf: Library) -> Bool {
 }
 
 fn first_initials(work: Source) -> Text { initials(work.authors.first()?.given else "") }
-
-fn may_agree(a: Str, b: Str) -> Bool { a.is_empty() or b.is_empty() or look(a) == look(b) }
 
 fn with_key_renamed(text: Str, old_key: Str, new_key: Str) -> Text {
   var renamed = "", copied = 0

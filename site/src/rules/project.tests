@@ -1,4 +1,5 @@
 import ../formats/bibtex { read_entries }
+import ./draft { draft_of }
 import ./fixtures { book, library_of }
 
 test "a change of key reaches its citations, and nothing that only resembles one" {
@@ -31,6 +32,26 @@ test "a source can't take another's key" {
   var after = copy before
   expect not after.save_source(book("b", "Ng", "1"), each(some("a"), none))
   expect after == before
+}
+
+test "a form isn't saved over a like work that has since been given its key" {
+  (tides, fog) = (book("ng", "Ng, Al", "2020"), book("fog", "Ng, Al", "2020", "Fog"))
+  var open = Project { essay: "", library: library_of([tides, fog]) }
+  expect open.save_source(Source { ..tides, key: "tides" }, "ng")
+  expect open.save_source(Source { ..fog, key: "ng" }, "fog")
+  expect open.save_form(draft_of(tides)) fails Mistake.gone
+}
+
+test "where two tabs correct one detail, the later save wins, and other corrections are kept" {
+  var corrected = book("ng", "Ng, Alan", "2020")
+  corrected.details[:publisher] = "Picador"
+  var open = Project { essay: "@ng", library: library_of([corrected]) }
+  var typed = Draft { ..draft_of(book("ng", "Ng, Al", "2020")), key: "tides" }
+  typed.details[:publisher] = "Penguin"
+  open.save_form(typed)
+  expect open.library.sources.map(it => (it.key, it.authors[0].given, it.get(:publisher)))
+    == [("tides", "Alan", "Penguin")]
+  expect open.essay == "@tides"
 }
 
 fn imported(entries: [Str]) -> Library {

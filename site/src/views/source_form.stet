@@ -3,7 +3,7 @@ import icons { Icon }
 import widgets/dialog
 import ../desk
 import ../rules/draft { Draft, Mistake, draft_of }
-import ../rules/source { Author, Detail, Kind, is_needed }
+import ../rules/source { Author, Detail, Kind, Source, is_needed }
 
 data Request { start: Draft, focus: Detail }
 
@@ -27,16 +27,12 @@ view SourceForm(start: Draft, focus: Detail) {
   live heading = if start.replaced is none { "New source" } else { "Edit source" }
 
   fn save() {
-    finished = @typed.finish(desk.shelf) catch found {
+    desk.save_form(@typed) catch found {
       @mistake = found
       return
     }
 
-    if desk.save_source(finished, start.replaced) {
-      @request = none
-    } else {
-      @mistake = :key_is_taken
-    }
+    @request = none
   }
 
   // Escape is easily pressed by accident, so it asks before anything is lost.
@@ -53,8 +49,13 @@ view SourceForm(start: Draft, focus: Detail) {
     }
   }
 
-  fn delete(key: Str) {
-    desk.delete_source(key)
+  fn delete(opened: Source) {
+    if desk.shelf.still_here(opened) is none {
+      @mistake = :gone
+      return
+    }
+
+    desk.delete_source(opened.key)
     @request = none
   }
 
@@ -95,8 +96,10 @@ view SourceForm(start: Draft, focus: Detail) {
       </label>
       <footer>
         if @mistake is some(mistake) { <p class="alert danger" role="alert">{mistake.advice}</p> }
-        if start.replaced is some(key) {
-          <button type="button" class="ghost danger delete" on.click={delete(key)}>"Delete"</button>
+        if start.replaced is some(opened) {
+          <button type="button" class="ghost danger delete" on.click={delete(opened)}>
+            "Delete"
+          </button>
         }
         <button type="button" on.click={@request = none}>"Cancel"</button>
         <button class="primary">"Save source"</button>
