@@ -1,4 +1,27 @@
-import test_tabs { css, open_tab }
+import test_tabs { BrowserTab, css, open_tab, wait }
+import ../two_books { open_two_books }
+
+fn import_entries(tab: BrowserTab, entries: [Text]) {
+  tab.click("Import")
+  tab.paste("BibTeX", entries.join("\n"))
+  tab.click("Add {entries.size.with_noun("source", "sources")}")
+}
+
+const dunes = `@book{ng, author={Ng, Bo}, title={Dunes}, publisher={Faber}, year=2020}`
+const salt = `@book{salt, author={Ito, Kei}, title={Salt}, publisher={Faber}, year=1999}`
+const reeds = `@book{roy, author={Roy, Uma}, title={Reeds}, publisher={Faber}, year=2001}`
+
+test "an import lists the keys that it changed and the entries that it left out" with test_tabs {
+  set_time_limit(120s)
+  tab = open_two_books("")
+  import_entries(tab, [dunes, salt, reeds])
+  expect tab.texts(css(".tally")) == ["0 of 4 cited"]
+  wait(1m)
+  expect tab.texts(css(".report li")) == [
+    "Dunes came as ng, and is now ng2020.",
+    "Salt came as salt, and was left out because it’s here as ito.",
+  ]
+}
 
 test "imported sources never replace others, and importing twice adds nothing" with test_tabs {
   set_time_limit(120s)
