@@ -19,6 +19,10 @@ pub fn open_two_books(essay: Str) -> BrowserTab {
   tab
 }
 
+pub fn saved_in(tab: BrowserTab) -> Project {
+  json.decode<Project>(tab.stored(:unsent, "project") else "")
+}
+
 // Opens a source's form, changes one of its fields and saves it.
 pub fn correct(tab: BrowserTab, key: Str, label: Str, typed: Str) {
   tab.click("Edit {key}")

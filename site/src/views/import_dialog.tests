@@ -1,5 +1,6 @@
+import random
 import test_tabs { BrowserTab, css, open_tab, wait }
-import ../two_books { open_two_books }
+import ../two_books { open_two_books, saved_in }
 
 fn import_entries(tab: BrowserTab, entries: [Text]) {
   tab.click("Import")
@@ -21,6 +22,55 @@ test "an import lists the keys that it changed and the entries that it left out"
     "Dunes came as ng, and is now ng2020.",
     "Salt came as salt, and was left out because it’s here as ito.",
   ]
+}
+
+// Tides is here already, and the last is blank.
+const works: [(Str, Str)] = [
+  ("Ng, Al", "Tides"), ("Ng, Bo", "Dunes"), ("Roy, Uma", "Reeds"), ("", ""),
+]
+
+test "each entry is here under the key that it came with, or the list says what became of it"
+    with test_tabs {
+  set_time_limit(120s)
+  keys: [Str] = ["ng", "ito", "roy", "ng2020", "Ng.2020", ""]
+  var entries = keys.flat_map(key => works.map(it => (key, it.0, it.1)))
+  var dice = random.new(each(0..6))
+  dice.shuffle(edit entries)
+  tab = open_two_books("")
+  import_entries(
+    tab,
+    entries.map(
+      ((
+        key,
+        name,
+        title,
+      )) => "@book\{{key}, author=\{{name}}, title=\{{title}}, publisher=Faber, year=2020}"
+    ),
+  )
+
+  shelf = saved_in(tab).library
+  var lines = tab.texts(css(".report li")), new_keys = List<Text>()
+  for (key, _, title) in entries {
+    opening = "{if title.is_empty() { "An entry" } else { title }} came {if key.is_empty() { "with no key" } else { "as {key}" }}, and "
+    if lines.first()?.starts_with(opening) != true {
+      expect shelf.get(key)?.get(:title) == title
+      new_keys.push(key)
+      continue
+    }
+
+    told = lines.remove(0)[opening.size..].trim_suffix(".")
+    if told.strip_prefix("is now ") is some(new_key) {
+      expect new_key != key and shelf.get(new_key)?.get(:title) == title
+      new_keys.push(new_key)
+    } else if told.strip_prefix("was left out because it’s here as ") is some(other_key) {
+      expect shelf.get(other_key)?.get(:title) == title
+    } else {
+      expect title.is_empty() and told == "was left out because it has no author or title"
+    }
+  }
+
+  expect lines.is_empty()
+  expect (new_keys + ["ng", "ito"]).sorted() == shelf.sources.map(it => "{it.key}").sorted()
 }
 
 test "imported sources never replace others, and importing twice adds nothing" with test_tabs {

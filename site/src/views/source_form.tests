@@ -2,7 +2,7 @@ import json
 import test_tabs { BrowserTab, css, open_tab }
 import ../rules/fixtures { book, library_of }
 import ../rules/project { Project }
-import ../two_books { correct, open_two_books, rename }
+import ../two_books { correct, open_two_books, rename, saved_in }
 
 with test_tabs
 
@@ -60,10 +60,6 @@ fn Meanwhile.happen(self, other: BrowserTab) {
     :title_corrected => correct(other, "ng", "Title", "Tides and Times")
     :other_book_renamed => rename(other, "ito", "salt")
   }
-}
-
-fn saved_in(tab: BrowserTab) -> Project {
-  json.decode<Project>(tab.stored(:unsent, "project") else "")
 }
 
 test "whatever another tab does, a form changes just what was typed in its own source, or nothing" {
