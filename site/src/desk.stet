@@ -3,6 +3,7 @@ import storage
 import widgets/toasts
 import ./rules/bibliography { Bibliography }
 import ./rules/draft { Draft }
+import ./rules/import_report { ImportReport, report_on }
 import ./rules/parse { parse_essay }
 import ./rules/problems { find_problems }
 import ./rules/project { Project }
@@ -12,6 +13,10 @@ import ./sample { sample_project }
 
 // This area outlasts a crash of the browser.
 live saved = storage.slot("project", sample_project(), area: :unsent)
+live saved_reports = storage.slot("import-reports", List<ImportReport>(), area: :unsent)
+
+// Those that haven't been dismissed, with the latest first.
+pub live import_reports = @saved_reports.value
 
 pub live current = @saved.value
 pub live text = @current.essay
@@ -40,7 +45,13 @@ pub fn choose_style(chosen: Style) { @saved.change(it => it.style = chosen) }
 
 pub fn save_form(typed: Draft) { @saved.change(it => it.save_form(typed)) }
 
-pub fn import_sources(drafts: [Draft]) -> Int { @saved.change(it => it.import_sources(drafts)) }
+pub fn import_sources(drafts: [Draft]) {
+  report = report_on(drafts, @saved.change(it => it.import_sources(drafts)))
+  if report.notices.is_empty() { return toasts.show(report.summary()) }
+  @saved_reports.change(it => it.insert(0, report))
+}
+
+pub fn dismiss_import_reports() { @saved_reports.set([]) }
 
 pub action delete_source(key: Text) {
   overlap if running

@@ -39,6 +39,10 @@ pub fn Draft.default_key(self, shelf: Library) -> Text {
   @replaced?.key else shelf.suggest_key(@named_authors(), @get(:title), @get(:year))
 }
 
+pub spec fn Draft.is_given_by(self, listed: Source) -> Bool {
+  listed.kind == @kind and listed.authors == @named_authors() and listed.details.get(:title) == tidy(@get(:title))
+}
+
 pub fn Draft.finish(self, shelf: Library) -> Source {
   authors = @named_authors()
   if authors.is_empty() and tidy(@get(:title)).is_empty() { fail Mistake.blank }
@@ -65,7 +69,7 @@ pub fn Draft.caught_up(self, shelf: Library) -> Draft {
 }
 
 // A lone name, such as Plato's, is a family name whichever box it was typed in.
-fn Draft.named_authors(self) -> List<Author> {
+pub fn Draft.named_authors(self) -> List<Author> {
   @authors.filter_map(author => match (tidy(author.family), tidy(author.given)) {
     ("", "") => none
     ("", lone) => Author { family: lone }

@@ -1,6 +1,7 @@
 // All that a person has made here, which is what the page saves.
 import json { Json }
 import ./draft { Draft, Mistake }
+import ./import_report { Fate }
 import ./keys { is_key, key_end }
 import ./label { may_agree }
 import ./library { Library }
@@ -46,38 +47,61 @@ pub fn Project.save_source(edit self, saved: Source, replaced: Str?) -> Bool {
   @library.add(saved)
 }
 
-// Adds the sources that aren't blank or here already, and returns how many that was. Each keeps its
-// key if it can.
-pub fn Project.import_sources(edit self, drafts: [Draft]) -> Int {
+// A source that's said to be added wasn't here before, and has the entry's details.
+spec fn is_true_of(fate: Fate, found: Draft, before: Library, after: Library) -> Bool {
+  match fate {
+    :added(key) => not before.has(key)
+      and any listed in after.sources { listed.key == key and found.is_given_by(listed) }
+    :taken_for(key) => after.has(key)
+    :blank => true
+  }
+}
+
+// Adds the sources that aren't blank or here already, and returns what became of each entry. Each
+// keeps its key if it can.
+pub fn Project.import_sources(edit self, drafts: [Draft]) -> List<Fate> {
   // An import never loses or changes a source that was here, so each key still cites the same one.
   claim every kept in old @library.sources { @library.sources.has(kept) }
   claim @essay == old @essay
+  claim result.size == drafts.size
+  claim every at, found in drafts { is_true_of(result[at], found, old @library, @library) }
 
-  before = @library.sources.size
-  var entry_keys = Map<Text, Text>(), keyless = List<Draft>()
+  var entry_keys = Map<Text, Text>(), keyless = List<Int>()
+  var fates = List.filled(drafts.size, Fate.blank)
   for found in drafts {
     if is_under_its_key(found, @library) { entry_keys[found.key] = found.key }
   }
 
   // New keys are made last, so that none is taken from an entry further on.
-  for found in drafts {
+  for at, found in drafts {
     if is_key(found.key) and not @library.has(found.key) {
-      import_entry(edit @library, found, found.key, edit entry_keys)
-    } else if not is_under_its_key(found, @library) {
-      keyless.push(found)
+      fates[at] = import_entry(edit @library, found, found.key, edit entry_keys)
+    } else if is_under_its_key(found, @library) {
+      fates[at] = :taken_for(found.key)
+    } else {
+      keyless.push(at)
     }
   }
 
-  for found in keyless { import_entry(edit @library, found, "", edit entry_keys) }
-  @library.sources.size - before
+  for at in keyless {
+    fates[at] = import_entry(edit @library, drafts[at], "", edit entry_keys)
+  }
+
+  fates
 }
 
 // `entry_keys` says which of this import's keys each source stands for. It can only stand for one,
 // since entries that look the same here may be two volumes or editions.
-fn import_entry(edit shelf: Library, found: Draft, key: Str, edit entry_keys: Map<Text, Text>) {
+fn import_entry(
+  edit shelf: Library,
+  found: Draft,
+  key: Str,
+  edit entry_keys: Map<Text, Text>,
+) -> Fate {
   claim every kept in old shelf.sources { shelf.sources.has(kept) }
+  claim is_true_of(result, found, old shelf, shelf)
 
-  added = Draft { ..copy found, key }.finish(shelf) catch _ { return }
+  added = Draft { ..copy found, replaced: none, key }.finish(shelf) catch _ { return :blank }
 
   // An earlier import of it may have been given another key.
   same: read Source? = shelf.sources.first_where(
@@ -87,7 +111,9 @@ fn import_entry(edit shelf: Library, found: Draft, key: Str, edit entry_keys: Ma
       and (entry_keys.get(it.key) else found.key) == found.key
   )
   entry_keys[same?.key else added.key] = found.key
-  if same is none { _ = shelf.add(added) }
+  if same is some(here) { return :taken_for(here.key) }
+  _ = shelf.add(added)
+  :added(added.key)
 }
 
 // Its gaps may have been filled since it was imported, but a detail that disagrees means that it's

@@ -114,9 +114,13 @@ test "an import has every work, under its own key if that's free, and a repeat a
   for entries in imports {
     before = copy open.library
     drafts = entries.map(it => it.1.draft(entry_keys[it.0]))
-    _ = open.import_sources(drafts)
+    fates = open.import_sources(drafts)
+    after = copy open.library
 
     for at, (pick, work) in entries {
+      expect fates[at] is :added(told) | :taken_for(told)
+        and after.get(told) is some(here)
+        and work.matches(here)
       expect open.library.sources.any(it => work.matches(it))
       key = entry_keys[pick]
       is_free = is_key(key) and not before.has(key) and not entries[..at].any(it => it.0 == pick)
@@ -125,15 +129,17 @@ test "an import has every work, under its own key if that's free, and a repeat a
       }
     }
 
-    expect open.import_sources(drafts) == 0
+    expect open.import_sources(drafts).all(it => it is :taken_for(_))
+    expect open.library == after
   }
 }
 
 test "a source that was renamed or had its gaps filled isn't imported again" {
   drafts = read_entries(`@book{ng, author={Ng, A.}, title={tides}, year=2020}`)
   var open = Project { essay: "", library: Library() }
-  expect open.import_sources(drafts) == 1
+  expect open.import_sources(drafts) == [:added("ng")]
   renamed = Source { ..open.library.sources[0], key: "mine" }
-  expect open.save_source(each(renamed, book("ng", "Ng, Al Bo", "2020")), "ng")
-  expect open.import_sources(drafts) == 0
+  here = each(renamed, book("ng", "Ng, Al Bo", "2020"))
+  expect open.save_source(here, "ng")
+  expect open.import_sources(drafts) == [:taken_for(here.key)] and open.library.sources == [here]
 }

@@ -22,10 +22,7 @@ pub view ImportDialog(on.close) {
   }
 
   fn add_sources() {
-    added = desk.import_sources(@drafts)
-    skipped = @drafts.size - added
-    remark = if skipped > 0 { " Left out {skipped}, as blank or already here." } else { "" }
-    toasts.show("Added {added.with_noun("source", "sources")}.{remark}")
+    desk.import_sources(@drafts)
     on.close()
   }
 

@@ -1,5 +1,5 @@
 import random
-import test_tabs { BrowserTab, css, open_tab, wait }
+import test_tabs { BrowserTab, css, open_tab, role, wait }
 import ../two_books { open_two_books, saved_in }
 
 fn import_entries(tab: BrowserTab, entries: [Text]) {
@@ -22,6 +22,44 @@ test "an import lists the keys that it changed and the entries that it left out"
     "Dunes came as ng, and is now ng2020.",
     "Salt came as salt, and was left out because it’s here as ito.",
   ]
+}
+
+test "the list outlasts another import and a reload, until it's dismissed" with test_tabs {
+  set_time_limit(120s)
+  tab = open_two_books("")
+  import_entries(tab, [reeds])
+  expect tab.texts(css(".toast")).any(it => it.starts_with("Added 1 source."))
+    and tab.count(css(".report")) == 0
+  import_entries(tab, [dunes])
+  import_entries(tab, [`@book{ito, author={Fox, Di}, year=1990}`])
+  tab.reload()
+  expect tab.texts(css(".report li"))
+    == ["An entry by Fox came as ito, and is now fox1990.", "Dunes came as ng, and is now ng2020."]
+  tab.click("Dismiss the list")
+  tab.reload()
+  expect tab.count(css(".report")) == 0
+}
+
+test "a list of a hundred entries can be read to its end on a phone" with test_tabs {
+  set_time_limit(120s)
+  tab = open_two_books("")
+  (width, height) = each((360, 640), (740, 360))
+  tab.resize(width, height)
+  tab.click(role(:tab, "Sources"))
+  long_key = "an.unbroken.key".repeat(5)
+  import_entries(
+    tab,
+    List.filled_by(100, at => "@book\{{long_key}{at}, author=Fox, title=Dew {at}}"),
+  )
+  expect tab.count(css(".report li")) == 100
+  expect not tab.overflows_horizontally(css("html, .report .scroller"))
+
+  tab.scroll_by(css(".report .scroller"), 0.0, 100000.0)
+  frame = tab.bounding_box(css(".report .scroller"))
+  last = tab.bounding_box(css(".report li:last-child"))
+  expect last.y + last.height <= frame.y + frame.height <= F64(height) and frame.height >= 72.0
+  tab.click("Dismiss the list")
+  expect tab.count(css(".report")) == 0
 }
 
 // Tides is here already, and the last is blank.

@@ -6,6 +6,7 @@ import ../rules/search { byline, search }
 import ../rules/source { Source }
 import ./essay_field
 import ./import_dialog { ImportDialog }
+import ./import_reports { ImportReports }
 import ./source_form { add_source, edit_source }
 import ./words { Words }
 
@@ -32,6 +33,7 @@ pub view Sources() {
       <button class="ghost" on.click={@is_importing = true}>"Import"</button>
     </div>
     if @is_importing { <ImportDialog on.close={@is_importing = false}/> }
+    <ImportReports/>
     <div class="scroller">
       <ul tabindex="-1">
         for listed in @shown { <SourceRow listed={listed}/> }
