@@ -1,19 +1,18 @@
 import widgets/dialog
 import widgets/toasts
 import widgets/tooltips
-import ./desk
+import ./unread
 import ./views/source_form { SourceDialog }
 import ./views/top_bar { TopBar }
+import ./views/unread_warnings { UnreadWarnings }
 import ./views/workspace { Workspace }
+
+claim before unread.discard(_) { dialog.confirm returned true }
 
 view Page() {
   <div class="app">
     <TopBar/>
-    if desk.is_unreadable {
-      <p class="alert warning" role="alert">
-        "Your saved essay couldn’t be read, so this is the sample. If you have a backup, open it from the menu."
-      </p>
-    }
+    <UnreadWarnings/>
     <Workspace/>
     <SourceDialog/>
     <dialog.ConfirmDialog/>

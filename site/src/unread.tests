@@ -1,5 +1,5 @@
 import random
-import test_tabs { BrowserTab, css, open_tab }
+import test_tabs { BrowserTab, css, open_tab, wait }
 
 with test_tabs
 
@@ -17,8 +17,10 @@ fn warnings(tab: BrowserTab) -> Int { tab.count(css(".alert"), showing: "couldnâ
 // What each warning's download holds.
 fn offered(tab: BrowserTab) -> List<Text> {
   List.filled_by(warnings(tab), at => {
+    wait(200ms)  // A browser allows only ten downloads in a second.
+    earlier = tab.downloads().size
     tab.click(css(".alert:nth-of-type({at + 1}) button", text: "Download the text"))
-    tab.downloads().last()?.body.utf8_lossy() else panic("nothing was downloaded")
+    tab.downloads()[earlier].body.utf8_lossy()
   })
 }
 
@@ -33,6 +35,19 @@ test "a saved essay that can't be read is offered until it's discarded" {
   tab.click("Discard the text")
   tab.click("Discard")
   expect warnings(tab) == 0
+  tab.reload()
+  expect warnings(tab) == 0 and tab.value("Essay text") == "Word"
+}
+
+test "discarding the text keeps what has been typed, even if there was no room to save that" {
+  set_time_limit(120s)
+  tab = open_unreadable(cut_short)
+  tab.set_storage_full(true)
+  tab.type("Essay text", "Word")
+  expect offered(tab) == [cut_short]
+  tab.set_storage_full(false)
+  tab.click("Discard the text")
+  tab.click("Discard")
   tab.reload()
   expect warnings(tab) == 0 and tab.value("Essay text") == "Word"
 }
