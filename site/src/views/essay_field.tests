@@ -31,3 +31,56 @@ test "the caret and Undo outlast a change of layout" {
   tab.press_in("Essay text", "ctrl+z")
   expect tab.value("Essay text") == "One [@ng]. Two. Three."
 }
+
+// What happens between placing the caret and using it, and what that replaces in the essay.
+table Interruption             | before: Str | after: Str {
+  longer_key                   | "@ng"       | "@ng-tides"
+  shorter_key                  | "@ng"       | "@n"
+  key_in_another_tab           | "@ng"       | "@tides"
+  earlier_words_in_another_tab | "Café"      | "The café"
+  later_words_in_another_tab   | "End."      | "End. So."
+  narrowed                     | "@ng"       | "@ng"
+  narrowed_and_widened         | "@ng"       | "@ng"
+}
+
+fn Interruption.happen(self, tab: BrowserTab) {
+  match self {
+    :longer_key | :shorter_key => rename(tab, "ng", @after[1..])
+    :key_in_another_tab => rename(open_tab("/"), "ng", @after[1..])
+    :earlier_words_in_another_tab | :later_words_in_another_tab =>
+      open_tab("/").type("Essay text", tab.value("Essay text").replace(@before, @after))
+    :narrowed | :narrowed_and_widened => {
+      tab.resize(720, 800)
+      tab.click(role(:tab, "Sources"))
+      if self == :narrowed_and_widened { tab.resize(1440, 800) }
+    }
+  }
+}
+
+test "whatever comes between, Cite goes between the words where the caret was left" {
+  set_time_limit(120s)
+  interruption = each(Interruption.all)
+  typed = "Café 🌊 @ng [@ng] says| so [@ng]. End."
+  tab = open_at(typed)
+  interruption.happen(tab)
+  tab.click("Cite ito")
+  expect tab.value("Essay text")
+    == typed.replace(interruption.before, interruption.after).replace("|", " [@ito]")
+}
+
+test "nothing that's typed or open is lost or put out of reach by a change of layout" {
+  set_time_limit(120s)
+  tab = open_at("One|.")
+  tab.press("s")
+  tab.type("Find a source", "salt")
+  tab.click("Import")
+  tab.type("BibTeX", "@book")
+  tab.resize(720, 800)
+  expect tab.is_visible("BibTeX") and tab.value("BibTeX") == "@book"
+  tab.click("Cancel")
+  tab.click(role(:tab, "Sources"))
+  expect tab.value("Find a source") == "salt"
+  tab.click(role(:tab, "Essay"))
+  tab.press_in("Essay text", "ctrl+z")
+  expect tab.value("Essay text") == "One."
+}
