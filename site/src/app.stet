@@ -2,6 +2,7 @@ import widgets/dialog
 import widgets/toasts
 import widgets/tooltips
 import ./unread
+import ./views/import_dialog { ImportDialog }
 import ./views/source_form { SourceDialog }
 import ./views/top_bar { TopBar }
 import ./views/unread_warnings { UnreadWarnings }
@@ -15,6 +16,7 @@ view Page() {
     <UnreadWarnings/>
     <Workspace/>
     <SourceDialog/>
+    <ImportDialog/>
     <dialog.ConfirmDialog/>
     <toasts.ToastList/>
     <tooltips.Tooltips/>

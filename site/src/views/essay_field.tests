@@ -72,15 +72,31 @@ test "nothing that's typed or open is lost or put out of reach by a change of la
   set_time_limit(120s)
   tab = open_at("One|.")
   tab.press("s")
+  tab.resize(720, 800)
+  expect tab.is_focused("Essay text") and tab.value("Essay text") == "Ones."
+  tab.press("ctrl+z")
+  expect tab.value("Essay text") == "One."
+
+  tab.resize(1440, 800)
   tab.type("Find a source", "salt")
   tab.click("Import")
-  tab.type("BibTeX", "@book")
+  entry = `@book{ng, title=Dunes}`
+  tab.paste("BibTeX", entry)
   tab.resize(720, 800)
-  expect tab.is_visible("BibTeX") and tab.value("BibTeX") == "@book"
-  tab.click("Cancel")
+  expect tab.is_visible("BibTeX") and tab.value("BibTeX") == entry
+  tab.click("Add 1 source")
+  expect tab.is_visible(css(".report")) and tab.value("Find a source") == "salt"
+}
+
+test "a pane that was shut still fills its tab, and the panes aren't a tab's panel" {
+  set_time_limit(120s)
+  tab = open_at("|")
+  expect tab.count(css("[role=tabpanel]")) == 0
+  tab.press_in(css("[role=separator]:nth-child(2)"), "enter")
+  expect not tab.is_visible("Cite ito")
+  tab.resize(720, 800)
   tab.click(role(:tab, "Sources"))
-  expect tab.value("Find a source") == "salt"
-  tab.click(role(:tab, "Essay"))
-  tab.press_in("Essay text", "ctrl+z")
-  expect tab.value("Essay text") == "One."
+  expect tab.is_visible("Cite ito") and not tab.is_visible("Essay text")
+  expect tab.count(role(:tabpanel, "Sources")) == 1
+  expect tab.bounding_box(css(".tools")).width == 720.0
 }

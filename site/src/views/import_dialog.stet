@@ -4,11 +4,21 @@ import widgets/dialog
 import widgets/toasts
 import ../desk
 import ../formats/bibtex
+import ./workspace { show_sources }
 
 const example =
   `@book{darwin1859, author = {Darwin, Charles}, title = {On the Origin of Species}, …}`
 
-pub view ImportDialog(on.close) {
+var is_open = false
+
+pub fn start_import() { @is_open = true }
+
+// This is drawn outside the workspace, where a change of layout can't hide it.
+pub view ImportDialog() {
+  if @is_open { <ImportForm on.close={@is_open = false}/> }
+}
+
+view ImportForm(on.close) {
   var text = ""
   live drafts = bibtex.read_entries(@text)
 
@@ -23,6 +33,7 @@ pub view ImportDialog(on.close) {
 
   fn add_sources() {
     desk.import_sources(@drafts)
+    show_sources()
     on.close()
   }
 

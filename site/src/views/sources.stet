@@ -5,14 +5,13 @@ import ../rules/naming { Named }
 import ../rules/search { byline, search }
 import ../rules/source { Source }
 import ./essay_field
-import ./import_dialog { ImportDialog }
+import ./import_dialog { start_import }
 import ./import_reports { ImportReports }
 import ./source_form { add_source, edit_source }
 import ./words { Words }
 
 pub view Sources() {
   var query = ""
-  var is_importing = false
   live shown = search(desk.shelf.sources, @query)
 
   <section class="column">
@@ -30,9 +29,8 @@ pub view Sources() {
         placeholder="Find by author or title"
         value={edit @query}
       />
-      <button class="ghost" on.click={@is_importing = true}>"Import"</button>
+      <button class="ghost" on.click={start_import()}>"Import"</button>
     </div>
-    if @is_importing { <ImportDialog on.close={@is_importing = false}/> }
     <ImportReports/>
     <div class="scroller">
       <ul tabindex="-1">

@@ -6,7 +6,7 @@ main,
   padding: 0;
 }
 
-.tabbed {
+main {
   display: flex;
   flex-direction: column;
 }
@@ -25,6 +25,14 @@ main,
   height: 100%;
 }
 
-.behind {
+.behind,
+.tabbed :global(.panes-divider),
+.tabbed :global(.pane):has(> .behind) {
   display: none;
+}
+
+/* The panes set their sizes inline. */
+.tabbed :global(.pane) {
+  flex: 1 1 0 !important;
+  min-width: 0;
 }

@@ -21,19 +21,29 @@ const layout = [
 
 var is_narrow = Window.matches_media(narrow)
 var open_tab = Part.essay
+var sizes = List<Int>()
 
 task follow_width {
   loop {
     await Window.wait_for(["resize"])
     @is_narrow = Window.matches_media(narrow)
+
+    // A pane that had been shut would make an empty tab.
+    if @is_narrow { @sizes = [] }
   }
 }
 
 pub fn show_essay() { @open_tab = :essay }
 
+pub fn show_sources() {
+  if @is_narrow { @open_tab = :sources }
+}
+
+// Both layouts have the same elements, since the essay's caret and Undo would go with its field.
+// With tabs, the style sheet shows one pane and hides the rest.
 pub view Workspace() {
-  if @is_narrow {
-    <main class="tabbed">
+  <main class.tabbed={@is_narrow}>
+    if @is_narrow {
       <tabs.Tabs
         id="parts"
         aria-label="Parts of the page"
@@ -43,20 +53,21 @@ pub view Workspace() {
       >
         view label(part) { {part.label} }
       </tabs.Tabs>
-      // The others are only hidden, so that the essay keeps its caret and its Undo.
-      <tabs.Panel id="parts" class="panel">
-        for part in Part.all {
-          <div class="part" class.behind={part != @open_tab}><Contents part={part}/></div>
+    }
+    <tabs.Panel
+      id="parts"
+      class="panel"
+      role={if @is_narrow { "tabpanel" } else { "none" }}
+      tabindex={if @is_narrow { 0 } else { none }}
+    >
+      <Panes panes={layout} sizes={edit @sizes}>
+        view pane(index) {
+          part = Part.all[index]
+          <div class="part" class.behind={@is_narrow and part != @open_tab}><Contents part={part}/></div>
         }
-      </tabs.Panel>
-    </main>
-  } else {
-    <main>
-      <Panes panes={layout}>
-        view pane(index) { <Contents part={Part.all[index]}/> }
       </Panes>
-    </main>
-  }
+    </tabs.Panel>
+  </main>
 }
 
 view Contents(part: Part) {
