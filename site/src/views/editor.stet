@@ -61,6 +61,13 @@ view Field() {
 
   live list = combobox.choices(@offers, mode: :in_text, on.pick: pick(value))
 
+  // A task runs before the field is drawn again.
+  task keep_caret {
+    restart on desk.text
+
+    essay_field.catch_up()
+  }
+
   fn write(text: Str, new_caret: Int) {
     desk.write(text)
     @caret = new_caret

@@ -100,3 +100,16 @@ test "a pane that was shut still fills its tab, and the panes aren't a tab's pan
   expect tab.count(role(:tabpanel, "Sources")) == 1
   expect tab.bounding_box(css(".tools")).width == 720.0
 }
+
+test "after a change of key, typing goes on at the caret, and Undo doesn't garble the essay" {
+  set_time_limit(120s)
+  tab = open_at("[@ng] On|.")
+  tab.press("e")
+  rename(tab, "ng", "tides")
+  tab.press_in("Essay text", "s")
+  expect tab.value("Essay text") == "[@tides] Ones."
+  for _ in 0..4 {
+    tab.press_in("Essay text", "ctrl+z")
+    expect tab.value("Essay text") == "[@tides] One."
+  }
+}

@@ -1,0 +1,35 @@
+// A bar stands for the caret.
+fn moved(typed: Str, after: Str) -> Text {
+  caret = moved_caret(typed.replace("|", ""), after, typed.cut('|').0.size)
+  "{after[..caret]}|{after[caret..]}"
+}
+
+test moved {
+  "@n|g says", "@tides says"          => "@tides| says"
+  "@n|g @ito", "@ng @salt"            => "@n|g @salt"
+  "One tw|o. Three.", "One 2. Three." => "One 2|. Three."
+  "é|è.", "ѩѨ."                       => "ѩѨ|."
+  "|", "A backup."                    => "A backup.|"
+  "One| two", ""                      => "|"
+}
+
+// `KEY` is the key that changes.
+const scraps: [Str] = ["@KEY ", "[@KEY, 4]", "@KEY/@KEY.", " me@ng ", "[@ng-2]", "so ", "é🌊", "\n"]
+
+fn scraps_of(picks: [u8]) -> Text { picks.map(it => scraps[Int(it) % scraps.size]).join("") }
+
+test "a change of key leaves the caret between the same words" (head: List<u8>, tail: List<u8>) {
+  typed = "{scraps_of(head)}{each("", "@KEY", "[@KEY")}| {scraps_of(tail)}"
+  for key in ["n", "ng2020", "ong", "tides"] {
+    expected = typed.replace("KEY", key)
+    expect moved(typed.replace("KEY", "ng"), expected.replace("|", "")) == expected
+  }
+}
+
+test "so does any other edit on one side of it" (kept: List<u8>, cut: List<u8>, added: List<u8>) {
+  (same, before, after) = (scraps_of(kept), scraps_of(cut), scraps_of(added))
+  for frame in ["{same}EDIT One| two {same}", "{same}One| two EDIT{same}"] {
+    expected = frame.replace("EDIT", after)
+    expect moved(frame.replace("EDIT", before), expected.replace("|", "")) == expected
+  }
+}
