@@ -58,7 +58,8 @@ pub action delete_source(key: Text) {
 
   deleted = copy (@shelf.get(key) else return)
   @saved.change(it => it.library.remove(key))
-  if await toasts.show_with_button("Deleted @{key}.", "Undo") and not @saved.change(it => it.save_source(deleted, none)) {
+  if await toasts.show_with_button("Deleted @{key}.", "Undo")
+      and not @saved.change(it => it.save_source(deleted, none)) {
     toasts.show("Another source now has the key @{key}.", kind: :error)
   }
 }

@@ -30,4 +30,6 @@ pub fn correct(tab: BrowserTab, key: Str, label: Str, typed: Str) {
   tab.click("Save source")
 }
 
-pub fn rename(tab: BrowserTab, key: Str, new_key: Str) { correct(tab, key, "Key to cite it by", new_key) }
+pub fn rename(tab: BrowserTab, key: Str, new_key: Str) {
+  correct(tab, key, "Key to cite it by", new_key)
+}

@@ -17,16 +17,11 @@ pub table Mistake | advice: Str {
   blank           | "Give an author or a title. The rest can wait."
   malformed_key   | "A key can have letters and digits, but no spaces or accents."
   key_is_taken    | "Another source has that key."
-  gone | "This source was renamed or deleted in another tab, or replaced there, so nothing has been changed."
+  gone            | "This source was renamed or deleted in another tab, or replaced there, so nothing has been changed."
 }
 
 pub fn draft_of(saved: Source) -> Draft {
-  var draft = Draft {
-    replaced: saved,
-    key: saved.key,
-    kind: saved.kind,
-    details: saved.details,
-  }
+  var draft = Draft { replaced: saved, key: saved.key, kind: saved.kind, details: saved.details }
 
   if not saved.authors.is_empty() { draft.authors = saved.authors }
   draft
@@ -40,7 +35,9 @@ pub fn Draft.default_key(self, shelf: Library) -> Text {
 }
 
 pub spec fn Draft.is_given_by(self, listed: Source) -> Bool {
-  listed.kind == @kind and listed.authors == @named_authors() and listed.details.get(:title) == tidy(@get(:title))
+  listed.kind == @kind
+    and listed.authors == @named_authors()
+    and listed.details.get(:title) == tidy(@get(:title))
 }
 
 pub fn Draft.finish(self, shelf: Library) -> Source {

@@ -17,6 +17,7 @@ pub fn report_on(entries: [Draft], fates: [Fate]) -> ImportReport {
   claim every at, entry in entries {
     fates[at] == :added(entry.key) or result.notices.has(notice_of(entry, fates[at]))
   }
+
   claim every notice in result.notices { notice.fate != :added(notice.came_as) }
 
   var notices = List<Notice>()

@@ -27,10 +27,16 @@ pub view ImportReports() {
 view Line(notice: Notice) {
   <li>
     <cite>{notice.name}</cite>
-    if notice.came_as.is_empty() { " came with no key" } else { " came as " <Key name={notice.came_as}/> }
+    if notice.came_as.is_empty() {
+      " came with no key"
+    } else {
+      " came as " <Key name={notice.came_as}/>
+    }
     match notice.fate {
       :added(key) => { ", and is now " <Key name={key}/> "." }
-      :taken_for(key) => { ", and was left out because it’s here as " <Key name={key}/> "." }
+      :taken_for(key) => {
+        ", and was left out because it’s here as " <Key name={key}/> "."
+      }
       :blank => ", and was left out because it has no author or title."
     }
   </li>

@@ -63,7 +63,9 @@ pub view Workspace() {
       <Panes panes={layout} sizes={edit @sizes}>
         view pane(index) {
           part = Part.all[index]
-          <div class="part" class.behind={@is_narrow and part != @open_tab}><Contents part={part}/></div>
+          <div class="part" class.behind={@is_narrow and part != @open_tab}>
+            <Contents part={part}/>
+          </div>
         }
       </Panes>
     </tabs.Panel>
