@@ -26,12 +26,13 @@ view SourceForm(start: Draft, focus: Detail) {
   var mistake: Mistake? = none
   live heading = if start.replaced is none { "New source" } else { "Edit source" }
 
-  fn save() {
-    desk.save_form(@typed) catch found {
-      @mistake = found
-      return
-    }
+  fn refuse(found: Mistake) {
+    @mistake = found
+    Window.scroll_into_view("mistake")
+  }
 
+  fn save() {
+    desk.save_form(@typed) catch found { return refuse(found) }
     @request = none
   }
 
@@ -50,11 +51,7 @@ view SourceForm(start: Draft, focus: Detail) {
   }
 
   fn delete(opened: Source) {
-    if desk.shelf.still_here(opened) is none {
-      @mistake = :gone
-      return
-    }
-
+    if desk.shelf.still_here(opened) is none { return refuse(:gone) }
     desk.delete_source(opened.key)
     @request = none
   }
@@ -95,7 +92,9 @@ view SourceForm(start: Draft, focus: Detail) {
         />
       </label>
       <footer>
-        if @mistake is some(mistake) { <p class="alert danger" role="alert">{mistake.advice}</p> }
+        if @mistake is some(mistake) {
+          <p id="mistake" class="alert danger" role="alert">{mistake.advice}</p>
+        }
         if start.replaced is some(opened) {
           <button type="button" class="ghost danger delete" on.click={delete(opened)}>
             "Delete"

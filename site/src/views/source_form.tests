@@ -20,6 +20,17 @@ test "a form whose source was renamed in another tab saves nothing, and stays op
   expect tab.has_text(css("dialog .alert"), "renamed or deleted in another tab")
 }
 
+test "on a phone, the reason for a refusal is brought into sight" {
+  set_time_limit(120s)
+  tab = open_two_books("")
+  tab.click("Edit ng")
+  rename(open_tab("/"), "ng", "tides")
+  tab.resize(360, 500)
+  tab.press_in("Title", "enter")
+  reason = tab.bounding_box(css("dialog .alert"))
+  expect 0.0 < reason.y and reason.y + reason.height < 500.0
+}
+
 // What another tab does while ng's form is open, and whether that book is then still ng.
 table Meanwhile       | stays: Bool {
   renamed             | false
