@@ -10,7 +10,7 @@ import ./notes { Notes, has_right_forms, note_citation, prints_in_note }
 import ./paper {
   Note, Paper, Paragraph, Piece, Printed, citations_among, cites_among, notes_among, pieces_of,
 }
-import ./rich { Span, joined, plain, punctuated, wrapped }
+import ./rich { Span, joined, plain, punctuated, shows, wrapped }
 import ./style { Style }
 
 part proofs/typeset
@@ -168,7 +168,10 @@ fn Typesetter.citation(edit self, citation: Citation) -> Printed {
     :numbered => numbered_citation(@listed, citation)
     :footnote => {
       note = note_citation(@listed, cites, begins_sentence: false)
-      joined(" ", [subject(@listed, citation), wrapped("(", note, ")")])
+      enclosed = joined(" ", [subject(@listed, citation), wrapped("(", note, ")")])
+      prove shows(enclosed, note)
+      prove every cite in cites { prints_in_note(@listed, enclosed, cite) }
+      enclosed
     }
   }
 
