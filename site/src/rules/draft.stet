@@ -49,7 +49,9 @@ pub fn Draft.finish(self, shelf: Library) -> Source {
     else fail Mistake.malformed_key
   if shelf.has(key) and @replaced?.key != key { fail Mistake.key_is_taken }
 
-  Source { key, kind: @kind, authors, details: Map.of(@kind.details(), it => (it, tidy(@get(it)))) }
+  // A plain book is saved as it always was, so that a tab with the older page can still read it.
+  kept = @kind.main_details() + @kind.book_details().filter(it => not tidy(@get(it)).is_empty())
+  Source { key, kind: @kind, authors, details: Map.of(kept, it => (it, tidy(@get(it)))) }
 }
 
 // Takes in what another tab has corrected since the form opened, wherever nothing else was typed.

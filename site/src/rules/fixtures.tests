@@ -24,6 +24,27 @@ pub fn book(key: Str, names: Str, year: Str, title: Str = "Tides") -> Source {
   work(key, :book, names, [(:title, title), (:year, year), (:publisher, "Faber")])
 }
 
+// Gives a source any of the five details that only books and chapters have.
+pub fn having(
+  plain: Source,
+  editors: Str = "",
+  translators: Str = "",
+  edition: Str = "",
+  volume: Str = "",
+  original_year: Str = "",
+) -> Source {
+  var more = Source { ..plain, editors: authors(editors), translators: authors(translators) }
+  for (detail, text) in [
+    (Detail.edition, edition),
+    (Detail.volume, volume),
+    (Detail.original_year, original_year),
+  ] {
+    if not text.is_empty() { more.details[detail] = text }
+  }
+
+  more
+}
+
 pub fn library_of(sources: [Source]) -> Library {
   var all = Library()
   for added in sources { _ = all.add(added) }

@@ -56,6 +56,11 @@ pub fn all_names(authors: [Author], names: [Text], conjunction: Str) -> Text {
   "{listed}{if listed.has(',') { "," } else { "" }} et al."
 }
 
+// As in "K. Ito & U. Roy".
+pub fn all_forward(authors: [Author], given: GivenNames, conjunction: Str) -> Text {
+  all_names(authors, named(authors).map(it => forward(it, given)), conjunction)
+}
+
 // The authors as a citation names them. Only the first can have given names, and "et al." stands
 // for those past `shown`, unless that's just one.
 pub fn short_names(

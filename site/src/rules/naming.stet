@@ -1,7 +1,7 @@
 // The pieces that every style builds its citations and references from.
 import ./names { GivenNames, short_names }
 import ./pages { with_en_dashes }
-import ./rich { Rich, Span, curled, italic, quoted, upright }
+import ./rich { Rich, Span, curled, italic, joined, quoted, upright, wrapped }
 import ./source { Detail, Source, is_needed }
 
 // How much a citation has to say to tell its source from the others.
@@ -24,6 +24,7 @@ pub fn Named.detail(self, detail: Detail) -> Rich {
   upright(match detail {
     :pages => with_en_dashes(text)
     :link => if text.starts_with("10.") { "https://doi.org/{text}" } else { text }
+    :edition => curled(@source.edition())
     else => curled(text)
   })
 }
@@ -39,8 +40,18 @@ pub fn with_page_label(pages: Str) -> Text {
 }
 
 pub fn Named.role_of_editors(self) -> Text {
-  editors = @source.get(:editors)
-  if [" and ", "&", ",", ";", " et al"].any(it => editors.contains(it)) { "Eds." } else { "Ed." }
+  are_several = if @source.has_line_of_editors() {
+    [" and ", "&", ",", ";", " et al"].any(it => @source.get(:editors).contains(it))
+  } else {
+    @source.editors.size > 1
+  }
+
+  if are_several { "Eds." } else { "Ed." }
+}
+
+// As in "2nd ed., vol. 3".
+pub fn Named.edition_and_volume(self) -> Rich {
+  joined(", ", [@detail(:edition), wrapped("vol. ", @detail(:volume))])
 }
 
 fn Named.gap(self, detail: Detail) -> Rich {

@@ -1,5 +1,6 @@
 // A source is something that an essay can cite, with the details that its kind calls for.
 import json { Json }
+import ./edition { printed_edition }
 import ./keys { CiteKey }
 
 pub table Kind | label: Str {
@@ -22,6 +23,8 @@ pub table Detail | label: Str {
   issue          | "Issue"
   pages          | "Pages"
   link           | "Link"
+  edition        | "Edition"
+  original_year  | "Original year"
 }
 
 // An organization has only a family name.
@@ -32,24 +35,39 @@ pub data Source {
   kind: Kind = :book,
   authors: List<Author> = [],
   details: Map<Detail, Text> = Map(),
+  editors: List<Author> = [],
+  translators: List<Author> = [],
 }
 
 pub Source is Json
 
-// What a kind of source has besides its authors, in the order that a form asks for it.
-pub fn Kind.details(self) -> List<Detail> {
+// Only these have editors, translators, an edition, a book's volume and an original year.
+pub fn Kind.has_book(self) -> Bool { self is :book | :chapter }
+
+// What a kind of source has besides its lists of names.
+pub fn Kind.details(self) -> List<Detail> { @main_details() + @book_details() }
+
+// `editors` is one line, which is how a chapter's were saved before they had a list.
+pub fn Kind.book_details(self) -> List<Detail> {
+  if @has_book() { [:editors, :edition, :volume, :original_year] } else { [] }
+}
+
+// These are in the order that a form asks for them.
+pub fn Kind.main_details(self) -> List<Detail> {
   match self {
     :book => [:title, :publisher, :year, :link]
     :article => [:title, :journal, :year, :volume, :issue, :pages, :link]
-    :chapter => [:title, :book_title, :editors, :publisher, :year, :pages, :link]
+    :chapter => [:title, :book_title, :publisher, :year, :pages, :link]
     :web_page => [:title, :site, :year, :link]
   }
 }
 
 pub table is_needed(kind: Kind, detail: Detail) -> Bool {
-  :web_page | :link                                => true
-  _         | :link or :issue or :editors or :site => false
-  _         | _                                    => true
+  :web_page | :link                                 => true
+  :article  | :volume                               => true
+  _         | :link or :issue or :editors or :site  => false
+  _         | :edition or :volume or :original_year => false
+  _         | _                                     => true
 }
 
 // A page shows any run of spaces as one, so spaces alone must never tell two sources apart.
@@ -64,6 +82,17 @@ pub fn tidy(text: Str) -> Text {
 
 // This is empty if the detail hasn't been given.
 pub fn Source.get(self, detail: Detail) -> Text { tidy(@details.get(detail) else "") }
+
+pub fn Source.edition(self) -> Text { printed_edition(@get(:edition)) }
+
+// Editors that were saved as one line count as one name, until a list replaces them.
+pub fn Source.all_editors(self) -> List<Author> {
+  if @has_line_of_editors() { [Author { family: @get(:editors) }] } else { @editors }
+}
+
+pub fn Source.has_line_of_editors(self) -> Bool {
+  @editors.is_empty() and not @get(:editors).is_empty()
+}
 
 pub fn Source.missing(self) -> List<Detail> {
   var missing = @kind.details().filter(it => is_needed(@kind, it) and @get(it).is_empty())

@@ -1,4 +1,4 @@
-import ./fixtures { authors, book, marked, work }
+import ./fixtures { authors, book, having, marked, work }
 import ./rich { Flaw }
 import ./source { Detail, Kind, Source }
 
@@ -116,4 +116,80 @@ test "a list that was cut short is cited as a long one is" {
   (byline, rest) = entry.cut_text(" et al.")
   expect rest is not none and authors(named).all(it => byline.contains(it.family))
   expect not ["others", " and ", "&"].any(it => entry.contains(it))
+}
+
+fn with_all_five(plain: Source) -> Source {
+  having(
+    plain,
+    editors: "Ito, Kei",
+    translators: "Roy, Uma",
+    edition: "2",
+    volume: "3",
+    original_year: "1920",
+  )
+}
+
+test "a book with an editor, a translator, an edition, a volume and an original year" {
+  expect written(with_all_five(book("a", "Ng, Al", "2020"))) == [
+    "Ng, A. (2020). *Tides* (K. Ito, Ed.; U. Roy, Trans.; 2nd ed., Vol. 3). Faber. (Original work published 1920)",
+    "A. Ng, *Tides*, K. Ito, Ed., U. Roy, Trans., 2nd ed., vol. 3. Faber, 2020. First published 1920.",
+    "Ng, Al. *Tides*. Edited by Kei Ito. Translated by Uma Roy. 2nd ed. Vol. 3. Faber, 2020. First published 1920.",
+    "Al Ng, *Tides*, ed. Kei Ito, trans. Uma Roy, 2nd ed., vol. 3 (1920; Faber, 2020)",
+  ]
+}
+
+test "a chapter with all five, whose link stays last" {
+  chapter = work("a", :chapter, "Ng, Al", [
+    (:title, "Ebb"), (:book_title, "Tides"), (:publisher, "Faber"), (:year, "2020"),
+    (:pages, "5-9"), (:link, "sea.test"),
+  ])
+  expect written(with_all_five(chapter)) == [
+    "Ng, A. (2020). Ebb. In K. Ito (Ed.), *Tides* (U. Roy, Trans.; 2nd ed., Vol. 3, pp. 5–9). Faber. (Original work published 1920) sea.test",
+    "A. Ng, “Ebb,” in *Tides*, K. Ito, Ed., U. Roy, Trans., 2nd ed., vol. 3. Faber, 2020, pp. 5–9. First published 1920. sea.test",
+    "Ng, Al. “Ebb.” In *Tides*, edited by Kei Ito, translated by Uma Roy, 2nd ed., vol. 3, 5–9. Faber, 2020. First published 1920. sea.test.",
+    "Al Ng, “Ebb,” in *Tides*, ed. Kei Ito, trans. Uma Roy, 2nd ed., vol. 3 (1920; Faber, 2020)",
+  ]
+}
+
+test "several editors or translators are joined as each style joins authors" {
+  tides = book("a", "Ng, Al", "2020")
+  expect written(having(tides, editors: "Ito, Kei; O'Hara, Di", translators: "Roy, Uma; others"))
+    == [
+      "Ng, A. (2020). *Tides* (K. Ito & D. O’Hara, Eds.; U. Roy et al., Trans.). Faber.",
+      "A. Ng, *Tides*, K. Ito and D. O’Hara, Eds., U. Roy et al., Trans. Faber, 2020.",
+      "Ng, Al. *Tides*. Edited by Kei Ito and Di O’Hara. Translated by Uma Roy et al. Faber, 2020.",
+      "Al Ng, *Tides*, ed. Kei Ito and Di O’Hara, trans. Uma Roy et al. (Faber, 2020)",
+    ]
+  expect written(having(tides, editors: "Food and Drug", translators: "Roy; Fox; Day; Orr")) == [
+    "Ng, A. (2020). *Tides* (Food and Drug, Ed.; Roy, Fox, Day, & Orr, Trans.). Faber.",
+    "A. Ng, *Tides*, Food and Drug, Ed., Roy, Fox, Day, and Orr, Trans. Faber, 2020.",
+    "Ng, Al. *Tides*. Edited by Food and Drug. Translated by Roy, Fox, Day, and Orr. Faber, 2020.",
+    "Al Ng, *Tides*, ed. Food and Drug, trans. Roy et al. (Faber, 2020)",
+  ]
+}
+
+test "whichever of the five a source has is printed once, and the rest leave no trace" (
+  has: [Bool; 8],
+) {
+  kind = each(Kind.book, :chapter)
+  typed = ["Ito", "Roy", "2nd", "33", "1920", "Ng", "Tides", "Faber"]
+  given = List.filled_by(8, at => if has[at] { typed[at] } else { "" })
+  cited = work("a", kind, given[5], [
+    (:edition, given[2]),
+    (:volume, given[3]),
+    (:original_year, given[4]),
+    (:title, given[6]),
+    (:publisher, given[7]),
+  ])
+
+  for text in written(having(cited, editors: given[0], translators: given[1])) {
+    for at in 0..5 { expect text.count(typed[at]) == Int(has[at]) }
+    words = text.lower_ascii().replace("2nd ed.", "").replace("untitled", "")
+    expect ["ed.", "edited"].any(it => words.contains(it)) == has[0]
+    expect (words.contains("trans"), words.contains("vol.")) == (has[1], has[3])
+    expect has[4] or not words.contains("published")
+    expect not ["..", ",,", " ,", " .", "()", "(;", "(,", ";)", ",)", "  "].any(
+      it => text.contains(it)
+    )
+  }
 }

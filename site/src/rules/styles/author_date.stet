@@ -1,16 +1,17 @@
 // The author-date style, which follows APA's.
-import ../names { GivenNames, all_names, inverted, named }
+import ../names { GivenNames, all_forward, all_names, inverted, named }
 import ../naming { Named }
-import ../rich { Rich, italic, joined, punctuated, wrapped }
+import ../rich { Rich, curled, italic, joined, punctuated, upright, wrapped }
+import ../source { Author }
 
 // As in "Watson & Crick, 1953a".
 pub fn label(work: Named) -> Rich { joined(", ", [work.subject("&"), work.date()]) }
 
 pub fn reference(work: Named) -> Rich {
-  title = if work.source.kind is :book | :web_page {
-    italic(work.bare_title())
-  } else {
-    work.bare_title()
+  title = match work.source.kind {
+    :book => joined(" ", [italic(work.bare_title()), about_book(work)])
+    :web_page => italic(work.bare_title())
+    :article | :chapter => work.bare_title()
   }
 
   date = wrapped("(", work.date(), ")")
@@ -21,7 +22,8 @@ pub fn reference(work: Named) -> Rich {
   }
 
   sentences = joined(". ", [joined(". ", opening), publication(work)])
-  joined(" ", [punctuated(sentences, "."), work.detail(:link)])
+  original = wrapped("(Original work published ", work.detail(:original_year), ")")
+  joined(" ", [punctuated(sentences, "."), original, work.detail(:link)])
 }
 
 // If a citation spells out a given name, the reader has to be able to find that here.
@@ -42,10 +44,24 @@ fn publication(work: Named) -> Rich {
       joined(", ", [italic(work.detail(:journal)), issue, work.detail(:pages)])
     }
     :chapter => {
-      editors = wrapped("", work.detail(:editors), " ({work.role_of_editors()})")
-      book =
-        joined(" ", [italic(work.detail(:book_title)), wrapped("(", work.labeled_pages(), ")")])
+      editors = wrapped("", names(work.source.all_editors()), " ({work.role_of_editors()})")
+      book = joined(" ", [italic(work.detail(:book_title)), about_book(work)])
       joined(". ", [wrapped("In ", joined(", ", [editors, book])), work.detail(:publisher)])
     }
   }
 }
+
+// The parentheses after a book's title. A chapter's entry has named the editors before that.
+fn about_book(work: Named) -> Rich {
+  is_chapter = work.source.kind == :chapter
+  editors = if is_chapter { [] } else { names(work.source.all_editors()) }
+  pages = if is_chapter { work.labeled_pages() } else { [] }
+  inside = joined("; ", [
+    wrapped("", editors, ", {work.role_of_editors()}"),
+    wrapped("", names(work.source.translators), ", Trans."),
+    joined(", ", [work.detail(:edition), wrapped("Vol. ", work.detail(:volume)), pages]),
+  ])
+  wrapped("(", inside, ")")
+}
+
+fn names(people: [Author]) -> Rich { upright(curled(all_forward(people, :initials, "&"))) }

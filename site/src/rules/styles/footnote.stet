@@ -1,24 +1,33 @@
 // The footnote style, which follows Chicago's notes and bibliography.
 import ../essay { Locator }
-import ../names { all_names, forward, inverted, is_cut_short, named, series }
+import ../names { all_forward, all_names, forward, inverted, is_cut_short, named, series }
 import ../naming { Named }
 import ../rich { Rich, curled, italic, joined, punctuated, upright, wrapped }
+import ../source { Author }
 
 const most_authors_in_a_note = 3
 
 // How a note first cites a source. The pages are added after it.
 pub fn full_note(work: Named) -> Rich {
-  opening = joined(", ", [note_byline(work), work.title()])
+  opening = joined(", ", [work.byline(names_in_note(work.source.authors)), work.title()])
   match work.source.kind {
-    :book => opening + wrapped(" (", imprint(work), ")")
+    :book => book_note(work, opening)
     :article => joined(", ", [opening, journal_issue(work)])
     :web_page => joined(", ", [opening, work.detail(:site), work.date(), work.detail(:link)])
     :chapter => {
       book = wrapped("in ", italic(work.detail(:book_title)))
-      editors = wrapped("ed. ", work.detail(:editors))
-      joined(", ", [opening, book, editors]) + wrapped(" (", imprint(work), ")")
+      book_note(work, joined(", ", [opening, book]))
     }
   }
+}
+
+// The `opening` ends with the book's title.
+fn book_note(work: Named, opening: Rich) -> Rich {
+  editors = wrapped("ed. ", upright(curled(names_in_note(work.source.all_editors()))))
+  translators = wrapped("trans. ", upright(curled(names_in_note(work.source.translators))))
+  published = joined("; ", [work.detail(:original_year), imprint(work)])
+  joined(", ", [opening, editors, translators, work.edition_and_volume()])
+    + wrapped(" (", published, ")")
 }
 
 // How later notes cite it, as in "Watson, Double Helix".
@@ -53,24 +62,39 @@ pub fn reference(work: Named) -> Rich {
   var listed = authors.map(it => forward(it, :in_full))
   if authors.first() is some(first) { listed[0] = inverted(first, :in_full) }
   byline = work.byline(all_names(work.source.authors, listed, "and"))
-  punctuated(joined(". ", [byline, work.title(), publication(work), work.detail(:link)]), ".")
+  original = wrapped("First published ", work.detail(:original_year))
+  sentences = joined(". ", [byline, work.title(), publication(work), original, work.detail(:link)])
+  punctuated(sentences, ".")
 }
 
-fn note_byline(work: Named) -> Rich {
-  listed = work.source.authors.map(it => forward(it, :in_full))
-  are_many = listed.size > most_authors_in_a_note or is_cut_short(work.source.authors)
-  work.byline(if are_many { "{listed[0]} et al." } else { series(listed, "and") })
+fn names_in_note(people: [Author]) -> Text {
+  listed = people.map(it => forward(it, :in_full))
+  are_many = listed.size > most_authors_in_a_note or is_cut_short(people)
+  if are_many { "{listed[0]} et al." } else { series(listed, "and") }
 }
+
+fn names(people: [Author]) -> Rich { upright(curled(all_forward(people, :in_full, "and"))) }
 
 fn publication(work: Named) -> Rich {
   match work.source.kind {
-    :book => imprint(work)
+    :book => joined(". ", [
+      wrapped("Edited by ", names(work.source.all_editors())),
+      wrapped("Translated by ", names(work.source.translators)),
+      work.detail(:edition),
+      wrapped("Vol. ", work.detail(:volume)),
+      imprint(work),
+    ])
     :article => joined(": ", [journal_issue(work), work.detail(:pages)])
     :web_page => joined(", ", [work.detail(:site), work.date()])
     :chapter => {
-      book = wrapped("In ", italic(work.detail(:book_title)))
-      editors = wrapped("edited by ", work.detail(:editors))
-      joined(". ", [joined(", ", [book, editors, work.detail(:pages)]), imprint(work)])
+      book = joined(", ", [
+        wrapped("In ", italic(work.detail(:book_title))),
+        wrapped("edited by ", names(work.source.all_editors())),
+        wrapped("translated by ", names(work.source.translators)),
+        work.edition_and_volume(),
+        work.detail(:pages),
+      ])
+      joined(". ", [book, imprint(work)])
     }
   }
 }

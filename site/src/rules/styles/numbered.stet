@@ -1,19 +1,20 @@
 // The numbered style, which follows IEEE's.
-import ../names { all_names, forward, named }
+import ../names { all_forward }
 import ../naming { Named }
-import ../rich { Rich, italic, joined, punctuated, wrapped }
+import ../rich { Rich, curled, italic, joined, punctuated, upright, wrapped }
+import ../source { Author }
 
 pub fn reference(work: Named) -> Rich {
-  listed = named(work.source.authors).map(it => forward(it, :initials))
-  byline = work.byline(all_names(work.source.authors, listed, "and"))
-  sentences = joined(", ", [byline, publication(work)])
+  byline = work.byline(all_forward(work.source.authors, :initials, "and"))
+  original = wrapped("First published ", work.detail(:original_year))
+  sentences = joined(". ", [joined(", ", [byline, publication(work)]), original])
   joined(" ", [punctuated(sentences, "."), work.detail(:link)])
 }
 
 fn publication(work: Named) -> Rich {
   imprint = joined(", ", [work.detail(:publisher), work.date()])
   match work.source.kind {
-    :book => joined(". ", [work.title(), imprint])
+    :book => joined(". ", [joined(", ", [work.title(), about_book(work)]), imprint])
     :web_page => joined(", ", [work.title(), work.detail(:site), work.date()])
     :article => joined(", ", [
       work.title(),
@@ -24,9 +25,19 @@ fn publication(work: Named) -> Rich {
       work.date(),
     ])
     :chapter => {
-      editors = wrapped("", work.detail(:editors), ", {work.role_of_editors()}")
-      book = joined(", ", [work.title(), wrapped("in ", italic(work.detail(:book_title))), editors])
-      joined(". ", [book, joined(", ", [imprint, work.labeled_pages()])])
+      book = wrapped("in ", italic(work.detail(:book_title)))
+      titles = joined(", ", [work.title(), book, about_book(work)])
+      joined(". ", [titles, joined(", ", [imprint, work.labeled_pages()])])
     }
   }
 }
+
+fn about_book(work: Named) -> Rich {
+  joined(", ", [
+    wrapped("", names(work.source.all_editors()), ", {work.role_of_editors()}"),
+    wrapped("", names(work.source.translators), ", Trans."),
+    work.edition_and_volume(),
+  ])
+}
+
+fn names(people: [Author]) -> Rich { upright(curled(all_forward(people, :initials, "and"))) }
