@@ -212,7 +212,7 @@ fn position(chosen: Style, listed: Source, cited: [Mention]) -> (Int, List<Text>
   }
 
   title = sort_key(without_article(listed.get(:title)))
-  authors = listed.authors.flat_map(it => [sort_key(it.family), sort_key(it.given)])
+  authors = listed.creators().flat_map(it => [sort_key(it.family), sort_key(it.given)])
   year = if chosen == :author_date { sort_key(listed.get(:year)) } else { "" }
   (0, if authors.is_empty() { [title] } else { authors }, [year, title, listed.key])
 }

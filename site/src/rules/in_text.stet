@@ -22,7 +22,7 @@ pub spec fn prints_by_date(listed: Bibliography, words: [Span], mention: Mention
 
 spec fn names_authors(listed: Bibliography, words: [Span], entry: Entry) -> Bool {
   any named in listed.entries {
-    named.work.source.authors == entry.work.source.authors
+    named.work.source.creators() == entry.work.source.creators()
       and (shows(words, named.first.spans) or shows(words, named.work.subject()))
   }
 }
@@ -107,7 +107,7 @@ fn shares_name(listed: Bibliography, before: Mention, mention: Mention) -> Bool 
   if before.locator != :whole or not mention.prefix.is_empty() { return false }
   first = listed.entry(before.key)?.work else return false
   second = listed.entry(mention.key)?.work else return false
-  first.source.authors == second.source.authors and first.subject() == second.subject()
+  first.source.creators() == second.source.creators() and first.subject() == second.subject()
 }
 
 // A number that has a page or words of its own is kept out of the ranges. The words before the

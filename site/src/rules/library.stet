@@ -38,7 +38,7 @@ fn may_be_corrected_to(before: Source, after: Source) -> Bool {
   before.kind == after.kind and agreements.count(it => it) >= 2
 }
 
-fn full_names(work: Source) -> Text { work.authors.map(it => "{it.given}{it.family}").join("") }
+fn full_names(work: Source) -> Text { work.creators().map(it => "{it.given}{it.family}").join("") }
 
 // Returns false if the key is taken.
 pub fn Library.add(edit self, added: Source) -> Bool {

@@ -74,7 +74,7 @@ fn add(edit to: Naming, addition: Addition) {
 }
 
 fn has_only_initials(cited: Source) -> Bool {
-  given = cited.authors.first()?.given else ""
+  given = cited.creators().first()?.given else ""
   look(given) == look(initials(given))
 }
 

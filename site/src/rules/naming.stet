@@ -63,18 +63,19 @@ fn Named.stand_in(self, text: Str, detail: Detail) -> Rich {
   [Span { text, flaw: :missing(@source.key, detail) }]
 }
 
-// Takes the authors as a style has listed them, and shows the gap if there are none.
-pub fn Named.byline(self, listed: Str) -> Rich {
-  if listed.is_empty() { @gap(:authors) } else { upright(curled(listed)) }
+// Takes the creators as a style has listed them, and shows the gap if there are none.
+pub fn Named.byline(self, listed: Str, editors_mark: Str) -> Rich {
+  if listed.is_empty() { return @gap(:authors) }
+  wrapped("", upright(curled(listed)), if @source.editors_stand_in() { editors_mark } else { "" })
 }
 
 pub fn Named.short_authors(self, conjunction: Str = "and") -> Rich {
-  upright(curled(short_names(@source.authors, conjunction, @naming.given, @naming.authors_shown)))
+  upright(curled(short_names(@source.creators(), conjunction, @naming.given, @naming.authors_shown)))
 }
 
-// What a sentence calls the source. With no author, that's its title.
+// What a sentence calls the source. With nobody to name, that's its title.
 pub fn Named.subject(self, conjunction: Str = "and") -> Rich {
-  if @source.authors.is_empty() { @short_title() } else { @short_authors(conjunction) }
+  if @source.creators().is_empty() { @short_title() } else { @short_authors(conjunction) }
 }
 
 pub fn Named.date(self) -> Rich {

@@ -1,6 +1,6 @@
 // The proofs cover the decisions. This follows the brief's rules all the way from the typed text to
 // the printed words, with sources that are drawn from so few details that most of them clash.
-import ./fixtures { book, library_of, work }
+import ./fixtures { book, having, library_of, work }
 import ./parse { parse_essay }
 import ./promises { finished_paper }
 import ./rich { plain }
@@ -199,4 +199,42 @@ test "two different sources are never printed alike with their pages" (
       expect cited_by.get_or_insert(unpunctuated, at % 4) == at % 4
     }
   }
+}
+
+// The essay's lines, and then the bibliography's.
+fn as_printed(chosen: Style, sources: [Source], essay: Str) -> List<Text> {
+  finished = finished_paper(parse_essay(essay), chosen, library_of(sources))
+  finished.paragraphs.map(it => it.pieces.map(printed).join(""))
+    + finished.bibliography.fair_copy().map(it => plain(it))
+}
+
+test "an editor's books are sorted and lettered with those that they wrote" {
+  sources = [
+    book("ito", "Ito, Kei", "1999", "Salt"),
+    having(book("brine", "", "1999", "Brine"), editors: "Ito, Kei"),
+    having(book("many", "", "1999", "Reeds"), editors: "Ito, Kei; others"),
+  ]
+  expect as_printed(:author_date, sources, "[@many; @ito; @brine]") == [
+    "(Ito, 1999a, 1999b; Ito et al., 1999)",
+    "Ito, K. (Ed.). (1999a). Brine. Faber.",
+    "Ito, K. (1999b). Salt. Faber.",
+    "Ito, K., et al. (Eds.). (1999). Reeds. Faber.",
+  ]
+}
+
+test "editors who stand in are cited and sorted just as authors would be" (
+  chosen: Style,
+  sources: [(NamePick, Pick, Pick, Bool); 6],
+) {
+  var written = List<Source>(), edited = List<Source>()
+  for at, (name, year, title, is_edited) in sources {
+    written.push(book("s{at}", names[name], years[year], titles[title]))
+    anonymous = Source { ..written[at], authors: [] }
+    edited.push(if is_edited { having(anonymous, editors: names[name]) } else { written[at] })
+  }
+
+  // The first line has the first notes, which say who is an editor.
+  all = "[@s0; @s1; @s2; @s3; @s4; @s5]"
+  essay = "{all}\n{all}\n@s0, @s1's [4] and @s2"
+  expect as_printed(chosen, edited, essay)[1..3] == as_printed(chosen, written, essay)[1..3]
 }

@@ -22,13 +22,14 @@ pub fn search(sources: [Source], query: Str) -> List<Source> {
 // How a list names a source, as in "Watson and Crick 1953".
 pub fn byline(listed: Source) -> Text {
   work = Named { source: listed }
-  "{if listed.authors.is_empty() { "No author" } else { plain(work.short_authors()) }} {plain(work.date())}"
+  "{if listed.creators().is_empty() { "No author" } else { plain(work.short_authors()) }} {plain(work.date())}"
 }
 
 // A word matches best if it begins a key or a family name, and least if it begins nothing.
 fn distance(candidate: Source, words: [Str]) -> Int? {
-  names = simplified(" {candidate.key} {named(candidate.authors).map(it => it.family).join(" ")}")
-  given_names = candidate.authors.map(it => it.given).join(" ")
+  names =
+    simplified(" {candidate.key} {named(candidate.creators()).map(it => it.family).join(" ")}")
+  given_names = candidate.creators().map(it => it.given).join(" ")
   others = simplified(" {given_names} {candidate.get(:title)} {candidate.get(:year)}")
   var total = 0
   for word in words {

@@ -1,4 +1,4 @@
-import ./fixtures { book }
+import ./fixtures { book, having }
 
 fn found(query: Str) -> Text {
   sources = [
@@ -22,4 +22,10 @@ test "the end of a list that was cut short isn't a name to find" {
   cut = book("a", "Ng; others", "2020")
   expect byline(cut) == "Ng et al. 2020"
   expect search([cut], "others").is_empty()
+}
+
+test "an edited book is found by its editors, and listed under them" {
+  salt = having(book("salt", "", "1999", "Salt"), editors: "Ito, Kei; Roy, Uma", translators: "Fox")
+  expect byline(salt) == "Ito and Roy 1999"
+  expect search([salt], each("roy", "kei")) == [salt] and search([salt], "fox").is_empty()
 }

@@ -94,8 +94,22 @@ pub fn Source.has_line_of_editors(self) -> Bool {
   @editors.is_empty() and not @get(:editors).is_empty()
 }
 
+pub fn Source.editors_stand_in(self) -> Bool {
+  @kind == :book and @authors.is_empty() and not @all_editors().is_empty()
+}
+
+// Those whom it's cited by and listed under: its authors, or the editors who stand in for them.
+pub fn Source.creators(self) -> List<Author> {
+  if @editors_stand_in() { @all_editors() } else { @authors }
+}
+
+// Editors who stand in are named at the front of an entry, and not again.
+pub fn Source.later_editors(self) -> List<Author> {
+  if @editors_stand_in() { [] } else { @all_editors() }
+}
+
 pub fn Source.missing(self) -> List<Detail> {
   var missing = @kind.details().filter(it => is_needed(@kind, it) and @get(it).is_empty())
-  if @authors.is_empty() { missing.insert(0, :authors) }
+  if @creators().is_empty() { missing.insert(0, :authors) }
   missing
 }

@@ -81,6 +81,7 @@ test "whichever details are left out, each style underlines just those that are 
 
     names = if given.has(:authors) { "Ng" } else { "" }
     cited = work("a", kind, names, given.map(it => (it, "7"[..])))
+    if kind == :book and given.has(:editors) { given.push(:authors) }
     expected = wanted.filter(it => not given.has(it)).map(it => Flaw.missing("a", it))
     for chosen in Style.all {
       spans = chosen.reference(Named { source: cited, shows_gaps: true })
@@ -192,4 +193,30 @@ test "whichever of the five a source has is printed once, and the rest leave no 
       it => text.contains(it)
     )
   }
+}
+
+test "an edited book names its editors once, at the front, and has nothing underlined" {
+  salt = book("a", "", "1999", "Salt")
+  by_two = having(salt, editors: "Ito, Kei; Roy, Uma", edition: "Revised edition")
+  expect written(by_two, shows_gaps: true) == [
+    "Ito, K., & Roy, U. (Eds.). (1999). *Salt* (Revised ed.). Faber.",
+    "K. Ito and U. Roy, Eds., *Salt*, Revised ed. Faber, 1999.",
+    "Ito, Kei, and Uma Roy, eds. *Salt*. Revised ed. Faber, 1999.",
+    "Kei Ito and Uma Roy, eds., *Salt*, Revised ed. (Faber, 1999)",
+  ]
+  expect by_two.missing().is_empty()
+  expect written(having(salt, editors: "Ito, Kei")) == [
+    "Ito, K. (Ed.). (1999). *Salt*. Faber.",
+    "K. Ito, Ed., *Salt*. Faber, 1999.",
+    "Ito, Kei, ed. *Salt*. Faber, 1999.",
+    "Kei Ito, ed., *Salt* (Faber, 1999)",
+  ]
+}
+
+test "translators and a chapter's editors don't stand in for authors" {
+  chapter = work("a", :chapter, "", [(:title, "Ebb"), (:year, "1999")])
+  cited = each(having(book("a", "", "1999"), translators: "Ito"), having(chapter, editors: "Ito"))
+  expect cited.missing().has(:authors)
+  expect written(cited, shows_gaps: true)[..3].all(it => it.starts_with("_author?_"))
+  expect not marked(each(Style.all).later_citation(Named { source: cited }, 1)).contains("Ito")
 }

@@ -15,7 +15,7 @@ pub fn reference(work: Named) -> Rich {
   }
 
   date = wrapped("(", work.date(), ")")
-  opening = if work.source.authors.is_empty() {
+  opening = if work.source.creators().is_empty() {
     [byline(work), title, date]
   } else {
     [byline(work), date, title]
@@ -28,11 +28,11 @@ pub fn reference(work: Named) -> Rich {
 
 // If a citation spells out a given name, the reader has to be able to find that here.
 fn byline(work: Named) -> Rich {
-  authors = named(work.source.authors)
+  authors = named(work.source.creators())
   first = if work.naming.given == :in_full { GivenNames.in_full } else { :initials }
   listed =
     List.filled_by(authors.size, i => inverted(authors[i], if i == 0 { first } else { :initials }))
-  work.byline(all_names(work.source.authors, listed, "&"))
+  work.byline(all_names(work.source.creators(), listed, "&"), " ({work.role_of_editors()})")
 }
 
 fn publication(work: Named) -> Rich {
@@ -54,7 +54,7 @@ fn publication(work: Named) -> Rich {
 // The parentheses after a book's title. A chapter's entry has named the editors before that.
 fn about_book(work: Named) -> Rich {
   is_chapter = work.source.kind == :chapter
-  editors = if is_chapter { [] } else { names(work.source.all_editors()) }
+  editors = if is_chapter { [] } else { names(work.source.later_editors()) }
   pages = if is_chapter { work.labeled_pages() } else { [] }
   inside = joined("; ", [
     wrapped("", editors, ", {work.role_of_editors()}"),

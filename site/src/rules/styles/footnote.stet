@@ -9,7 +9,8 @@ const most_authors_in_a_note = 3
 
 // How a note first cites a source. The pages are added after it.
 pub fn full_note(work: Named) -> Rich {
-  opening = joined(", ", [work.byline(names_in_note(work.source.authors)), work.title()])
+  byline = work.byline(names_in_note(work.source.creators()), editors_mark(work))
+  opening = joined(", ", [byline, work.title()])
   match work.source.kind {
     :book => book_note(work, opening)
     :article => joined(", ", [opening, journal_issue(work)])
@@ -23,7 +24,7 @@ pub fn full_note(work: Named) -> Rich {
 
 // The `opening` ends with the book's title.
 fn book_note(work: Named, opening: Rich) -> Rich {
-  editors = wrapped("ed. ", upright(curled(names_in_note(work.source.all_editors()))))
+  editors = wrapped("ed. ", upright(curled(names_in_note(work.source.later_editors()))))
   translators = wrapped("trans. ", upright(curled(names_in_note(work.source.translators))))
   published = joined("; ", [work.detail(:original_year), imprint(work)])
   joined(", ", [opening, editors, translators, work.edition_and_volume()])
@@ -58,14 +59,16 @@ pub fn with_locator(words: Rich, locator: Locator) -> Rich {
 }
 
 pub fn reference(work: Named) -> Rich {
-  authors = named(work.source.authors)
+  authors = named(work.source.creators())
   var listed = authors.map(it => forward(it, :in_full))
   if authors.first() is some(first) { listed[0] = inverted(first, :in_full) }
-  byline = work.byline(all_names(work.source.authors, listed, "and"))
+  byline = work.byline(all_names(work.source.creators(), listed, "and"), editors_mark(work))
   original = wrapped("First published ", work.detail(:original_year))
   sentences = joined(". ", [byline, work.title(), publication(work), original, work.detail(:link)])
   punctuated(sentences, ".")
 }
+
+fn editors_mark(work: Named) -> Text { ", {work.role_of_editors().lower_ascii()}" }
 
 fn names_in_note(people: [Author]) -> Text {
   listed = people.map(it => forward(it, :in_full))
@@ -78,7 +81,7 @@ fn names(people: [Author]) -> Rich { upright(curled(all_forward(people, :in_full
 fn publication(work: Named) -> Rich {
   match work.source.kind {
     :book => joined(". ", [
-      wrapped("Edited by ", names(work.source.all_editors())),
+      wrapped("Edited by ", names(work.source.later_editors())),
       wrapped("Translated by ", names(work.source.translators)),
       work.detail(:edition),
       wrapped("Vol. ", work.detail(:volume)),

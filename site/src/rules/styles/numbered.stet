@@ -5,7 +5,8 @@ import ../rich { Rich, curled, italic, joined, punctuated, upright, wrapped }
 import ../source { Author }
 
 pub fn reference(work: Named) -> Rich {
-  byline = work.byline(all_forward(work.source.authors, :initials, "and"))
+  listed = all_forward(work.source.creators(), :initials, "and")
+  byline = work.byline(listed, ", {work.role_of_editors()}")
   original = wrapped("First published ", work.detail(:original_year))
   sentences = joined(". ", [joined(", ", [byline, publication(work)]), original])
   joined(" ", [punctuated(sentences, "."), work.detail(:link)])
@@ -34,7 +35,7 @@ fn publication(work: Named) -> Rich {
 
 fn about_book(work: Named) -> Rich {
   joined(", ", [
-    wrapped("", names(work.source.all_editors()), ", {work.role_of_editors()}"),
+    wrapped("", names(work.source.later_editors()), ", {work.role_of_editors()}"),
     wrapped("", names(work.source.translators), ", Trans."),
     work.edition_and_volume(),
   ])
