@@ -214,7 +214,12 @@ fn position(chosen: Style, listed: Source, cited: [Mention]) -> (Int, List<Text>
   title = sort_key(without_article(listed.get(:title)))
   authors = listed.creators().flat_map(it => [sort_key(it.family), sort_key(it.given)])
   year = if chosen == :author_date { sort_key(listed.get(:year)) } else { "" }
-  (0, if authors.is_empty() { [title] } else { authors }, [year, title, listed.key])
+  (edition, volume) = (sort_key(listed.edition()), sort_key(listed.book_volume()))
+  (
+    0,
+    if authors.is_empty() { [title] } else { authors },
+    [year, title, edition, volume, listed.key],
+  )
 }
 
 pub fn Bibliography.entry(self, key: Str) -> read Entry? {

@@ -1,4 +1,5 @@
-import ./fixtures { book, library_of, marked }
+import ./fixtures { book, having, library_of, marked, work }
+import ./source { Kind }
 
 fn mentions(keys: [Text]) -> List<Mention> { keys.map(it => Mention { key: it }) }
 
@@ -109,4 +110,39 @@ test "whatever tells two citations apart can be found in their entries" {
     "Ng, Amy. (2020a). *Fog*. Faber.",
     "Ng, Amy. (2020b). *Tides*. Faber.",
   ]
+}
+
+test "a book's short note has its volume before any year, and a chapter's has none" {
+  expect citations(:footnote, [
+    having(book("a", "Ng", "2020"), edition: "11", volume: "3"),
+    having(book("b", "Ng", "2024"), edition: "21", volume: "3"),
+    having(work("c", :chapter, "Ng", [(:title, "Ebb")]), volume: "3"),
+  ]) == ["Ng, Tides, vol. 3 (2020)", "Ng, Tides, vol. 3 (2024)", "Ng, “Ebb”"]
+}
+
+fn order_of(chosen: Style, sources: [Source]) -> Text {
+  listed = Bibliography(chosen, library_of(sources), sources.map(it => Mention { key: it.key }))
+  listed.entries.map(it => "{it.key()}").join(" ")
+}
+
+test "a tie goes by edition and then by volume, with a blank before 2, and 2 before 10" {
+  kind = each(Kind.book, :chapter)
+  sources = [
+    ("a", "Revised", ""), ("b", "10", ""), ("c", "2", "10"), ("d", "2nd edition", "2"),
+    ("e", "2", ""), ("f", "", "10"), ("g", "", "2"), ("h", "", ""), ("i", "", ""),
+  ].map(it => having(work(it.0, kind, "Ng", []), edition: it.1, volume: it.2))
+  expect order_of(each(Style.author_date, :footnote), sources) == "h i g f e d c b a"
+  expect order_of(:numbered, sources) == "a b c d e f g h i"
+}
+
+test "a volume doesn't outrank a title, or move an article" {
+  chosen = each(Style.author_date, :footnote)
+  expect order_of(chosen, [
+    having(book("a", "Ng", "2020"), volume: "1"),
+    having(book("b", "Ng", "2020", "Fog"), volume: "2"),
+  ]) == "b a"
+  expect order_of(chosen, [
+    work("a", :article, "Ng", [(:volume, "9")]),
+    work("b", :article, "Ng", [(:volume, "2")]),
+  ]) == "a b"
 }

@@ -238,3 +238,29 @@ test "editors who stand in are cited and sorted just as authors would be" (
   essay = "{all}\n{all}\n@s0, @s1's [4] and @s2"
   expect as_printed(chosen, edited, essay)[1..3] == as_printed(chosen, written, essay)[1..3]
 }
+
+test "two volumes are lettered in their order, and a short note gives its volume" {
+  sources = [
+    having(book("roy", "Roy, Uma", "2001", "Reeds"), volume: "10"),
+    having(book("roy2001", "Roy, Uma", "2001", "Reeds"), volume: "2"),
+  ]
+  expect as_printed(:author_date, sources, "[@roy, 5] [@roy2001, 5]") == [
+    "(Roy, 2001b, p. 5) (Roy, 2001a, p. 5)",
+    "Roy, U. (2001a). Reeds (Vol. 2). Faber.",
+    "Roy, U. (2001b). Reeds (Vol. 10). Faber.",
+  ]
+  expect as_printed(:footnote, sources, "[@roy, 5]\n[@roy2001, 5]\n[@roy, 5]\n[@roy, 5]") == [
+    "Uma Roy, Reeds, vol. 10 (Faber, 2001), 5.",
+    "Uma Roy, Reeds, vol. 2 (Faber, 2001), 5.",
+    "Roy, Reeds, vol. 10, 5.",
+    "Ibid.",
+    "Roy, Uma. Reeds. Vol. 2. Faber, 2001.",
+    "Roy, Uma. Reeds. Vol. 10. Faber, 2001.",
+  ]
+}
+
+test "a volume that's typed as a place doesn't turn one book into another" {
+  sources = [book("a", "Ng", "2020"), having(book("b", "Ng", "2021"), volume: "3")]
+  expect cited_again(:footnote, sources, ["[@a, vol. 3]", "[@b]"])
+    == ["Ng, Tides (2020), vol. 3.", "Ng, Tides, vol. 3 (2021)."]
+}

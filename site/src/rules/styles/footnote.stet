@@ -31,9 +31,11 @@ fn book_note(work: Named, opening: Rich) -> Rich {
     + wrapped(" (", published, ")")
 }
 
-// How later notes cite it, as in "Watson, Double Helix".
+// How later notes cite it, as in "Watson, Double Helix". A book's page is no use without its
+// volume.
 pub fn short_note(work: Named) -> Rich {
-  short = joined(", ", [work.short_authors(), work.short_title()])
+  volume = if work.source.kind == :book { wrapped("vol. ", work.detail(:volume)) } else { [] }
+  short = joined(", ", [work.short_authors(), work.short_title(), volume])
   if work.naming.has_year or work.naming.letter > 0 {
     short + wrapped(" (", work.date(), ")")
   } else {
