@@ -11,8 +11,8 @@ import ./source { Source }
 import ./style { Style }
 
 // `first` is how the source is first cited and `later` is how it's cited after that, without pages.
-// They differ only in footnotes.
-pub data Entry { work: Named, number: Int, first: Label, later: Label }
+// They differ only in footnotes. `looked_up` is `later` without any original year.
+pub data Entry { work: Named, number: Int, first: Label, later: Label, looked_up: Label }
 
 pub fn Entry.key(self) -> Str { @work.source.key }
 
@@ -37,6 +37,7 @@ spec fn are_told_apart(a: Entry, b: Entry) -> Bool {
     and differ(a.first, b.later)
     and differ(a.later, b.first)
     and differ(a.later, b.later)
+    and differ(a.looked_up, b.looked_up)
 }
 
 // No mention of one looks like any mention of the other, whether either is its first or a later
@@ -116,6 +117,7 @@ fn with_citations(chosen: Style, sources: [Source], cited: [Mention]) -> Bibliog
     invariant taken.has("ibid")
     invariant every other in entries { other.first.look != "ibid" and other.later.look != "ibid" }
     invariant every other in entries { taken.has(other.first.look) and taken.has(other.later.look) }
+    invariant every other in entries { taken.has(other.looked_up.look) }
     invariant every other in entries { are_looks_taken(chosen, other, cited, taken) }
 
     // Each new entry avoids all that is taken, so it differs from every one before it.
@@ -178,6 +180,7 @@ fn first_free(
   claim chosen != :numbered or result.0.first.text == "{number}"
   claim every used in result.1 { not taken.has(used) }
   claim result.1.has(result.0.first.look) and result.1.has(result.0.later.look)
+  claim result.1.has(result.0.looked_up.look)
   claim every mention in mentions {
     every is_first: Bool { result.1.has(result.0.look(chosen, mention, is_first)) }
   }
@@ -191,9 +194,10 @@ fn first_free(
       number,
       first: Label(chosen.first_citation(work, number)),
       later: Label(chosen.later_citation(work, number)),
+      looked_up: Label(chosen.words_to_look_up(work, number)),
     }
 
-    var looks: List<Text> = [entry.first.look, entry.later.look]
+    var looks: List<Text> = [entry.first.look, entry.later.look, entry.looked_up.look]
     for mention in mentions {
       looks.push(entry.look(chosen, mention, is_first: true))
       looks.push(entry.look(chosen, mention, is_first: false))

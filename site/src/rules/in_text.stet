@@ -16,7 +16,7 @@ spec fn prints_label(listed: Bibliography, words: [Span], mention: Mention) -> B
 pub spec fn prints_by_date(listed: Bibliography, words: [Span], mention: Mention) -> Bool {
   prints_label(listed, words, mention)
     or (listed.entry(mention.key) is some(entry)
-      and shows(words, listed.style.with_pages(entry.work.date(), mention))
+      and shows(words, listed.style.with_pages(entry.work.cited_date(), mention))
       and names_authors(listed, words, entry))
 }
 
@@ -50,7 +50,7 @@ pub fn author_date_citation(listed: Bibliography, citation: Citation) -> Rich {
   for at, mention in mentions {
     invariant every done in mentions[..at] {
       if citation.is_narrative and listed.entry(done.key) is some(entry) {
-        shows(words, listed.style.with_pages(entry.work.date(), done))
+        shows(words, listed.style.with_pages(entry.work.cited_date(), done))
       } else {
         prints_by_date(listed, words, done)
       }
@@ -70,7 +70,7 @@ pub fn author_date_citation(listed: Bibliography, citation: Citation) -> Rich {
       and not leads_on
       and shares_name(listed, before, mention)
     label = match listed.entry(mention.key) {
-      some(entry) if citation.is_narrative or repeats_name => entry.work.date()
+      some(entry) if citation.is_narrative or repeats_name => entry.work.cited_date()
       some(entry) => copy entry.first.spans
       none => unknown(mention)
     }

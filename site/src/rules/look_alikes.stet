@@ -89,7 +89,7 @@ fn look_alikes(
   // A group goes by the first position in it.
   var groups = Map<Int, List<Int>>(), group_by_look = Map<Text, Int>()
   for at in among {
-    words = chosen.later_citation(works[at], at + 1)
+    words = chosen.words_to_look_up(works[at], at + 1)
     looks = [look(plain(words))]
       + mentions[at].map(it => look_with_pages(plain(chosen.with_pages(words, it))))
     group = looks.filter_map(it => group_by_look.get(it)).first() else at

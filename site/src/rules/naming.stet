@@ -85,6 +85,9 @@ pub fn Named.date(self) -> Rich {
   if year.is_empty() { @stand_in("n.d.{suffix}", :year) } else { upright("{year}{suffix}") }
 }
 
+// As in "1920/2020a".
+pub fn Named.cited_date(self) -> Rich { joined("/", [@detail(:original_year), @date()]) }
+
 // Counts a, b and so on to z, and then aa.
 fn year_letters(letter: Int) -> Text {
   if letter <= 0 { return "" }

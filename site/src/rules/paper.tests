@@ -10,7 +10,7 @@ import ./typeset { typeset }
 
 type Pick = Int where 0 <= it < 6
 type NamePick = Int where 0 <= it < 9
-type Clashing { kind: Kind, names: NamePick, year: Pick, title: Pick }
+type Clashing { kind: Kind, names: NamePick, year: Pick, title: Pick, more: Pick, is_edited: Bool }
 
 const names: [Str] = [
   "Ng, Al", "Ng, A.", "Ng, Amy; Ito; Roy", "Ng; Ito", "Ng and Ito", "Ng, Al; others",
@@ -19,6 +19,13 @@ const names: [Str] = [
 
 const years: [Str] = ["2020", "2020", "2020a", "2020b", "n.d.", ""]
 const titles: [Str] = ["Tides", "Tides.", "The Tides: East", "Ng", "Untitled", ""]
+
+// An edition, a volume and an original year.
+const more_details: [(Str, Str, Str)] = [
+  ("", "", ""), ("2", "", ""), ("", "12", ""), ("", "1-2", "1920"), ("2", "12", "1950"),
+  ("", "", "1920"),
+]
+
 const between_keys: [Str] = ["; ", ", ", " and ", " with ", ", as cited in ", ", ch. 2, quoted in "]
 
 // Each group is a citation. An empty one is an aside, and a pick past the sources is an unknown
@@ -26,10 +33,19 @@ const between_keys: [Str] = ["; ", ", ", " and ", " with ", ", as cited in ", ",
 fn paper_of(chosen: Style, sources: [Clashing], groups: [List<Pick>], between: Pick = 0) -> Paper {
   shelf = library_of(List.filled_by(sources.size, at => {
     drawn = sources[at]
-    work("s{at}", drawn.kind, names[drawn.names], [
+    (authors, editors) = if drawn.is_edited {
+      ("", names[drawn.names])
+    } else {
+      (names[drawn.names], "")
+    }
+
+    cited = work("s{at}", drawn.kind, authors, [
       (:year, years[drawn.year]),
       (:title, titles[drawn.title]),
     ])
+    if not drawn.kind.has_book() { return cited }
+    (edition, volume, original) = more_details[drawn.more]
+    having(cited, editors: editors, edition: edition, volume: volume, original_year: original)
   }))
 
   lines = groups.map(group => if group.is_empty() {
@@ -263,4 +279,33 @@ test "a volume that's typed as a place doesn't turn one book into another" {
   sources = [book("a", "Ng", "2020"), having(book("b", "Ng", "2021"), volume: "3")]
   expect cited_again(:footnote, sources, ["[@a, vol. 3]", "[@b]"])
     == ["Ng, Tides (2020), vol. 3.", "Ng, Tides, vol. 3 (2021)."]
+}
+
+test "an original year is cited, but sources are sorted and lettered by their own" {
+  sources = [
+    having(book("ng", "Ng, Al", "2020"), original_year: "1920"),
+    having(book("dunes", "Ng, Al", "2020", "Dunes"), original_year: "1950"),
+    book("war", "Ng, Al", "2000", "War"),
+  ]
+  expect as_printed(:author_date, sources, "[@ng; @dunes; @war]\n@ng [12] argues") == [
+    "(Ng, 2000, 1950/2020a, 1920/2020b)",
+    "Ng (1920/2020b, p. 12) argues",
+    "Ng, A. (2000). War. Faber.",
+    "Ng, A. (2020a). Dunes. Faber. (Original work published 1950)",
+    "Ng, A. (2020b). Tides. Faber. (Original work published 1920)",
+  ]
+}
+
+test "an original year doesn't stand in for initials, or pass for a year that was typed so" {
+  reprint = having(book("b", "Ng, Al", "2020"), original_year: "1920")
+  expect cited_again(:author_date, [book("a", "Ng, Bo", "2020"), reprint], ["[@a]", "[@b]"])
+    == ["(B. Ng, 2020)", "(A. Ng, 1920/2020)"]
+  expect cited_again(:author_date, [book("a", "Ng, Al", "1920/2020"), reprint], ["[@a]", "[@b]"])
+    == ["(Ng, 1920/2020)", "(Ng, 1920/2020a)"]
+}
+
+test "no two citations differ only in their original years" (sources: [Clashing; 6]) {
+  lines = paper_of(:author_date, sources, [[0], [1], [2], [3], [4], [5]]).paragraphs
+  looked_up = lines.map(it => printed(it.pieces[0]).replace("1920/", "").replace("1950/", ""))
+  expect Set.of(looked_up).size == 6
 }

@@ -26,6 +26,13 @@ pub fn Style.later_citation(self, work: Named, number: Int) -> Rich {
   }
 }
 
+// What a reader looks up in the bibliography, where an original year is no help.
+pub fn Style.words_to_look_up(self, work: Named, number: Int) -> Rich {
+  var undated = copy work
+  undated.source.details.swap_remove(:original_year)
+  @later_citation(undated, number)
+}
+
 // Follows the `words` that name a source with a mention's pages and remark.
 pub fn Style.with_pages(self, words: Rich, mention: Mention) -> Rich {
   claim shows(result, words)

@@ -5,7 +5,7 @@ import ../rich { Rich, curled, italic, joined, punctuated, upright, wrapped }
 import ../source { Author }
 
 // As in "Watson & Crick, 1953a".
-pub fn label(work: Named) -> Rich { joined(", ", [work.subject("&"), work.date()]) }
+pub fn label(work: Named) -> Rich { joined(", ", [work.subject("&"), work.cited_date()]) }
 
 pub fn reference(work: Named) -> Rich {
   title = match work.source.kind {
