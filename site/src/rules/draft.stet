@@ -11,6 +11,8 @@ pub data Draft {
   authors: List<Author> = [Author { family: "" }],
   // Details of other kinds are kept until it's saved, in case the kind is changed back.
   details: Map<Detail, Text> = Map(),
+  editors: List<Author> = [Author { family: "" }],
+  translators: List<Author> = [Author { family: "" }],
 }
 
 pub table Mistake | advice: Str {
@@ -24,34 +26,52 @@ pub fn draft_of(saved: Source) -> Draft {
   var draft = Draft { replaced: saved, key: saved.key, kind: saved.kind, details: saved.details }
 
   if not saved.authors.is_empty() { draft.authors = saved.authors }
+  if not saved.editors.is_empty() { draft.editors = saved.editors }
+  if not saved.translators.is_empty() { draft.translators = saved.translators }
   draft
 }
 
 pub fn Draft.get(self, detail: Detail) -> Text { @details.get(detail) else "" }
 
+pub fn Draft.has_book_details(self) -> Bool {
+  not filled_in(@editors + @translators).is_empty()
+    or Kind.book.book_details().any(it => not tidy(@get(it)).is_empty())
+}
+
 // The key that the source gets if none is typed.
 pub fn Draft.default_key(self, shelf: Library) -> Text {
-  @replaced?.key else shelf.suggest_key(@named_authors(), @get(:title), @get(:year))
+  @replaced?.key else shelf.suggest_key(@unkeyed().creators(), @get(:title), @get(:year))
 }
 
 pub spec fn Draft.is_given_by(self, listed: Source) -> Bool {
   listed.kind == @kind
-    and listed.authors == @named_authors()
+    and listed.authors == filled_in(@authors)
     and listed.details.get(:title) == tidy(@get(:title))
 }
 
 pub fn Draft.finish(self, shelf: Library) -> Source {
-  authors = @named_authors()
-  if authors.is_empty() and tidy(@get(:title)).is_empty() { fail Mistake.blank }
+  finished = @unkeyed()
+  if finished.creators().is_empty() and tidy(@get(:title)).is_empty() { fail Mistake.blank }
 
   typed: Text = @key.trim().trim_prefix("@")
   key = CiteKey.of(if typed.is_empty() { @default_key(shelf) } else { typed })
     else fail Mistake.malformed_key
   if shelf.has(key) and @replaced?.key != key { fail Mistake.key_is_taken }
 
+  Source { ..finished, key }
+}
+
+// The source that it would be saved as, before it's checked or given its key.
+pub fn Draft.unkeyed(self) -> Source {
+  editors = if @kind.has_book() { filled_in(@editors) } else { [] }
+  translators = if @kind.has_book() { filled_in(@translators) } else { [] }
+
   // A plain book is saved as it always was, so that a tab with the older page can still read it.
-  kept = @kind.main_details() + @kind.book_details().filter(it => not tidy(@get(it)).is_empty())
-  Source { key, kind: @kind, authors, details: Map.of(kept, it => (it, tidy(@get(it)))) }
+  // Editors that are given by name replace a line of them.
+  given = @kind.book_details()
+    .filter(it => not tidy(@get(it)).is_empty() and (it != :editors or editors.is_empty()))
+  details = Map.of(@kind.main_details() + given, it => (it, tidy(@get(it))))
+  Source { key: "draft", kind: @kind, authors: filled_in(@authors), details, editors, translators }
 }
 
 // Takes in what another tab has corrected since the form opened, wherever nothing else was typed.
@@ -60,16 +80,21 @@ pub fn Draft.caught_up(self, shelf: Library) -> Draft {
   (start, now) = (draft_of(opened), draft_of(shelf.still_here(opened) else fail Mistake.gone))
   var merged = copy self
   if @authors == start.authors { merged.authors = now.authors }
+  if @translators == start.translators { merged.translators = now.translators }
   for detail in Detail.all {
     if @get(detail) == start.get(detail) { merged.details[detail] = now.get(detail) }
   }
+
+  // Another tab's list of editors would replace a line of them that was corrected here.
+  has_new_line = @get(:editors) != start.get(:editors) and not @get(:editors).is_blank()
+  if @editors == start.editors and not has_new_line { merged.editors = now.editors }
 
   merged
 }
 
 // A lone name, such as Plato's, is a family name whichever box it was typed in.
-pub fn Draft.named_authors(self) -> List<Author> {
-  @authors.filter_map(author => match (tidy(author.family), tidy(author.given)) {
+fn filled_in(rows: [Author]) -> List<Author> {
+  rows.filter_map(author => match (tidy(author.family), tidy(author.given)) {
     ("", "") => none
     ("", lone) => Author { family: lone }
     (family, given) => Author { family, given }

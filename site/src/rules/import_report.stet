@@ -36,7 +36,7 @@ fn notice_of(entry: Draft, fate: Fate) -> Notice {
 fn name_of(entry: Draft) -> Text {
   title = tidy(entry.get(:title))
   if not title.is_empty() { return title }
-  entry.named_authors().first().map(it => "An entry by {it.family}") else "An entry"
+  entry.unkeyed().creators().first().map(it => "An entry by {it.family}") else "An entry"
 }
 
 pub fn ImportReport.summary(self) -> Text {

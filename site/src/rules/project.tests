@@ -1,6 +1,7 @@
 import ../formats/bibtex { read_entries }
 import ./draft { draft_of }
-import ./fixtures { book, library_of }
+import ./fixtures { authors, book, having, library_of, work }
+import ./source { Kind }
 
 test "a change of key reaches its citations, and nothing that only resembles one" {
   var open = Project {
@@ -117,15 +118,15 @@ test "an import has every work, under its own key if that's free, and a repeat a
     fates = open.import_sources(drafts)
     after = copy open.library
 
-    for at, (pick, work) in entries {
+    for at, (pick, drawn) in entries {
       expect fates[at] is :added(told) | :taken_for(told)
         and after.get(told) is some(here)
-        and work.matches(here)
-      expect open.library.sources.any(it => work.matches(it))
+        and drawn.matches(here)
+      expect open.library.sources.any(it => drawn.matches(it))
       key = entry_keys[pick]
       is_free = is_key(key) and not before.has(key) and not entries[..at].any(it => it.0 == pick)
-      if is_free and not before.sources.any(it => work.matches(it)) {
-        expect open.library.get(key) is some(cited) and work.matches(cited)
+      if is_free and not before.sources.any(it => drawn.matches(it)) {
+        expect open.library.get(key) is some(cited) and drawn.matches(cited)
       }
     }
 
@@ -142,4 +143,50 @@ test "a source that was renamed or had its gaps filled isn't imported again" {
   here = each(renamed, book("ng", "Ng, Al Bo", "2020"))
   expect open.save_source(here, "ng")
   expect open.import_sources(drafts) == [:taken_for(here.key)] and open.library.sources == [here]
+}
+
+test "an edited book's key is suggested from its editors, and it needs no title" {
+  typed = Draft { editors: authors("Ito, Kei"), translators: authors("Roy") }
+  expect typed.finish(Library()).key == "ito"
+  expect Draft { ..typed, kind: :chapter }.finish(Library()) fails Mistake.blank
+}
+
+test "an article or a web page keeps none of a book's details" {
+  full = having(
+    book("a", "Ng", "2020"),
+    editors: "Ito",
+    translators: "Roy",
+    edition: "2",
+    original_year: "1920",
+  )
+  saved = Draft { ..draft_of(full), kind: each(Kind.article, :web_page) }.finish(Library())
+  expect saved.editors.is_empty() and saved.translators.is_empty()
+  expect saved.details.keys() == saved.kind.main_details()
+}
+
+test "two tabs' corrections to a book's editors, translators and edition are all kept" {
+  tides = book("ng", "Ng, Al", "2020")
+  theirs = having(tides, editors: "Ito", translators: "Roy", edition: "2")
+  var open = Project { essay: "", library: library_of([theirs]) }
+  var typed = draft_of(tides)
+  typed.details[:volume] = "3"
+  (editors, translators) = each(("", ""), ("Fox", ""), ("", "Day"))
+  if not editors.is_empty() { typed.editors = authors(editors) }
+  if not translators.is_empty() { typed.translators = authors(translators) }
+  open.save_form(typed)
+  saved = open.library.sources[0]
+  expect (saved.get(:edition), saved.get(:volume)) == ("2", "3")
+  expect saved.editors == authors(if editors.is_empty() { "Ito" } else { editors })
+  expect saved.translators == authors(if translators.is_empty() { "Roy" } else { translators })
+}
+
+test "a line of editors that another tab has replaced only comes back if it's corrected here" {
+  opened = work("ebb", :chapter, "Ng", [(:editors, "Kei Ito")])
+  theirs = having(work("ebb", :chapter, "Ng", []), editors: "Ito, Kei")
+  var open = Project { essay: "", library: library_of([theirs]) }
+  var typed = draft_of(opened)
+  (line, expected) = each(("Kei Ito", "Ito, Kei"), ("Ken Ito", "Ken Ito"))
+  typed.details[:editors] = line
+  open.save_form(typed)
+  expect open.library.sources[0].all_editors() == authors(expected)
 }

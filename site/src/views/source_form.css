@@ -18,6 +18,16 @@ form > .short {
   flex-basis: 6rem;
 }
 
+.short {
+  align-content: end;
+}
+
+.more {
+  justify-content: start;
+  text-align: start;
+  white-space: normal;
+}
+
 header {
   display: flex;
   flex-wrap: wrap;
@@ -35,26 +45,26 @@ input {
   min-width: 0;
 }
 
-label small {
+span > small {
   color: var(--muted-foreground);
   font-weight: 400;
 }
 
-.authors {
+.names {
   display: grid;
   gap: 0.4rem;
   outline: none;
 }
 
-.authors > span {
+.names > span {
   font-weight: 500;
 }
 
-.authors > button {
+.names > button {
   justify-self: start;
 }
 
-.author {
+.name {
   display: flex;
   gap: 0.6rem;
 }

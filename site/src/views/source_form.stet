@@ -24,7 +24,21 @@ pub view SourceDialog() {
 view SourceForm(start: Draft, focus: Detail) {
   var typed = start
   var mistake: Mistake? = none
+
+  // Once they're shown they stay, so that clearing the last doesn't take its field away.
+  var shows_book_details = start.has_book_details()
   live heading = if start.replaced is none { "New source" } else { "Edit source" }
+
+  // An article's volume becomes the book's.
+  fn choose_kind(kind: Kind) {
+    @typed.kind = kind
+    if kind.has_book() and @typed.has_book_details() { @shows_book_details = true }
+  }
+
+  fn show_book_details() {
+    @shows_book_details = true
+    Window.focus("family-editor-0")
+  }
 
   fn refuse(found: Mistake) {
     @mistake = found
@@ -62,25 +76,24 @@ view SourceForm(start: Draft, focus: Detail) {
         <h2>{@heading}</h2>
         <div class="segmented" role="group" aria-label="Kind of source">
           for kind in Kind.all {
-            <button type="button" aria-pressed={kind == @typed.kind} on.click={@typed.kind = kind}>
+            <button type="button" aria-pressed={kind == @typed.kind} on.click={choose_kind(kind)}>
               {kind.label}
             </button>
           }
         </div>
       </header>
-      <AuthorFields authors={edit @typed.authors} has_focus={focus == :authors}/>
-      for detail in @typed.kind.details() {
-        <label class.short={detail is :year | :volume | :issue | :pages}>
-          <span>
-            {detail.label} if not is_needed(@typed.kind, detail) { <small>" (optional)"</small> }
-          </span>
-          <input
-            autofocus={detail == focus}
-            placeholder={hint(detail)}
-            value={@typed.get(detail)}
-            on.input={@typed.details[detail] = value}
-          />
-        </label>
+      <NameFields role={:author} names={edit @typed.authors} has_focus={focus == :authors}/>
+      for detail in @typed.kind.main_details() {
+        <DetailField typed={edit @typed} detail={detail} has_focus={detail == focus}/>
+      }
+      if @typed.kind.has_book() {
+        if @shows_book_details {
+          <BookFields typed={edit @typed} has_line={not start.get(:editors).is_blank()}/>
+        } else {
+          <button type="button" class="link more" on.click={show_book_details()}>
+            "Add an editor, translator, edition, volume or original year"
+          </button>
+        }
       }
       <label>
         "Key to cite it by"
@@ -107,46 +120,84 @@ view SourceForm(start: Draft, focus: Detail) {
   </dialog.AlertDialog>
 }
 
-table hint(detail: Detail) -> Str {
-  :pages => "12-34"
-  :link  => "A web address or a DOI"
-  else   => ""
+view BookFields(edit typed: Draft, has_line: Bool) {
+  if has_line {
+    <label>
+      "Editors, as one line"
+      <input value={@typed.get(:editors)} on.input={@typed.details[:editors] = value}/>
+    </label>
+    <small class="muted">"Any editors that you name below will replace this line."</small>
+  }
+  <NameFields role={:editor} names={edit @typed.editors}/>
+  <NameFields role={:translator} names={edit @typed.translators}/>
+  for detail in [Detail.edition, :volume, :original_year] {
+    <DetailField typed={edit @typed} detail={detail}/>
+  }
 }
 
-view AuthorFields(edit authors: List<Author>, has_focus: Bool) {
-  fn add_author() {
-    @authors.push(Author { family: "" })
-    Window.focus("family-{@authors.size - 1}")
+view DetailField(edit typed: Draft, detail: Detail, has_focus: Bool = false) {
+  <label class.short={detail is :year | :volume | :issue | :pages | :edition | :original_year}>
+    <span>
+      {detail.label} if not is_needed(@typed.kind, detail) { <small>" (optional)"</small> }
+    </span>
+    <input
+      autofocus={has_focus}
+      placeholder={hint(detail)}
+      value={@typed.get(detail)}
+      on.input={@typed.details[detail] = value}
+    />
+  </label>
+}
+
+table hint(detail: Detail) -> Str {
+  :pages   => "12-34"
+  :link    => "A web address or a DOI"
+  :edition => "2, or Revised"
+  else     => ""
+}
+
+table Role   | heading: Str  | family: Str                | given: Str                 | add: Str {
+  author     | "Authors"     | "Family name"              | "Given names"              | "Add an author"
+  editor     | "Editors"     | "Editor’s family name"     | "Editor’s given names"     | "Add an editor"
+  translator | "Translators" | "Translator’s family name" | "Translator’s given names" | "Add a translator"
+}
+
+view NameFields(role: Role, edit names: List<Author>, has_focus: Bool = false) {
+  fn add_name() {
+    @names.push(Author { family: "" })
+    Window.focus("family-{role.name}-{@names.size - 1}")
   }
 
-  <div class="authors" role="group" aria-label="Authors" tabindex="-1">
-    <span>"Authors"</span>
-    for at, _ in @authors key at {
-      <div class="author">
+  <div class="names" role="group" aria-label={role.heading} tabindex="-1">
+    <span>
+      {role.heading} if role != :author { <small>" (optional)"</small> }
+    </span>
+    for at, _ in @names key at {
+      <div class="name">
         <input
-          id="family-{at}"
-          aria-label="Family name {at + 1}"
+          id="family-{role.name}-{at}"
+          aria-label="{role.family} {at + 1}"
           placeholder="Family name, or organization"
           autofocus={has_focus and at == 0}
-          value={edit @authors[at].family}
+          value={edit @names[at].family}
         />
         <input
-          aria-label="Given names {at + 1}"
+          aria-label="{role.given} {at + 1}"
           placeholder="Given names"
-          value={edit @authors[at].given}
+          value={edit @names[at].given}
         />
-        if @authors.size > 1 {
+        if @names.size > 1 {
           <button
             type="button"
             class="ghost icon"
-            aria-label="Remove author {at + 1}"
-            on.click={@authors.remove(at)}
+            aria-label="Remove {role.name} {at + 1}"
+            on.click={@names.remove(at)}
           >
             <Icon name={icons.x}/>
           </button>
         }
       </div>
     }
-    <button type="button" class="link" on.click={add_author()}>"Add an author"</button>
+    <button type="button" class="link" on.click={add_name()}>{role.add}</button>
   </div>
 }
