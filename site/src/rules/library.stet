@@ -3,6 +3,7 @@ import json { Json }
 import text_search { fold }
 import ./keys { CiteKey }
 import ./label { may_agree }
+import ./same_work { are_copies }
 import ./source { Author, Source }
 
 pub type Library { pub readonly sources: List<Source> }
@@ -24,8 +25,8 @@ pub fn Library.get(self, key: Str) -> read Source? { @sources.first_where(it => 
 // to another work since then, which mustn't be taken for a correction.
 pub fn Library.still_here(self, earlier: Source) -> read Source? {
   now = try @get(earlier.key)
-  if now == earlier { return now }
-  was_renamed = @sources.any(it => it == Source { ..copy earlier, key: it.key })
+  if are_copies(now, earlier) { return now }
+  was_renamed = @sources.any(it => are_copies(it, earlier))
   if was_renamed or not may_be_corrected_to(earlier, now) { none } else { now }
 }
 

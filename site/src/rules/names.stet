@@ -5,7 +5,7 @@ import ./source { Author, tidy }
 pub type GivenNames = left_out | initials | in_full
 
 // BibTeX cuts a list of authors short with "and others", and a source keeps that as one of them.
-const others = Author { family: "others" }
+pub const others = Author { family: "others" }
 
 pub fn is_cut_short(authors: [Author]) -> Bool { authors.has(others) and authors[0] != others }
 

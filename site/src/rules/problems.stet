@@ -1,7 +1,8 @@
 // What's worth putting right before an essay is handed in.
 import ./bibliography { Bibliography }
 import ./label { look }
-import ./source { Detail, Source }
+import ./same_work { are_different_works }
+import ./source { Author, Detail, Source }
 
 pub type Problem =
   | unknown_key(Text)
@@ -9,7 +10,7 @@ pub type Problem =
   | typed_twice(key: Text, other_key: Text)
 
 pub fn find_problems(cited: [Text], listed: Bibliography) -> List<Problem> {
-  var problems = List<Problem>(), first_keys = Map<Text, Text>()
+  var problems = List<Problem>(), earlier = Map<Text, List<Source>>()
   for key in Set.of(cited) {
     if listed.entry(key) is none { problems.push(:unknown_key(key)) }
   }
@@ -17,17 +18,23 @@ pub fn find_problems(cited: [Text], listed: Bibliography) -> List<Problem> {
   for entry in listed.entries {
     missing = entry.work.source.missing()
     if not missing.is_empty() { problems.push(:missing(entry.key(), missing)) }
-    first_key = first_keys.get_or_insert(fingerprint(entry.work.source), entry.key())
-    if first_key != entry.key() { problems.push(:typed_twice(entry.key(), first_key)) }
+    work = entry.work.source
+    edit alike = earlier.get_or_insert(fingerprint(work.creators(), work), [])
+    if alike.first_where(it => not are_different_works(it, work)) is some(twin) {
+      problems.push(:typed_twice(work.key, twin.key))
+    }
+
+    alike.push(work)
   }
 
   problems
 }
 
-// Two sources with the same fingerprint are probably one work. Only the writer can know for sure.
-pub fn fingerprint(work: Source) -> Text {
-  authors = work.authors.map(it => it.family).join("")
-  [authors, work.get(:title), work.get(:year)].map(it => look(it)).join("/")
+// Two sources with the same fingerprint are probably one work, unless they're different volumes or
+// the like. Only the writer can know for sure.
+pub fn fingerprint(names: [Author], work: Source) -> Text {
+  families = names.map(it => it.family).join("")
+  [families, work.get(:title), work.get(:year)].map(it => look(it)).join("/")
 }
 
 pub fn Problem.describe(self) -> Text {

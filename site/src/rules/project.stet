@@ -122,7 +122,7 @@ fn is_under_its_key(found: Draft, shelf: Library) -> Bool {
   here = shelf.get(found.key) else return false
   entry = Draft { ..copy found, replaced: here }.finish(shelf) catch _ { return false }
   here.kind == entry.kind
-    and fingerprint(here) == fingerprint(entry)
+    and fingerprint(here.authors, here) == fingerprint(entry.authors, entry)
     and (first_initials(here).starts_with(first_initials(entry))
       or first_initials(entry).starts_with(first_initials(here)))
     and here.kind.details().all(it => may_agree(here.get(it), entry.get(it)))

@@ -43,6 +43,15 @@ test "a form isn't saved over a like work that has since been given its key" {
   expect open.save_form(draft_of(tides)) fails Mistake.gone
 }
 
+test "nor is it when saving has dropped an older chapter's blank line of editors" {
+  older = work("ng", :chapter, "Ng", [(:title, "Ebb"), (:editors, "")])
+  shelf = library_of([
+    work("ebb", :chapter, "Ng", [(:title, "Ebb")]),
+    work("ng", :chapter, "Ng", [(:title, "Flow")]),
+  ])
+  expect shelf.still_here(older) is none
+}
+
 test "where two tabs correct one detail, the later save wins, and other corrections are kept" {
   var corrected = book("ng", "Ng, Alan", "2020")
   corrected.details[:publisher] = "Picador"
