@@ -1,7 +1,6 @@
 // Reads BibTeX, which library catalogs and Google Scholar offer under "Cite".
 import unicode
 import ../rules/draft { Draft }
-import ../rules/names { forward, series }
 import ../rules/source { Author, Detail, Kind, tidy }
 import ./latex { from_latex }
 
@@ -33,11 +32,13 @@ fn read_entry(type_name: Str, body: Str, abbreviations: Map<Text, Text>) -> Draf
     key: key.trim(),
     kind: kind_of(type_name),
     authors: read_names(fields.get("author") else ""),
+    editors: read_names(fields.get("editor") else ""),
+    translators: read_names(fields.get("translator") else ""),
   }
 
   for (name, detail) in detail_fields {
     latex = fields.get(name) else continue
-    if entry.get(detail).is_blank() { entry.details[detail] = read_detail(detail, latex) }
+    if entry.get(detail).is_blank() { entry.details[detail] = read_field(name, latex) }
   }
 
   entry
@@ -97,7 +98,8 @@ const detail_fields: [(Str, Detail)] = [
   ("year", :year), ("date", :year),
   ("journal", :journal), ("journaltitle", :journal),
   ("booktitle", :book_title),
-  ("editor", :editors),
+  ("edition", :edition),
+  ("origyear", :original_year), ("origdate", :original_year),
   ("publisher", :publisher), ("school", :publisher), ("institution", :publisher),
   ("organization", :publisher),
   ("volume", :volume),
@@ -106,13 +108,18 @@ const detail_fields: [(Str, Detail)] = [
   ("doi", :link), ("url", :link),
 ]
 
-fn read_detail(detail: Detail, latex: Str) -> Text {
-  match detail {
-    :link => latex.replace("\\", "")
-    :year => from_latex(latex).cut('-').0
-    :editors => series(read_names(latex).map(it => forward(it, :in_full)), "and")
+fn read_field(name: Str, latex: Str) -> Text {
+  match name {
+    "doi" | "url" => latex.replace("\\", "")
+    "year" | "date" => from_latex(latex).cut('-').0
+    "origdate" => year_of(from_latex(latex))
     else => from_latex(latex)
   }
+}
+
+// An ancient work's date may begin with a minus sign.
+fn year_of(date: Str) -> Text {
+  "{if date.starts_with("-") { "-" } else { "" }}{date.trim_prefix("-").cut('-').0}"
 }
 
 fn read_names(latex: Str) -> List<Author> {

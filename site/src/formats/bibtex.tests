@@ -20,8 +20,26 @@ test "an entry that's cut short doesn't hide the next" {
   entries = read_entries(
     `@book{a, title={Ti @incollection{b, editor={Ito, Bo and Roy, Cy}, date={2001-05-01}}`
   )
-  expect entries.map(it => (it.kind, it.get(:editors), it.get(:year)))
-    == [(:chapter, "Bo Ito and Cy Roy", "2001")]
+  expect entries.map(it => (it.kind, it.editors, it.get(:year)))
+    == [(:chapter, authors("Ito, Bo; Roy, Cy"), "2001")]
+}
+
+test "editors and translators are read as authors are" {
+  entry = only_entry(`editor={Kei Ito and others}, translator={Roy, Uma AND {Fox and Co}}`)
+  expect entry.editors == authors("Ito, Kei; others")
+  expect entry.translators == authors("Roy, Uma; Fox and Co")
+}
+
+test "the original year is origyear, or else origdate's year" {
+  (fields, year) = each(
+    (`origdate={1920-05-01}`, "1920"),
+    (`origdate={1920-05-01}, origyear=1919`, "1919"),
+    (`origyear={}, origdate=1920`, "1920"),
+    (`origyear={1913-27}`, "1913-27"),
+    (`origdate={-0380-01}`, "-0380"),
+    (`year=2020`, ""),
+  )
+  expect only_entry(fields).get(:original_year) == year
 }
 
 const scraps: [Str] = [

@@ -9,7 +9,8 @@ import ./mentions { begins_key }
 import ./names { initials }
 import ./parse { parse_essay }
 import ./problems { fingerprint }
-import ./source { Source }
+import ./same_work { are_copies, are_different_works, have_same_book_details }
+import ./source { Author, Source }
 import ./style { Style }
 
 pub data Project { essay: Text, library: Library, style: Style = :author_date }
@@ -69,15 +70,19 @@ pub fn Project.import_sources(edit self, drafts: [Draft]) -> List<Fate> {
   var entry_keys = Map<Text, Text>(), keyless = List<Int>()
   var fates = List.filled(drafts.size, Fate.blank)
   for found in drafts {
-    if is_under_its_key(found, @library) { entry_keys[found.key] = found.key }
+    here = @library.get(found.key) else continue
+    entry = found.unkeyed()
+    if have_same_book_details(here, entry) and may_be_same_work(here, entry) {
+      entry_keys[found.key] = found.key
+    }
   }
 
   // New keys are made last, so that none is taken from an entry further on.
   for at, found in drafts {
     if is_key(found.key) and not @library.has(found.key) {
       fates[at] = import_entry(edit @library, found, found.key, edit entry_keys)
-    } else if is_under_its_key(found, @library) {
-      fates[at] = :taken_for(found.key)
+    } else if match_by_key(found, drafts, @library) is some(here) {
+      fates[at] = :taken_for(here.key)
     } else {
       keyless.push(at)
     }
@@ -91,7 +96,7 @@ pub fn Project.import_sources(edit self, drafts: [Draft]) -> List<Fate> {
 }
 
 // `entry_keys` says which of this import's keys each source stands for. It can only stand for one,
-// since entries that look the same here may be two volumes or editions.
+// since entries that look the same here may differ in a field that isn't read.
 fn import_entry(
   edit shelf: Library,
   found: Draft,
@@ -105,10 +110,7 @@ fn import_entry(
 
   // An earlier import of it may have been given another key.
   same: read Source? = shelf.sources.first_where(
-    it => it.kind == added.kind
-      and it.authors == added.authors
-      and it.details == added.details
-      and (entry_keys.get(it.key) else found.key) == found.key
+    it => are_copies(it, added) and (entry_keys.get(it.key) else found.key) == found.key
   )
   entry_keys[same?.key else added.key] = found.key
   if same is some(here) { return :taken_for(here.key) }
@@ -116,19 +118,41 @@ fn import_entry(
   :added(added.key)
 }
 
-// Its gaps may have been filled since it was imported, but a detail that disagrees means that it's
-// another work.
-fn is_under_its_key(found: Draft, shelf: Library) -> Bool {
-  here = shelf.get(found.key) else return false
-  entry = Draft { ..copy found, replaced: here }.finish(shelf) catch _ { return false }
-  here.kind == entry.kind
-    and fingerprint(here.authors, here) == fingerprint(entry.authors, entry)
-    and (first_initials(here).starts_with(first_initials(entry))
-      or first_initials(entry).starts_with(first_initials(here)))
-    and here.kind.details().all(it => may_agree(here.get(it), entry.get(it)))
+// Returns the source that an entry is here as, if the one under its key may be the same work.
+fn match_by_key(found: Draft, drafts: [Draft], shelf: Library) -> read Source? {
+  here = try shelf.get(found.key)
+  entry = Draft { ..copy found, replaced: here }.finish(shelf) catch _ { return none }
+  if not may_be_same_work(here, entry) { return none }
+  if have_same_book_details(here, entry) { return here }
+
+  // A book with no volume, say, can't be both of two, and there's no telling which it is.
+  for other in drafts {
+    if other.key != found.key { continue }
+    rival = other.unkeyed()
+    if are_different_works(rival, entry) and may_be_same_work(here, rival) { return none }
+  }
+
+  shelf.sources.first_where(it => are_copies(it, entry)) else here
 }
 
-fn first_initials(work: Source) -> Text { initials(work.authors.first()?.given else "") }
+// Its gaps may have been filled since it was imported, but a detail that disagrees means that it's
+// another work. An earlier import may have dropped an edited book's editors, so that it has no
+// creators to compare.
+fn may_be_same_work(here: Source, entry: Source) -> Bool {
+  here.kind == entry.kind
+    and (look_alike(here, here.creators(), entry, entry.creators())
+      or look_alike(here, here.authors, entry, entry.authors))
+    and here.kind.main_details().all(it => may_agree(here.get(it), entry.get(it)))
+    and not are_different_works(here, entry)
+}
+
+fn look_alike(a: Source, by_a: [Author], b: Source, by_b: [Author]) -> Bool {
+  fingerprint(by_a, a) == fingerprint(by_b, b)
+    and (first_initials(by_a).starts_with(first_initials(by_b))
+      or first_initials(by_b).starts_with(first_initials(by_a)))
+}
+
+fn first_initials(names: [Author]) -> Text { initials(names.first()?.given else "") }
 
 fn with_key_renamed(text: Str, old_key: Str, new_key: Str) -> Text {
   var renamed = "", copied = 0

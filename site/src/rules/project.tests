@@ -1,6 +1,7 @@
 import ../formats/bibtex { read_entries }
 import ./draft { draft_of }
 import ./fixtures { authors, book, having, library_of, work }
+import ./names { inverted }
 import ./source { Kind }
 
 test "a change of key reaches its citations, and nothing that only resembles one" {
@@ -78,12 +79,12 @@ test "two articles with one key, author, title and year are both imported" {
   expect shelf.sources.map(it => it.get(:journal)) == ["Sea", "Land"]
 }
 
-test "two volumes of a book are both imported, though a book keeps no volume" {
+test "two volumes of a book are both imported" {
   shelf = imported([
     `@book{one, author={Feynman, Richard}, title={Lectures}, volume=1, year=1963}`,
     `@book{two, author={Feynman, Richard}, title={Lectures}, volume=2, year=1963}`,
   ])
-  expect shelf.has("one") and shelf.has("two")
+  expect (shelf.get("one")?.get(:volume), shelf.get("two")?.get(:volume)) == ("1", "2")
 }
 
 test "an entry that needs a new key doesn't take a later entry's" {
@@ -198,4 +199,119 @@ test "a line of editors that another tab has replaced only comes back if it's co
   typed.details[:editors] = line
   open.save_form(typed)
   expect open.library.sources[0].all_editors() == authors(expected)
+}
+
+// Returns what becomes of entries for Roy's Reeds, which have these keys and further fields.
+fn import_reeds(edit open: Project, entries: [(Str, Str)]) -> List<Fate> {
+  reeds = `author={Roy, Uma}, title=Reeds, publisher=Faber, year=2001`
+  open.import_sources(entries.flat_map(it => read_entries("@book\{{it.0}, {reeds}, {it.1}}")))
+}
+
+test "a book with no volume is taken for one under its key, but never for two" {
+  older = book("roy", "Roy, Uma", "2001", "Reeds")
+  var open = Project { essay: "", library: library_of([older]) }
+  expect import_reeds(edit open, [("roy", "volume=2")]) == [:taken_for("roy")]
+  expect import_reeds(edit open, [("roy", "volume=1"), ("roy", "volume=2")])
+    == [:added("roy2001"), :added("roy2001-2")]
+  expect import_reeds(edit open, [("roy", "volume=2")]) == [:taken_for("roy2001-2")]
+  expect open.library.get("roy") == older
+}
+
+test "an edited book is known again, though its editors were dropped or typed as authors" {
+  older = book("salt", each("", "Ito, K."), "1999", "Salt")
+  var open = Project { essay: "", library: library_of([older]) }
+  entries = read_entries(`@book{salt, editor={Ito, Kei}, title=Salt, year=1999}`)
+  expect open.import_sources(entries) == [:taken_for("salt")] and open.library.sources == [older]
+}
+
+test "a chapter with a line of editors is known again under any key, unless they're others" {
+  older = work("ebb", :chapter, "Ng, Al", [
+    (:title, "Ebb"),
+    (:editors, "Kei Ito and Uma Roy"),
+    (:link, ""),
+  ])
+  var open = Project { essay: "", library: library_of([older]) }
+  opening = "@incollection\{{each("ebb", "other")}, author=\{Ng, Al}, title=Ebb"
+  expect open.import_sources(read_entries("{opening}, editor=\{Ito, Kei and Roy, Uma}}"))
+    == [:taken_for("ebb")]
+  expect open.import_sources(read_entries("{opening}, editor=\{Ito, Kei}}")) is [:added(_)]
+}
+
+// Each of the five details is left out, or is the first or the second of two that disagree.
+type Choice = Int where 0 <= it < 3
+type Printing { choices: [Choice; 5], is_reworded: Bool }
+type Printings = List<(Choice, Printing)> where it.size <= 5
+
+const five_fields: [(Str, [Str])] = [
+  ("editor", ["", "Ito, Kei", "Ito, Ken"]),
+  ("translator", ["", "Fox, Di", "Fox, Di and others"]),
+  ("edition", ["", "2", "21"]),
+  ("volume", ["", "12", "1-2"]),
+  ("origyear", ["", "1920", "1950"]),
+]
+
+fn Printing.fields(self) -> Text {
+  fields =
+    List.filled_by(5, at => "{five_fields[at].0}=\{{five_fields[at].1[@choices[at]]}}").join(",")
+  if not @is_reworded { return fields }
+  fields
+    .replace("Ito, Kei", "Kei Ito")
+    .replace("\{2}", "\{2nd edition}")
+    .replace("origyear", "origdate")
+}
+
+fn choices_of(listed: Source) -> List<Int> {
+  saved = [
+    listed.editors.map(it => inverted(it, :in_full)).join(""),
+    listed.translators.map(it => inverted(it, :in_full)).join(" and "),
+    listed.get(:edition).replace("2nd edition", "2"),
+    listed.get(:volume),
+    listed.get(:original_year),
+  ]
+  List.filled_by(5, at => five_fields[at].1.find(saved[at]) else panic("it was changed"))
+}
+
+fn clash(a: [Int], b: [Int]) -> Bool {
+  List.filled_by(5, at => a[at] != b[at] and a[at] > 0 and b[at] > 0).has(true)
+}
+
+test "an import never takes one volume, edition or translation for another" (
+  imports: [Printings; 3],
+) {
+  keys: [Str] = ["roy", "roy2001", ""]
+  var open = Project { essay: "", library: Library() }
+  for drawn in imports {
+    fields = drawn.map(it => it.1.fields())
+    entries = List.filled_by(drawn.size, at => (keys[drawn[at].0], fields[at][..]))
+    before = copy open.library
+    fates = import_reeds(edit open, entries)
+    after = copy open.library
+    expect after.sources.starts_with(before.sources)
+
+    var taken = List<(Text, List<Int>)>()
+    for at, fate in fates {
+      wanted = drawn[at].1.choices.map(it => Int(it))
+      (:added(key) | :taken_for(key)) = fate else panic("none is blank")
+      here = choices_of(after.get(key) else panic("it should be here"))
+      expect if fate is :added(_) or key != entries[at].0 {
+        here == wanted
+      } else {
+        not clash(here, wanted)
+      }
+
+      expect not taken.any(it => it.0 == key and clash(it.1, wanted))
+      taken.push((key, wanted))
+    }
+
+    expect import_reeds(edit open, entries).all(it => it is :taken_for(_)) and open.library == after
+  }
+}
+
+test "a repeat adds nothing, though an entry's key has since gone to another volume" {
+  var open = Project { essay: "", library: library_of([book("roy", "Roy, Uma", "2001", "Reeds")]) }
+  entries: [(Str, Str)] = [("roy2001", ""), ("roy", "volume=1"), ("roy", "volume=2")]
+  expect import_reeds(edit open, entries)
+    == [:taken_for("roy"), :added("roy2001"), :added("roy2001-2")]
+  expect import_reeds(edit open, entries)
+    == [:taken_for("roy"), :taken_for("roy2001"), :taken_for("roy2001-2")]
 }

@@ -76,12 +76,11 @@ fn lists_editors_of(older: Source, newer: Source, forms: [GivenNames]) -> Bool {
   for editor in newer.editors {
     var spellings = forms.flat_map(it => [look(forward(editor, it)), look(inverted(editor, it))])
     if editor == others { spellings.push("etal") }
+    spellings += spellings.map(it => "and{it}")
 
     var next = List<Text>()
     for rest in rests {
-      for spelling in spellings + spellings.map(it => "and{it}") {
-        next.push_unique(rest.strip_prefix(spelling) else continue)
-      }
+      for spelling in spellings { next.push_unique(rest.strip_prefix(spelling) else continue) }
     }
 
     rests = next
