@@ -24,6 +24,12 @@ fn entries_in(tab: BrowserTab) -> List<Text> {
   entries
 }
 
+fn import_book(tab: BrowserTab, key: Str, fields: Str) {
+  tab.click("Import")
+  tab.paste("BibTeX", "@book\{{key}, publisher=\{Faber}, {fields}}")
+  tab.click("Add 1 source")
+}
+
 fn fill_in(tab: BrowserTab, fields: [(Str, Str)]) {
   for (label, typed) in fields { tab.type(label, typed) }
 }
@@ -33,6 +39,107 @@ const all_five: [(Str, Str)] = [
   ("Translator’s family name 1", "Roy"), ("Translator’s given names 1", "Uma"),
   ("Edition (optional)", "2"), ("Volume (optional)", "3"), ("Original year (optional)", "1920"),
 ]
+
+test "a book is imported with all five, and three are then cleared" {
+  set_time_limit(120s)
+  tab = open_with("@ng [12] argues")
+  import_book(
+    tab,
+    "ng",
+    `author={Ng, Al}, title={Tides}, editor={Ito, Kei}, translator={Roy, Uma}, edition=2, volume=3, origdate={1920-05-01}, year=2020`,
+  )
+  expect tab.texts(css(".paper p")) == ["Ng (1920/2020, p. 12) argues"]
+  expect entries_in(tab) == [
+    "Ng, A. (2020). Tides (K. Ito, Ed.; U. Roy, Trans.; 2nd ed., Vol. 3). Faber. (Original work published 1920)",
+    "A. Ng, Tides, K. Ito, Ed., U. Roy, Trans., 2nd ed., vol. 3. Faber, 2020. First published 1920.",
+    "Ng, Al. Tides. Edited by Kei Ito. Translated by Uma Roy. 2nd ed. Vol. 3. Faber, 2020. First published 1920.",
+  ]
+  expect tab.texts(css(".notes li"))
+    == ["Al Ng, Tides, ed. Kei Ito, trans. Uma Roy, 2nd ed., vol. 3 (1920; Faber, 2020), 12."]
+
+  tab.click("Edit ng")
+  fill_in(tab, [
+    ("Editor’s family name 1", ""),
+    ("Editor’s given names 1", ""),
+    ("Edition (optional)", ""),
+    ("Original year (optional)", ""),
+  ])
+  tab.click("Save source")
+  expect entries_in(tab) == [
+    "Ng, A. (2020). Tides (U. Roy, Trans.; Vol. 3). Faber.",
+    "A. Ng, Tides, U. Roy, Trans., vol. 3. Faber, 2020.",
+    "Ng, Al. Tides. Translated by Uma Roy. Vol. 3. Faber, 2020.",
+  ]
+}
+
+test "an edited book is offered and cited by its editors" {
+  set_time_limit(120s)
+  tab = open_with("")
+  import_book(
+    tab,
+    "salt",
+    `editor={Ito, Kei and Roy, Uma}, title={Salt}, edition={Revised edition}, year=1999`,
+  )
+  tab.type("Essay text", "[@roy")
+  expect tab.texts(css(".offer > *")) == ["Ito and Roy 1999", "@salt", "Salt", "Revised ed."]
+  tab.type("Essay text", "[@salt, 4] [@salt]")
+  expect tab.texts(css(".citation"))[0] == "(Ito & Roy, 1999, p. 4)"
+    and tab.count(css(".flaw")) == 0
+  expect entries_in(tab) == [
+    "Ito, K., & Roy, U. (Eds.). (1999). Salt (Revised ed.). Faber.",
+    "K. Ito and U. Roy, Eds., Salt, Revised ed. Faber, 1999.",
+    "Ito, Kei, and Uma Roy, eds. Salt. Revised ed. Faber, 1999.",
+  ]
+  expect tab.texts(css(".notes li"))
+    == ["Kei Ito and Uma Roy, eds., Salt, Revised ed. (Faber, 1999), 4.", "Ito and Roy, Salt."]
+}
+
+test "a second volume under the same key is added, and each list shows which is which" {
+  set_time_limit(120s)
+  tab = open_with("[@roy, 5] [@roy2001, 5] [@roy, 5] [@roy, 5]")
+  for volume in [10, 2] {
+    import_book(tab, "roy", "author=\{Roy, Uma}, title=Reeds, volume={volume}, year=2001")
+  }
+
+  expect tab.texts(css(".report li")) == ["Reeds, vol. 2 came as roy, and is now roy2001."]
+  expect tab.texts(css(".summary .which-book, .summary .key"))
+    == ["vol. 10", "@roy", "vol. 2", "@roy2001"]
+  expect tab.is_visible("Nothing missing")
+  expect tab.texts(css(".citation"))[..2] == ["(Roy, 2001b, p. 5)", "(Roy, 2001a, p. 5)"]
+  tab.click("Footnotes")
+  expect tab.texts(css(".notes li")) == [
+    "Uma Roy, Reeds, vol. 10 (Faber, 2001), 5.",
+    "Uma Roy, Reeds, vol. 2 (Faber, 2001), 5.",
+    "Roy, Reeds, vol. 10, 5.",
+    "Ibid.",
+  ]
+  tab.type("Essay text", "[@reeds")
+  expect tab.texts(css(".offer .key, .offer .which-book"))
+    == ["@roy", "vol. 10", "@roy2001", "vol. 2"]
+}
+
+test "an edition that's worded another way is already here" {
+  set_time_limit(120s)
+  tab = open_with("[@ng] [@later] [@ng, 7]")
+  for (key, edition, year) in [
+    ("ng", "11", 2020), ("later", "21", 2024), ("ng", "11th ed.", 2020),
+  ] {
+    import_book(
+      tab,
+      key,
+      "author=\{Ng, Al}, title=Tides, volume=3, edition=\{{edition}}, year={year}",
+    )
+  }
+
+  expect tab.texts(css(".report li"))
+    == ["Tides, 11th ed., vol. 3 came as ng, and was left out because it’s here as ng."]
+  tab.click("Footnotes")
+  expect tab.texts(css(".notes li")) == [
+    "Al Ng, Tides, 11th ed., vol. 3 (Faber, 2020).",
+    "Al Ng, Tides, 21st ed., vol. 3 (Faber, 2024).",
+    "Ng, Tides, vol. 3 (2020), 7.",
+  ]
+}
 
 test "a chapter is given all five in the form" {
   set_time_limit(120s)
@@ -119,6 +226,16 @@ test "a chapter's editors that were saved as one line stay as typed, until they'
   tab.click("Edit ebb")
   expect tab.value("Editors, as one line") == "Kei Ito and Uma Roy"
   tab.click("Save source")
+  expect tab.texts(css(".reference")) == [as_typed]
+
+  tab.click("Import")
+  tab.paste(
+    "BibTeX",
+    `@incollection{ebb, author={Ng, Al}, title={Ebb}, booktitle={Tides}, editor={Ito, Kei and Roy, Uma}, pages={5-9}, publisher={Faber}, year=2020}`,
+  )
+  tab.click("Add 1 source")
+  expect tab.texts(css(".report li"))
+    == ["Ebb came as ebb, and was left out because it’s here as ebb."]
   expect tab.texts(css(".reference")) == [as_typed]
 
   tab.click("Edit ebb")

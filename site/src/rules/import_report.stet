@@ -1,7 +1,8 @@
 // What an import did that the writer wouldn't take for granted.
 import json { Json }
 import ./draft { Draft }
-import ./source { tidy }
+import ./search { which_book }
+import ./source { Source }
 
 // What became of an entry, with the key of the source that it's here as.
 pub type Fate = added(Text) | taken_for(Text) | blank
@@ -30,13 +31,13 @@ pub fn report_on(entries: [Draft], fates: [Fate]) -> ImportReport {
 }
 
 fn notice_of(entry: Draft, fate: Fate) -> Notice {
-  Notice { name: name_of(entry), came_as: entry.key, fate }
+  Notice { name: name_of(entry.unkeyed()), came_as: entry.key, fate }
 }
 
-fn name_of(entry: Draft) -> Text {
-  title = tidy(entry.get(:title))
-  if not title.is_empty() { return title }
-  entry.unkeyed().creators().first().map(it => "An entry by {it.family}") else "An entry"
+fn name_of(entry: Source) -> Text {
+  untitled = entry.creators().first().map(it => "An entry by {it.family}") else "An entry"
+  name = if entry.get(:title).is_empty() { untitled } else { entry.get(:title) }
+  [name, which_book(entry)].filter(it => not it.is_empty()).join(", ")
 }
 
 pub fn ImportReport.summary(self) -> Text {

@@ -1,4 +1,4 @@
-// Finds sources by their key, authors, title or year.
+// Finds sources by their key, authors, title or year, or a book's edition or volume.
 import text_search { fold }
 import extra/text_order { sort_key }
 import ./names { named }
@@ -25,12 +25,19 @@ pub fn byline(listed: Source) -> Text {
   "{if listed.creators().is_empty() { "No author" } else { plain(work.short_authors()) }} {plain(work.date())}"
 }
 
+// What a list shows after a book's title, as in "2nd ed., vol. 3".
+pub fn which_book(listed: Source) -> Text {
+  if listed.kind == :book { plain(Named { source: listed }.edition_and_volume()) } else { "" }
+}
+
 // A word matches best if it begins a key or a family name, and least if it begins nothing.
 fn distance(candidate: Source, words: [Str]) -> Int? {
   names =
     simplified(" {candidate.key} {named(candidate.creators()).map(it => it.family).join(" ")}")
   given_names = candidate.creators().map(it => it.given).join(" ")
-  others = simplified(" {given_names} {candidate.get(:title)} {candidate.get(:year)}")
+  others = simplified(
+    " {given_names} {candidate.get(:title)} {candidate.get(:year)} {which_book(candidate)}"
+  )
   var total = 0
   for word in words {
     if names.contains(" {word}") { continue }

@@ -29,3 +29,9 @@ test "an edited book is found by its editors, and listed under them" {
   expect byline(salt) == "Ito and Roy 1999"
   expect search([salt], each("roy", "kei")) == [salt] and search([salt], "fox").is_empty()
 }
+
+test "one of many volumes is found by its number" {
+  volumes =
+    List.filled_by(12, at => having(book("k{at}", "Roy", "1999", "Reeds"), volume: "{at + 1}"))
+  expect search(volumes, "reeds 12").map(which_book) == ["vol. 12"]
+}

@@ -86,3 +86,8 @@ mark.visited {
   text-overflow: ellipsis;
   white-space: nowrap;
 }
+
+.which-book {
+  grid-column: 1 / -1;
+  font-family: var(--font-serif);
+}

@@ -3,7 +3,7 @@ import widgets/combobox
 import ../desk
 import ../rules/completion { complete, query_at, steps_over_bracket }
 import ../rules/naming { Named }
-import ../rules/search { byline, search }
+import ../rules/search { byline, search, which_book }
 import ../rules/source { Source }
 import ./essay_field
 import ./file_menu { start_afresh }
@@ -132,5 +132,6 @@ view Offer(offered: Source) {
     <strong>{byline(offered)}</strong>
     <small class="key">"@{offered.key}"</small>
     <span><Words spans={Named { source: offered }.title()}/></span>
+    if not which_book(offered).is_empty() { <div class="which-book">{which_book(offered)}</div> }
   </div>
 }

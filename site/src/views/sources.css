@@ -52,6 +52,11 @@ li:hover {
   white-space: nowrap;
 }
 
+/* This has its own line, since a long title is cut off. */
+.which-book {
+  font-family: var(--font-serif);
+}
+
 .summary small {
   display: flex;
   flex-wrap: wrap;

@@ -2,7 +2,7 @@
 import icons { Icon }
 import ../desk
 import ../rules/naming { Named }
-import ../rules/search { byline, search }
+import ../rules/search { byline, search, which_book }
 import ../rules/source { Source }
 import ./essay_field
 import ./import_dialog { start_import }
@@ -57,6 +57,7 @@ view SourceRow(listed: Source) {
     >
       <strong>{byline(listed)}</strong>
       <span class="title"><Words spans={Named { source: listed }.title()}/></span>
+      if not which_book(listed).is_empty() { <span class="which-book">{which_book(listed)}</span> }
       <small>
         <span class="key">"@{listed.key}"</span>
         <span class="use">
