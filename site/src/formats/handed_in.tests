@@ -3,7 +3,7 @@ import json
 import test_tabs { BrowserTab, css, open_tab }
 import ../rules/bibliography { Bibliography }
 import ../rules/drawn_essay { DrawnEssay, seeded_essay }
-import ../rules/fixtures { library_of, work }
+import ../rules/fixtures { authors, having, library_of, work }
 import ../rules/library { Library }
 import ../rules/paper { Paper, Piece, Printed }
 import ../rules/parse { parse_essay }
@@ -22,7 +22,7 @@ table Byline | names: Str {
   many       | "Ng, Al; Ito; Roy; Éluard"
 }
 
-type DrawnSource { kind: Kind, byline: Byline, left_out: Detail? }
+type DrawnSource { kind: Kind, byline: Byline, left_out: Detail?, has_all_five: Bool }
 
 const details: [(Detail, Str)] = [
   (:title, `Salt & "Ice" <1>: A Life`), (:year, "2020"), (:journal, "Sea"), (:book_title, "Tides"),
@@ -30,15 +30,25 @@ const details: [(Detail, Str)] = [
   (:pages, "5-9"), (:link, "met.test/a=1&b='2'"),
 ]
 
+// There are more than a note would name.
+const editors = "Day, Jo; Orr, Bo; Poe; Q&A"
+const translators = "Fox, Di; Lee; Voß; Wu; others"
+
 fn shelf_of(sources: [DrawnSource]) -> Library {
   library_of(List.filled_by(sources.size, at => {
     drawn = sources[at]
     names = if drawn.left_out == :authors { "" } else { drawn.byline.names }
-    work(
-      "s{at}",
-      drawn.kind,
-      names,
-      details.filter(it => drawn.kind.details().has(it.0) and it.0 != drawn.left_out),
+    line = if drawn.kind == :chapter { [Detail.editors].list() } else { [] }
+    kept = (drawn.kind.main_details() + line).filter(it => it != drawn.left_out)
+    plain = work("s{at}", drawn.kind, names, details.filter(it => kept.has(it.0)))
+    if not drawn.has_all_five or not drawn.kind.has_book() { return plain }
+    having(
+      plain,
+      editors: editors,
+      translators: translators,
+      edition: "21",
+      volume: "<34>",
+      original_year: "1920",
     )
   }))
 }
@@ -128,6 +138,27 @@ test "a copy has them too, as HTML and as plain text" (
   }
 }
 
+test "every editor, translator, edition, volume and original year is in the Word file and the copy" (
+  byline: Byline,
+  left_out: Detail?,
+) {
+  drawn = DrawnSource { kind: each(Kind.book, :chapter), byline, left_out, has_all_five: true }
+  names = authors("{editors}; {translators}").map(it => it.family.replace("others", "et al."))
+  for chosen in Style.all {
+    finished = finished_paper(parse_essay("[@s0]"), chosen, shelf_of([drawn]))
+    copied = clipping.of_bibliography(finished.bibliography)
+    for entry in [
+      read_word_file(docx.write(finished)).lines[2].text(),
+      read_html(copied.html)[1].text(),
+      copied.text,
+    ] {
+      for wanted in names + ["21st ed.", "ol. <34>", "published 1920"] {
+        expect entry.count(wanted) == 1
+      }
+    }
+  }
+}
+
 // A browser shows any run of spaces as one.
 fn as_shown(text: Str) -> Text { text.words().list().join(" ") }
 
@@ -185,6 +216,7 @@ test "the page downloads and copies what its preview shows, after each change of
     kind: Kind.all[at % 4],
     byline: Byline.all[(seed + at / 2) % 4],
     left_out: Detail.all.get((seed * 5 + at) % 17),
+    has_all_five: (seed + at) % 3 == 0,
   })
 
   tab = open_tab("/")
