@@ -70,7 +70,9 @@ pub fn Named.byline(self, listed: Str, editors_mark: Str) -> Rich {
 }
 
 pub fn Named.short_authors(self, conjunction: Str = "and") -> Rich {
-  upright(curled(short_names(@source.creators(), conjunction, @naming.given, @naming.authors_shown)))
+  upright(
+    curled(short_names(@source.creators(), conjunction, @naming.given, @naming.authors_shown))
+  )
 }
 
 // What a sentence calls the source. With nobody to name, that's its title.

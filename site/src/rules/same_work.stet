@@ -18,7 +18,7 @@ pub fn are_different_works(a: Source, b: Source) -> Bool {
 pub fn are_copies(a: Source, b: Source) -> Bool {
   a.kind == b.kind
     and a.authors == b.authors
-    and a.kind.main_details().all(it => a.get(it) == b.get(it))
+    and a.kind.main_details().all(it => (a.details.get(it) else "") == (b.details.get(it) else ""))
     and have_same_book_details(a, b)
 }
 

@@ -86,7 +86,9 @@ pub fn Source.get(self, detail: Detail) -> Text { tidy(@details.get(detail) else
 pub fn Source.edition(self) -> Text { printed_edition(@get(:edition)) }
 
 // An article's volume is its journal's, which doesn't tell one work from another.
-pub fn Source.book_volume(self) -> Text { if @kind.has_book() { @get(:volume) } else { "" } }
+pub fn Source.book_volume(self) -> Text {
+  if @kind.has_book() { @get(:volume) } else { "" }
+}
 
 // Editors that were saved as one line count as one name, until a list replaces them.
 pub fn Source.all_editors(self) -> List<Author> {
