@@ -198,7 +198,11 @@ fn first_free(
     }
 
     var looks: List<Text> = [entry.first.look, entry.later.look, entry.looked_up.look]
-    for mention in mentions {
+    for at, mention in mentions {
+      invariant every done in mentions[..at] {
+        every is_first: Bool { looks.has(entry.look(chosen, done, is_first)) }
+      }
+
       looks.push(entry.look(chosen, mention, is_first: true))
       looks.push(entry.look(chosen, mention, is_first: false))
     }

@@ -47,9 +47,18 @@ pub spec fn Draft.is_given_by(self, listed: Source) -> Bool {
   listed.kind == @kind
     and listed.authors == filled_in(@authors)
     and listed.details.get(:title) == tidy(@get(:title))
+    and if @kind.has_book() {
+      listed.editors == filled_in(@editors)
+        and listed.translators == filled_in(@translators)
+        and every detail in [Detail.edition, :volume, :original_year] {
+          (listed.details.get(detail) else "") == tidy(@get(detail))
+        }
+    }
 }
 
 pub fn Draft.finish(self, shelf: Library) -> Source {
+  claim if succeeds { identical(result, Source { ..@unkeyed(), key: result.key }) }
+
   finished = @unkeyed()
   if finished.creators().is_empty() and tidy(@get(:title)).is_empty() { fail Mistake.blank }
 
@@ -63,6 +72,8 @@ pub fn Draft.finish(self, shelf: Library) -> Source {
 
 // The source that it would be saved as, before it's checked or given its key.
 pub fn Draft.unkeyed(self) -> Source {
+  claim @is_given_by(result)
+
   editors = if @kind.has_book() { filled_in(@editors) } else { [] }
   translators = if @kind.has_book() { filled_in(@translators) } else { [] }
 

@@ -44,7 +44,7 @@ fn full_names(work: Source) -> Text { work.creators().map(it => "{it.given}{it.f
 // Returns false if the key is taken.
 pub fn Library.add(edit self, added: Source) -> Bool {
   claim result == not (old self).has(added.key)
-  claim if result { @sources == old @sources + [added] } else { identical(self, old self) }
+  claim if result { identical(@sources, old @sources + [added]) } else { identical(self, old self) }
 
   if @has(added.key) { return false }
   @sources.push(added)

@@ -1,7 +1,7 @@
 // The pieces that every style builds its citations and references from.
 import ./names { GivenNames, short_names }
 import ./pages { with_en_dashes }
-import ./rich { Rich, Span, curled, italic, joined, quoted, upright, wrapped }
+import ./rich { Rich, Span, curled, italic, joined, quoted, shows, upright, wrapped }
 import ./source { Detail, Source, is_needed }
 
 // How much a citation has to say to tell its source from the others.
@@ -52,6 +52,13 @@ pub fn Named.role_of_editors(self) -> Text {
 // As in "2nd ed., vol. 3".
 pub fn Named.edition_and_volume(self) -> Rich {
   joined(", ", [@detail(:edition), wrapped("vol. ", @detail(:volume))])
+}
+
+// An entry has the edition, the volume and the original year.
+pub spec fn Named.has_numbers_in(self, entry: [Span]) -> Bool {
+  shows(entry, @detail(:edition))
+    and shows(entry, @detail(:volume))
+    and shows(entry, @detail(:original_year))
 }
 
 fn Named.gap(self, detail: Detail) -> Rich {

@@ -9,7 +9,7 @@ import ./mentions { begins_key }
 import ./names { initials }
 import ./parse { parse_essay }
 import ./problems { fingerprint }
-import ./same_work { are_copies, are_different_works, have_same_book_details }
+import ./same_work { are_copies, are_different_works, have_same_book_details, may_be_same_printing }
 import ./source { Author, Source }
 import ./style { Style }
 
@@ -48,12 +48,15 @@ pub fn Project.save_source(edit self, saved: Source, replaced: Str?) -> Bool {
   @library.add(saved)
 }
 
-// A source that's said to be added wasn't here before, and has the entry's details.
+// A source that's said to be added wasn't here before, and has the entry's details. One
+// that an entry is taken for is never another volume, edition or translation.
 spec fn is_true_of(fate: Fate, found: Draft, before: Library, after: Library) -> Bool {
   match fate {
     :added(key) => not before.has(key)
       and any listed in after.sources { listed.key == key and found.is_given_by(listed) }
-    :taken_for(key) => after.has(key)
+    :taken_for(key) => any listed in after.sources {
+      listed.key == key and may_be_same_printing(listed, found.unkeyed())
+    }
     :blank => true
   }
 }
@@ -120,6 +123,8 @@ fn import_entry(
 
 // Returns the source that an entry is here as, if the one under its key may be the same work.
 fn match_by_key(found: Draft, drafts: [Draft], shelf: Library) -> read Source? {
+  claim if result is some(same) { is_true_of(:taken_for(same.key), found, shelf, shelf) }
+
   here = try shelf.get(found.key)
   entry = Draft { ..copy found, replaced: here }.finish(shelf) catch _ { return none }
   if not may_be_same_work(here, entry) { return none }

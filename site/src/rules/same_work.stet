@@ -5,6 +5,8 @@ import ./source { Author, Source }
 
 // Both have one of the five details, and they disagree in it.
 pub fn are_different_works(a: Source, b: Source) -> Bool {
+  claim result or may_be_same_printing(a, b)
+
   disagree(a.book_volume(), b.book_volume())
     or disagree(a.edition(), b.edition())
     or disagree(a.get(:original_year), b.get(:original_year))
@@ -14,8 +16,21 @@ pub fn are_different_works(a: Source, b: Source) -> Bool {
       and not lists_editors_of(b, a, [:in_full, :initials]))
 }
 
+pub spec fn may_be_same_printing(a: Source, b: Source) -> Bool {
+  are_blank_or_alike(a.book_volume(), b.book_volume())
+    and are_blank_or_alike(a.edition(), b.edition())
+    and are_blank_or_alike(a.get(:original_year), b.get(:original_year))
+    and not names_disagree(a.translators, b.translators)
+}
+
+spec fn are_blank_or_alike(a: Str, b: Str) -> Bool {
+  a == "" or b == "" or look_with_pages(a) == look_with_pages(b)
+}
+
 // They differ in nothing but their keys, and how an edition or a line of editors was typed.
 pub fn are_copies(a: Source, b: Source) -> Bool {
+  claim if result { may_be_same_printing(a, b) }
+
   a.kind == b.kind
     and a.authors == b.authors
     and a.kind.main_details().all(it => (a.details.get(it) else "") == (b.details.get(it) else ""))

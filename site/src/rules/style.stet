@@ -77,6 +77,8 @@ fn labeled(locator: Locator) -> Rich {
 }
 
 pub fn Style.reference(self, work: Named) -> Rich {
+  claim if work.source.kind.has_book() { work.has_numbers_in(result) }
+
   match self {
     :author_date => author_date.reference(work)
     :numbered => numbered.reference(work)

@@ -1,13 +1,19 @@
 // The author-date style, which follows APA's.
 import ../names { GivenNames, all_forward, all_names, inverted, named }
 import ../naming { Named }
-import ../rich { Rich, curled, italic, joined, punctuated, upright, wrapped }
+import ../rich { Rich, curled, italic, joined, punctuated, shows, upright, wrapped }
 import ../source { Author }
 
 // As in "Watson & Crick, 1953a".
 pub fn label(work: Named) -> Rich { joined(", ", [work.subject("&"), work.cited_date()]) }
 
 pub fn reference(work: Named) -> Rich {
+  claim if work.source.kind.has_book() {
+    work.has_numbers_in(result)
+      and shows(result, names(work.source.translators))
+      and (work.source.editors_stand_in() or shows(result, names(work.source.all_editors())))
+  }
+
   title = match work.source.kind {
     :book => joined(" ", [italic(work.bare_title()), about_book(work)])
     :web_page => italic(work.bare_title())

@@ -2,7 +2,7 @@
 import ../essay { Locator }
 import ../names { all_forward, all_names, forward, inverted, is_cut_short, named, series }
 import ../naming { Named }
-import ../rich { Rich, curled, italic, joined, punctuated, upright, wrapped }
+import ../rich { Rich, curled, italic, joined, punctuated, shows, upright, wrapped }
 import ../source { Author }
 
 const most_authors_in_a_note = 3
@@ -61,6 +61,12 @@ pub fn with_locator(words: Rich, locator: Locator) -> Rich {
 }
 
 pub fn reference(work: Named) -> Rich {
+  claim if work.source.kind.has_book() {
+    work.has_numbers_in(result)
+      and shows(result, names(work.source.translators))
+      and (work.source.editors_stand_in() or shows(result, names(work.source.all_editors())))
+  }
+
   authors = named(work.source.creators())
   var listed = authors.map(it => forward(it, :in_full))
   if authors.first() is some(first) { listed[0] = inverted(first, :in_full) }

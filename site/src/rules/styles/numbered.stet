@@ -1,10 +1,16 @@
 // The numbered style, which follows IEEE's.
 import ../names { all_forward }
 import ../naming { Named }
-import ../rich { Rich, curled, italic, joined, punctuated, upright, wrapped }
+import ../rich { Rich, curled, italic, joined, punctuated, shows, upright, wrapped }
 import ../source { Author }
 
 pub fn reference(work: Named) -> Rich {
+  claim if work.source.kind.has_book() {
+    work.has_numbers_in(result)
+      and shows(result, names(work.source.translators))
+      and (work.source.editors_stand_in() or shows(result, names(work.source.all_editors())))
+  }
+
   listed = all_forward(work.source.creators(), :initials, "and")
   byline = work.byline(listed, ", {work.role_of_editors()}")
   original = wrapped("First published ", work.detail(:original_year))
