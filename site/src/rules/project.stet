@@ -48,8 +48,8 @@ pub fn Project.save_source(edit self, saved: Source, replaced: Str?) -> Bool {
   @library.add(saved)
 }
 
-// A source that's said to be added wasn't here before, and has the entry's details. One
-// that an entry is taken for is never another volume, edition or translation.
+// A source that's said to be added wasn't here before, and has the entry's details. One that an
+// entry is taken for is never another volume, edition or translation.
 spec fn is_true_of(fate: Fate, found: Draft, before: Library, after: Library) -> Bool {
   match fate {
     :added(key) => not before.has(key)
@@ -72,6 +72,8 @@ pub fn Project.import_sources(edit self, drafts: [Draft]) -> List<Fate> {
 
   var entry_keys = Map<Text, Text>(), keyless = List<Int>()
   var fates = List.filled(drafts.size, Fate.blank)
+
+  // A source that only may be an entry's volume or edition is left free for one that surely is.
   for found in drafts {
     here = @library.get(found.key) else continue
     entry = found.unkeyed()
