@@ -59,11 +59,22 @@ pub fn note_citation(listed: Bibliography, cites: [Cite], begins_sentence: Bool)
   for at, cite in cites {
     invariant every done in cites[..at] { prints_in_note(listed, words, done) }
 
-    words =
-      followed(words, cite.mention.separator(), written(listed, cite, begins_sentence and at == 0))
+    spec before = words
+    next = written(listed, cite, begins_sentence and at == 0)
+    words = followed(words, cite.mention.separator(), next)
+    prove every done in cites[..at] { prints_in_note(listed, words, done) } by {
+      is_still_printed(listed, words, before, done)
+    }
+
+    proof is_still_printed(listed, words, next, cite)
   }
 
   words
+}
+
+proof fn is_still_printed(listed: Bibliography, whole: [Span], part: [Span], cite: Cite) {
+  require shows(whole, part) and prints_in_note(listed, part, cite)
+  claim prints_in_note(listed, whole, cite)
 }
 
 fn written(listed: Bibliography, cite: Cite, begins_sentence: Bool) -> Rich {
