@@ -27,6 +27,11 @@ test "completion closes a bracket only if it's open" {
   expect completed("[\nAs @|") == "[\nAs @ng20|"
 }
 
+test "completion keeps a minus" {
+  expect completed("[-@tid|") == "[-@ng20|]"
+  expect completed("[@a;-@x|yz, 4]") == "[@a;-@ng20|, 4]"
+}
+
 test "completion never swallows the next word" {
   expect completed("As @n|says") == "As @ng20| says"
   expect completed("^[As @n|says]") == "^[As @ng20| says]"

@@ -9,6 +9,8 @@ pub type Locator = whole | pages(Text) | other(Text)
 pub data Mention {
   key: Text,
   prefix: Text = "",
+  // As in "-@ng", which asks author-date to leave out the name.
+  has_minus: Bool = false,
   // The prefix joins it to the mention before, as in "@ng, as cited in @ito".
   is_joined: Bool = false,
   locator: Locator = :whole,

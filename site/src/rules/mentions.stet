@@ -33,18 +33,20 @@ pub fn begins_key(text: Str, at: Int) -> Bool {
 // The result is empty if the text has no keys, as in "[sic]".
 pub fn read_mentions(text: Str) -> List<Mention> {
   var found = List<Mention>(), start = next_key(text, 0)
-  var prefix = tidy(text[..start]), is_joined = false
+  var prefix = tidy(text[..minus_start(text, start)]), is_joined = false
   while start < text.size {
     end = key_end(text, start + 1)
     next = next_key(text, end)
-    between = if text[end..next] == "/" and next < text.size { "," } else { text[end..next] }
+    typed = text[end..minus_start(text, next)]
+    between = if typed == "/" and next < text.size { "," } else { typed }
     (suffix, next_prefix) = if next < text.size {
       between.cut_last(';')
     } else {
       (between, some(""))
     }
 
-    var mention = Mention { key: text[start + 1..end], prefix, is_joined }
+    has_minus = minus_start(text, start) < start
+    var mention = Mention { key: text[start + 1..end], prefix, has_minus, is_joined }
     if next_prefix is some(words) {
       (mention.locator, mention.remark) = read_locator(suffix)
       prefix = tidy(words)
@@ -59,6 +61,14 @@ pub fn read_mentions(text: Str) -> List<Mention> {
   }
 
   found
+}
+
+// Returns the position of the minus before the @ at `sign`, or else `sign` itself.
+fn minus_start(text: Str, sign: Int) -> Int {
+  if text.get(sign) != '@' { return sign }
+  var before = text[..sign].strip_suffix("-") else return sign
+  previous = before.next_back() else ' '
+  if previous.is_space() or previous == ';' { sign - 1 } else { sign }
 }
 
 // Reads what's between two keys that no semicolon parts. Returns the first key's locator and

@@ -10,6 +10,23 @@ test "keys are found even if the semicolon is forgotten" {
     == [Mention { key: "a" }, Mention { key: "b" }]
 }
 
+test "a minus belongs to one key, and isn't among the words round it" {
+  expect read_mentions("-@a, 4; see{each(" ", "\u{a0}", "\t")}-@b;-@c; @d") == [
+    Mention { key: "a", has_minus: true, locator: :pages("4") },
+    Mention { key: "b", has_minus: true, prefix: "see" },
+    Mention { key: "c", has_minus: true },
+    Mention { key: "d" },
+  ]
+  expect read_mentions("@a, 12 -@b")
+    == [Mention { key: "a", locator: :pages("12") }, Mention { key: "b", has_minus: true }]
+}
+
+test "any other hyphen is one of the writer's words" {
+  prefix = each("- ", "--", "see-", "see,-", "(-", "é-", "–", "\u{2212}", `\-`)
+  expect read_mentions("{prefix}@a") == [Mention { key: "a", prefix: prefix.trim() }]
+  expect read_mentions("@a, so -") == [Mention { key: "a", locator: :other("so -") }]
+}
+
 expect read_mentions(each("sic", "me@example.org", "josé@example.org", "@", `\@a`)).is_empty()
 expect read_locator(each(", 12", " p.12", ": 12", ", page 12")) == (:pages("12"), "")
 expect read_locator(", p. xii") == (:pages("xii"), "")
