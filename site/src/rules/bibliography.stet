@@ -2,7 +2,7 @@
 // Every citation in the essay takes its words from an entry here.
 import extra/text_order { sort_key }
 import ./essay { Mention }
-import ./label { Label, look_with_pages }
+import ./label { Label, look, look_with_pages }
 import ./library { Library }
 import ./look_alikes { propose_namings }
 import ./naming { Named, without_article }
@@ -10,15 +10,32 @@ import ./rich { Rich, plain, upright }
 import ./source { Source }
 import ./style { Style }
 
+// What a minus does to a source's citations. It's unused if the essay gives it none, or if the
+// style isn't author-date, and refused if the date alone would look like another source.
+pub type Minus = unused | leaves_date | refused(other_key: Text)
+
 // `first` is how the source is first cited and `later` is how it's cited after that, without pages.
 // They differ only in footnotes. `looked_up` is `later` without any original year.
-pub data Entry { work: Named, number: Int, first: Label, later: Label, looked_up: Label }
+pub data Entry {
+  work: Named,
+  number: Int,
+  first: Label,
+  later: Label,
+  looked_up: Label,
+  minus: Minus = :unused,
+}
 
 pub fn Entry.key(self) -> Str { @work.source.key }
 
+pub fn Entry.is_unnamed_in(self, mention: Mention) -> Bool {
+  mention.has_minus and @minus == :leaves_date
+}
+
 // How a mention cites it, with its pages and its remark.
 pub fn Entry.citation(self, chosen: Style, mention: Mention, is_first: Bool) -> Rich {
-  if is_first {
+  if @is_unnamed_in(mention) {
+    chosen.with_pages(@work.cited_date(), mention)
+  } else if is_first {
     chosen.first_with_pages(@work, @first.spans, mention)
   } else {
     chosen.with_pages(@later.spans, mention)
@@ -98,7 +115,12 @@ pub fn Bibliography.new(chosen: Style, shelf: Library, cited: [Mention]) -> Bibl
 
   var sources = shelf.sources.filter(listed => cited.any(it => it.key == listed.key))
   sources.sort_by(it => position(chosen, it, cited))
-  with_citations(chosen, sources, cited)
+  named = with_citations(chosen, sources, cited)
+  if chosen == :author_date and cited.any(it => it.has_minus) {
+    with_minuses(named, cited)
+  } else {
+    named
+  }
 }
 
 fn with_citations(chosen: Style, sources: [Source], cited: [Mention]) -> Bibliography {
@@ -197,19 +219,68 @@ fn first_free(
       looked_up: Label(chosen.words_to_look_up(work, number)),
     }
 
-    var looks: List<Text> = [entry.first.look, entry.later.look, entry.looked_up.look]
-    for at, mention in mentions {
-      invariant every done in mentions[..at] {
-        every is_first: Bool { looks.has(entry.look(chosen, done, is_first)) }
-      }
-
-      looks.push(entry.look(chosen, mention, is_first: true))
-      looks.push(entry.look(chosen, mention, is_first: false))
-    }
-
+    looks = entry.looks(chosen, mentions)
     if not looks.any(it => taken.has(it)) { return (entry, looks) }
     work.naming.letter += 1
   }
+}
+
+fn Entry.looks(self, chosen: Style, mentions: [Mention]) -> List<Text> {
+  claim result.has(@first.look) and result.has(@later.look) and result.has(@looked_up.look)
+  claim every mention in mentions {
+    every is_first: Bool { result.has(@look(chosen, mention, is_first)) }
+  }
+
+  var looks: List<Text> = [@first.look, @later.look, @looked_up.look]
+  for at, mention in mentions {
+    invariant every done in mentions[..at] {
+      every is_first: Bool { looks.has(@look(chosen, done, is_first)) }
+    }
+
+    looks.push(@look(chosen, mention, is_first: true))
+    looks.push(@look(chosen, mention, is_first: false))
+  }
+
+  looks
+}
+
+// Decides what each source's minus does. That comes after the names and year letters have been
+// chosen, so that a minus never changes a date.
+fn with_minuses(named: Bibliography, cited: [Mention]) -> Bibliography {
+  unnamed = named.entries.map(it => it.looks_without_name(cited))
+  all_looks = List.filled_by(named.entries.size, at => {
+    entry = named.entries[at]
+    Set.of(entry.looks(:author_date, mentions_of(entry.key(), cited)) + unnamed[at])
+  })
+
+  var entries = copy named.entries
+  for at, looks in unnamed {
+    if looks.is_empty() { continue }
+    entries[at].minus = match first_alike(at, looks, all_looks) {
+      some(other) => :refused(named.entries[other].key())
+      none => :leaves_date
+    }
+  }
+
+  Bibliography { style: named.style, entries }
+}
+
+// These have its date without any original year too. There are none unless it's given a minus.
+fn Entry.looks_without_name(self, cited: [Mention]) -> List<Text> {
+  mentions = cited.filter(it => it.has_minus and it.key == @key())
+  if mentions.is_empty() { return [] }
+  date = @work.cited_date()
+  [look(plain(date)), look(plain(@work.date()))]
+    + mentions.map(it => look_with_pages(plain(Style.author_date.with_pages(date, it))))
+}
+
+// Finds a source, apart from the one at `own`, that has any of these looks.
+fn first_alike(own: Int, looks: [Text], all_looks: [Set<Text>]) -> Int? {
+  for at, others in all_looks {
+    if at != own and looks.any(it => others.has(it)) { return at }
+  }
+
+  none
 }
 
 // Numbers follow the essay. The other styles go by author, and the key settles a tie, so that

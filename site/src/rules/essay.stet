@@ -22,6 +22,8 @@ pub data Mention {
 
 pub fn Mention.may_have_more_pages(self) -> Bool { may_add_pages(@remark) or @has_pages_in_join }
 
+pub fn Mention.without_minus(self) -> Mention { Mention { ..self, has_minus: false } }
+
 // What goes between it and the mention before.
 pub fn Mention.separator(self) -> Str {
   if @is_joined { ", " } else { "; " }

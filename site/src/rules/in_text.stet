@@ -46,7 +46,7 @@ pub fn author_date_citation(listed: Bibliography, citation: Citation) -> Rich {
   claim every mention in citation.mentions { prints_by_date(listed, result, mention) }
 
   mentions = in_listed_order(listed, citation)
-  var words = Rich()
+  var words = Rich(), has_named = false
   for at, mention in mentions {
     invariant every done in mentions[..at] {
       if citation.is_narrative and listed.entry(done.key) is some(entry) {
@@ -63,14 +63,18 @@ pub fn author_date_citation(listed: Bibliography, citation: Citation) -> Rich {
     }
 
     // As in "(Ng, 2019, 2020)", where the name would only be said again. Joining words on either
-    // side of that would seem to be about both works.
+    // side of that would seem to be about both works. A key that keeps its name doesn't join dates
+    // that have none.
     leads_on = mentions.get(at + 1)?.is_joined else false
+    is_unnamed = listed.entry(mention.key)?.is_unnamed_in(mention) else false
     repeats_name = mentions.get(at - 1) is some(before)
       and not before.is_joined
       and not leads_on
+      and (has_named or is_unnamed)
       and shares_name(listed, before, mention)
+    if not repeats_name { has_named = not is_unnamed }
     label = match listed.entry(mention.key) {
-      some(entry) if citation.is_narrative or repeats_name => entry.work.cited_date()
+      some(entry) if citation.is_narrative or repeats_name or is_unnamed => entry.work.cited_date()
       some(entry) => copy entry.first.spans
       none => unknown(mention)
     }
@@ -82,7 +86,8 @@ pub fn author_date_citation(listed: Bibliography, citation: Citation) -> Rich {
   joined(" ", [subject(listed, citation), wrapped("(", words, ")")])
 }
 
-// Words such as "but see" only make sense in the order that they were written, and so do remarks.
+// Words such as "but see" only make sense in the order that they were written, and so do remarks
+// and a date that has no name.
 fn in_listed_order(listed: Bibliography, citation: Citation) -> List<Mention> {
   claim every mention in citation.mentions { result.has(mention) }
   claim every mention in result { citation.mentions.has(mention) }
@@ -91,8 +96,12 @@ fn in_listed_order(listed: Bibliography, citation: Citation) -> List<Mention> {
   if citation.has_joining_words() { return mentions }
 
   var ordered = List<Mention>()
-  for mention in mentions { ordered.push_unique(mention) }
-  if ordered.all(it => it.prefix.is_empty()) {
+  for mention in mentions {
+    named = mention.without_minus()
+    ordered.push_unique(if mentions.has(named) { named } else { mention })
+  }
+
+  if mentions.all(it => it.prefix.is_empty() and not it.has_minus) {
     ordered.sort_by(it => listed.entry(it.key)?.number else Int.max_value())
   }
 

@@ -51,10 +51,78 @@ test "the numbered and footnote styles ignore a minus" {
     == "So.^[Ng disagrees (Al Ng, *Tides* (Faber, 2020), 12).]"
 }
 
+fn author_date(text: Str) -> Text { set_in(:author_date, text) }
+
+test "author-date leaves out the name, and prints the rest as it would" {
+  expect author_date("Al Ng calls it slow [-@ng, 12]. Ng goes on [-@ng, 14, my italics].")
+    == "Al Ng calls it slow (2020, p. 12). Ng goes on (2020, p. 14, my italics)."
+  expect author_date("Ng agrees [see -@ng].") == "Ng agrees (see 2020)."
+  expect author_date("Roy agrees [-@roy, 4; @ito].") == "Roy agrees (2001, p. 4; Ito, 1999)."
+  expect author_date("Ng agrees [-@ng, as cited in @ito, 4].")
+    == "Ng agrees (2020, as cited in Ito, 1999, p. 4)."
+  expect author_date("Ng says so twice [-@war; -@ng].") == "Ng says so twice (2000, 2020)."
+  expect author_date(
+    "*Beowulf* opens at sea [-@beo, 4]. Roy agrees [-@mud]. Ng does too [-@dunes]."
+  ) == "*Beowulf* opens at sea (1998, p. 4). Roy agrees (_n.d._). Ng does too (1950/2021)."
+  expect author_date("So.^[Ng disagrees [-@ng, 12].]") == "So.^[Ng disagrees (2020, p. 12).]"
+  expect author_date("[-@nobody, 4]") == "(_@nobody_, p. 4)"
+}
+
+test "a minus leaves out every author, their initials, and editors who stand in" {
+  more = [
+    book("three", "Fox; Day; Orr", "1980"),
+    having(book("edited", "", "1981"), editors: "Fox; Day"),
+    book("bo", "Ng, Bo", "2020"),
+    book("fog", "Ng, Al", "2000", "Fog"),
+  ]
+  expect set_in(:author_date, "[-@three] [-@edited] [-@ng] [@bo] [-@war] [-@fog]", more: more)
+    == "(1980) (1981) (2020) (B. Ng, 2020) (2000b) (2000a)"
+}
+
+test "dates by the same authors are joined, but a key with no minus is always named" {
+  expect author_date("[@war; -@ng; @dunes]") == "(Ng, 2000, 2020, 1950/2021)"
+  expect author_date("[-@war; @ng; @dunes]") == "(2000; Ng, 2020, 1950/2021)"
+  expect author_date("[-@war; -@ng; @dunes]") == "(2000, 2020; Ng, 1950/2021)"
+  expect author_date("[@war, 4; -@ng; @dunes]") == "(Ng, 2000, p. 4; 2020; Ng, 1950/2021)"
+  expect author_date("[-@war, 4; -@ng]") == "(2000, p. 4; 2020)"
+  expect author_date("[-@ng; -@ito]") == "(2020; 1999)"
+}
+
+test "a citation with a minus keeps its order, and gives a repeat once" {
+  expect author_date("[@roy; @ito; -@ng; -@war]") == "(Roy, 2001; Ito, 1999; 2020, 2000)"
+  expect author_date("[-@ng; @ito; -@ng]") == "(2020; Ito, 1999)"
+  expect author_date(each("[-@ng; @ito; @ng]", "[@ng; -@ng; @ito]")) == "(Ng, 2020; Ito, 1999)"
+  expect author_date("[-@nobody; @ito; @nobody]") == "(_@nobody_; Ito, 1999)"
+}
+
+fn beside_ito(year: Str, text: Str) -> Text {
+  set_in(:author_date, text, more: [book("ice", "Ito, Kei", year, "Ice")])
+}
+
+test "two sources keep their names if their dates alone would look alike" {
+  expect beside_ito("2020", "[-@ng, 12]\n^[[-@ice, 4]] [-@war]")
+    == "(Ng, 2020, p. 12)\n^[(Ito, 2020, p. 4)] (2000)"
+  expect beside_ito("2020", "[-@war; -@ng] [-@ice]") == "(2000; Ng, 2020) (Ito, 2020)"
+  expect beside_ito("", "[-@mud] [-@ice]") == "(Roy, _n.d._) (Ito, _n.d._)"
+  expect beside_ito("2021", "[-@dunes] [-@ice]") == "(Ng, 1950/2021) (Ito, 2021)"
+  expect beside_ito("2020, May 4", "[-@ng, May 4] [-@ice]")
+    == "(Ng, 2020, May 4) (Ito, 2020, May 4)"
+}
+
+test "a date may stand alone if the other source of that year is named, or isn't cited" {
+  expect beside_ito("2020", "[-@ng] [@ice] @ice [12]") == "(2020) (Ito, 2020) Ito (2020, p. 12)"
+  expect beside_ito("2020", "[-@ng] [-@ng, 4] [@ng]") == "(2020) (2020, p. 4) (Ng, 2020)"
+}
+
+test "a date doesn't stand alone if it would look like another source's whole citation" {
+  expect set_in(:author_date, "[-@dunes] [@year]", more: [book("year", "", "2021", "1950")])
+    == "(Ng, 1950/2021) (*1950*, 2021)"
+}
+
 test "a hyphen outside a citation's brackets is printed" {
-  expect set_in(:author_date, "so -@ng says") == "so -Ng (2020) says"
-  expect set_in(:author_date, "^[-@ng says]") == "^[-Ng (2020) says]"
-  expect set_in(:author_date, "[but -@ng [12] says no]") == "[but -Ng (2020, p. 12) says no]"
+  expect author_date("so -@ng says") == "so -Ng (2020) says"
+  expect author_date("^[-@ng says]") == "^[-Ng (2020) says]"
+  expect author_date("[but -@ng [12] says no]") == "[but -Ng (2020, p. 12) says no]"
 }
 
 // What may come before a key and after it, with the odd marks that a minus could be confused with.
