@@ -8,6 +8,7 @@ pub type Problem =
   | unknown_key(Text)
   | missing(key: Text, details: List<Detail>)
   | typed_twice(key: Text, other_key: Text)
+  | name_kept(key: Text, other_key: Text)
 
 pub fn find_problems(cited: [Text], listed: Bibliography) -> List<Problem> {
   var problems = List<Problem>(), earlier = Map<Text, List<Source>>()
@@ -18,6 +19,7 @@ pub fn find_problems(cited: [Text], listed: Bibliography) -> List<Problem> {
   for entry in listed.entries {
     missing = entry.work.source.missing()
     if not missing.is_empty() { problems.push(:missing(entry.key(), missing)) }
+    if entry.minus is :refused(other_key) { problems.push(:name_kept(entry.key(), other_key)) }
     work = entry.work.source
     edit alike = earlier.get_or_insert(fingerprint(work.creators(), work), [])
     if alike.first_where(it => not are_different_works(it, work)) is some(twin) {
@@ -43,5 +45,6 @@ pub fn Problem.describe(self) -> Text {
     :missing(key, details) =>
       "@{key} has no {details.map(it => it.label.lower_ascii()).join(" or ")}."
     :typed_twice(key, other_key) => "@{key} may be the same work as @{other_key}."
+    :name_kept(key, other_key) => "-@{key} keeps its name, or it would look like @{other_key}."
   }
 }

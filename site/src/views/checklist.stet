@@ -5,6 +5,7 @@ import ../desk
 import ../rules/draft { Draft }
 import ../rules/problems { Problem }
 import ./source_form { add_source, edit_source }
+import ./tour
 
 pub view Checklist() {
   if not desk.problems.is_empty() {
@@ -33,5 +34,6 @@ fn attend_to(problem: Problem) {
     :unknown_key(key) => add_source(Draft { key })
     :missing(key, details) => edit_source(key, details[0])
     :typed_twice(key, _) => edit_source(key)
+    :name_kept(key, _) => tour.visit(key)
   }
 }

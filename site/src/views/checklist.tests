@@ -1,4 +1,5 @@
 import test_tabs { css, open_tab }
+import ../two_books { correct, open_two_books }
 
 test "the checklist has unknown keys, gaps and likely duplicates, of cited sources only"
     with test_tabs {
@@ -18,4 +19,30 @@ test "the checklist has unknown keys, gaps and likely duplicates, of cited sourc
   tab.click("3 things to check")
   expect tab.texts(css(".problem"))[1..]
     == ["@twin has no publisher.", "@sayre may be the same work as @twin."]
+}
+
+test "it says why a minus left a name in, and leads to that source's citations" with test_tabs {
+  set_time_limit(120s)
+  tab = open_two_books("[-@ng, 12] [-@ito]")
+  expect tab.is_visible("Nothing missing")
+
+  correct(tab, "ito", "Year", "2020")
+  expect tab.texts(css(".citation")) == ["(Ng, 2020, p. 12)", "(Ito, 2020)"]
+  tab.click("2 things to check")
+  expect tab.texts(css(".problem")) == [
+    "-@ito keeps its name, or it would look like @ng.",
+    "-@ng keeps its name, or it would look like @ito.",
+  ]
+  tab.click("-@ng keeps its name, or it would look like @ito.")
+  expect tab.texts(css(".visited")) == ["[-@ng, 12]", "(Ng, 2020, p. 12)"]
+
+  for label in ["Numbered", "Footnotes"] {
+    tab.click(label)
+    expect tab.is_visible("Nothing missing")
+  }
+
+  tab.click("Author–date")
+  tab.type("Essay text", "[-@ng, 12] @ito")
+  expect tab.texts(css(".citation")) == ["(2020, p. 12)", "Ito (2020)"]
+  expect tab.is_visible("Nothing missing")
 }
