@@ -9,6 +9,7 @@ const examples: [(Str, Str)] = [
   ("[see @one; @two]", "Several sources"),
   ("@key argues", "The author, in your sentence"),
   ("@key [12] argues", "The same, with a page"),
+  ("Ng says [-@key, 12]", "No name, in author–date"),
   ("^[A remark.]", "A note of your own"),
   ("# Title", "The essay’s title"),
   ("## Heading", "A heading"),
