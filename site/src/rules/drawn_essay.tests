@@ -48,7 +48,7 @@ pub table LineKind | sign: Str {
   quotation        | "> "
 }
 
-pub data DrawnMention { between: Between = :semicolon, source: Pick, place: Place }
+pub data DrawnMention { between: Between = :semicolon, source: Pick, place: Place, has_minus: Bool = false }
 
 pub type DrawnMentions = List<DrawnMention> where 1 <= it.size <= 6
 
@@ -66,7 +66,8 @@ pub data DrawnEssay { lines: List<DrawnLine> } where lines.size <= 5
 
 pub fn DrawnCitation.mentions(self) -> List<DrawnMention> {
   match self {
-    :single(_, mention) | :narrative(mention, _) => [mention]
+    :single(_, mention) => [mention]
+    :narrative(mention, _) => [DrawnMention { ..mention, has_minus: false }]
     :group(_, mentions) => mentions
     :bare_group(_, picks) => picks.map(it => DrawnMention { source: it, place: :whole })
   }
@@ -77,15 +78,16 @@ pub fn DrawnCitation.text(self) -> Text {
     :single(opening, _) | :group(opening, _) | :bare_group(opening, _) => {
       var inside: Text = opening.typed
       for at, mention in @mentions() {
-        // A slash only parts two keys if no page comes between them.
+        // A slash only parts two keys if no page or minus comes between them.
         is_after_page = at > 0 and @mentions()[at - 1].place != :whole
-        between = if is_after_page and mention.between == :slash {
+        between = if (is_after_page or mention.has_minus) and mention.between == :slash {
           Between.comma
         } else {
           mention.between
         }
 
         if at > 0 { inside.add(between.typed) }
+        if mention.has_minus { inside.add("-") }
         inside.add("@s{mention.source}{mention.place.typed}")
       }
 
@@ -149,6 +151,7 @@ fn draw_citation(edit dice: random.Rng) -> DrawnCitation {
     between: pick(edit dice, Between.all),
     source: pick(edit dice, [0, 0, 0, 1, 2, 3, 4, 5]),
     place: pick(edit dice, Place.all),
+    has_minus: dice.below(4) == 0,
   })
 
   if dice.below(4) > 0 { return :group(pick(edit dice, Opening.all), mentions) }

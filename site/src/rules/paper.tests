@@ -1,6 +1,7 @@
 // The proofs cover the decisions. This follows the brief's rules all the way from the typed text to
 // the printed words, with sources that are drawn from so few details that most of them clash.
 import ./fixtures { book, having, library_of, work }
+import ./library { Library }
 import ./parse { parse_essay }
 import ./promises { finished_paper }
 import ./rich { plain }
@@ -28,10 +29,8 @@ const more_details: [(Str, Str, Str)] = [
 
 const between_keys: [Str] = ["; ", ", ", " and ", " with ", ", as cited in ", ", ch. 2, quoted in "]
 
-// Each group is a citation. An empty one is an aside, and a pick past the sources is an unknown
-// key.
-fn paper_of(chosen: Style, sources: [Clashing], groups: [List<Pick>], between: Pick = 0) -> Paper {
-  shelf = library_of(List.filled_by(sources.size, at => {
+fn shelf_of(sources: [Clashing]) -> Library {
+  library_of(List.filled_by(sources.size, at => {
     drawn = sources[at]
     (authors, editors) = if drawn.is_edited {
       ("", names[drawn.names])
@@ -47,14 +46,18 @@ fn paper_of(chosen: Style, sources: [Clashing], groups: [List<Pick>], between: P
     (edition, volume, original) = more_details[drawn.more]
     having(cited, editors: editors, edition: edition, volume: volume, original_year: original)
   }))
+}
 
+// Each group is a citation. An empty one is an aside, and a pick past the sources is an unknown
+// key.
+fn paper_of(chosen: Style, sources: [Clashing], groups: [List<Pick>], between: Pick = 0) -> Paper {
   lines = groups.map(group => if group.is_empty() {
     "^[So.]"
   } else {
     "[{group.map(it => "@s{it}").join(between_keys[between])}]"
   })
 
-  finished_paper(parse_essay(lines.join("\n")), chosen, shelf)
+  finished_paper(parse_essay(lines.join("\n")), chosen, shelf_of(sources))
 }
 
 fn printed(piece: Piece) -> Text {
@@ -201,7 +204,13 @@ test "two different sources are never printed alike with their pages" (
     ])
   }))
 
-  for form in ["[KEY, PLACE]", "[see KEY, PLACE]", "KEY [PLACE]", "^[So [KEY, PLACE].]"] {
+  for form in [
+    "[KEY, PLACE]",
+    "[see KEY, PLACE]",
+    "KEY [PLACE]",
+    "^[So [KEY, PLACE].]",
+    "[-KEY, PLACE]",
+  ] {
     lines = List.filled_by(12, at => {
       place = endings[cited_at[at % 4][at / 4]].trim_prefix(", ")
       form.replace("KEY", "@s{at % 4}").replace("PLACE", place).replace(" []", "")
@@ -308,4 +317,29 @@ test "no two citations differ only in their original years" (sources: [Clashing;
   lines = paper_of(:author_date, sources, [[0], [1], [2], [3], [4], [5]]).paragraphs
   looked_up = lines.map(it => printed(it.pieces[0]).replace("1920/", "").replace("1950/", ""))
   expect Set.of(looked_up).size == 6
+}
+
+fn letters_of(text: Str) -> List<u8> { text.bytes.filter(it => not " ,.()-".has(it)) }
+
+test "a minus leaves the name out just where no other source with one has that year" (
+  sources: [Clashing; 6],
+  has_minus: [Bool; 6],
+) {
+  lines = List.filled_by(6, at => "[{if has_minus[at] { "-" } else { "" }}@s{at}]")
+  cited = finished_paper(parse_essay(lines.join("\n")), :author_date, shelf_of(sources)).paragraphs
+    .map(it => printed(it.pieces[0]))
+  named = paper_of(:author_date, sources, [[0], [1], [2], [3], [4], [5]]).paragraphs
+    .map(it => printed(it.pieces[0]))
+
+  // The date is a citation's last word, and any original year comes before a slash.
+  dates = named.map(it => "({it.cut_last(' ').1 else ""}")
+  looked_up = dates.map(it => letters_of(it.cut('/').1 else it))
+  for at in 0..6 {
+    is_shared = List
+      .filled_by(6, other => other)
+      .any(other => other != at and has_minus[other] and looked_up[other] == looked_up[at])
+    expect cited[at] == if has_minus[at] and not is_shared { dates[at] } else { named[at] }
+  }
+
+  expect Set.of(cited.map(it => letters_of(it.replace("1920/", "").replace("1950/", "")))).size == 6
 }

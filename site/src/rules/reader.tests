@@ -28,6 +28,12 @@ fn meant(citation: DrawnCitation) -> List<Lookup> {
     .map(it => Lookup { title: works.get(it.source)?.2 else "unknown", page: it.place.number })
 }
 
+fn family_of(name: Str) -> Text { name.cut(',').0 }
+
+fn works_in(citation: DrawnCitation, has_minus: Bool) -> List<(Str, Str, Str)> {
+  citation.mentions().filter(it => it.has_minus == has_minus).filter_map(it => works.get(it.source))
+}
+
 fn words_of(text: Str) -> List<Text> {
   words = text.split_in(ascii_set(" \t,;.()[]")).list().map(it => "{it.trim_suffix("’s")}")
   words.filter(it => not it.is_empty())
@@ -78,8 +84,14 @@ fn leads_to(chosen: Style, author: Str, word: Str, entry: [Text]) -> Bool {
   low <= entry[0] <= (high else low)
 }
 
-// `previous` is what the reader made of the note before, if these words are a note.
-fn look_up(finished: Paper, words: [Text], previous: [Lookup] = []) -> List<Lookup> {
+// `previous` is what the reader made of the note before, if these words are a note. `unnamed` has
+// the works whose authors the sentence is taken to name.
+fn look_up(
+  finished: Paper,
+  words: [Text],
+  previous: [Lookup] = [],
+  unnamed: [(Str, Str, Str)] = [],
+) -> List<Lookup> {
   chosen = finished.bibliography.style
   entries = entries_of(finished)
   var found = List<Lookup>(), author = ""
@@ -91,7 +103,8 @@ fn look_up(finished: Paper, words: [Text], previous: [Lookup] = []) -> List<Look
     } else if entries.any(it => it[0] == word) and chosen != :numbered {
       author = word
     } else if stands_for_a_source(chosen, word) {
-      titles = entries.filter(it => leads_to(chosen, author, word, it)).map(it => title_in(it))
+      name = unnamed.first_where(it => it.1 == word).map(it => family_of(it.0)) else author
+      titles = entries.filter(it => leads_to(chosen, name, word, it)).map(it => title_in(it))
       if titles.is_empty() { found.push(Lookup { title: "a work that isn't listed" }) }
       for title in titles { found.push(Lookup { title }) }
     } else if word[0].is_digit() and not works.any(it => it.1 == word) {
@@ -110,9 +123,36 @@ test "a citation in the text leads to just the sources and pages that were typed
     printed = finished.paragraphs.flat_map(it => citations_in(it.pieces))
 
     // These styles may sort a citation, and give a repeat once.
-    expect printed.map(it => Set.of(look_up(finished, it.1)))
-      == drawn.citations().map(it => Set.of(meant(it)))
+    expect printed.size == drawn.citations().size
+    for at, citation in drawn.citations() {
+      found = look_up(finished, printed[at].1, unnamed: works_in(citation, true))
+      expect Set.of(found) == Set.of(meant(citation))
+    }
   }
+}
+
+test "author-date names the authors of just the keys that have no minus" (drawn: DrawnEssay) {
+  printed = paper_of(:author_date, drawn).paragraphs.flat_map(it => citations_in(it.pieces))
+  for at, citation in drawn.citations() {
+    named = printed[at].1.filter(word => works.any(it => family_of(it.0) == word))
+    expect Set.of(named) == Set.of(works_in(citation, false).map(it => family_of(it.0)))
+  }
+}
+
+test "an author-date citation with a minus is in its typed order" (drawn: DrawnEssay) {
+  finished = paper_of(:author_date, drawn)
+  printed = finished.paragraphs.flat_map(it => citations_in(it.pieces))
+  for at, citation in drawn.citations() {
+    if not citation.mentions().any(it => it.has_minus) { continue }
+    found = look_up(finished, printed[at].1, unnamed: works_in(citation, true))
+    expect without_repeats(found) == without_repeats(meant(citation))
+  }
+}
+
+fn without_repeats(lookups: [Lookup]) -> List<Lookup> {
+  var firsts = List<Lookup>()
+  for lookup in lookups { firsts.push_unique(lookup) }
+  firsts
 }
 
 test "a note leads to just the sources and pages that were typed, through ibid. too" (
