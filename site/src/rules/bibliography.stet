@@ -10,10 +10,6 @@ import ./rich { Rich, plain, upright }
 import ./source { Source }
 import ./style { Style }
 
-// What a minus does to a source's citations. It's unused if the essay gives it none, or if the
-// style isn't author-date, and refused if the date alone would look like another source.
-pub type Minus = unused | leaves_date | refused(other_key: Text)
-
 // `first` is how the source is first cited and `later` is how it's cited after that, without pages.
 // They differ only in footnotes. `looked_up` is `later` without any original year.
 pub data Entry {
@@ -22,13 +18,14 @@ pub data Entry {
   first: Label,
   later: Label,
   looked_up: Label,
-  minus: Minus = :unused,
+  // A mention with a minus has just its date.
+  heeds_minus: Bool = false,
 }
 
 pub fn Entry.key(self) -> Str { @work.source.key }
 
 pub fn Entry.is_unnamed_in(self, mention: Mention) -> Bool {
-  mention.has_minus and @minus == :leaves_date
+  mention.has_minus and @heeds_minus
 }
 
 // How a mention cites it, with its pages and its remark.
@@ -80,7 +77,10 @@ pub spec fn are_all_cited_apart(chosen: Style, entries: [Entry], cited: [Mention
   }
 }
 
-pub type Bibliography { pub readonly style: Style, pub readonly entries: List<Entry> }
+// A source whose minus isn't heeded, since its date alone would look like the other source.
+pub data KeptName { key: Text, other_key: Text }
+
+pub type Bibliography { pub readonly style: Style, pub readonly entries: List<Entry>, pub readonly kept_names: List<KeptName> = [] }
   // Two different sources never get the same citation, or even two that look alike.
   claim every j in 0..@entries.size {
     every i in 0..j { are_told_apart(@entries[i], @entries[j]) }
@@ -244,40 +244,42 @@ fn Entry.looks(self, chosen: Style, mentions: [Mention]) -> List<Text> {
   looks
 }
 
-// Decides what each source's minus does. That comes after the names and year letters have been
+// Decides which sources may lose their names. That comes after the names and year letters have been
 // chosen, so that a minus never changes a date.
 fn with_minuses(named: Bibliography, cited: [Mention]) -> Bibliography {
-  unnamed = named.entries.map(it => it.looks_without_name(cited))
-  all_looks = List.filled_by(named.entries.size, at => {
-    entry = named.entries[at]
-    Set.of(entry.looks(:author_date, mentions_of(entry.key(), cited)) + unnamed[at])
-  })
-
-  var entries = copy named.entries
-  for at, looks in unnamed {
-    if looks.is_empty() { continue }
-    entries[at].minus = match first_alike(at, looks, all_looks) {
-      some(other) => :refused(named.entries[other].key())
-      none => :leaves_date
+  looks = named.entries.map(it => it.possible_looks(cited))
+  var entries = copy named.entries, kept_names = List<KeptName>()
+  for at, entry in named.entries {
+    if not has_minus_on(entry.key(), cited) { continue }
+    match first_alike(at, looks) {
+      some(other) => kept_names.push(KeptName { key: entry.key(), other_key: named.entries[other].key() })
+      none => entries[at] = entry.heeding_minus()
     }
   }
 
-  Bibliography { style: named.style, entries }
+  Bibliography { style: named.style, entries, kept_names }
 }
 
-// These have its date without any original year too. There are none unless it's given a minus.
-fn Entry.looks_without_name(self, cited: [Mention]) -> List<Text> {
-  mentions = cited.filter(it => it.has_minus and it.key == @key())
-  if mentions.is_empty() { return [] }
-  date = @work.cited_date()
-  [look(plain(date)), look(plain(@work.date()))]
-    + mentions.map(it => look_with_pages(plain(Style.author_date.with_pages(date, it))))
+fn has_minus_on(key: Str, cited: [Mention]) -> Bool {
+  cited.any(it => it.has_minus and it.key == key)
 }
 
-// Finds a source, apart from the one at `own`, that has any of these looks.
-fn first_alike(own: Int, looks: [Text], all_looks: [Set<Text>]) -> Int? {
-  for at, others in all_looks {
-    if at != own and looks.any(it => others.has(it)) { return at }
+fn Entry.heeding_minus(self) -> Entry { Entry { ..self, heeds_minus: true } }
+
+// Each look that it has in author-date, whether or not its minus is heeded. A date that stands alone
+// also counts without any original year.
+fn Entry.possible_looks(self, cited: [Mention]) -> Set<Text> {
+  mentions = mentions_of(@key(), cited)
+  named = @looks(:author_date, mentions)
+  if not has_minus_on(@key(), cited) { return Set.of(named) }
+  dates: List<Text> = [look(plain(@work.cited_date())), look(plain(@work.date()))]
+  Set.of(named + dates + @heeding_minus().looks(:author_date, mentions))
+}
+
+// Finds a source that shares a look with the one at `own`.
+fn first_alike(own: Int, looks: [Set<Text>]) -> Int? {
+  for at, others in looks {
+    if at != own and looks[own].any(it => others.has(it)) { return at }
   }
 
   none

@@ -19,7 +19,6 @@ pub fn find_problems(cited: [Text], listed: Bibliography) -> List<Problem> {
   for entry in listed.entries {
     missing = entry.work.source.missing()
     if not missing.is_empty() { problems.push(:missing(entry.key(), missing)) }
-    if entry.minus is :refused(other_key) { problems.push(:name_kept(entry.key(), other_key)) }
     work = entry.work.source
     edit alike = earlier.get_or_insert(fingerprint(work.creators(), work), [])
     if alike.first_where(it => not are_different_works(it, work)) is some(twin) {
@@ -29,7 +28,7 @@ pub fn find_problems(cited: [Text], listed: Bibliography) -> List<Problem> {
     alike.push(work)
   }
 
-  problems
+  problems + listed.kept_names.map(it => Problem.name_kept(it.key, it.other_key))
 }
 
 // Two sources with the same fingerprint are probably one work, unless they're different volumes or
