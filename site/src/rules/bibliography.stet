@@ -10,6 +10,8 @@ import ./rich { Rich, plain, upright }
 import ./source { Source }
 import ./style { Style }
 
+part proofs/bibliography
+
 // `first` is how the source is first cited and `later` is how it's cited after that, without pages.
 // They differ only in footnotes. `looked_up` is `later` without any original year.
 pub data Entry {
@@ -24,9 +26,7 @@ pub data Entry {
 
 pub fn Entry.key(self) -> Str { @work.source.key }
 
-pub fn Entry.is_unnamed_in(self, mention: Mention) -> Bool {
-  mention.has_minus and @heeds_minus
-}
+pub fn Entry.is_unnamed_in(self, mention: Mention) -> Bool { mention.has_minus and @heeds_minus }
 
 // How a mention cites it, with its pages and its remark.
 pub fn Entry.citation(self, chosen: Style, mention: Mention, is_first: Bool) -> Rich {
@@ -52,6 +52,20 @@ spec fn are_told_apart(a: Entry, b: Entry) -> Bool {
     and differ(a.later, b.first)
     and differ(a.later, b.later)
     and differ(a.looked_up, b.looked_up)
+}
+
+// A date that stands alone isn't another source's citation, even without its original year.
+spec fn is_dated_apart(a: Entry, b: Entry) -> Bool {
+  if a.heeds_minus {
+    every date in [look(plain(a.work.cited_date())), look(plain(a.work.date()))] {
+      date != b.first.look
+        and date != b.later.look
+        and date != b.looked_up.look
+        and if b.heeds_minus {
+          date != look(plain(b.work.cited_date())) and date != look(plain(b.work.date()))
+        }
+    }
+  }
 }
 
 // No mention of one looks like any mention of the other, whether either is its first or a later
@@ -80,15 +94,30 @@ pub spec fn are_all_cited_apart(chosen: Style, entries: [Entry], cited: [Mention
 // A source whose minus isn't heeded, since its date alone would look like the other source.
 pub data KeptName { key: Text, other_key: Text }
 
-pub type Bibliography { pub readonly style: Style, pub readonly entries: List<Entry>, pub readonly kept_names: List<KeptName> = [] }
+pub type Bibliography {
+  pub readonly style: Style,
+  pub readonly entries: List<Entry>,
+  pub readonly kept_names: List<KeptName> = [],
+}
   // Two different sources never get the same citation, or even two that look alike.
   claim every j in 0..@entries.size {
     every i in 0..j { are_told_apart(@entries[i], @entries[j]) }
   }
+  claim every i, a in @entries {
+    every j, b in @entries { i == j or is_dated_apart(a, b) }
+  }
+  // Only author-date ever leaves out a name.
+  claim every entry in @entries { @style == :author_date or not entry.heeds_minus }
   // None is named so that it reads as "the same source again".
   claim every entry in @entries { entry.first.look != "ibid" and entry.later.look != "ibid" }
   // In the numbered style, a source is cited by the number that it's listed under.
   claim every entry in @entries { @style != :numbered or entry.first.text == "{entry.number}" }
+
+spec fn is_heeded_or_listed(entry: Entry, cited: [Mention], kept_names: [KeptName]) -> Bool {
+  if has_minus_on(entry.key(), cited) {
+    entry.heeds_minus or any kept in kept_names { kept.key == entry.key() }
+  }
+}
 
 // `cited` has each mention in the essay, in reading order.
 pub fn Bibliography.new(chosen: Style, shelf: Library, cited: [Mention]) -> Bibliography {
@@ -110,12 +139,22 @@ pub fn Bibliography.new(chosen: Style, shelf: Library, cited: [Mention]) -> Bibl
   claim every at, entry in result.entries { entry.number == at + 1 }
   claim result.style == chosen
 
-  // Two different sources still don't look alike once their pages and remarks are added.
+  // Two different sources still don't look alike once their pages and remarks are added, and
+  // minuses have taken their names away.
   claim are_all_cited_apart(chosen, result.entries, cited)
+
+  // Author-date never ignores a minus without saying so.
+  claim if chosen == :author_date {
+    every entry in result.entries { is_heeded_or_listed(entry, cited, result.kept_names) }
+  }
 
   var sources = shelf.sources.filter(listed => cited.any(it => it.key == listed.key))
   sources.sort_by(it => position(chosen, it, cited))
   named = with_citations(chosen, sources, cited)
+  prove every j in 0..sources.size {
+    every i in 0..j { sources[i].key != sources[j].key }
+  }
+
   if chosen == :author_date and cited.any(it => it.has_minus) {
     with_minuses(named, cited)
   } else {
@@ -126,7 +165,7 @@ pub fn Bibliography.new(chosen: Style, shelf: Library, cited: [Mention]) -> Bibl
 fn with_citations(chosen: Style, sources: [Source], cited: [Mention]) -> Bibliography {
   claim result.style == chosen and result.entries.size == sources.size
   claim every at, entry in result.entries {
-    identical(entry.work.source, sources[at]) and entry.number == at + 1
+    identical(entry.work.source, sources[at]) and entry.number == at + 1 and not entry.heeds_minus
   }
 
   claim are_all_cited_apart(chosen, result.entries, cited)
@@ -208,6 +247,7 @@ fn first_free(
   }
 
   claim identical(result.0.work.source, proposed.source) and result.0.number == number
+  claim not result.0.heeds_minus
 
   var work = proposed
   loop {
@@ -247,16 +287,40 @@ fn Entry.looks(self, chosen: Style, mentions: [Mention]) -> List<Text> {
 // Decides which sources may lose their names. That comes after the names and year letters have been
 // chosen, so that a minus never changes a date.
 fn with_minuses(named: Bibliography, cited: [Mention]) -> Bibliography {
+  proved require named.style == :author_date
+    and every entry in named.entries { not entry.heeds_minus }
+  proved require are_all_cited_apart(:author_date, named.entries, cited)
+  claim are_all_cited_apart(:author_date, result.entries, cited)
+  claim result.style == named.style and result.entries.size == named.entries.size
+  claim every at, entry in result.entries {
+    identical(entry, Entry { ..named.entries[at], heeds_minus: entry.heeds_minus })
+  }
+
+  claim every entry in result.entries { is_heeded_or_listed(entry, cited, result.kept_names) }
+
   looks = named.entries.map(it => it.possible_looks(cited))
   var entries = copy named.entries, kept_names = List<KeptName>()
   for at, entry in named.entries {
+    invariant entries.size == named.entries.size
+    invariant every i, decided in entries {
+      identical(decided, named.entries[i])
+        or (identical(decided, named.entries[i].heeding_minus())
+          and has_minus_on(decided.key(), cited)
+          and shares_no_look(i, looks))
+    }
+
+    invariant every done in entries[..at] { is_heeded_or_listed(done, cited, kept_names) }
+
     if not has_minus_on(entry.key(), cited) { continue }
     match first_alike(at, looks) {
-      some(other) => kept_names.push(KeptName { key: entry.key(), other_key: named.entries[other].key() })
+      some(other) =>
+        kept_names.push(KeptName { key: entry.key(), other_key: named.entries[other].key() })
       none => entries[at] = entry.heeding_minus()
     }
   }
 
+  prove every at, entry in entries { has_only(looks[at], entry, cited) }
+  proof all_stay_apart(named.entries, entries, cited, looks)
   Bibliography { style: named.style, entries, kept_names }
 }
 
@@ -266,9 +330,12 @@ fn has_minus_on(key: Str, cited: [Mention]) -> Bool {
 
 fn Entry.heeding_minus(self) -> Entry { Entry { ..self, heeds_minus: true } }
 
-// Each look that it has in author-date, whether or not its minus is heeded. A date that stands alone
-// also counts without any original year.
+// Each look that it has in author-date, whether or not its minus is heeded. A date that stands
+// alone also counts without any original year.
 fn Entry.possible_looks(self, cited: [Mention]) -> Set<Text> {
+  claim @heeds_minus or has_only(result, self, cited)
+  claim if has_minus_on(@key(), cited) { has_only(result, @heeding_minus(), cited) }
+
   mentions = mentions_of(@key(), cited)
   named = @looks(:author_date, mentions)
   if not has_minus_on(@key(), cited) { return Set.of(named) }
@@ -278,6 +345,9 @@ fn Entry.possible_looks(self, cited: [Mention]) -> Set<Text> {
 
 // Finds a source that shares a look with the one at `own`.
 fn first_alike(own: Int, looks: [Set<Text>]) -> Int? {
+  proved require 0 <= own < looks.size
+  claim (result is none) == shares_no_look(own, looks)
+
   for at, others in looks {
     if at != own and looks[own].any(it => others.has(it)) { return at }
   }

@@ -48,7 +48,12 @@ pub table LineKind | sign: Str {
   quotation        | "> "
 }
 
-pub data DrawnMention { between: Between = :semicolon, source: Pick, place: Place, has_minus: Bool = false }
+pub data DrawnMention {
+  between: Between = :semicolon,
+  source: Pick,
+  place: Place,
+  has_minus: Bool = false,
+}
 
 pub type DrawnMentions = List<DrawnMention> where 1 <= it.size <= 6
 

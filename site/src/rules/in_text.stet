@@ -12,9 +12,11 @@ spec fn prints_label(listed: Bibliography, words: [Span], mention: Mention) -> B
   }
 }
 
-// A year may stand by itself, if its authors are named too.
+// A year may stand by itself, if its authors are named too. A key with a minus may be a repeat of
+// one that has none.
 pub spec fn prints_by_date(listed: Bibliography, words: [Span], mention: Mention) -> Bool {
   prints_label(listed, words, mention)
+    or prints_label(listed, words, mention.without_minus())
     or (listed.entry(mention.key) is some(entry)
       and shows(words, listed.style.with_pages(entry.work.cited_date(), mention))
       and names_authors(listed, words, entry))
@@ -58,8 +60,15 @@ pub fn author_date_citation(listed: Bibliography, citation: Citation) -> Rich {
 
     invariant every done in mentions[..at] {
       if not citation.is_narrative and listed.entry(done.key) is some(entry) {
-        names_authors(listed, words, entry)
+        entry.is_unnamed_in(done) or names_authors(listed, words, entry)
       }
+    }
+
+    invariant if has_named
+        and at > 0
+        and not citation.is_narrative
+        and listed.entry(mentions[at - 1].key) is some(entry) {
+      names_authors(listed, words, entry)
     }
 
     // As in "(Ng, 2019, 2020)", where the name would only be said again. Joining words on either
@@ -89,7 +98,10 @@ pub fn author_date_citation(listed: Bibliography, citation: Citation) -> Rich {
 // Words such as "but see" only make sense in the order that they were written, and so do remarks
 // and a date that has no name.
 fn in_listed_order(listed: Bibliography, citation: Citation) -> List<Mention> {
-  claim every mention in citation.mentions { result.has(mention) }
+  claim every mention in citation.mentions {
+    result.has(mention) or result.has(mention.without_minus())
+  }
+
   claim every mention in result { citation.mentions.has(mention) }
 
   mentions = citation.mentions
