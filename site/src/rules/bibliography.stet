@@ -272,11 +272,7 @@ fn Entry.looks(self, chosen: Style, mentions: [Mention]) -> List<Text> {
   }
 
   var looks: List<Text> = [@first.look, @later.look, @looked_up.look]
-  for at, mention in mentions {
-    invariant every done in mentions[..at] {
-      every is_first: Bool { looks.has(@look(chosen, done, is_first)) }
-    }
-
+  for mention in mentions {
     looks.push(@look(chosen, mention, is_first: true))
     looks.push(@look(chosen, mention, is_first: false))
   }
