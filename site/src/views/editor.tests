@@ -74,3 +74,21 @@ test "at the foot of the window, the list opens above the line and doesn't cover
   list = tab.bounding_box(css(".completions"))
   expect 0.0 <= list.y and list.y + list.height <= tab.bounding_box(css("mark")).y + 1.0
 }
+
+test "after a whole key and a colon, Enter begins a new line, and Tab changes nothing" {
+  set_time_limit(120s)
+  tab = open_tab("/")
+  (key, ending) = each(("enter", "\n"), ("tab", ""))
+  tab.type("Essay text", "In the words of @franklin:")
+  tab.press(key)
+  expect tab.value("Essay text") == "In the words of @franklin:{ending}"
+  expect tab.texts(css(".paper p")) == ["In the words of Franklin and Gosling (1953):"]
+}
+
+test "a search may have a colon in it" {
+  set_time_limit(120s)
+  tab = open_tab("/")
+  tab.type("Essay text", "So [@rosalind franklin: the")
+  tab.press("enter")
+  expect tab.value("Essay text") == "So [@maddox]"
+}
