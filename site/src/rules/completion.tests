@@ -1,5 +1,6 @@
 import ./fixtures { book, library_of }
 import ./parse { parse_essay }
+import ./search { search }
 
 // In these tests, a bar stands for the caret.
 fn without_caret(typed: Str) -> (Text, Int) { (typed.replace("|", ""), typed.cut('|').0.size) }
@@ -40,6 +41,22 @@ test "completion never swallows the next word" {
 }
 
 expect completed(each("me@n|", "5 @ |", "@ng20 t|", "[@n]|", "[@n, |", "@n\n|", "none|")) is none
+
+test "nothing is offered in place of a key that the writer has gone on from" {
+  (opening, key) = (each("So ", "[", "[@a; -", "^["), each("ng", "ng-2", "ng:20"))
+  for mark in `:.!?)'’"”-–—/*&… `.char_list() + ['\u{a0}'] {
+    for more in ["", " ", " the", "s", "{mark}"] {
+      typed = "{key}{mark}{more}"
+      text = "{opening}@{typed}"
+      if parse_essay(text).mentions().last()?.key != key { continue }
+
+      // Another book's title has the very words, so any search for them would find it.
+      shelf = library_of([book(key, "Ng", "2020"), book("life", "Roy", "2001", "On {typed}")])
+      offers = query_at(text, text.size, shelf).map(it => search(shelf.sources, it.words)) else []
+      expect offers.map(it => "{it.key}") == []
+    }
+  }
+}
 
 test "citing adds brackets, or joins those at the caret" {
   expect cited("|") == "[@ng]|"
