@@ -1,4 +1,5 @@
 // Works out how to put a key into the essay's text. Positions are counted in bytes.
+import unicode
 import ./essay { Citation }
 import ./keys { key_end }
 import ./library { Library }
@@ -16,14 +17,16 @@ pub fn query_at(text: Str, caret: Int, shelf: Library) -> Query? {
   (before, some(words)) = (try text.slice(0, caret)).cut_last('@') else return none
   if not is_key_sign(text, before.size) or words.starts_with(" ") { return none }
   if words.bytes.any(it => it is '\n' | ']' | ';' | ',') { return none }
-
-  // After a whole key, a space just goes on with the sentence.
-  (first_word, rest) = words.cut(' ')
-  if (rest is not none and shelf.has(first_word)) or words.count(" ") >= most_query_words {
-    return none
-  }
+  if goes_on_from_key(words, shelf) or words.count(" ") >= most_query_words { return none }
 
   Query { start: before.size + 1, words }
+}
+
+// After a whole key, a space or punctuation just goes on with the sentence.
+fn goes_on_from_key(words: Str, shelf: Library) -> Bool {
+  end = key_end(words, 0)
+  var rest = words[end..]
+  rest.next_char() is some(next) and not unicode.is_word_char(next) and shelf.has(words[..end])
 }
 
 // Replaces the query with a key, and closes its bracket if that's still open. The caret stays
