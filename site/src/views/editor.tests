@@ -1,4 +1,5 @@
-import test_tabs { css, open_tab }
+import test_tabs { BrowserTab, css, open_tab }
+import ../two_books { open_two_books, rename }
 
 with test_tabs
 
@@ -91,4 +92,37 @@ test "a search may have a colon in it" {
   tab.type("Essay text", "So [@rosalind franklin: the")
   tab.press("enter")
   expect tab.value("Essay text") == "So [@maddox]"
+}
+
+// Writes an essay, goes back to where its bar is, and types there.
+fn type_within(tab: BrowserTab, essay: Str, typed: Str) {
+  tab.type("Essay text", essay.replace("|", ""))
+  for _ in (essay.cut('|').1 else "").chars { tab.press("left") }
+  for letter in typed.chars { tab.press("{letter}") }
+}
+
+test "completion inside a citation keeps the next word or page, but not the rest of the key" {
+  set_time_limit(120s)
+  tab = open_tab("/")
+  type_within(tab, "So [@cobb; |but see @sayre].", "@madd")
+  for key in ["enter", ";", "space"] { tab.press(key) }
+  expect tab.texts(css(".paper p"))
+    == ["So (Cobb & Comfort, 2023; Maddox, 2002; but see Sayre, 1975)."]
+
+  type_within(tab, "So [|12].", "@madd")
+  tab.click(css(".offer"))
+  expect tab.texts(css(".paper p")) == ["So (Maddox, 2002, p. 12)."]
+
+  type_within(tab, "So [@m|ddox].", "a")
+  tab.press("enter")
+  expect tab.value("Essay text") == "So [@maddox]."
+}
+
+test "completion keeps a page that the key happens to go on with" {
+  set_time_limit(120s)
+  tab = open_two_books("")
+  rename(tab, "ng", "ng2020")
+  type_within(tab, "So [|20].", "@ng")
+  tab.press("enter")
+  expect tab.texts(css(".paper p")) == ["So (Ng, 2020, p. 20)."]
 }
