@@ -32,6 +32,11 @@ fn goes_on_from_key(words: Str, shelf: Library) -> Bool {
 // Replaces the query with a key, and closes its bracket if that's still open. The caret stays
 // inside, ready for a page or another key.
 pub fn complete(text: Str, query: Query, key: Str) -> Change {
+  // It only replaces what was typed after the @, or else letters that the key puts back.
+  claim result.start == query.start and result.text.starts_with(key)
+  claim result.end == query.start + query.words.size
+    or key.starts_with(text[result.start..result.end])
+
   caret = query.start + query.words.size
   word_end = key_end(text, caret)
   var change = Change { start: query.start, end: caret, text: key, caret: query.start + key.size }

@@ -40,6 +40,27 @@ test "completion never swallows the next word" {
   expect completed("As @n|g2 says") == "As @ng20| says"
 }
 
+// Types at the bar, and then picks the key ng20.
+fn typed_and_picked(essay: Str, typed: Str) -> Text {
+  completed(essay.replace("|", "{typed}|")) else panic("it's a query")
+}
+
+test "a key that's typed in front of a word leaves it there, however like the key it is" {
+  (opening, closing) = each(("So ", "."), ("[", "]"), ("[@a; -", " see @b]"), ("^[", "]"))
+  for typed in ["@", "@n", "@ng", "@ng2", "@ng20", "@tid", "@al ng"] {
+    for word in ["but", "12", "n", "g", "g2", "g20", "2", "20", "0", "20-22", "so-called"] {
+      expect typed_and_picked("{opening}|{word}{closing}", typed)
+        == "{opening}@ng20| {word}{closing}"
+    }
+  }
+}
+
+test "a key that's mended in its middle is completed as a whole" {
+  (opening, closing) = each(("So ", " says"), ("[", "]"), ("[@a; -", ", 4]"))
+  (start, typed, rest) = each(("@n", "g", "20"), ("@", "n", "g2"), ("@", "ng", "20"))
+  expect typed_and_picked("{opening}{start}|{rest}{closing}", typed) == "{opening}@ng20|{closing}"
+}
+
 expect completed(each("me@n|", "5 @ |", "@ng20 t|", "[@n]|", "[@n, |", "@n\n|", "none|")) is none
 
 test "nothing is offered in place of a key that the writer has gone on from" {
