@@ -29,9 +29,24 @@ fn goes_on_from_key(words: Str, shelf: Library) -> Bool {
   rest.next_char() is some(next) and not unicode.is_word_char(next) and shelf.has(words[..end])
 }
 
+// The text after the caret. Only the typing shows whether the 20 of "@ng20" is a page that the
+// writer has put "@ng" in front of, or the rest of a key that's being mended.
+pub data Ahead { size: Int = 0, is_rest_of_key: Bool = false }
+
+// Follows an edit to the text `before`, which has left `size` bytes after the caret.
+pub fn Ahead.after_edit(self, before: Str, size: Int) -> Ahead {
+  if size == @size { return self }
+  Ahead { size, is_rest_of_key: is_inside_key(before, before.size - size) }
+}
+
+fn is_inside_key(text: Str, at: Int) -> Bool {
+  sign = text.slice(0, at)?.bytes.find_last('@') else return false
+  key_end(text, sign + 1) > at
+}
+
 // Replaces the query with a key, and closes its bracket if that's still open. The caret stays
 // inside, ready for a page or another key.
-pub fn complete(text: Str, query: Query, key: Str) -> Change {
+pub fn complete(text: Str, query: Query, ahead: Ahead, key: Str) -> Change {
   // It only replaces what was typed after the @, or else letters that the key puts back.
   claim result.start == query.start and result.text.starts_with(key)
   claim result.end == query.start + query.words.size
@@ -40,14 +55,15 @@ pub fn complete(text: Str, query: Query, key: Str) -> Change {
   caret = query.start + query.words.size
   word_end = key_end(text, caret)
   var change = Change { start: query.start, end: caret, text: key, caret: query.start + key.size }
-  is_bracketed = is_after_open_bracket(text[..query.start])
 
-  if is_bracketed and has_unclosed_bracket(text, caret) {
+  // A key may also have been written without its @, which has just been added.
+  is_in_key = ahead.is_rest_of_key or (query.words.is_empty() and text[caret..word_end] == key)
+  if is_after_open_bracket(text[..query.start]) and has_unclosed_bracket(text, caret) {
     change.text.add("]")
-  } else if is_bracketed or key.starts_with(text[query.start..word_end]) {
+  } else if is_in_key and key.starts_with(text[query.start..word_end]) {
     change.end = word_end
   } else if word_end > caret {
-    // The letters after the caret are the sentence's next word, and not the rest of a key.
+    // The letters after the caret are the writer's next word, and not the rest of this key.
     change.text.add(" ")
   }
 

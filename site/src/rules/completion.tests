@@ -10,10 +10,10 @@ fn changed(text: Str, change: Change) -> Text {
   "{after[..change.caret]}|{after[change.caret..]}"
 }
 
-fn completed(typed: Str) -> Text? {
+fn completed(typed: Str, ahead: Ahead = Ahead { is_rest_of_key: true }) -> Text? {
   (text, caret) = without_caret(typed)
   query = try query_at(text, caret, library_of([book("ng20", "Ng", "2020")]))
-  changed(text, complete(text, query, "ng20"))
+  changed(text, complete(text, query, ahead, "ng20"))
 }
 
 fn cited(typed: Str) -> Text {
@@ -23,14 +23,14 @@ fn cited(typed: Str) -> Text {
 
 test "completion closes a bracket only if it's open" {
   expect completed("é [@the tid|. [@b]") == "é [@ng20|]. [@b]"
-  expect completed("[@a; @x|yz, 4]") == "[@a; @ng20|, 4]"
+  expect completed("[@a; @n|g, 4]") == "[@a; @ng20|, 4]"
   expect completed("^[So [@| it is]") == "^[So [@ng20|] it is]"
   expect completed("[\nAs @|") == "[\nAs @ng20|"
 }
 
 test "completion keeps a minus" {
   expect completed("[-@tid|") == "[-@ng20|]"
-  expect completed("[@a;-@x|yz, 4]") == "[@a;-@ng20|, 4]"
+  expect completed("[@a;-@n|g, 4]") == "[@a;-@ng20|, 4]"
 }
 
 test "completion never swallows the next word" {
@@ -38,11 +38,18 @@ test "completion never swallows the next word" {
   expect completed("^[As @n|says]") == "^[As @ng20| says]"
   expect completed("[@n|says") == "[@ng20|]says"
   expect completed("As @n|g2 says") == "As @ng20| says"
+  expect completed("[@a; @x|yz, 4]") == "[@a; @ng20| yz, 4]"
 }
 
 // Types at the bar, and then picks the key ng20.
 fn typed_and_picked(essay: Str, typed: Str) -> Text {
-  completed(essay.replace("|", "{typed}|")) else panic("it's a query")
+  (text, caret) = without_caret(essay)
+  var ahead = Ahead {}
+  for at in 0..typed.size {
+    ahead = ahead.after_edit(essay.replace("|", typed[..at]), text.size - caret)
+  }
+
+  completed(essay.replace("|", "{typed}|"), ahead: ahead) else panic("it's a query")
 }
 
 test "a key that's typed in front of a word leaves it there, however like the key it is" {
@@ -59,6 +66,10 @@ test "a key that's mended in its middle is completed as a whole" {
   (opening, closing) = each(("So ", " says"), ("[", "]"), ("[@a; -", ", 4]"))
   (start, typed, rest) = each(("@n", "g", "20"), ("@", "n", "g2"), ("@", "ng", "20"))
   expect typed_and_picked("{opening}{start}|{rest}{closing}", typed) == "{opening}@ng20|{closing}"
+}
+
+test "an @ that's put before a whole key doesn't double it" {
+  expect typed_and_picked("[|ng20, 4]", "@") == "[@ng20|, 4]"
 }
 
 expect completed(each("me@n|", "5 @ |", "@ng20 t|", "[@n]|", "[@n, |", "@n\n|", "none|")) is none

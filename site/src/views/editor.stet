@@ -1,7 +1,7 @@
 // The essay's text, with its keys highlighted and a list that completes them.
 import widgets/combobox
 import ../desk
-import ../rules/completion { complete, query_at, steps_over_bracket }
+import ../rules/completion { Ahead, complete, query_at, steps_over_bracket }
 import ../rules/naming { Named }
 import ../rules/search { byline, search, which_book }
 import ../rules/source { Source }
@@ -52,6 +52,7 @@ view Highlights() {
 
 view Field() {
   var caret = 0
+  var ahead = Ahead {}
   live query = query_at(desk.text, @caret, desk.shelf)
   live offers = if @query is some(query) {
     search(desk.shelf.sources, query.words).first_items(most_offers).list()
@@ -69,6 +70,7 @@ view Field() {
   }
 
   fn write(text: Str, new_caret: Int) {
+    @ahead = @ahead.after_edit(desk.text, text.size - new_caret)
     desk.write(text)
     @caret = new_caret
     @list.start_over()
@@ -77,7 +79,7 @@ view Field() {
   }
 
   fn pick(chosen: Source) {
-    essay_field.apply(complete(desk.text, @query else return, chosen.key))
+    essay_field.apply(complete(desk.text, @query else return, @ahead, chosen.key))
     @list.close()
   }
 
