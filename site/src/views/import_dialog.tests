@@ -40,6 +40,47 @@ test "the list outlasts another import and a reload, until it's dismissed" with 
   expect tab.count(css(".report")) == 0
 }
 
+const fox = `@book{fox, author={Fox, Di}, title={On {DNA}, publisher={Faber}, year=1990}`
+
+test "an import lists the entries that it can't read, and adds those after them" with test_tabs {
+  set_time_limit(120s)
+  entries: List<Text> = [
+    `@comment{from the catalog}`,
+    fox,
+    `@book{roy, author={Roy, Uma}, title={Reeds}, publisher={Faber}, year=2001, note={see notes\\}}`,
+    `@book(kay, author={Kay, Bo}, title={Dew (Again)}, publisher={Faber}, year=1991)`,
+    `@book{lee, author={Lee, Jo}, title={Moss}, publisher={Faber}, year=1995`,
+  ]
+  tab = open_two_books("")
+  tab.click("Import")
+  tab.paste("BibTeX", entries.join("\n"))
+  expect tab.texts(css("dialog .unread")) == ["fox and 1 other entry couldn’t be read."]
+  tab.click("Add 2 sources")
+  tab.reload()
+  expect saved_in(tab).library.sources[2..].map(it => "{it.key}: {it.get(:title)}")
+    == ["roy: Reeds", "kay: Dew (Again)"]
+  expect tab.texts(css(".report p, .report li")) == [
+    "Added 2 sources. Couldn’t read 2 entries.",
+    "fox couldn’t be read, and was left out.",
+    "lee couldn’t be read, and was left out.",
+  ]
+}
+
+test "an import says so if no entry can be read" with test_tabs {
+  set_time_limit(120s)
+  (entry, name) = each((fox, "fox"), (`@book{title={Dew}`, "An entry with no key"))
+  tab = open_two_books("")
+  tab.click("Import")
+  tab.paste("BibTeX", entry)
+  expect tab.texts(css("dialog .unread")) == ["{name} couldn’t be read."]
+  tab.click("Add 0 sources")
+  expect tab.texts(css(".report p, .report li")) == [
+    "No entry could be read, so nothing was added.",
+    "{name} couldn’t be read, and was left out.",
+  ]
+  expect tab.texts(css(".tally")) == ["0 of 2 cited"]
+}
+
 test "a list of a hundred entries can be read to its end on a phone" with test_tabs {
   set_time_limit(120s)
   tab = open_two_books("")
