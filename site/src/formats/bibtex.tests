@@ -24,6 +24,59 @@ test "an entry that's cut short doesn't hide the next" {
     == [(:chapter, authors("Ito, Bo; Roy, Cy"), "2001")]
 }
 
+// Each has a mark that could be taken for the end of its entry, or for the start of another.
+table Note    | typed: Str {
+  plain       | `{so}`
+  line_break  | `{see notes\\}`
+  brace       | `{a \} b}`
+  parenthesis | `{1) so}`
+  quoted      | `"1) so (or not)"`
+  addresses   | `{me@x.test, or @me (online)}`
+  whole_entry | "\{as in\n@misc\{other, year=1}}"
+}
+
+type Damage = no_opener | no_closer | open_field | open_quote | cut_short | spare_brace
+
+table Between | typed: Str {
+  space       | " "
+  new_line    | "\n"
+  prose       | "\n% From me@x.test, by way of @library (online)\n@all: thanks\n"
+  comment     | "\n@comment\{@book\{old, year=1}} @Comment(so) @preamble\{\"x\"}\n"
+  string      | "\n@string(f = \{Faber})\n"
+}
+
+type DrawnEntry { has_parentheses: Bool, note: Note, damage: Damage?, after: Between }
+
+fn DrawnEntry.text(self, key: Str) -> Text {
+  (opener, closer) = if @has_parentheses { ("(", ")") } else { ("\{", "}") }
+
+  // Once an entry is broken, there's no telling that another one was only in its note.
+  note = if @note == :whole_entry and @damage is not none { Note.plain } else { @note }
+  whole = "@book{opener}{key}, note={note.typed}, title=\{On \{DNA}}, year=\"1990\"{closer}"
+  match @damage else return whole {
+    :no_opener => whole.replace_first(opener, " ")
+    :no_closer => whole.trim_suffix(closer)
+    :open_field => whole.replace("DNA}", "DNA")
+    :open_quote => whole.replace(`1990"`, "1990")
+    :cut_short => whole.cut_text("DNA").0
+    :spare_brace => whole.replace("DNA}", "DNA}}")
+  }
+}
+
+test "every entry is read or reported, and a sound one is read whatever is broken round it" (
+  drawn: List<DrawnEntry>,
+) {
+  keys = List.filled_by(drawn.size, at => "k:{at}")
+  text = List.filled_by(drawn.size, at => drawn[at].text(keys[at]) + drawn[at].after.typed).join("")
+  (entries, unread_keys) = (read_entries(text), List<Text>())
+  expect (entries.map(it => it.key) + unread_keys).sorted() == keys.sorted()
+  for at, entry in drawn {
+    if entry.damage is not none { continue }
+    expect entries.first_where(it => it.key == keys[at]).map(it => (it.get(:title), it.get(:year)))
+      == some(("On DNA", "1990"))
+  }
+}
+
 test "editors and translators are read as authors are" {
   entry = only_entry(`editor={Kei Ito and others}, translator={Roy, Uma AND {Fox and Co}}`)
   expect entry.editors == authors("Ito, Kei; others")
