@@ -45,9 +45,9 @@ pub fn choose_style(chosen: Style) { @saved.change(it => it.style = chosen) }
 
 pub fn save_form(typed: Draft) { @saved.change(it => it.save_form(typed)) }
 
-pub fn import_sources(drafts: [Draft]) {
-  report = report_on(drafts, @saved.change(it => it.import_sources(drafts)))
-  if report.notices.is_empty() { return toasts.show(report.summary()) }
+pub fn import_sources(drafts: [Draft], unread_keys: [Text]) {
+  report = report_on(drafts, @saved.change(it => it.import_sources(drafts)), unread_keys)
+  if report.lists_nothing() { return toasts.show(report.summary()) }
   @saved_reports.change(it => it.insert(0, report))
 }
 

@@ -2,27 +2,33 @@
 import unicode
 import ../rules/draft { Draft }
 import ../rules/source { Author, Detail, Kind, tidy }
+import ./entry_bounds { find_outside_braces, opening_at }
 import ./latex { from_latex }
 
-// Whatever isn't an entry is passed over.
-pub fn read_entries(text: Str) -> List<Draft> {
-  var drafts = List<Draft>(), abbreviations = Map<Text, Text>(), rest = text
-  while rest.cut('@').1 is some(after_sign) {
-    rest = after_sign
-    (entry_type, some(after_brace)) = rest.cut('{') else break
-    type_name = entry_type.trim().lower_ascii()
-    if not type_name.bytes.all(it => it is 'a'..='z') { continue }
+// `unread_keys` has the key of each entry that couldn't be read, which is empty if it had none.
+pub data Reading { drafts: List<Draft> = [], unread_keys: List<Text> = [] }
 
-    body = after_brace[..find_outside_braces(after_brace, "}") else continue]
-    rest = after_brace[body.size..]
-    if type_name == "string" {
+// Whatever isn't an entry is passed over.
+pub fn read_entries(text: Str) -> Reading {
+  var reading = Reading {}, abbreviations = Map<Text, Text>(), read_to = 0
+  for at in 0..text.size {
+    if at < read_to { continue }
+    opening = opening_at(text, at) else continue
+    is_source = opening.type_name is not "string" | "comment" | "preamble"
+    body = opening.body(text) else {
+      if is_source { reading.unread_keys.push(opening.key(text)) }
+      continue
+    }
+
+    read_to = opening.bracket + body.size + 2
+    if is_source {
+      reading.drafts.push(read_entry(opening.type_name, body, abbreviations))
+    } else if opening.type_name == "string" {
       for name, value in read_fields(body, abbreviations) { abbreviations[name] = value }
-    } else if type_name is not "comment" | "preamble" {
-      drafts.push(read_entry(type_name, body, abbreviations))
     }
   }
 
-  drafts
+  reading
 }
 
 fn read_entry(type_name: Str, body: Str, abbreviations: Map<Text, Text>) -> Draft {
@@ -151,18 +157,4 @@ fn split_outside_braces(text: Str, separator: Str) -> List<Str> {
   }
 
   parts + [rest]
-}
-
-// BibTeX ignores capitals, as in "AND".
-fn find_outside_braces(text: Str, wanted: Str) -> Int? {
-  var depth = 0
-  for at, byte in text.bytes {
-    if text.get(at - 1) == '\\' { continue }
-    next = text.bytes[at..min(at + wanted.size, text.size)]
-    if depth == 0 and next.equals_no_case_ascii(wanted) { return at }
-    if byte == '{' { depth += 1 }
-    if byte == '}' { depth -= 1 }
-  }
-
-  none
 }

@@ -9,7 +9,7 @@ test "an entry's values may be in braces, in quotes or bare" {
     `doi={10.1/a\_b}, pages={1--9},}`,
   ]
 
-  [entry] = read_entries(lines.join("\n")) else panic("there should be one entry")
+  [entry] = read_entries(lines.join("\n")).drafts else panic("there should be one entry")
   expect (entry.key, entry.kind) == ("ng:20", :article)
   expect entry.authors == authors("Ng, Al; van Gogh, Vincent; Food and Drug Agency")
   expect [Detail.title, :year, :pages, :link].map(it => entry.get(it))
@@ -19,7 +19,7 @@ test "an entry's values may be in braces, in quotes or bare" {
 test "an entry that's cut short doesn't hide the next" {
   entries = read_entries(
     `@book{a, title={Ti @incollection{b, editor={Ito, Bo and Roy, Cy}, date={2001-05-01}}`
-  )
+  ).drafts
   expect entries.map(it => (it.kind, it.editors, it.get(:year)))
     == [(:chapter, authors("Ito, Bo; Roy, Cy"), "2001")]
 }
@@ -68,13 +68,27 @@ test "every entry is read or reported, and a sound one is read whatever is broke
 ) {
   keys = List.filled_by(drawn.size, at => "k:{at}")
   text = List.filled_by(drawn.size, at => drawn[at].text(keys[at]) + drawn[at].after.typed).join("")
-  (entries, unread_keys) = (read_entries(text), List<Text>())
+  Reading { drafts: entries, unread_keys } = read_entries(text)
   expect (entries.map(it => it.key) + unread_keys).sorted() == keys.sorted()
   for at, entry in drawn {
     if entry.damage is not none { continue }
     expect entries.first_where(it => it.key == keys[at]).map(it => (it.get(:title), it.get(:year)))
       == some(("On DNA", "1990"))
   }
+}
+
+test "an entry that can't be read is known by its key, if it has one" {
+  (text, key) = each(
+    (`@book{lee`, "lee"),
+    (`@book( Lee.1995 ,`, "Lee.1995"),
+    (`@book{lee title={Moss}`, "lee"),
+    (`@Journal Article{lee, title={Moss}}`, "lee"),
+    (`@book(lee, title={Moss}}`, "lee"),
+    (`@book{title = {Moss}`, ""),
+    (`@book{, title={Moss}`, ""),
+    (`@book{`, ""),
+  )
+  expect read_entries(text) == Reading { unread_keys: [key] }
 }
 
 test "editors and translators are read as authors are" {
@@ -119,7 +133,7 @@ test "no jumble makes the reader panic" (picks: List<u8>) {
   _ = read_entries(picks.map(it => scraps[Int(it) % scraps.size]).join(""))
 }
 
-fn only_entry(fields: Str) -> Draft { read_entries("@article\{key, {fields}}")[0] }
+fn only_entry(fields: Str) -> Draft { read_entries("@article\{key, {fields}}").drafts[0] }
 
 test "authors may be parted by AND, and their names joined by ties" {
   expect only_entry(`author={Ng, Al AND Ito, Bo}`).authors == authors("Ng, Al; Ito, Bo")
@@ -217,7 +231,7 @@ test "a detail isn't lost to an empty field, a comment, an abbreviation or a joi
   expect only_entry("title=\{T}, % checked\n year=2020").get(:year) == "2020"
   expect only_entry(`organization={IEEE}, publisher={Faber}`).get(:publisher) == "Faber"
   expect only_entry(`title="Salt " # "Tides"`).get(:title) == "Salt Tides"
-  entries = read_entries(`@string{jos = {Journal of Seas}} @article{a, journal=jos}`)
+  entries = read_entries(`@string{jos = {Journal of Seas}} @article{a, journal=jos}`).drafts
   expect entries.map(it => it.get(:journal)) == ["Journal of Seas"]
 }
 
@@ -250,7 +264,7 @@ test "each detail is read as it was given, however it's written and whatever is 
 ) {
   lines = List.filled_by(6, at => "{written[at].0.typed} {given[at].0} = {written[at].1.typed},")
   abbreviations = `@string{second = "Tides"} @STRING{BOTH = {Salt } # second}`
-  entries = read_entries("{abbreviations} @article\{key,\n{lines.join("\n")}\n{last.typed}}")
+  entries = read_entries("{abbreviations} @article\{key,\n{lines.join("\n")}\n{last.typed}}").drafts
   expect entries.size == 1
   for (_, detail) in given { expect entries[0].get(detail) == "Salt Tides" }
 }

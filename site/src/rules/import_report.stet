@@ -8,10 +8,19 @@ import ./source { Source }
 pub type Fate = added(Text) | taken_for(Text) | blank
 
 pub data Notice { name: Text, came_as: Text, fate: Fate }
-pub data ImportReport { added: Int, left_out: Int, notices: List<Notice> }
+
+// `left_out` doesn't count the entries that couldn't be read, whose keys are empty if they had
+// none.
+pub data ImportReport {
+  added: Int,
+  left_out: Int,
+  notices: List<Notice>,
+  unread_keys: List<Text> = [],
+}
+
 pub ImportReport is Json
 
-pub fn report_on(entries: [Draft], fates: [Fate]) -> ImportReport {
+pub fn report_on(entries: [Draft], fates: [Fate], unread_keys: [Text]) -> ImportReport {
   require fates.size == entries.size
 
   // An entry is listed unless it was added under the key that it came with.
@@ -20,6 +29,7 @@ pub fn report_on(entries: [Draft], fates: [Fate]) -> ImportReport {
   }
 
   claim every notice in result.notices { notice.fate != :added(notice.came_as) }
+  claim result.unread_keys == unread_keys
 
   var notices = List<Notice>()
   for at, entry in entries {
@@ -27,7 +37,7 @@ pub fn report_on(entries: [Draft], fates: [Fate]) -> ImportReport {
   }
 
   added = fates.count(it => it is :added(_))
-  ImportReport { added, left_out: fates.size - added, notices }
+  ImportReport { added, left_out: fates.size - added, notices, unread_keys }
 }
 
 fn notice_of(entry: Draft, fate: Fate) -> Notice {
@@ -40,7 +50,22 @@ fn name_of(entry: Source) -> Text {
   [name, which_book(entry)].filter(it => not it.is_empty()).join(", ")
 }
 
+pub fn ImportReport.lists_nothing(self) -> Bool { @notices.is_empty() and @unread_keys.is_empty() }
+
 pub fn ImportReport.summary(self) -> Text {
-  remark = if @left_out > 0 { " Left out {@left_out}, as blank or already here." } else { "" }
-  "Added {@added.with_noun("source", "sources")}.{remark}"
+  unread = @unread_keys.size
+  if unread > 0 and @added + @left_out == 0 {
+    return "No entry could be read, so nothing was added."
+  }
+
+  var summary = "Added {@added.with_noun("source", "sources")}."
+  if @left_out > 0 {
+    summary.add(" Left out {@left_out}, as blank or already here.")
+  }
+
+  if unread > 0 {
+    summary.add(" Couldn’t read {unread.with_noun("entry", "entries")}.")
+  }
+
+  summary
 }

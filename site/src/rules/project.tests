@@ -67,7 +67,7 @@ test "where two tabs correct one detail, the later save wins, and other correcti
 
 fn imported(entries: [Str]) -> Library {
   var open = Project { essay: "", library: Library() }
-  _ = open.import_sources(read_entries(entries.join("\n")))
+  _ = open.import_sources(read_entries(entries.join("\n")).drafts)
   open.library
 }
 
@@ -109,7 +109,7 @@ fn Work.draft(self, key: Str) -> Draft {
     "journal={venue}, booktitle={venue}, pages={if @is_short { "1" } else { "1--9" }}",
   ]
   entry_type = if @is_chapter { "incollection" } else { "article" }
-  read_entries("@{entry_type}\{{key}, {fields.join(", ")}}")[0]
+  read_entries("@{entry_type}\{{key}, {fields.join(", ")}}").drafts[0]
 }
 
 fn Work.matches(self, listed: Source) -> Bool {
@@ -146,7 +146,7 @@ test "an import has every work, under its own key if that's free, and a repeat a
 }
 
 test "a source that was renamed or had its gaps filled isn't imported again" {
-  drafts = read_entries(`@book{ng, author={Ng, A.}, title={tides}, year=2020}`)
+  drafts = read_entries(`@book{ng, author={Ng, A.}, title={tides}, year=2020}`).drafts
   var open = Project { essay: "", library: Library() }
   expect open.import_sources(drafts) == [:added("ng")]
   renamed = Source { ..open.library.sources[0], key: "mine" }
@@ -204,7 +204,9 @@ test "a line of editors that another tab has replaced only comes back if it's co
 // Returns what becomes of entries for Roy's Reeds, which have these keys and further fields.
 fn import_reeds(edit open: Project, entries: [(Str, Str)]) -> List<Fate> {
   reeds = `author={Roy, Uma}, title=Reeds, publisher=Faber, year=2001`
-  open.import_sources(entries.flat_map(it => read_entries("@book\{{it.0}, {reeds}, {it.1}}")))
+  open.import_sources(
+    entries.flat_map(it => read_entries("@book\{{it.0}, {reeds}, {it.1}}").drafts)
+  )
 }
 
 test "a book with no volume is taken for one under its key, but never for two" {
@@ -220,7 +222,7 @@ test "a book with no volume is taken for one under its key, but never for two" {
 test "an edited book is known again, though its editors were dropped or typed as authors" {
   older = book("salt", each("", "Ito, K."), "1999", "Salt")
   var open = Project { essay: "", library: library_of([older]) }
-  entries = read_entries(`@book{salt, editor={Ito, Kei}, title=Salt, year=1999}`)
+  entries = read_entries(`@book{salt, editor={Ito, Kei}, title=Salt, year=1999}`).drafts
   expect open.import_sources(entries) == [:taken_for("salt")] and open.library.sources == [older]
 }
 
@@ -232,9 +234,9 @@ test "a chapter with a line of editors is known again under any key, unless they
   ])
   var open = Project { essay: "", library: library_of([older]) }
   opening = "@incollection\{{each("ebb", "other")}, author=\{Ng, Al}, title=Ebb"
-  expect open.import_sources(read_entries("{opening}, editor=\{Ito, Kei and Roy, Uma}}"))
+  expect open.import_sources(read_entries("{opening}, editor=\{Ito, Kei and Roy, Uma}}").drafts)
     == [:taken_for("ebb")]
-  expect open.import_sources(read_entries("{opening}, editor=\{Ito, Kei}}")) is [:added(_)]
+  expect open.import_sources(read_entries("{opening}, editor=\{Ito, Kei}}").drafts) is [:added(_)]
 }
 
 // Each of the five details is left out, or is the first or the second of two that disagree.

@@ -6,3 +6,8 @@ textarea {
 .choose {
   margin-right: auto;
 }
+
+.unread {
+  color: var(--flaw);
+  overflow-wrap: anywhere;
+}

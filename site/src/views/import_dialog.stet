@@ -4,6 +4,7 @@ import widgets/dialog
 import widgets/toasts
 import ../desk
 import ../formats/bibtex
+import ./import_reports { UnreadEntry }
 import ./workspace { show_sources }
 
 const example =
@@ -20,7 +21,7 @@ pub view ImportDialog() {
 
 view ImportForm(on.close) {
   var text = ""
-  live drafts = bibtex.read_entries(@text)
+  live reading = bibtex.read_entries(@text)
 
   action read_file(file: File) {
     queue if running
@@ -32,7 +33,7 @@ view ImportForm(on.close) {
   }
 
   fn add_sources() {
-    desk.import_sources(@drafts)
+    desk.import_sources(@reading.drafts, @reading.unread_keys)
     show_sources()
     on.close()
   }
@@ -49,6 +50,14 @@ view ImportForm(on.close) {
         placeholder={example}
         value={edit @text}
       ></textarea>
+      if @reading.unread_keys is [first, ..] {
+        others = @reading.unread_keys.size - 1
+        <p class="unread" role="status">
+          <UnreadEntry name={first}/>
+          if others > 0 { " and {others.with_noun("other entry", "other entries")}" }
+          " couldn’t be read."
+        </p>
+      }
       <footer>
         <uploads.FileButton
           class="ghost choose"
@@ -58,8 +67,11 @@ view ImportForm(on.close) {
           "Choose a file"
         </uploads.FileButton>
         <button type="button" on.click={on.close()}>"Cancel"</button>
-        <button class="primary" disabled={@drafts.is_empty()}>
-          "Add {@drafts.size.with_noun("source", "sources")}"
+        <button
+          class="primary"
+          disabled={@reading.drafts.is_empty() and @reading.unread_keys.is_empty()}
+        >
+          "Add {@reading.drafts.size.with_noun("source", "sources")}"
         </button>
       </footer>
     </form>

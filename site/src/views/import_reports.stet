@@ -1,4 +1,4 @@
-// Lists the entries that imports gave new keys or left out.
+// Lists the entries that imports gave new keys, left out or couldn't read.
 import ../desk
 import ../rules/import_report { Notice }
 
@@ -17,6 +17,9 @@ pub view ImportReports() {
       for at, report in desk.import_reports key at {
         <p role="status">{report.summary()}</p>
         <ul>
+          for position, unread in report.unread_keys key position {
+            <li><UnreadEntry name={unread}/> " couldn’t be read, and was left out."</li>
+          }
           for position, notice in report.notices key position { <Line notice={notice}/> }
         </ul>
       }
@@ -40,6 +43,10 @@ view Line(notice: Notice) {
       :blank => ", and was left out because it has no author or title."
     }
   </li>
+}
+
+pub view UnreadEntry(name: Str) {
+  if name.is_empty() { "An entry with no key" } else { <Key name={name}/> }
 }
 
 view Key(name: Str) { <span class="key">{name}</span> }
