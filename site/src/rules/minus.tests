@@ -95,6 +95,23 @@ test "a citation with a minus keeps its order, and gives a repeat once" {
   expect author_date("[-@nobody; @ito; @nobody]") == "(_@nobody_; Ito, 1999)"
 }
 
+test "a key with a minus keeps its name after another author's" {
+  expect author_date("[@ito; -@ng]") == "(Ito, 1999; Ng, 2020)"
+  expect author_date("[@ito, 4; -@ng, 12]") == "(Ito, 1999, p. 4; Ng, 2020, p. 12)"
+  expect author_date("[@ito, as cited in -@ng]") == "(Ito, 1999, as cited in Ng, 2020)"
+  expect author_date("[@war; -@ito; -@ng]") == "(Ng, 2000; Ito, 1999; Ng, 2020)"
+  expect author_date("[@ito; @nobody; -@ng]") == "(Ito, 1999; _@nobody_; Ng, 2020)"
+  expect author_date("[@ito; -@ng] [-@ng]") == "(Ito, 1999; Ng, 2020) (2020)"
+  expect set_in(:author_date, "[@beo; -@edda]", more: [book("edda", "", "1270", "Edda")])
+    == "(*Beowulf*, 1998; *Edda*, 1270)"
+}
+
+test "it doesn't if no name comes before it, or if the last one is its own" {
+  expect author_date("[-@ng; @ito]") == "(2020; Ito, 1999)"
+  expect author_date("[-@ito; -@ng]") == "(1999; 2020)"
+  expect author_date("[@ito; @war; -@ng]") == "(Ito, 1999; Ng, 2000, 2020)"
+}
+
 fn beside_ito(year: Str, text: Str) -> Text {
   set_in(:author_date, text, more: [book("ice", "Ito, Kei", year, "Ice")])
 }

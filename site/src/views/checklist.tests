@@ -46,3 +46,22 @@ test "it says why a minus left a name in, and leads to that source's citations" 
   expect tab.texts(css(".citation")) == ["(2020, p. 12)", "Ito (2020)"]
   expect tab.is_visible("Nothing missing")
 }
+
+test "it says once why a minus left a name in after another author's" with test_tabs {
+  set_time_limit(120s)
+  tab = open_two_books("[@ito, 4; -@ng, 12] [@ito, as cited in -@ng]")
+  expect tab.texts(css(".citation"))
+    == ["(Ito, 1999, p. 4; Ng, 2020, p. 12)", "(Ito, 1999, as cited in Ng, 2020)"]
+  tab.click("1 thing to check")
+  tab.click("-@ng keeps its name after @ito, or its date would seem to be that author’s.")
+  expect tab.texts(css(".visited"))[0] == "[@ito, 4; -@ng, 12]"
+
+  for label in ["Numbered", "Footnotes"] {
+    tab.click(label)
+    expect tab.is_visible("Nothing missing")
+  }
+
+  tab.click("Author–date")
+  tab.type("Essay text", "[-@ng; @ito] [-@ito; -@ng] [@ito; -@ng; @ng]")
+  expect tab.is_visible("Nothing missing")
+}
