@@ -85,7 +85,7 @@ fn leads_to(chosen: Style, author: Str, word: Str, entry: [Text]) -> Bool {
 }
 
 // `previous` is what the reader made of the note before, if these words are a note. `unnamed` has
-// the works whose authors the sentence is taken to name.
+// the works whose authors the sentence is taken to name, until the citation names anyone.
 fn look_up(
   finished: Paper,
   words: [Text],
@@ -103,7 +103,8 @@ fn look_up(
     } else if entries.any(it => it[0] == word) and chosen != :numbered {
       author = word
     } else if stands_for_a_source(chosen, word) {
-      name = unnamed.first_where(it => it.1 == word).map(it => family_of(it.0)) else author
+      in_sentence = unnamed.first_where(it => it.1 == word).map(it => family_of(it.0)) else ""
+      name = if author.is_empty() { in_sentence } else { author }
       titles = entries.filter(it => leads_to(chosen, name, word, it)).map(it => title_in(it))
       if titles.is_empty() { found.push(Lookup { title: "a work that isn't listed" }) }
       for title in titles { found.push(Lookup { title }) }
