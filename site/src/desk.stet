@@ -4,6 +4,7 @@ import widgets/toasts
 import ./rules/bibliography { Bibliography }
 import ./rules/draft { Draft }
 import ./rules/import_report { ImportReport, report_on }
+import ./rules/in_text { names_kept_after_others }
 import ./rules/parse { parse_essay }
 import ./rules/problems { find_problems }
 import ./rules/project { Project }
@@ -33,7 +34,8 @@ live mentions = @essay.mentions()
 live cited_keys = @mentions.map(it => it.key)
 pub live listed = Bibliography(@chosen_style, @shelf, @mentions)
 pub live paper = typeset(@essay, @listed)
-pub live problems = find_problems(@cited_keys, @listed)
+live kept_after_others = names_kept_after_others(@listed, @citations)
+pub live problems = find_problems(@cited_keys, @listed, @kept_after_others)
 
 pub fn places_citing(key: Str) -> List<Int> { @places.get(key) else [] }
 

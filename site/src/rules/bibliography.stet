@@ -91,7 +91,7 @@ pub spec fn are_all_cited_apart(chosen: Style, entries: [Entry], cited: [Mention
   }
 }
 
-// A source whose minus isn't heeded, since its date alone would look like the other source.
+// A source whose minus isn't heeded, since its date alone would be taken for the other's.
 pub data KeptName { key: Text, other_key: Text }
 
 pub type Bibliography {

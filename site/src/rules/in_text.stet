@@ -1,5 +1,5 @@
 // Writes a citation that stands in the text, in the author-date or the numbered style.
-import ./bibliography { Bibliography, Entry }
+import ./bibliography { Bibliography, Entry, KeptName }
 import ./essay { Citation, Inline, Mention }
 import ./ranges { collapsed, collapsed_in_order, takes_in }
 import ./rich { Rich, Span, curled, followed, joined, shows, upright, wrapped }
@@ -47,7 +47,7 @@ pub fn author_date_citation(listed: Bibliography, citation: Citation) -> Rich {
   proved require listed.style == :author_date
   claim every mention in citation.mentions { prints_by_date(listed, result, mention) }
 
-  mentions = in_listed_order(listed, citation)
+  mentions = with_needed_names(listed, in_listed_order(listed, citation)).0
   var words = Rich(), has_named = false
   for at, mention in mentions {
     invariant every done in mentions[..at] {
@@ -118,6 +118,72 @@ fn in_listed_order(listed: Bibliography, citation: Citation) -> List<Mention> {
   }
 
   if with_remarks(ordered) == with_remarks(mentions) { ordered } else { mentions }
+}
+
+// A date with no name is read as a work by whoever was named last, so a mention loses its minus if
+// that's someone else. Returns the mentions, and the names that were kept for that reason.
+fn with_needed_names(listed: Bibliography, typed: [Mention]) -> (List<Mention>, List<KeptName>) {
+  claim has_no_date_under_another_name(listed, result.0)
+  claim result.0.size == typed.size
+  claim every at, mention in typed {
+    result.0[at] == mention
+      or (result.0[at] == mention.without_minus() and result.1.any(it => it.key == mention.key))
+  }
+
+  var mentions = List<Mention>(), kept_names = List<KeptName>()
+  for mention in typed {
+    if listed.entry(mention.key) is some(entry)
+        and entry.is_unnamed_in(mention)
+        and mentions.last_where(it => is_named(listed, it)) is some(before)
+        and listed.entry(before.key) is some(named)
+        and not have_same_authors(named, entry) {
+      kept_names.push(KeptName { key: mention.key, other_key: before.key })
+      mentions.push(mention.without_minus())
+    } else {
+      mentions.push(mention)
+    }
+  }
+
+  (mentions, kept_names)
+}
+
+// Between a date that has no name and any other authors' name before it, another name is given.
+spec fn has_no_date_under_another_name(listed: Bibliography, mentions: [Mention]) -> Bool {
+  every j in 0..mentions.size {
+    every i in 0..j {
+      if listed.entry(mentions[i].key) is some(named)
+          and listed.entry(mentions[j].key) is some(dated)
+          and not named.is_unnamed_in(mentions[i])
+          and dated.is_unnamed_in(mentions[j])
+          and named.work.source.creators() != dated.work.source.creators() {
+        any between in i + 1..j { is_named(listed, mentions[between]) }
+      }
+    }
+  }
+}
+
+fn is_named(listed: Bibliography, mention: Mention) -> Bool {
+  listed.entry(mention.key) is some(entry) and not entry.is_unnamed_in(mention)
+}
+
+// A source that has none goes by its title.
+fn have_same_authors(a: Entry, b: Entry) -> Bool {
+  creators = a.work.source.creators()
+  creators == b.work.source.creators()
+    and (not creators.is_empty() or a.work.subject() == b.work.subject())
+}
+
+// Each source whose minus is refused somewhere because of the name before it, with that name's.
+pub fn names_kept_after_others(listed: Bibliography, citations: [Citation]) -> List<KeptName> {
+  var kept_names = List<KeptName>()
+  for citation in citations {
+    if not citation.mentions.any(it => it.has_minus) { continue }
+    for kept in with_needed_names(listed, in_listed_order(listed, citation)).1 {
+      kept_names.push_unique(kept)
+    }
+  }
+
+  kept_names
 }
 
 fn with_remarks(mentions: [Mention]) -> List<Mention> {

@@ -89,7 +89,7 @@ test "dates by the same authors are joined, but a key with no minus is always na
 }
 
 test "a citation with a minus keeps its order, and gives a repeat once" {
-  expect author_date("[@roy; @ito; -@ng; -@war]") == "(Roy, 2001; Ito, 1999; 2020, 2000)"
+  expect author_date("[@roy; @ito; -@ng; -@war]") == "(Roy, 2001; Ito, 1999; Ng, 2020, 2000)"
   expect author_date("[-@ng; @ito; -@ng]") == "(2020; Ito, 1999)"
   expect author_date(each("[-@ng; @ito; @ng]", "[@ng; -@ng; @ito]")) == "(Ng, 2020; Ito, 1999)"
   expect author_date("[-@nobody; @ito; @nobody]") == "(_@nobody_; Ito, 1999)"
@@ -101,6 +101,7 @@ test "a key with a minus keeps its name after another author's" {
   expect author_date("[@ito, as cited in -@ng]") == "(Ito, 1999, as cited in Ng, 2020)"
   expect author_date("[@war; -@ito; -@ng]") == "(Ng, 2000; Ito, 1999; Ng, 2020)"
   expect author_date("[@ito; @nobody; -@ng]") == "(Ito, 1999; _@nobody_; Ng, 2020)"
+  expect author_date("[-@ng; -@ito; @ng]") == "(Ng, 2020; Ito, 1999)"
   expect author_date("[@ito; -@ng] [-@ng]") == "(Ito, 1999; Ng, 2020) (2020)"
   expect set_in(:author_date, "[@beo; -@edda]", more: [book("edda", "", "1270", "Edda")])
     == "(*Beowulf*, 1998; *Edda*, 1270)"

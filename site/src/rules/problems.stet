@@ -1,5 +1,5 @@
 // What's worth putting right before an essay is handed in.
-import ./bibliography { Bibliography }
+import ./bibliography { Bibliography, KeptName }
 import ./label { look }
 import ./same_work { are_different_works }
 import ./source { Author, Detail, Source }
@@ -9,8 +9,9 @@ pub type Problem =
   | missing(key: Text, details: List<Detail>)
   | typed_twice(key: Text, other_key: Text)
   | name_kept(key: Text, other_key: Text)
+  | name_kept_after(key: Text, other_key: Text)
 
-pub fn find_problems(cited: [Text], listed: Bibliography) -> List<Problem> {
+pub fn find_problems(cited: [Text], listed: Bibliography, kept_after_others: [KeptName]) -> List<Problem> {
   var problems = List<Problem>(), earlier = Map<Text, List<Source>>()
   for key in Set.of(cited) {
     if listed.entry(key) is none { problems.push(:unknown_key(key)) }
@@ -29,6 +30,7 @@ pub fn find_problems(cited: [Text], listed: Bibliography) -> List<Problem> {
   }
 
   problems + listed.kept_names.map(it => Problem.name_kept(it.key, it.other_key))
+    + kept_after_others.map(it => Problem.name_kept_after(it.key, it.other_key))
 }
 
 // Two sources with the same fingerprint are probably one work, unless they're different volumes or
@@ -45,5 +47,7 @@ pub fn Problem.describe(self) -> Text {
       "@{key} has no {details.map(it => it.label.lower_ascii()).join(" or ")}."
     :typed_twice(key, other_key) => "@{key} may be the same work as @{other_key}."
     :name_kept(key, other_key) => "-@{key} keeps its name, or it would look like @{other_key}."
+    :name_kept_after(key, other_key) =>
+      "-@{key} keeps its name after @{other_key}, or its date would seem to be that author’s."
   }
 }

@@ -3,7 +3,7 @@ import ./fixtures { book, having, library_of, work }
 
 fn flagged(sources: [Source]) -> List<Problem> {
   listed = Bibliography(:numbered, library_of(sources), sources.map(it => Mention { key: it.key }))
-  find_problems([], listed).filter(it => it is :typed_twice(_, _))
+  find_problems([], listed, []).filter(it => it is :typed_twice(_, _))
 }
 
 test "another volume isn't flagged as typed twice, but a second copy of either is" {

@@ -1,6 +1,6 @@
 // Reads a drawn essay's paper as a person would, from its printed words alone. Each citation is
 // looked up in the bibliography, and has to lead to the source and the page that were typed.
-import ./drawn_essay { DrawnCitation, DrawnEssay, DrawnPart }
+import ./drawn_essay { DrawnCitation, DrawnEssay, DrawnMention, DrawnPart }
 import ./fixtures { book, library_of }
 import ./paper { Paper, Piece, Printed }
 import ./parse { parse_essay }
@@ -132,11 +132,25 @@ test "a citation in the text leads to just the sources and pages that were typed
   }
 }
 
-test "author-date names the authors of just the keys that have no minus" (drawn: DrawnEssay) {
+fn families_of(mentions: [DrawnMention]) -> Set<Text> {
+  Set.of(mentions.map(it => family_of(works[it.source].0)))
+}
+
+test "author-date names the authors of just the keys from the first that has no minus" (
+  drawn: DrawnEssay,
+) {
   printed = paper_of(:author_date, drawn).paragraphs.flat_map(it => citations_in(it.pieces))
   for at, citation in drawn.citations() {
+    known = citation.mentions().filter(it => it.source < works.size)
+    first = known.find_where(it => not it.has_minus) else known.size
+
+    // An exact repeat that has no minus gives its name to the earlier key.
+    repeated =
+      known.find_where(one => known.any(it => it.source == one.source and not it.has_minus))
     named = printed[at].1.filter(word => works.any(it => family_of(it.0) == word))
-    expect Set.of(named) == Set.of(works_in(citation, false).map(it => family_of(it.0)))
+    expect List
+      .filled_by(first + 1, from => from)[(repeated else first)..]
+      .any(from => Set.of(named) == families_of(known[from..]))
   }
 }
 
