@@ -233,3 +233,27 @@ test "the page downloads and copies what its preview shows, after each change of
     expect_preview_is_handed_in(tab, chosen)
   }
 }
+
+test "citations that are side by side share their punctuation, in all that's handed in" {
+  (typed, printed) = each(
+    ("Two agree [@s0], [@s1].", "Two agree.¹,²"),
+    ("Three agree [@s0], [@s1]; [@s2].", "Three agree.¹,²,³"),
+    ("Two agree [@s0], [@s1] that it is.", "Two agree¹,² that it is."),
+    ("Two agree [@s0], [@s1], and so on.", "Two agree,¹,² and so on."),
+    (`Both say "yes" [@s0], [@s1].`, "Both say “yes.”¹,²"),
+    ("Some [@s0], but not all [@s1].", "Some,¹ but not all.²"),
+    (`"stop" [@s0]...`, "“stop”...¹"),
+  )
+  drawn = DrawnSource { kind: :book, byline: :lone, left_out: none, has_all_five: false }
+  finished = finished_paper(parse_essay(typed), :footnote, shelf_of([drawn; 3]))
+  copied = clipping.of_paper(finished)
+  for line in [
+    body_of(finished)[0],
+    read_word_file(docx.write(finished)).lines[0],
+    read_html(copied.html)[0],
+  ] {
+    expect line.text() == printed.replace("¹", "1").replace("²", "2").replace("³", "3")
+  }
+
+  expect copied.text.lines()[0] == printed
+}
