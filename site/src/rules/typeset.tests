@@ -96,6 +96,45 @@ test "an aside is a note in every style, and cites in that style" {
     == ["Or not (Ng, 2020, p. 2).", "Or not [1, p. 2].", "Or not (ibid., 2)."]
 }
 
+table Separator | typed: Str {
+  nothing       | ""
+  space         | " "
+  comma         | ", "
+  tight_comma   | ","
+  spaced_comma  | " ,\u{a0}"
+  italic_comma  | "*,* "
+  semicolon     | "; "
+}
+
+test "a run of citations is punctuated as one would be, and the other styles keep its commas" (
+  separators: List<Separator>,
+) {
+  run = "[@ng]{separators.map(it => "{it.typed}[@ito]").join("")}"
+  numbers = List.filled_by(separators.size + 1, at => "^{at + 1}").join(" ")
+  for before in ["So", `"so"`, "*So*", "So?", "Ng et al."] {
+    for after in ["", " it is", ".", ", and", "; so", "?", "..."] {
+      expect body(:footnote, "{before} {run}{after}")
+        == body(:footnote, "{before} [@ng]{after}").replace("^1", numbers)
+    }
+  }
+
+  expect body(:numbered, run) == run.replace("@ng", "1").replace("@ito", "2").replace("*", "")
+}
+
+test "an ellipsis after a note is moved whole" {
+  (before, printed) = each(("so", "so"), (`"so"`, "“so”"), ("so?", "so?"), ("etc.", "etc."))
+  dots = each("...", "....", "...?")
+  expect body(:footnote, "{before} [@ng]{dots} and") == "{printed}{dots}^1 and"
+}
+
+test "a comma stays if the sentence needs it" {
+  expect body(:numbered, "So [@ng], [@ito]; [@roy].") == "So [1], [2]; [3]."
+  expect body(:footnote, "So [@ng], @ito says") == "So,^1 Ito^2 says"
+  expect body(:footnote, "@ng, @ito and so on") == "Ng,^1 Ito^2 and so on"
+  expect body(:footnote, "So [@ng], *not* [@ito]") == "So,^1 not^2"
+  expect footnotes("^[So [@typo], [@slip].]") == ["So (@typo), (@slip)."]
+}
+
 test "an unknown key stays in sight, and takes no number" {
   expect body(:author_date, "[@typo, 3; @ng]") == "(Ng, 2020; @typo, p. 3)"
   expect body(:numbered, "[@typo] [@ng]") == "[@typo] [1]"
