@@ -67,7 +67,7 @@ fn piece_text(piece: Piece) -> Text {
   match piece {
     :words(spans) | :citation(Printed { words: spans, .. }) => plain(spans)
     :note(note) => "{note.number}".bytes.map(digit => raised_digits[digit - '0']).join("")
-    :gap => " "
+    :gap => ","
   }
 }
 

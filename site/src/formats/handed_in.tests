@@ -88,7 +88,7 @@ fn references_of(listed: Bibliography) -> List<Line> {
   }))
 }
 
-// Plain text has digits of its own for a note's number, and no raised comma.
+// Plain text has digits of its own for a note's number, and an ordinary comma between two.
 fn as_plain_text(lines: [Line]) -> Text {
   raised = "⁰¹²³⁴⁵⁶⁷⁸⁹".char_list()
   lines
@@ -101,7 +101,7 @@ fn as_plain_text(lines: [Line]) -> Text {
         }
 
         for sign in stretch.text.bytes {
-          text.push_char(if sign == ',' { ' ' } else { raised[sign - '0'] })
+          text.push_char(if sign == ',' { ',' } else { raised[sign - '0'] })
         }
       }
 

@@ -88,13 +88,13 @@ pub fn followed(take spans: Rich, separator: Str, next: [Span]) -> Rich {
 }
 
 // Adds punctuation as a typesetter would. A comma or a period goes inside a closing quotation mark,
-// and a sentence that has already ended gets no period.
+// and a sentence that has already ended gets no period. An ellipsis isn't one.
 pub fn punctuated(take spans: Rich, marks: Str) -> Rich {
   claim wording(result).starts_with(wording(old spans))
   claim shows(result, old spans) by { prove appears_at(wording(result), wording(old spans), 0) }
 
   if spans.is_empty() { return spans }
-  if marks.get(0) is not some('.' | ',') { return spans + upright(marks) }
+  if marks.get(0) is not some('.' | ',') or marks.starts_with("..") { return spans + upright(marks) }
 
   edit last = spans[spans.size - 1]
   quote = if last.text.ends_with("”") { "”" } else { "" }

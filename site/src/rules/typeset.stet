@@ -1,4 +1,5 @@
 // Turns an essay into a paper.
+import unicode
 import ./bibliography { Bibliography }
 import ./essay { Citation, Essay, Inline, Mention, mentions_in, mentions_in_blocks }
 import ./ibid { Cite }
@@ -94,6 +95,7 @@ fn Typesetter.paragraph(edit self, inlines: [Inline]) -> List<Piece> {
 
     spec before = pieces
     match part {
+      :words(_) if @listed.style == :footnote and only_separates_citations(inlines, at) => {}
       :words(span) => add_words(edit pieces, span)
       :aside(inside) => add_note(edit pieces, @aside(inside))
       :citation(citation) if @listed.style == :footnote => {
@@ -177,6 +179,21 @@ fn Typesetter.citation(edit self, citation: Citation) -> Printed {
 
   Printed { place: citation.place, words, cites }
 }
+
+// The words at `at` are the comma or the semicolon of "[@ng], [@ito]", or a space beside it.
+// Emphasis may have cut those into several spans.
+fn only_separates_citations(inlines: [Inline], at: Int) -> Bool {
+  before = inlines[..at].find_last_where(it => it is not :words(_)) else return false
+  size = inlines[before + 1..].find_where(it => it is not :words(_)) else return false
+  if not is_bracketed(inlines[before]) or not is_bracketed(inlines[before + 1 + size]) {
+    return false
+  }
+
+  between = inlines[before + 1..][..size].map(it => if it is :words(span) { span.text } else { "" })
+  unicode.trim(between.join("")) is "," | ";"
+}
+
+fn is_bracketed(part: Inline) -> Bool { part is :citation(citation) and not citation.is_narrative }
 
 // Punctuation that was typed just after a note goes before the note's number.
 fn add_words(edit pieces: List<Piece>, span: Span) {
