@@ -140,6 +140,11 @@ test "authors may be parted by AND, and their names joined by ties" {
   expect only_entry(`author={J.~Smith}`).authors == authors("Smith, J.")
 }
 
+test "a Jr. after the given names isn't taken for them" {
+  expect only_entry(`author={King, Martin Luther, Jr.}`).authors
+    == authors("King, Martin Luther, Jr.")
+}
+
 // The words of each name, with a bar between them, and the name that's meant.
 table Person   | forward: Str       | inverted: Str       | meant: Str {
   plain        | `Al|Ng`            | `Ng,|Al`            | "Ng, Al"

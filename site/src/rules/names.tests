@@ -1,4 +1,8 @@
-import ./fixtures { authors }
+import ./fixtures { authors, book, library_of }
+import ./parse { parse_essay }
+import ./promises { finished_paper }
+import ./rich { plain }
+import ./style { Style }
 
 expect initials("Jean-Paul Charles") == "J.-P. C."
 expect initials("E\u{301}mile") == "É."
@@ -10,4 +14,21 @@ test "et al. stands for two or more authors" {
   expect short_names(authors("Ng; Ito; Roy")) == "Ng et al."
   expect short_names(authors("Ng; Ito; Roy"), shown: 2) == "Ng, Ito, and Roy"
   expect short_names(authors("Ng; Ito; Roy; Fox"), shown: 2) == "Ng, Ito, et al."
+}
+
+// How each style's entry begins, and then how a first note does.
+fn printed_names(name: Str) -> List<Text> {
+  shelf = library_of([book("a", name, "2020")])
+  listed = Style.all.map(it => finished_paper(parse_essay("[@a]"), it, shelf).bibliography)
+  lines = listed.map(it => plain(it.fair_copy()[0])) + [copy listed[2].entries[0].first.text]
+  lines.map(it => "{it.cut_text("Tides").0.trim_prefix("[1]\t").trim_suffix("(2020). ").trim()}")
+}
+
+test printed_names {
+  "Crick, Francis HC"        => ["Crick, F. H. C.", "F. H. C. Crick,", "Crick, Francis HC.", "Francis HC Crick,"]
+  "Tolkien, JRR"             => ["Tolkien, J. R. R.", "J. R. R. Tolkien,", "Tolkien, JRR.", "JRR Tolkien,"]
+  "Tocqueville, Alexis de"   => ["Tocqueville, A. de.", "A. de Tocqueville,", "Tocqueville, Alexis de.", "Alexis de Tocqueville,"]
+  "King, Martin Luther, Jr." => ["King, M. L., Jr.", "M. L. King, Jr.,", "King, Martin Luther, Jr.", "Martin Luther King Jr.,"]
+  "Sartre, Jean-Paul"        => ["Sartre, J.-P.", "J.-P. Sartre,", "Sartre, Jean-Paul.", "Jean-Paul Sartre,"]
+  "SMITH, JOHN"              => ["SMITH, J.", "J. SMITH,", "SMITH, JOHN.", "JOHN SMITH,"]
 }
