@@ -32,3 +32,40 @@ test printed_names {
   "Sartre, Jean-Paul"        => ["Sartre, J.-P.", "J.-P. Sartre,", "Sartre, Jean-Paul.", "Jean-Paul Sartre,"]
   "SMITH, JOHN"              => ["SMITH, J.", "J. SMITH,", "SMITH, JOHN.", "JOHN SMITH,"]
 }
+
+table GivenWord    | typed: Str  | initials: Str {
+  name             | "Francis"   | "F."
+  short_name       | "Al"        | "A."
+  name_in_capitals | "JOHN"      | "J."
+  inner_capital    | "DeWitt"    | "D."
+  hyphenated       | "Jean-Paul" | "J.-P."
+  short_hyphenated | "JU-HO"     | "J.-H."
+  one_letter       | "Q"         | "Q."
+  with_periods     | "R.R."      | "R. R."
+  two_together     | "HC"        | "H. C."
+  three_together   | "ÉJR."      | "É. J. R."
+}
+
+const particles: [Str] = ["", " de", " van der", " à"]
+const endings: [Str] = ["", "Jr.", "Sr", "III"]
+
+test "a name has one initial for each given name, and keeps its particle and suffix" (
+  first: GivenWord,
+  rest: List<GivenWord>,
+  has_comma: Bool,
+) {
+  words = [first] + rest
+  for particle in particles {
+    full = words.map(it => it.typed).join(" ") + particle
+    short = words.map(it => it.initials).join(" ") + particle
+    for ending in endings {
+      (spaced, set_off) = if ending.is_empty() { ("", "") } else { (" {ending}", ", {ending}") }
+      author = Author { family: "Ng", given: full + if has_comma { set_off } else { spaced } }
+      expect inverted(author, :initials) == "Ng, {short}{set_off}"
+      expect forward(author, :initials) == "{short} Ng{set_off}"
+      expect inverted(author, :in_full) == "Ng, {full}{set_off}"
+      expect forward(author, :in_full) == "{full} Ng{spaced}"
+      expect forward(author, :left_out) == "Ng"
+    }
+  }
+}
