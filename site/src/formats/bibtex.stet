@@ -1,6 +1,7 @@
 // Reads BibTeX, which library catalogs and Google Scholar offer under "Cite".
 import unicode
 import ../rules/draft { Draft }
+import ../rules/names { is_suffix }
 import ../rules/source { Author, Detail, Kind, tidy }
 import ./entry_bounds { find_outside_braces, opening_at }
 import ./latex { from_latex }
@@ -137,6 +138,10 @@ fn read_names(latex: Str) -> List<Author> {
 // family name.
 fn read_name(name: Str) -> Author {
   parts = split_outside_braces(name, ",").map(from_latex)
+  if parts is [family, given, suffix] and is_suffix(suffix) {
+    return Author { family, given: "{given}, {suffix}" }
+  }
+
   if parts.size > 1 {
     return Author { family: parts[..parts.size - 1].join(" "), given: parts[parts.size - 1] }
   }

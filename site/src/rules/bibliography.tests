@@ -29,6 +29,13 @@ test "given names are spelled out only if they show that there are two people" {
     == ["Ng, 2020a", "Ng, 2020b"]
 }
 
+test "a suffix tells a father from his son, and initials that are run together aren't a name" {
+  kings = [book("a", "King, Martin, Jr.", "1963"), book("b", "King, Martin, Sr.", "1963")]
+  expect citations(:author_date, kings) == ["M. King, Jr., 1963", "M. King, Sr., 1963"]
+  expect citations(:author_date, [book("a", "Ng, AB", "2020"), book("b", "Ng, Al Bo", "2020")])
+    == ["Ng, 2020a", "Ng, 2020b"]
+}
+
 test "et al. gives way to as many names as it takes" {
   sources = [book("a", "Ng; Ito; Roy; Fox", "2020"), book("b", "Ng; Day; Roy; Fox", "2020")]
   expect citations(:author_date, sources) == ["Ng, Ito, et al., 2020", "Ng, Day, et al., 2020"]

@@ -2,7 +2,7 @@
 // and bibliography.stet has the last word on whether a citation is free.
 import ./essay { Mention }
 import ./label { look, look_with_pages }
-import ./names { initials }
+import ./names { given_names }
 import ./naming { Named, Naming }
 import ./rich { plain }
 import ./source { Source }
@@ -74,8 +74,8 @@ fn add(edit to: Naming, addition: Addition) {
 }
 
 fn has_only_initials(cited: Source) -> Bool {
-  given = cited.creators().first()?.given else ""
-  look(given) == look(initials(given))
+  first = cited.creators().first() else return true
+  look(first.given) == look(given_names(first, :initials))
 }
 
 // Groups those of the positions in `among` whose citations look like another's, with or without

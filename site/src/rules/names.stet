@@ -13,34 +13,84 @@ pub fn named(authors: [Author]) -> List<Author> {
   if is_cut_short(authors) { authors.filter(it => it != others) } else { authors }
 }
 
-// "Jean-Paul Charles" becomes "J.-P. C.".
-pub fn initials(given: Str) -> Text {
-  spaced = given.replace(".-", "-").replace(".", " ")
-  spaced.words().list().map(word => word.split('-').list().filter_map(initial).join("-")).join(" ")
+const suffixes: [Str] = ["Jr", "Sr", "JR", "SR", "II", "III", "IV"]
+
+pub fn is_suffix(word: Str) -> Bool { suffixes.has(word.trim_suffix(".")) }
+
+// Parts "Martin Luther, Jr." into the names and the suffix, which is empty if there's none. "JR"
+// needs its comma, since it could be initials.
+fn split_suffix(given: Str) -> (Text, Text) {
+  whole = tidy(given)
+  start = whole.bytes.find_last_where(it => it is ' ' | ',') else return (whole, "")
+  (names, last) = (whole[..start + 1].trim_end(), whole[start + 1..])
+  may_be_initials = last.trim_suffix(".") is "JR" | "SR" and not names.ends_with(",")
+  if not is_suffix(last) or may_be_initials { return (whole, "") }
+  (names.trim_suffix(",").trim_end(), last)
 }
+
+const most_initials_together = 3
+
+// "Jean-Paul HC de" becomes "J.-P. H. C. de". Capitals only show what a word is if the name has
+// small letters too, and the other way round.
+fn initials(names: Str, family: Str) -> Text {
+  has_small_letters = "{names}{family}".char_list().any(unicode.is_lower)
+  var parts = List<Text>()
+  for word in unicode.nfc(names).words() {
+    if begins_small(word) and not begins_small(names) and not word.has('.') {
+      parts.push(word)
+      continue
+    }
+
+    for name in word.replace(".-", "-").split('.') {
+      letters = name.char_list()
+      if has_small_letters
+          and letters.size <= most_initials_together
+          and letters.all(unicode.is_upper) {
+        parts += letters.map(it => "{it}.")
+      } else {
+        parts.push(name.split('-').list().filter_map(initial).join("-"))
+      }
+    }
+  }
+
+  tidy(parts.join(" "))
+}
+
+fn begins_small(text: Str) -> Bool { text.first_chars(1).char_list().any(unicode.is_lower) }
 
 fn initial(name: Str) -> Text? {
-  letters = unicode.nfc(name).char_list()
-  "{unicode.upper_char(try letters.first_where(unicode.is_letter))}."
+  "{unicode.upper_char(try name.char_list().first_where(unicode.is_letter))}."
 }
 
-fn given_part(author: Author, given: GivenNames) -> Text {
+// The given names in that form, and any suffix that goes with them.
+fn given_parts(author: Author, given: GivenNames) -> (Text, Text) {
+  (names, suffix) = split_suffix(author.given)
   match given {
-    :left_out => ""
-    :initials => tidy(initials(author.given))
-    :in_full => tidy(author.given)
+    :left_out => ("", "")
+    :initials => (initials(names, author.family), suffix)
+    :in_full => (names, suffix)
   }
 }
 
-// As in "J. D. Watson".
+// As in "M. L., Jr.".
+pub fn given_names(author: Author, given: GivenNames) -> Text {
+  (names, suffix) = given_parts(author, given)
+  with_commas([names, suffix])
+}
+
+// As in "J. D. Watson", "M. L. King, Jr." or "Martin Luther King Jr.".
 pub fn forward(author: Author, given: GivenNames) -> Text {
-  tidy("{given_part(author, given)} {author.family}")
+  (names, suffix) = given_parts(author, given)
+  name = tidy("{names} {author.family}")
+  if given == :in_full { tidy("{name} {suffix}") } else { with_commas([name, suffix]) }
 }
 
 // As in "Watson, J. D.".
 pub fn inverted(author: Author, given: GivenNames) -> Text {
-  [tidy(author.family), given_part(author, given)].filter(it => not it.is_empty()).join(", ")
+  with_commas([tidy(author.family), given_names(author, given)])
 }
+
+fn with_commas(parts: [Text]) -> Text { parts.filter(it => not it.is_empty()).join(", ") }
 
 // As in "A, B, and C". Two names only need a comma if the first is inverted.
 pub fn series(names: [Text], conjunction: Str) -> Text {

@@ -4,10 +4,19 @@ import ./promises { finished_paper }
 import ./rich { plain }
 import ./style { Style }
 
-expect initials("Jean-Paul Charles") == "J.-P. C."
-expect initials("E\u{301}mile") == "É."
-expect initials("J.-P.") == "J.-P."
-expect initials("émile R.R.") == "É. R. R."
+fn with_initials(name: Str) -> Text { inverted(authors(name)[0], :initials) }
+
+test with_initials {
+  "Ng, Jean-Paul Charles" => "Ng, J.-P. C."
+  "Ng, E\u{301}mile"      => "Ng, É."
+  "Ng, J.-P."             => "Ng, J.-P."
+  "Ng, émile R.R."        => "Ng, É. R. R."
+  "Ng, John f."           => "Ng, J. F."
+  "hooks, bell jean"      => "hooks, B. J."
+  "Ng, Al JR"             => "Ng, A. J. R."
+  "KING, MARTIN LEE, JR." => "KING, M. L., JR."
+  "Ng, IAN"               => "Ng, I. A. N."
+}
 
 test "et al. stands for two or more authors" {
   expect short_names(authors("Ng, Al; Ito, Bo"), given: :initials) == "A. Ng and Ito"

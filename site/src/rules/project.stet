@@ -6,7 +6,7 @@ import ./keys { is_key, key_end }
 import ./label { may_agree }
 import ./library { Library }
 import ./mentions { begins_key }
-import ./names { initials }
+import ./names { given_names }
 import ./parse { parse_essay }
 import ./problems { fingerprint }
 import ./same_work { are_copies, are_different_works, have_same_book_details, may_be_same_printing }
@@ -159,7 +159,7 @@ fn look_alike(a: Source, by_a: [Author], b: Source, by_b: [Author]) -> Bool {
       or first_initials(by_b).starts_with(first_initials(by_a)))
 }
 
-fn first_initials(names: [Author]) -> Text { initials(names.first()?.given else "") }
+fn first_initials(names: [Author]) -> Text { names.first().map(it => given_names(it, :initials)) else "" }
 
 fn with_key_renamed(text: Str, old_key: Str, new_key: Str) -> Text {
   var renamed = "", copied = 0
