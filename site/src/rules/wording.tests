@@ -15,6 +15,17 @@ test "only the pages decide between p. and pp., and only they get dashes" {
   expect author_date("[@ng, 12, 15-17 passim]") == "(Ng, 2020, pp. 12, 15–17 passim)"
 }
 
+test "pages that a word joins are several, and a range of one page is that page" {
+  text = "[@ng, 12 and 15] [@ng, 12 to 14] [@ng, 12-12] [@ng, 12 to be exact]"
+  expect author_date(text)
+    == "(Ng, 2020, pp. 12 and 15) (Ng, 2020, pp. 12 to 14) (Ng, 2020, p. 12) (Ng, 2020, p. 12 to be exact)"
+  expect body(:numbered, text)
+    == "[1, pp. 12 and 15] [1, pp. 12 to 14] [1, p. 12] [1, p. 12 to be exact]"
+  expect footnotes("[@ng, 12-12] [@ng, 12]") == ["Al Ng, Tides (Faber, 2020), 12.", "Ibid."]
+  expect author_date("[@ng, 12 or 15] [@ng, p. 12 and p. 15]")
+    == "(Ng, 2020, p. 12 or 15) (Ng, 2020, p. 12 and p. 15)"
+}
+
 test "ibid. leaves out a repeated page, and keeps the remark" {
   text = "[@ng, 12, emphasis added] [@ng, 12, emphasis added] [@ng, 12] [@ng, 14, emphasis added]"
   expect footnotes(text) == [
