@@ -1,4 +1,7 @@
 // Follows the writer's own words round a citation, from the typed text to the printed one.
+import ./fixtures { work }
+import ./naming { Named }
+import ./rich { plain }
 import ./style { Style }
 import ./typeset { body, footnotes }
 
@@ -24,6 +27,38 @@ test "pages that a word joins are several, and a range of one page is that page"
   expect footnotes("[@ng, 12-12] [@ng, 12]") == ["Al Ng, Tides (Faber, 2020), 12.", "Ibid."]
   expect author_date("[@ng, 12 or 15] [@ng, p. 12 and p. 15]")
     == "(Ng, 2020, p. 12 or 15) (Ng, 2020, p. 12 and p. 15)"
+}
+
+const range_signs: [Str] = ["-", "--", " - ", "–", " – ", "—", " to "]
+const list_signs: [Str] = [", ", ",", " and ", " & ", ", and "]
+const page_numbers: [Str] = ["12", "112", "120", "xii", "3.4"]
+
+type Stretch { from: u8, to: (u8, u8)?, before: u8 }
+
+fn one_of(choices: [Str], pick: u8) -> Text { choices[Int(pick) % choices.size] }
+
+test "the label counts the pages, of a citation or a source, and no range ends where it began" (
+  first: Stretch,
+  rest: List<Stretch>,
+) {
+  var typed = "", numbers = List<Text>()
+  for at, stretch in [first] + rest {
+    from = one_of(page_numbers, stretch.from)
+    typed.add("{if at > 0 { one_of(list_signs, stretch.before) } else { "" }}{from}")
+    numbers.push(from)
+    (sign, pick) = stretch.to else continue
+    to = one_of(page_numbers, pick)
+    typed.add("{one_of(range_signs, sign)}{to}")
+    if to != from { numbers.push(to) }
+  }
+
+  cited = author_date("[@ng, p. {typed}]").trim_prefix("(Ng, 2020, ").trim_suffix(")")
+  listed = plain(Named { source: work("a", :article, "Ng", [(:pages, typed)]) }.labeled_pages())
+  for printed in [cited, listed] {
+    words = printed.replace("–", " ").replace("—", " ").split_in(ascii_set(" ,"))
+    expect words[0] == if numbers.size == 1 { "p." } else { "pp." }
+    expect words.filter(it => page_numbers.has(it)).join(" ") == numbers.join(" ")
+  }
 }
 
 test "ibid. leaves out a repeated page, and keeps the remark" {
