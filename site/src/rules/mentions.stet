@@ -4,7 +4,7 @@ import ./essay { Locator, Mention }
 import ./keys { is_key, key_end }
 import ./pages {
   begins_with_any_number, begins_with_plain_number, ends_in_number, leading_pages, may_add_pages,
-  with_en_dashes, with_usual_dashes,
+  printed_pages, with_usual_dashes,
 }
 import ./source { tidy }
 
@@ -116,7 +116,7 @@ pub fn read_locator(typed: Str, is_before_key: Bool = false) -> (Locator, Text) 
   if is_before_key and not begins_with_any_number(rest) { return (:other(words), "") }
 
   pages = leading_pages(rest, is_before_key)
-  (:pages(with_en_dashes(pages)), rest[pages.size..].replace(" ,", ","))
+  (:pages(printed_pages(pages)), rest[pages.size..].replace(" ,", ","))
 }
 
 // Returns what's between the bracket at `open` and the one that closes it.

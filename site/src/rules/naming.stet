@@ -1,6 +1,6 @@
 // The pieces that every style builds its citations and references from.
 import ./names { GivenNames, short_names }
-import ./pages { with_en_dashes }
+import ./pages { printed_pages }
 import ./rich { Rich, Span, curled, italic, joined, quoted, shows, upright, wrapped }
 import ./source { Detail, Source, is_needed }
 
@@ -22,7 +22,7 @@ pub fn Named.detail(self, detail: Detail) -> Rich {
   text = @source.get(detail)
   if text.is_empty() { return @gap(detail) }
   upright(match detail {
-    :pages => with_en_dashes(text)
+    :pages => printed_pages(text)
     :link => if text.starts_with("10.") { "https://doi.org/{text}" } else { text }
     :edition => curled(@source.edition())
     else => curled(text)
@@ -30,12 +30,14 @@ pub fn Named.detail(self, detail: Detail) -> Rich {
 }
 
 pub fn Named.labeled_pages(self) -> Rich {
-  pages = with_en_dashes(@source.get(:pages))
+  pages = printed_pages(@source.get(:pages))
   if pages.is_empty() { @gap(:pages) } else { upright(with_page_label(pages)) }
 }
 
+// In "12 and p. 15", the second page has a label of its own.
 pub fn with_page_label(pages: Str) -> Text {
   are_several = ["–", "—", ",", ";"].any(it => pages.contains(it))
+    or ([" and ", " & ", " to "].any(it => pages.contains(it)) and not pages.contains("p. "))
   "{if are_several { "pp." } else { "p." }} {pages}"
 }
 

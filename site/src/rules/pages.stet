@@ -121,8 +121,25 @@ fn is_roman(word: Str) -> Bool {
 
 fn has_digit(text: Str) -> Bool { text.bytes.any(it => it.is_digit()) }
 
+pub fn printed_pages(pages: Str) -> Text { without_empty_ranges(with_en_dashes(pages)) }
+
+// "12–12" is just page 12, wherever it is in a list.
+fn without_empty_ranges(pages: Str) -> Text {
+  for separator in [",", ";", " and ", " & ", " or "] {
+    items = pages.split_text(separator)
+    if items.size > 1 { return items.map(it => without_empty_ranges(it)).join(separator) }
+  }
+
+  for sign in ["–", "—", " to "] {
+    (first, some(last)) = pages.cut_text(sign) else continue
+    if not last.is_blank() and first.trim() == last.trim() { return first.trim_end() }
+  }
+
+  pages
+}
+
 // A section's page, such as A-4, isn't a range.
-pub fn with_en_dashes(pages: Str) -> Text {
+fn with_en_dashes(pages: Str) -> Text {
   if pages.bytes is ['A'..='Z', '-', ..] and pages[2..].parse_digits(10) is not none {
     return pages
   }
