@@ -54,6 +54,12 @@ test "an author-date group is sorted, and says a name once only if it's the same
   expect body(:author_date, "[@ng; but see @fox]") == "(Ng, 2020; but see Fox, 2001)"
 }
 
+test "a source that's cited whole and at a page isn't joined to itself" {
+  expect body(:author_date, "[@ng; @ng, 12]") == "(Ng, 2020; Ng, 2020, p. 12)"
+  expect body(:author_date, "[@ng; @ng2; @ng2, 12]") == "(Ng, 2020, 2021; Ng, 2021, p. 12)"
+  expect body(:author_date, "[-@ng; -@ng, 12]") == "(2020; 2020, p. 12)"
+}
+
 test "numbers follow first mentions, and collapse into ranges" {
   text = "[@ng] [@fox; @ng2; @pair] [@other_ng; @ng; @ng2; @fox] [@ng; @fox, 6; @ng2]"
   expect body(:numbered, text) == "[1] [2–4] [1–3, 5] [1; 2, p. 6; 3]"
