@@ -164,6 +164,20 @@ fn typed_out(citations: [(List<Keyed>, Bool)], minus: Str) -> Text {
     .join(" ")
 }
 
+test "a list of one author's dates never has a work twice" (drawn: List<(u8, Bool, Bool)>) {
+  works: [(Str, Str)] = [("ng", "2020"), ("war", "2000"), ("dunes", "2021")]
+  typed = drawn.map(((pick, has_minus, has_page)) => {
+    key = works[Int(pick) % works.size].0
+    "{if has_minus { "-" } else { "" }}@{key}{if has_page { ", 12" } else { "" }}"
+  })
+
+  for opening in ["", "see "] {
+    for dates in author_date("[{opening}{typed.join("; ")}]").split(';') {
+      expect works.all(it => dates.count(it.1) <= 1)
+    }
+  }
+}
+
 test "minuses change nothing in those styles, and no bibliography or visit in any" (
   citations: List<(List<Keyed>, Bool)>,
 ) {
