@@ -48,7 +48,7 @@ pub fn author_date_citation(listed: Bibliography, citation: Citation) -> Rich {
   claim every mention in citation.mentions { prints_by_date(listed, result, mention) }
 
   mentions = with_needed_names(listed, in_listed_order(listed, citation)).0
-  var words = Rich(), has_named = false
+  var words = Rich(), has_named = false, joined_keys = List<Text>()
   for at, mention in mentions {
     invariant every done in mentions[..at] {
       if citation.is_narrative and listed.entry(done.key) is some(entry) {
@@ -73,15 +73,21 @@ pub fn author_date_citation(listed: Bibliography, citation: Citation) -> Rich {
 
     // As in "(Ng, 2019, 2020)", where the name would only be said again. Joining words on either
     // side of that would seem to be about both works. A key that keeps its name doesn't join dates
-    // that have none.
+    // that have none, and a work that's among them already would read as two.
     leads_on = mentions.get(at + 1)?.is_joined else false
     is_unnamed = listed.entry(mention.key)?.is_unnamed_in(mention) else false
     repeats_name = mentions.get(at - 1) is some(before)
       and not before.is_joined
       and not leads_on
       and (has_named or is_unnamed)
+      and not joined_keys.has(mention.key)
       and shares_name(listed, before, mention)
-    if not repeats_name { has_named = not is_unnamed }
+    if not repeats_name {
+      has_named = not is_unnamed
+      joined_keys.clear()
+    }
+
+    joined_keys.push(mention.key)
     label = match listed.entry(mention.key) {
       some(entry) if citation.is_narrative or repeats_name or is_unnamed => entry.work.cited_date()
       some(entry) => copy entry.first.spans
