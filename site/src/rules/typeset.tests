@@ -10,6 +10,7 @@ fn set_in(chosen: Style, text: Str) -> Paper {
     book("other_ng", "Ng, Bo", "2022", "Ice"),
     book("ito", "Ito, Kei", "1999", "Salt"),
     book("roy", "Roy, Uma", "2001", "Reeds"),
+    book("jones", "Jones, Al", "2000", "Fog"),
     book("pair", "Ito, Bo; Roy, Cy", "1999", "The Mist: A Life"),
     work("fox", :article, "Fox, Di", [
       (:title, "Dew"), (:journal, "Sea"), (:year, "2001"), (:pages, "5-9"),

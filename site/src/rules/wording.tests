@@ -335,6 +335,14 @@ test "a possessive goes on the name" {
   expect author_date("@ng’s [12] view") == "Ng’s (2020, p. 12) view"
 }
 
+test "so does an apostrophe by itself, unless it closes a quotation" {
+  expect Style.all.map(it => body(it, "@jones' view"))
+    == ["Jones’ (2000) view", "Jones’ [1] view", "Jones’^1 view"]
+  expect author_date("@jones’ [12] view") == "Jones’ (2000, p. 12) view"
+  expect author_date("'see @ng' he said") == "‘see Ng (2020)’ he said"
+  expect author_date("@typo' view") == "(@typo)’ view"
+}
+
 test "a possessive adds to the name, and changes nothing else" {
   chosen = each(Style.all)
   (key, name) = each(("@ng", "Ng"), ("@pair", "Ito and Roy"))
