@@ -343,6 +343,28 @@ test "so does an apostrophe by itself, unless it closes a quotation" {
   expect author_date("@typo' view") == "(@typo)’ view"
 }
 
+table Apostrophes | typed: Str               | printed: Str {
+  possessive      | "@jones' view"           | "Jones’ (2000) view"
+  curled          | "@jones’ view"           | "Jones’ (2000) view"
+  with_s          | "@ng's view"             | "Ng’s (2020) view"
+  contraction     | "it's so"                | "it’s so"
+  plural          | "the boys' view"         | "the boys’ view"
+  quotation       | "'so'"                   | "‘so’"
+  quoted_key      | "'@jones'"               | "‘Jones (2000)’"
+  quoted_phrase   | "‘it's *not* @jones’"    | "‘it’s not Jones (2000)’"
+  quoted_with_s   | "'@ng's view of @jones'" | "‘Ng’s (2020) view of Jones (2000)’"
+  double_quoted   | `"@jones' view"`         | "“Jones’ (2000) view”"
+}
+
+test "a possessive stays on its name and a quotation ends after its date, whatever came before" (
+  first: Apostrophes,
+  rest: List<Apostrophes>,
+) {
+  phrases = [first] + rest
+  expect author_date(phrases.map(it => it.typed).join(", "))
+    == phrases.map(it => it.printed).join(", ")
+}
+
 test "a possessive adds to the name, and changes nothing else" {
   chosen = each(Style.all)
   (key, name) = each(("@ng", "Ng"), ("@pair", "Ito and Roy"))
