@@ -38,8 +38,8 @@ pub data Citation {
   mentions: List<Mention>,
   // A narrative citation makes its author part of the sentence, as in "Watson (1968) says".
   is_narrative: Bool,
-  // As in "Watson’s (1968) view".
-  is_possessive: Bool,
+  // What its name ends in, as in "Watson’s (1968) view" or "Jones’ (2000) view". It may be empty.
+  possessive: Text,
 } where mentions.size == 1 or (mentions.size > 1 and not is_narrative)
 
 pub fn Citation.cites(self, key: Str) -> Bool { @mentions.any(it => it.key == key) }

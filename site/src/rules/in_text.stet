@@ -266,14 +266,14 @@ fn as_ranges(citation: Citation, numbers: [Int]) -> Rich {
 pub fn subject(listed: Bibliography, citation: Citation) -> Rich {
   if not citation.is_narrative { return [] }
   name = listed.entry(citation.mentions[0].key)?.work.subject() else []
-  if citation.is_possessive { wrapped("", name, "’s") } else { name }
+  wrapped("", name, citation.possessive)
 }
 
 // An unknown key has no name to take a possessive, which then follows its citation.
 pub fn stranded_possessive(listed: Bibliography, part: Inline) -> Span? {
   :citation(citation) = part else return none
-  if citation.is_possessive and subject(listed, citation).is_empty() {
-    Span { text: "’s" }
+  if not citation.possessive.is_empty() and subject(listed, citation).is_empty() {
+    Span { text: citation.possessive }
   } else {
     none
   }

@@ -39,6 +39,7 @@ type Reader {
   // These are the words since the last inline, with the emphasis that's in force.
   words: Span = Span { text: "" },
   previous: Char = ' ',
+  is_in_single_quotes: Bool = false,
 }
 
 fn Reader.read_all(edit self) -> List<Inline> {
@@ -65,6 +66,8 @@ fn Reader.read_letter(edit self) {
   @previous = curl(rest.next_char() else panic("there's text left"), @previous)
   @words.text.push_char(@previous)
   @at = @text.size - rest.size
+  if @previous == '‘' { @is_in_single_quotes = true }
+  if @previous == '’' and not begins_in_word(rest) { @is_in_single_quotes = false }
 }
 
 fn Reader.read_bracketed(edit self) -> Bool {
@@ -91,8 +94,8 @@ fn encloses_markup(text: Str) -> Bool {
 fn Reader.read_narrative(edit self) -> Bool {
   if not begins_key(@text, @at) { return false }
   var end = key_end(@text, @at + 1), mention = Mention { key: @text[@at + 1..end] }
-  possessive = possessive_size(@text[end..])
-  end += possessive
+  possessive = @possessive_at(end)
+  end += possessive.size
   open = @text.size - @text[end..].trim_start().trim_prefix("\u{a0}").size
   if bracketed(@text, open) is some(inside) and not inside.has('@') {
     (locator, remark) = read_locator(inside)
@@ -103,15 +106,21 @@ fn Reader.read_narrative(edit self) -> Bool {
     }
   }
 
-  @add_citation([mention], end, is_narrative: true, is_possessive: possessive > 0)
+  @add_citation([mention], end, is_narrative: true, possessive: possessive.replace("'", "’"))
   true
 }
 
-// This is 0 unless the text begins with an apostrophe, and an s that ends the word.
-fn possessive_size(text: Str) -> Int {
-  ending = ["'s", "’s"].first_where(it => text.starts_with(it)) else return 0
-  var rest = text[ending.size..]
-  if rest.next_char() is some(next) and unicode.is_word_char(next) { 0 } else { ending.size }
+// Returns the apostrophe and any s that end the word, or else nothing. By itself, an apostrophe
+// closes a quotation if one is open.
+fn Reader.possessive_at(self, at: Int) -> Text {
+  ending = ["'s", "’s", "'", "’"].first_where(it => @text[at..].starts_with(it)) else return ""
+  closes_quotation = @is_in_single_quotes and not ending.ends_with("s")
+  if closes_quotation or begins_in_word(@text[at + ending.size..]) { "" } else { ending }
+}
+
+fn begins_in_word(text: Str) -> Bool {
+  var rest = text
+  rest.next_char() is some(first) and unicode.is_word_char(first)
 }
 
 fn Reader.read_aside(edit self) -> Bool {
@@ -136,7 +145,7 @@ fn Reader.add_citation(
   found: List<Mention>,
   end: Int,
   is_narrative: Bool = false,
-  is_possessive: Bool = false,
+  possessive: Str = "",
 ) {
   citation = Citation {
     place: @place,
@@ -144,7 +153,7 @@ fn Reader.add_citation(
     end: @offset + end,
     mentions: found,
     is_narrative,
-    is_possessive,
+    possessive,
   }
 
   @add(:citation(citation), end)

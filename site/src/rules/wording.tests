@@ -377,9 +377,10 @@ test "a possessive adds to the name, and changes nothing else" {
     == footnotes("^[{bare}]")[0].replace_first(name, "{name}’s")
 }
 
-test "an apostrophe is only a possessive if an s ends the word" {
-  ending = each("", " s", "ll", "sy", "sé", "s2")
+test "an apostrophe is only a possessive if it or an s ends the word" {
+  ending = each("ll", "sy", "sé", "s2")
   expect author_date("@ng'{ending}") == "Ng (2020)’{ending}"
+  for after in ["", " s"] { expect author_date("@ng'{after}") == "Ng’ (2020){after}" }
 }
 
 test "an unknown key has no name to put a possessive on, and doesn't lose it" {
