@@ -191,3 +191,12 @@ test "a list of authors that ends in others is cited with et al." with test_tabs
   expect tab.texts(css(".notes li, .reference"))
     == ["Yann LeCun et al., Nets (Faber, 1998).", "LeCun, Yann, et al. Nets. Faber, 1998."]
 }
+
+test "an original date before the year 1 is cited as BCE" with test_tabs {
+  set_time_limit(120s)
+  tab = open_two_books("[@plato]")
+  import_entries(tab, [
+    `@book{plato, author={Plato}, title={Republic}, year=1992, origdate={-0374}}`,
+  ])
+  expect tab.texts(css(".citation")) == ["(Plato, 375 BCE/1992)"]
+}
