@@ -109,6 +109,18 @@ test "the original year is origyear, or else origdate's year" {
   expect only_entry(fields).get(:original_year) == year
 }
 
+type Year = Int where 1 <= it <= 9999
+
+test "a date before the year 1 is read as the year BCE that it stands for" (year: Year) {
+  // Such dates count a year 0, which is 1 BCE.
+  counted = "{if year == 1 { "" } else { "-" }}{(year - 1).zero_pad(4)}"
+  for (field, detail) in [("origdate", Detail.original_year), ("date", Detail.year)] {
+    for ending in ["", "-05", "-05-01", "~", "/0001"] {
+      expect only_entry("{field}=\{{counted}{ending}}").get(detail) == "{year} BCE"
+    }
+  }
+}
+
 const scraps: [Str] = [
   `@book{k,`,
   `{`,
