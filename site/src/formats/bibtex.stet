@@ -118,15 +118,23 @@ const detail_fields: [(Str, Detail)] = [
 fn read_field(name: Str, latex: Str) -> Text {
   match name {
     "doi" | "url" => latex.replace("\\", "")
-    "year" | "date" => from_latex(latex).cut('-').0
-    "origdate" => year_of(from_latex(latex))
+    "year" => from_latex(latex).cut('-').0
+    "date" | "origdate" => year_of(from_latex(latex))
     else => from_latex(latex)
   }
 }
 
-// An ancient work's date may begin with a minus sign.
+// An ancient work's date may begin with a minus sign. Such dates count a year 0, which is 1 BCE.
 fn year_of(date: Str) -> Text {
-  "{if date.starts_with("-") { "-" } else { "" }}{date.trim_prefix("-").cut('-').0}"
+  sign = if date.starts_with("-") { "-" } else { "" }
+  year = date.trim_prefix("-").cut('-').0
+  if year.cut('/').0.parse_digits(10) is some(number)
+      and (sign == "-" or number == 0)
+      and number.checked_add(1) is some(bce) {
+    return "{bce} BCE"
+  }
+
+  "{sign}{year}"
 }
 
 fn read_names(latex: Str) -> List<Author> {

@@ -103,7 +103,8 @@ test "the original year is origyear, or else origdate's year" {
     (`origdate={1920-05-01}, origyear=1919`, "1919"),
     (`origyear={}, origdate=1920`, "1920"),
     (`origyear={1913-27}`, "1913-27"),
-    (`origdate={-0380-01}`, "-0380"),
+    (`origdate={-0380-01}`, "381 BCE"),
+    (`origdate={-03XX}`, "-03XX"),
     (`year=2020`, ""),
   )
   expect only_entry(fields).get(:original_year) == year
