@@ -127,7 +127,9 @@ pub fn printed_pages(pages: Str) -> Text { without_empty_ranges(with_en_dashes(p
 fn without_empty_ranges(pages: Str) -> Text {
   for separator in [",", ";", " and ", " & ", " or "] {
     items = pages.split_text(separator)
-    if items.size > 1 { return items.map(it => without_empty_ranges(it)).join(separator) }
+    if items.size > 1 {
+      return items.map(it => without_empty_ranges(it)).join(separator)
+    }
   }
 
   for sign in ["–", "—", " to "] {

@@ -11,7 +11,11 @@ pub type Problem =
   | name_kept(key: Text, other_key: Text)
   | name_kept_after(key: Text, other_key: Text)
 
-pub fn find_problems(cited: [Text], listed: Bibliography, kept_after_others: [KeptName]) -> List<Problem> {
+pub fn find_problems(
+  cited: [Text],
+  listed: Bibliography,
+  kept_after_others: [KeptName],
+) -> List<Problem> {
   var problems = List<Problem>(), earlier = Map<Text, List<Source>>()
   for key in Set.of(cited) {
     if listed.entry(key) is none { problems.push(:unknown_key(key)) }
@@ -29,7 +33,8 @@ pub fn find_problems(cited: [Text], listed: Bibliography, kept_after_others: [Ke
     alike.push(work)
   }
 
-  problems + listed.kept_names.map(it => Problem.name_kept(it.key, it.other_key))
+  problems
+    + listed.kept_names.map(it => Problem.name_kept(it.key, it.other_key))
     + kept_after_others.map(it => Problem.name_kept_after(it.key, it.other_key))
 }
 

@@ -159,7 +159,9 @@ fn look_alike(a: Source, by_a: [Author], b: Source, by_b: [Author]) -> Bool {
       or first_initials(by_b).starts_with(first_initials(by_a)))
 }
 
-fn first_initials(names: [Author]) -> Text { names.first().map(it => given_names(it, :initials)) else "" }
+fn first_initials(names: [Author]) -> Text {
+  names.first().map(it => given_names(it, :initials)) else ""
+}
 
 fn with_key_renamed(text: Str, old_key: Str, new_key: Str) -> Text {
   var renamed = "", copied = 0

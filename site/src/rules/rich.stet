@@ -94,7 +94,9 @@ pub fn punctuated(take spans: Rich, marks: Str) -> Rich {
   claim shows(result, old spans) by { prove appears_at(wording(result), wording(old spans), 0) }
 
   if spans.is_empty() { return spans }
-  if marks.get(0) is not some('.' | ',') or marks.starts_with("..") { return spans + upright(marks) }
+  if marks.get(0) is not some('.' | ',') or marks.starts_with("..") {
+    return spans + upright(marks)
+  }
 
   edit last = spans[spans.size - 1]
   quote = if last.text.ends_with("”") { "”" } else { "" }
