@@ -1,7 +1,7 @@
 // The bibliography decides which sources are listed, in what order, and how each one is cited.
 // Every citation in the essay takes its words from an entry here.
 import extra/text_order { sort_key }
-import ./essay { Mention }
+import ./essay { Mention, with_and_without_minuses }
 import ./label { Label, look, look_with_pages }
 import ./library { Library }
 import ./look_alikes { propose_namings }
@@ -140,8 +140,8 @@ pub fn Bibliography.new(chosen: Style, shelf: Library, cited: [Mention]) -> Bibl
   claim result.style == chosen
 
   // Two different sources still don't look alike once their pages and remarks are added, and
-  // minuses have taken their names away.
-  claim are_all_cited_apart(chosen, result.entries, cited)
+  // minuses have taken their names away, or haven't.
+  claim are_all_cited_apart(chosen, result.entries, with_and_without_minuses(cited))
 
   // Author-date never ignores a minus without saying so.
   claim if chosen == :author_date {
@@ -150,13 +150,14 @@ pub fn Bibliography.new(chosen: Style, shelf: Library, cited: [Mention]) -> Bibl
 
   var sources = shelf.sources.filter(listed => cited.any(it => it.key == listed.key))
   sources.sort_by(it => position(chosen, it, cited))
-  named = with_citations(chosen, sources, cited)
+  printable = with_and_without_minuses(cited)
+  named = with_citations(chosen, sources, printable)
   prove every j in 0..sources.size {
     every i in 0..j { sources[i].key != sources[j].key }
   }
 
   if chosen == :author_date and cited.any(it => it.has_minus) {
-    with_minuses(named, cited)
+    with_minuses(named, printable)
   } else {
     named
   }

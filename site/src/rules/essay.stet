@@ -24,6 +24,11 @@ pub fn Mention.may_have_more_pages(self) -> Bool { may_add_pages(@remark) or @ha
 
 pub fn Mention.without_minus(self) -> Mention { Mention { ..self, has_minus: false } }
 
+// A key with a minus may keep its name in any one citation, so it can be printed either way.
+pub fn with_and_without_minuses(mentions: [Mention]) -> List<Mention> {
+  mentions + mentions.filter(it => it.has_minus).map(it => it.without_minus())
+}
+
 // What goes between it and the mention before.
 pub fn Mention.separator(self) -> Str {
   if @is_joined { ", " } else { "; " }

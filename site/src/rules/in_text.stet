@@ -48,6 +48,10 @@ pub fn author_date_citation(listed: Bibliography, citation: Citation) -> Rich {
   claim every mention in citation.mentions { prints_by_date(listed, result, mention) }
 
   mentions = with_needed_names(listed, in_listed_order(listed, citation)).0
+  prove every mention in citation.mentions {
+    mentions.has(mention) or mentions.has(mention.without_minus())
+  }
+
   var words = Rich(), has_named = false, joined_keys = List<Text>()
   for at, mention in mentions {
     invariant every done in mentions[..at] {

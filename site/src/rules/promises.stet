@@ -1,7 +1,7 @@
 // The brief's three rules, proved of the finished paper for any essay, style and library. They
 // begin once the essay has been parsed, and end before the paper is drawn or exported.
 import ./bibliography { Bibliography, are_all_cited_apart }
-import ./essay { Essay, Mention }
+import ./essay { Essay, Mention, with_and_without_minuses }
 import ./ibid { cites_alone }
 import ./library { Library }
 import ./notes { has_right_forms }
@@ -21,7 +21,7 @@ pub fn finished_paper(typed: Essay, chosen: Style, shelf: Library) -> Paper {
 
   // Two different sources never get the same citation, with any pages and remark that they're
   // given. The writer's own words before a key aren't part of it.
-  claim are_all_cited_apart(chosen, entries, printed_mentions(result))
+  claim are_all_cited_apart(chosen, entries, with_and_without_minuses(printed_mentions(result)))
 
   // The bibliography holds every source that the paper cites exactly once, and no others.
   claim every wanted in shelf.sources {
