@@ -1,5 +1,7 @@
 # Reviews
 
+Each review is as it was written. Still open are bugs 4 and 5 of the first, and bugs 3 to 11 of the second. Of the gaps, the owner has decided that two sources of one year keep their names, and `[@ito; -@ng]` now names Ng. README.md has today's rules.
+
 ## 2027-01-08, at 3d77731
 
 I read the rules, formats and views, and tried:
