@@ -1,15 +1,14 @@
 // Opens the page on a project that has just two books, for the other tests.
 import json
 import test_tabs { BrowserTab, open_tab }
-import ./rules/fixtures { book, library_of }
+import ./rules/fixtures { books, library_of }
 import ./rules/project { Project }
-import ./rules/source { Source }
 
 // They're as the form saves them, with an empty link.
 fn two_books(essay: Str) -> Project {
-  var books: List<Source> = [book("ng", "Ng, Al", "2020"), book("ito", "Ito, Kei", "1999", "Salt")]
-  for edit listed in books { listed.details[:link] = "" }
-  Project { essay, library: library_of(books) }
+  var saved = books.filter(it => it.key is "ng" | "ito")
+  for edit listed in saved { listed.details[:link] = "" }
+  Project { essay, library: library_of(saved) }
 }
 
 pub fn open_two_books(essay: Str) -> BrowserTab {

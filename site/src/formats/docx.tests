@@ -1,12 +1,11 @@
-import ../rules/fixtures { library_of, work }
-import ../rules/parse { parse_essay }
-import ../rules/promises { finished_paper }
+import ../rules/fixtures { work }
+import ../rules/printed { paper_of }
 import ../rules/style { Style }
 
-fn set_in(chosen: Style) -> Paper {
-  typed = parse_essay("# Wet\nFog & mist [@ng, 4]. Dew [@ng, 4].")
-  shelf = library_of([work("ng", :book, "Ng, Al", [(:title, "Tides"), (:year, "2020")])])
-  finished_paper(typed, chosen, shelf)
+// The book has no publisher, so the preview would prompt for one.
+fn short_paper(chosen: Style) -> Paper {
+  tides = work("ng", :book, "Ng, Al", [(:title, "Tides"), (:year, "2020")])
+  paper_of(chosen, "# Wet\nFog & mist [@ng, 4]. Dew [@ng, 4].", [tides])
 }
 
 // The words of some XML, with signs for the tags that matter.
@@ -27,7 +26,7 @@ fn readable(xml: Str) -> Text {
 }
 
 test "notes become footnotes, and the bibliography has no prompts" {
-  finished = set_in(:footnote)
+  finished = short_paper(:footnote)
   expect readable(body(finished))
     == "Wet¶Fog &amp; mist.^1 Dew.^2¶Bibliography¶Ng, Al. *Tides. 2020.¶"
   expect finished.notes().map(it => readable(footnote(it)))
@@ -36,6 +35,6 @@ test "notes become footnotes, and the bibliography has no prompts" {
 }
 
 test "numbered references keep their numbers" {
-  expect readable(body(set_in(:numbered)))
+  expect readable(body(short_paper(:numbered)))
     .ends_with("Dew [1, p. 4].¶References¶[1]→A. Ng, *Tides. 2020.¶")
 }

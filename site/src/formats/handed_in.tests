@@ -4,12 +4,10 @@ import test_tabs { BrowserTab, css, open_tab }
 import ../rules/bibliography { Bibliography }
 import ../rules/drawn_essay { DrawnEssay, seeded_essay }
 import ../rules/fixtures { authors, having, library_of, work }
-import ../rules/library { Library }
 import ../rules/paper { Paper, Piece, Printed }
-import ../rules/parse { parse_essay }
+import ../rules/printed { paper_of }
 import ../rules/project { Project }
-import ../rules/promises { finished_paper }
-import ../rules/source { Detail, Kind }
+import ../rules/source { Detail, Kind, Source }
 import ../rules/style { Style }
 import ./clipping
 import ./docx
@@ -34,8 +32,8 @@ const details: [(Detail, Str)] = [
 const editors = "Day, Jo; Orr, Bo; Poe; Q&A"
 const translators = "Fox, Di; Lee; Voß; Wu; others"
 
-fn shelf_of(sources: [DrawnSource]) -> Library {
-  library_of(List.filled_by(sources.size, at => {
+fn sources_of(sources: [DrawnSource]) -> List<Source> {
+  List.filled_by(sources.size, at => {
     drawn = sources[at]
     names = if drawn.left_out == :authors { "" } else { drawn.byline.names }
     line = if drawn.kind == :chapter { [Detail.editors].list() } else { [] }
@@ -50,11 +48,7 @@ fn shelf_of(sources: [DrawnSource]) -> Library {
       volume: "<34>",
       original_year: "1920",
     )
-  }))
-}
-
-fn paper_of(chosen: Style, sources: [DrawnSource], drawn: DrawnEssay) -> Paper {
-  finished_paper(parse_essay(drawn.text()), chosen, shelf_of(sources))
+  })
 }
 
 fn line_of(opening: Str, pieces: [Piece]) -> Line {
@@ -115,7 +109,7 @@ test "the Word file has the paper's text, citations, notes and bibliography" (
   sources: [DrawnSource; 5],
   drawn: DrawnEssay,
 ) {
-  finished = paper_of(chosen, sources, drawn)
+  finished = paper_of(chosen, drawn.text(), sources_of(sources))
   file = read_word_file(docx.write(finished))
   expect file.lines == body_of(finished) + references_of(finished.bibliography)
   expect file.notes == finished.notes().map(it => line_of(" ", it.pieces))
@@ -126,7 +120,7 @@ test "a copy has them too, as HTML and as plain text" (
   sources: [DrawnSource; 5],
   drawn: DrawnEssay,
 ) {
-  finished = paper_of(chosen, sources, drawn)
+  finished = paper_of(chosen, drawn.text(), sources_of(sources))
   notes = headed("Notes", finished.notes().map(it => line_of("{it.number}. ", it.pieces)))
   references = references_of(finished.bibliography)
   for (copied, lines) in [
@@ -145,7 +139,7 @@ test "every editor, translator, edition, volume and original year is in the Word
   drawn = DrawnSource { kind: each(Kind.book, :chapter), byline, left_out, has_all_five: true }
   names = authors("{editors}; {translators}").map(it => it.family.replace("others", "et al."))
   for chosen in Style.all {
-    finished = finished_paper(parse_essay("[@s0]"), chosen, shelf_of([drawn]))
+    finished = paper_of(chosen, "[@s0]", sources_of([drawn]))
     copied = clipping.of_bibliography(finished.bibliography)
     for entry in [
       read_word_file(docx.write(finished)).lines[2].text(),
@@ -222,12 +216,12 @@ test "the page downloads and copies what its preview shows, after each change of
   tab = open_tab("/")
   tab.store(:unsent, "project", json.encode(Project {
     essay: drawn.text(),
-    library: shelf_of(sources),
+    library: library_of(sources_of(sources)),
   }))
 
   for chosen in Style.all {
     tab.click(chosen.label)
-    finished = paper_of(chosen, sources, drawn)
+    finished = paper_of(chosen, drawn.text(), sources_of(sources))
     expect tab.texts(css(".block > :first-child"))
       == body_of(finished).map(it => as_shown(it.text()))
     expect_preview_is_handed_in(tab, chosen)
@@ -245,7 +239,7 @@ test "citations that are side by side share their punctuation, in all that's han
     (`"stop" [@s0]...`, "“stop”...¹"),
   )
   drawn = DrawnSource { kind: :book, byline: :lone, left_out: none, has_all_five: false }
-  finished = finished_paper(parse_essay(typed), :footnote, shelf_of([drawn; 3]))
+  finished = paper_of(:footnote, typed, sources_of([drawn; 3]))
   copied = clipping.of_paper(finished)
   for line in [
     body_of(finished)[0],

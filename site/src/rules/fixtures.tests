@@ -1,4 +1,4 @@
-// Short ways to make sources, for the other tests.
+// Sources, and short ways to make more, for the other tests.
 import ./library { Library }
 import ./rich { Span }
 import ./source { Author, Detail, Kind, Source }
@@ -44,6 +44,24 @@ pub fn having(
 
   more
 }
+
+// Most tests cite these. One that an essay doesn't cite makes no difference to it.
+pub const books: List<Source> = [
+  book("ng", "Ng, Al", "2020"),
+  book("ng2", "Ng, Al", "2021", "Fog"),
+  book("war", "Ng, Al", "2000", "War"),
+  having(book("dunes", "Ng, Al", "2021", "Dunes"), original_year: "1950"),
+  book("other_ng", "Ng, Bo", "2022", "Ice"),
+  book("ito", "Ito, Kei", "1999", "Salt"),
+  book("roy", "Roy, Uma", "2001", "Reeds"),
+  book("mud", "Roy, Uma", "", "Mud"),
+  book("jones", "Jones, Al", "2000", "Fog"),
+  book("pair", "Ito, Bo; Roy, Cy", "1999", "The Mist: A Life"),
+  book("beo", "", "1998", "Beowulf"),
+  work("fox", :article, "Fox, Di", [
+    (:title, "Dew"), (:journal, "Sea"), (:year, "2001"), (:pages, "5-9"),
+  ]),
+]
 
 pub fn library_of(sources: [Source]) -> Library {
   var all = Library()

@@ -1,40 +1,15 @@
 // A minus before a key, from the typed text to the printed words.
-import ./fixtures { book, having, library_of, marked }
-import ./paper { Paper, Piece, Printed }
+import ./fixtures { book, books, having }
 import ./parse { parse_essay }
-import ./promises { finished_paper }
+import ./printed { paper_of, printed }
 import ./source { Source }
 import ./style { Style }
 
-pub fn books() -> List<Source> {
-  [
-    book("ng", "Ng, Al", "2020"),
-    book("war", "Ng, Al", "2000", "War"),
-    having(book("dunes", "Ng, Al", "2021", "Dunes"), original_year: "1950"),
-    book("ito", "Ito, Kei", "1999", "Salt"),
-    book("roy", "Roy, Uma", "2001", "Reeds"),
-    book("mud", "Roy, Uma", "", "Mud"),
-    book("beo", "", "1998", "Beowulf"),
-  ]
-}
-
-fn paper_of(chosen: Style, text: Str, more: [Source] = []) -> Paper {
-  finished_paper(parse_essay(text), chosen, library_of(books() + more))
-}
-
-fn printed(pieces: [Piece]) -> Text {
-  pieces
-    .map(it => match it {
-      :words(words) | :citation(Printed { words, .. }) => marked(words)
-      :note(note) => "^[{printed(note.pieces)}]"
-      :gap => " "
-    })
-    .join("")
-}
-
-// Each note is given where its number is.
+// The whole essay, with its italics, its underlines and the words of its notes.
 fn set_in(chosen: Style, text: Str, more: [Source] = []) -> Text {
-  paper_of(chosen, text, more: more).paragraphs.map(it => printed(it.pieces)).join("\n")
+  paper_of(chosen, text, books + more).paragraphs
+    .map(it => printed(it.pieces, notes: :words_in_brackets, is_marked: true))
+    .join("\n")
 }
 
 test "the numbered and footnote styles ignore a minus" {
@@ -51,21 +26,22 @@ test "the numbered and footnote styles ignore a minus" {
     == "So.^[Ng disagrees (Al Ng, *Tides* (Faber, 2020), 12).]"
 }
 
-fn author_date(text: Str) -> Text { set_in(:author_date, text) }
-
 test "author-date leaves out the name, and prints the rest as it would" {
-  expect author_date("Al Ng calls it slow [-@ng, 12]. Ng goes on [-@ng, 14, my italics].")
+  expect set_in(:author_date, "Al Ng calls it slow [-@ng, 12]. Ng goes on [-@ng, 14, my italics].")
     == "Al Ng calls it slow (2020, p. 12). Ng goes on (2020, p. 14, my italics)."
-  expect author_date("Ng agrees [see -@ng].") == "Ng agrees (see 2020)."
-  expect author_date("Roy agrees [-@roy, 4; @ito].") == "Roy agrees (2001, p. 4; Ito, 1999)."
-  expect author_date("Ng agrees [-@ng, as cited in @ito, 4].")
+  expect set_in(:author_date, "Ng agrees [see -@ng].") == "Ng agrees (see 2020)."
+  expect set_in(:author_date, "Roy agrees [-@roy, 4; @ito].")
+    == "Roy agrees (2001, p. 4; Ito, 1999)."
+  expect set_in(:author_date, "Ng agrees [-@ng, as cited in @ito, 4].")
     == "Ng agrees (2020, as cited in Ito, 1999, p. 4)."
-  expect author_date("Ng says so twice [-@war; -@ng].") == "Ng says so twice (2000, 2020)."
-  expect author_date(
-    "*Beowulf* opens at sea [-@beo, 4]. Roy agrees [-@mud]. Ng does too [-@dunes]."
+  expect set_in(:author_date, "Ng says so twice [-@war; -@ng].") == "Ng says so twice (2000, 2020)."
+  expect set_in(
+    :author_date,
+    "*Beowulf* opens at sea [-@beo, 4]. Roy agrees [-@mud]. Ng does too [-@dunes].",
   ) == "*Beowulf* opens at sea (1998, p. 4). Roy agrees (_n.d._). Ng does too (1950/2021)."
-  expect author_date("So.^[Ng disagrees [-@ng, 12].]") == "So.^[Ng disagrees (2020, p. 12).]"
-  expect author_date("[-@nobody, 4]") == "(_@nobody_, p. 4)"
+  expect set_in(:author_date, "So.^[Ng disagrees [-@ng, 12].]")
+    == "So.^[Ng disagrees (2020, p. 12).]"
+  expect set_in(:author_date, "[-@nobody, 4]") == "(_@nobody_, p. 4)"
 }
 
 test "a minus leaves out every author, their initials, and editors who stand in" {
@@ -80,37 +56,39 @@ test "a minus leaves out every author, their initials, and editors who stand in"
 }
 
 test "dates by the same authors are joined, but a key with no minus is always named" {
-  expect author_date("[@war; -@ng; @dunes]") == "(Ng, 2000, 2020, 1950/2021)"
-  expect author_date("[-@war; @ng; @dunes]") == "(2000; Ng, 2020, 1950/2021)"
-  expect author_date("[-@war; -@ng; @dunes]") == "(2000, 2020; Ng, 1950/2021)"
-  expect author_date("[@war, 4; -@ng; @dunes]") == "(Ng, 2000, p. 4; 2020; Ng, 1950/2021)"
-  expect author_date("[-@war, 4; -@ng]") == "(2000, p. 4; 2020)"
-  expect author_date("[-@ng; -@ito]") == "(2020; 1999)"
+  expect set_in(:author_date, "[@war; -@ng; @dunes]") == "(Ng, 2000, 2020, 1950/2021)"
+  expect set_in(:author_date, "[-@war; @ng; @dunes]") == "(2000; Ng, 2020, 1950/2021)"
+  expect set_in(:author_date, "[-@war; -@ng; @dunes]") == "(2000, 2020; Ng, 1950/2021)"
+  expect set_in(:author_date, "[@war, 4; -@ng; @dunes]") == "(Ng, 2000, p. 4; 2020; Ng, 1950/2021)"
+  expect set_in(:author_date, "[-@war, 4; -@ng]") == "(2000, p. 4; 2020)"
+  expect set_in(:author_date, "[-@ng; -@ito]") == "(2020; 1999)"
 }
 
 test "a citation with a minus keeps its order, and gives a repeat once" {
-  expect author_date("[@roy; @ito; -@ng; -@war]") == "(Roy, 2001; Ito, 1999; Ng, 2020, 2000)"
-  expect author_date("[-@ng; @ito; -@ng]") == "(2020; Ito, 1999)"
-  expect author_date(each("[-@ng; @ito; @ng]", "[@ng; -@ng; @ito]")) == "(Ng, 2020; Ito, 1999)"
-  expect author_date("[-@nobody; @ito; @nobody]") == "(_@nobody_; Ito, 1999)"
+  expect set_in(:author_date, "[@roy; @ito; -@ng; -@war]")
+    == "(Roy, 2001; Ito, 1999; Ng, 2020, 2000)"
+  expect set_in(:author_date, "[-@ng; @ito; -@ng]") == "(2020; Ito, 1999)"
+  expect set_in(:author_date, each("[-@ng; @ito; @ng]", "[@ng; -@ng; @ito]"))
+    == "(Ng, 2020; Ito, 1999)"
+  expect set_in(:author_date, "[-@nobody; @ito; @nobody]") == "(_@nobody_; Ito, 1999)"
 }
 
 test "a key with a minus keeps its name after another author's" {
-  expect author_date("[@ito; -@ng]") == "(Ito, 1999; Ng, 2020)"
-  expect author_date("[@ito, 4; -@ng, 12]") == "(Ito, 1999, p. 4; Ng, 2020, p. 12)"
-  expect author_date("[@ito, as cited in -@ng]") == "(Ito, 1999, as cited in Ng, 2020)"
-  expect author_date("[@war; -@ito; -@ng]") == "(Ng, 2000; Ito, 1999; Ng, 2020)"
-  expect author_date("[@ito; @nobody; -@ng]") == "(Ito, 1999; _@nobody_; Ng, 2020)"
-  expect author_date("[-@ng; -@ito; @ng]") == "(Ng, 2020; Ito, 1999)"
-  expect author_date("[@ito; -@ng] [-@ng]") == "(Ito, 1999; Ng, 2020) (2020)"
+  expect set_in(:author_date, "[@ito; -@ng]") == "(Ito, 1999; Ng, 2020)"
+  expect set_in(:author_date, "[@ito, 4; -@ng, 12]") == "(Ito, 1999, p. 4; Ng, 2020, p. 12)"
+  expect set_in(:author_date, "[@ito, as cited in -@ng]") == "(Ito, 1999, as cited in Ng, 2020)"
+  expect set_in(:author_date, "[@war; -@ito; -@ng]") == "(Ng, 2000; Ito, 1999; Ng, 2020)"
+  expect set_in(:author_date, "[@ito; @nobody; -@ng]") == "(Ito, 1999; _@nobody_; Ng, 2020)"
+  expect set_in(:author_date, "[-@ng; -@ito; @ng]") == "(Ng, 2020; Ito, 1999)"
+  expect set_in(:author_date, "[@ito; -@ng] [-@ng]") == "(Ito, 1999; Ng, 2020) (2020)"
   expect set_in(:author_date, "[@beo; -@edda]", more: [book("edda", "", "1270", "Edda")])
     == "(*Beowulf*, 1998; *Edda*, 1270)"
 }
 
 test "it doesn't if no name comes before it, or if the last one is its own" {
-  expect author_date("[-@ng; @ito]") == "(2020; Ito, 1999)"
-  expect author_date("[-@ito; -@ng]") == "(1999; 2020)"
-  expect author_date("[@ito; @war; -@ng]") == "(Ito, 1999; Ng, 2000, 2020)"
+  expect set_in(:author_date, "[-@ng; @ito]") == "(2020; Ito, 1999)"
+  expect set_in(:author_date, "[-@ito; -@ng]") == "(1999; 2020)"
+  expect set_in(:author_date, "[@ito; @war; -@ng]") == "(Ito, 1999; Ng, 2000, 2020)"
 }
 
 fn beside_ito(year: Str, text: Str) -> Text {
@@ -138,9 +116,9 @@ test "a date doesn't stand alone if it would look like another source's whole ci
 }
 
 test "a hyphen outside a citation's brackets is printed" {
-  expect author_date("so -@ng says") == "so -Ng (2020) says"
-  expect author_date("^[-@ng says]") == "^[-Ng (2020) says]"
-  expect author_date("[but -@ng [12] says no]") == "[but -Ng (2020, p. 12) says no]"
+  expect set_in(:author_date, "so -@ng says") == "so -Ng (2020) says"
+  expect set_in(:author_date, "^[-@ng says]") == "^[-Ng (2020) says]"
+  expect set_in(:author_date, "[but -@ng [12] says no]") == "[but -Ng (2020, p. 12) says no]"
 }
 
 // What may come before a key and after it, with the odd marks that a minus could be confused with.
@@ -172,7 +150,7 @@ test "a list of one author's dates never has a work twice" (drawn: List<(u8, Boo
   })
 
   for opening in ["", "see "] {
-    for dates in author_date("[{opening}{typed.join("; ")}]").split(';') {
+    for dates in set_in(:author_date, "[{opening}{typed.join("; ")}]").split(';') {
       expect works.all(it => dates.count(it.1) <= 1)
     }
   }

@@ -1,6 +1,5 @@
-import ./fixtures { authors, book, library_of }
-import ./parse { parse_essay }
-import ./promises { finished_paper }
+import ./fixtures { authors, book }
+import ./printed { paper_of }
 import ./rich { plain }
 import ./style { Style }
 
@@ -27,8 +26,7 @@ test "et al. stands for two or more authors" {
 
 // How each style's entry begins, and then how a first note does.
 fn printed_names(name: Str) -> List<Text> {
-  shelf = library_of([book("a", name, "2020")])
-  listed = Style.all.map(it => finished_paper(parse_essay("[@a]"), it, shelf).bibliography)
+  listed = Style.all.map(it => paper_of(it, "[@a]", [book("a", name, "2020")]).bibliography)
   lines = listed.map(it => plain(it.fair_copy()[0])) + [copy listed[2].entries[0].first.text]
   lines.map(it => "{it.cut_text("Tides").0.trim_prefix("[1]\t").trim_suffix("(2020). ").trim()}")
 }

@@ -1,9 +1,8 @@
 // The proofs cover the decisions. This follows the brief's rules all the way from the typed text to
 // the printed words, with sources that are drawn from so few details that most of them clash.
 import ./fixtures { book, having, library_of, work }
-import ./library { Library }
 import ./parse { parse_essay }
-import ./promises { finished_paper }
+import ./printed { paper_of, printed }
 import ./rich { plain }
 import ./source { Kind, Source }
 import ./style { Style }
@@ -29,8 +28,8 @@ const more_details: [(Str, Str, Str)] = [
 
 const between_keys: [Str] = ["; ", ", ", " and ", " with ", ", as cited in ", ", ch. 2, quoted in "]
 
-fn shelf_of(sources: [Clashing]) -> Library {
-  library_of(List.filled_by(sources.size, at => {
+fn sources_of(sources: [Clashing]) -> List<Source> {
+  List.filled_by(sources.size, at => {
     drawn = sources[at]
     (authors, editors) = if drawn.is_edited {
       ("", names[drawn.names])
@@ -45,33 +44,33 @@ fn shelf_of(sources: [Clashing]) -> Library {
     if not drawn.kind.has_book() { return cited }
     (edition, volume, original) = more_details[drawn.more]
     having(cited, editors: editors, edition: edition, volume: volume, original_year: original)
-  }))
+  })
 }
 
 // Each group is a citation. An empty one is an aside, and a pick past the sources is an unknown
 // key.
-fn paper_of(chosen: Style, sources: [Clashing], groups: [List<Pick>], between: Pick = 0) -> Paper {
+fn clashing_paper(
+  chosen: Style,
+  sources: [Clashing],
+  groups: [List<Pick>],
+  between: Pick = 0,
+) -> Paper {
   lines = groups.map(group => if group.is_empty() {
     "^[So.]"
   } else {
     "[{group.map(it => "@s{it}").join(between_keys[between])}]"
   })
 
-  finished_paper(parse_essay(lines.join("\n")), chosen, shelf_of(sources))
+  paper_of(chosen, lines.join("\n"), sources_of(sources))
 }
 
-fn printed(piece: Piece) -> Text {
-  match piece {
-    :words(words) | :citation(Printed { words, .. }) => plain(words)
-    :note(note) => note.pieces.map(printed).join("")
-    :gap => ""
-  }
-}
+// With footnotes, a citation's words are those of its note.
+fn words_of(piece: Piece) -> Text { printed([piece], notes: :words) }
 
 test "two different sources are never printed alike" (chosen: Style, sources: [Clashing; 6]) {
   // Each is cited twice, to see both its first and its later form.
   groups = List.filled_by(12, at => List.filled(1, Pick(at % 6)))
-  citations = paper_of(chosen, sources, groups).paragraphs.map(it => printed(it.pieces[0]))
+  citations = clashing_paper(chosen, sources, groups).paragraphs.map(it => words_of(it.pieces[0]))
   for j in 0..12 {
     for i in 0..j {
       expect citations[i] != citations[j] or groups[i] == groups[j]
@@ -85,8 +84,8 @@ test "the bibliography has each cited source once, and no other" (
   groups: List<List<Pick>>,
   between: Pick,
 ) {
-  listed =
-    paper_of(chosen, sources, groups, between: between).bibliography.entries.map(it => "{it.key()}")
+  listed = clashing_paper(chosen, sources, groups, between: between).bibliography.entries
+    .map(it => "{it.key()}")
   var expected = List<Text>()
   for pick in groups.flatten() {
     if pick < sources.size { expected.push_unique("s{pick}") }
@@ -101,29 +100,28 @@ test "ibid. is printed just where the previous note cites that source alone" (
   groups: List<List<Pick>>,
   between: Pick,
 ) {
-  for at, note in paper_of(:footnote, sources, groups, between: between).notes() {
+  for at, note in clashing_paper(:footnote, sources, groups, between: between).notes() {
     previous = groups.get(at - 1) else []
     is_same_again = groups[at].first() is some(first)
       and first < sources.size
       and not previous.is_empty()
       and previous.all(it => it == first)
-    words = printed(:note(note))
+    words = words_of(:note(note))
     expect note.number == at + 1
     expect words.starts_with("Ibid.") == is_same_again and not words.contains("ibid.")
   }
 }
 
 test "authors who are named in a sentence are told apart too" (sources: [Clashing; 6]) {
-  listed = paper_of(:author_date, sources, [[0, 1, 2, 3, 4, 5]]).bibliography
+  listed = clashing_paper(:author_date, sources, [[0, 1, 2, 3, 4, 5]]).bibliography
   narrative = typeset(parse_essay("@s0\n@s1\n@s2\n@s3\n@s4\n@s5"), listed)
-  expect Set.of(narrative.paragraphs.map(it => printed(it.pieces[0]))).size == 6
+  expect Set.of(narrative.paragraphs.map(it => words_of(it.pieces[0]))).size == 6
 }
 
 // Cites @a and @b once, and returns how each of the `later` citations is then printed.
 fn cited_again(chosen: Style, sources: [Source], later: [Str]) -> List<Text> {
-  typed = parse_essay("[@a; @b]\n{later.join("\n")}")
-  finished = finished_paper(typed, chosen, library_of(sources))
-  finished.paragraphs[1..].map(it => printed(it.pieces[0]))
+  finished = paper_of(chosen, "[@a; @b]\n{later.join("\n")}", sources)
+  finished.paragraphs[1..].map(it => words_of(it.pieces[0]))
 }
 
 fn by_ng(title: Str, other_title: Str) -> List<Source> {
@@ -175,9 +173,9 @@ test "nothing is added for pages that leave two sources apart" {
 // A number can't take a letter, so the search for a free citation would never end.
 test "section 2 of source 1 isn't taken for source 12" {
   sources = List.filled_by(12, at => book("s{at}", "Ng", "2020"))
-  typed = parse_essay("[{sources.map(it => "@{it.key}").join("; ")}]\n[@s0, §2; @s11]")
-  finished = finished_paper(typed, :numbered, library_of(sources))
-  expect printed(finished.paragraphs[1].pieces[0]) == "[1, §2; 12]"
+  essay = "[{sources.map(it => "@{it.key}").join("; ")}]\n[@s0, §2; @s11]"
+  finished = paper_of(:numbered, essay, sources)
+  expect words_of(finished.paragraphs[1].pieces[0]) == "[1, §2; 12]"
 }
 
 test "a book that's called Ibid isn't taken for the source before it" {
@@ -196,13 +194,13 @@ test "two different sources are never printed alike with their pages" (
   sources: [Extended; 4],
   cited_at: [[Pick; 3]; 4],
 ) {
-  shelf = library_of(List.filled_by(sources.size, at => {
+  shelf = List.filled_by(sources.size, at => {
     drawn = sources[at]
     work("s{at}", drawn.kind, if drawn.has_given_name { "Ng, Al" } else { "Ng" }, [
       (:title, "Tides{endings[drawn.title_ending]}"),
       (:year, "2020{endings[drawn.year_ending]}"),
     ])
-  }))
+  })
 
   for form in [
     "[KEY, PLACE]",
@@ -216,10 +214,9 @@ test "two different sources are never printed alike with their pages" (
       form.replace("KEY", "@s{at % 4}").replace("PLACE", place).replace(" []", "")
     })
 
-    typed = parse_essay(lines.join("\n"))
     var cited_by = Map<List<u8>, Int>()
-    for at, paragraph in finished_paper(typed, chosen, shelf).paragraphs {
-      citation = printed(paragraph.pieces[paragraph.pieces.size - 1])
+    for at, paragraph in paper_of(chosen, lines.join("\n"), shelf).paragraphs {
+      citation = words_of(paragraph.pieces[paragraph.pieces.size - 1])
       unpunctuated = citation.bytes.filter(it => it is 'a'..='z' | 'A'..='Z' | '0'..='9')
       expect cited_by.get_or_insert(unpunctuated, at % 4) == at % 4
     }
@@ -228,8 +225,8 @@ test "two different sources are never printed alike with their pages" (
 
 // The essay's lines, and then the bibliography's.
 fn as_printed(chosen: Style, sources: [Source], essay: Str) -> List<Text> {
-  finished = finished_paper(parse_essay(essay), chosen, library_of(sources))
-  finished.paragraphs.map(it => it.pieces.map(printed).join(""))
+  finished = paper_of(chosen, essay, sources)
+  finished.paragraphs.map(it => printed(it.pieces, notes: :words))
     + finished.bibliography.fair_copy().map(it => plain(it))
 }
 
@@ -314,8 +311,8 @@ test "an original year doesn't stand in for initials, or pass for a year that wa
 }
 
 test "no two citations differ only in their original years" (sources: [Clashing; 6]) {
-  lines = paper_of(:author_date, sources, [[0], [1], [2], [3], [4], [5]]).paragraphs
-  looked_up = lines.map(it => printed(it.pieces[0]).replace("1920/", "").replace("1950/", ""))
+  lines = clashing_paper(:author_date, sources, [[0], [1], [2], [3], [4], [5]]).paragraphs
+  looked_up = lines.map(it => words_of(it.pieces[0]).replace("1920/", "").replace("1950/", ""))
   expect Set.of(looked_up).size == 6
 }
 
@@ -326,10 +323,10 @@ test "a minus leaves the name out just where no other source with one has that y
   has_minus: [Bool; 6],
 ) {
   lines = List.filled_by(6, at => "[{if has_minus[at] { "-" } else { "" }}@s{at}]")
-  cited = finished_paper(parse_essay(lines.join("\n")), :author_date, shelf_of(sources)).paragraphs
-    .map(it => printed(it.pieces[0]))
-  named = paper_of(:author_date, sources, [[0], [1], [2], [3], [4], [5]]).paragraphs
-    .map(it => printed(it.pieces[0]))
+  cited = paper_of(:author_date, lines.join("\n"), sources_of(sources)).paragraphs
+    .map(it => words_of(it.pieces[0]))
+  named = clashing_paper(:author_date, sources, [[0], [1], [2], [3], [4], [5]]).paragraphs
+    .map(it => words_of(it.pieces[0]))
 
   // The date is a citation's last word, and any original year comes before a slash.
   dates = named.map(it => "({it.cut_last(' ').1 else ""}")

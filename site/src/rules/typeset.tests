@@ -1,39 +1,5 @@
-import ./fixtures { book, library_of, work }
-import ./parse { parse_essay }
-import ./promises { finished_paper }
+import ./printed { body, footnotes, paper_of, printed }
 import ./style { Style }
-
-fn set_in(chosen: Style, text: Str) -> Paper {
-  shelf = library_of([
-    book("ng", "Ng, Al", "2020"),
-    book("ng2", "Ng, Al", "2021", "Fog"),
-    book("other_ng", "Ng, Bo", "2022", "Ice"),
-    book("ito", "Ito, Kei", "1999", "Salt"),
-    book("roy", "Roy, Uma", "2001", "Reeds"),
-    book("jones", "Jones, Al", "2000", "Fog"),
-    book("pair", "Ito, Bo; Roy, Cy", "1999", "The Mist: A Life"),
-    work("fox", :article, "Fox, Di", [
-      (:title, "Dew"), (:journal, "Sea"), (:year, "2001"), (:pages, "5-9"),
-    ]),
-  ])
-  finished_paper(parse_essay(text), chosen, shelf)
-}
-
-fn flat(pieces: [Piece]) -> Text {
-  pieces
-    .map(it => match it {
-      :words(words) | :citation(Printed { words, .. }) => plain(words)
-      :note(note) => "^{note.number}"
-      :gap => " "
-    })
-    .join("")
-}
-
-pub fn body(chosen: Style, text: Str) -> Text { flat(set_in(chosen, text).paragraphs[0].pieces) }
-
-pub fn footnotes(text: Str) -> List<Text> {
-  set_in(:footnote, text).notes().map(it => flat(it.pieces))
-}
 
 test "one sentence in the three styles" {
   text = "@pair [3-4] call it \"damp\" [see @ng, 7], twice."
@@ -98,8 +64,8 @@ test "only a note's first mention can be ibid." {
 
 test "an aside is a note in every style, and cites in that style" {
   text = "Wet [@ng]^[Or not [@ng, 2].]."
-  expect body(:footnote, text) == "Wet.^1 ^2"
-  expect Style.all.map(it => flat(set_in(it, text).notes().last()?.pieces else []))
+  expect body(:footnote, text) == "Wet.^1^,^2"
+  expect Style.all.map(it => printed(paper_of(it, text).notes().last()?.pieces else []))
     == ["Or not (Ng, 2020, p. 2).", "Or not [1, p. 2].", "Or not (ibid., 2)."]
 }
 
@@ -117,7 +83,7 @@ test "a run of citations is punctuated as one would be, and the other styles kee
   separators: List<Separator>,
 ) {
   run = "[@ng]{separators.map(it => "{it.typed}[@ito]").join("")}"
-  numbers = List.filled_by(separators.size + 1, at => "^{at + 1}").join(" ")
+  numbers = List.filled_by(separators.size + 1, at => "^{at + 1}").join("^,")
   for before in ["So", `"so"`, "*So*", "So?", "Ng et al."] {
     for after in ["", " it is", ".", ", and", "; so", "?", "..."] {
       expect body(:footnote, "{before} {run}{after}")
@@ -129,9 +95,9 @@ test "a run of citations is punctuated as one would be, and the other styles kee
 }
 
 test "an ellipsis after a note is moved whole" {
-  (before, printed) = each(("so", "so"), (`"so"`, "“so”"), ("so?", "so?"), ("etc.", "etc."))
+  (before, expected) = each(("so", "so"), (`"so"`, "“so”"), ("so?", "so?"), ("etc.", "etc."))
   dots = each("...", "....", "...?")
-  expect body(:footnote, "{before} [@ng]{dots} and") == "{printed}{dots}^1 and"
+  expect body(:footnote, "{before} [@ng]{dots} and") == "{expected}{dots}^1 and"
 }
 
 test "a comma stays if the sentence needs it" {
@@ -177,9 +143,9 @@ const scraps: [Str] = [
 
 // The essay is saved before it's typeset, so a panic here would come back after every reload.
 test "no jumble of markup makes typesetting panic" (chosen: Style, picks: List<u8>) {
-  _ = set_in(chosen, picks.map(it => scraps[Int(it) % scraps.size]).join(""))
+  _ = paper_of(chosen, picks.map(it => scraps[Int(it) % scraps.size]).join(""))
 }
 
 test "a source that's cited only in an aside is listed" {
-  expect set_in(:numbered, "^[So [@fox].]").bibliography.entry("fox") is not none
+  expect paper_of(:numbered, "^[So [@fox].]").bibliography.entry("fox") is not none
 }

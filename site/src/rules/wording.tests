@@ -1,11 +1,9 @@
 // Follows the writer's own words round a citation, from the typed text to the printed one.
 import ./fixtures { work }
 import ./naming { Named }
+import ./printed { author_date, body, footnotes, in_each_style }
 import ./rich { plain }
 import ./style { Style }
-import ./typeset { body, footnotes }
-
-fn author_date(text: Str) -> Text { body(:author_date, text) }
 
 test "only the pages decide between p. and pp., and only they get dashes" {
   expect author_date("[@ng, 12, emphasis added]") == "(Ng, 2020, p. 12, emphasis added)"
@@ -145,11 +143,6 @@ test "sorting a citation never puts its remarks out of order" {
     == "(Ng, 2020, p. 12, my italics; Ito, 1999, p. 4, likewise)"
   expect author_date("[@roy; @ito, 4, my italics; @ng, 12, likewise]")
     == "(Ito, 1999, p. 4, my italics; Ng, 2020, p. 12, likewise; Roy, 2001)"
-}
-
-// The citation in author-date and numbered style, and then its note.
-fn in_each_style(text: Str) -> List<Text> {
-  [author_date(text), body(:numbered, text), footnotes(text)[0]]
 }
 
 test "a source may be cited at second hand" {
