@@ -1,5 +1,5 @@
 import text_search { fold }
-import ../rules/fixtures { authors }
+import ../rules/fixtures { authors, jumble_of }
 
 test "an entry's values may be in braces, in quotes or bare" {
   lines: List<Text> = [
@@ -143,7 +143,7 @@ const scraps: [Str] = [
 ]
 
 test "no jumble makes the reader panic" (picks: List<u8>) {
-  _ = read_entries(picks.map(it => scraps[Int(it) % scraps.size]).join(""))
+  _ = read_entries(jumble_of(scraps, picks))
 }
 
 fn only_entry(fields: Str) -> Draft { read_entries("@article\{key, {fields}}").drafts[0] }

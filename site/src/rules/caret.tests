@@ -1,3 +1,5 @@
+import ./fixtures { jumble_of }
+
 // A bar stands for the caret.
 fn moved(typed: Str, after: Str) -> Text {
   caret = moved_caret(typed.replace("|", ""), after, typed.cut('|').0.size)
@@ -16,10 +18,8 @@ test moved {
 // `KEY` is the key that changes.
 const scraps: [Str] = ["@KEY ", "[@KEY, 4]", "@KEY/@KEY.", " me@ng ", "[@ng-2]", "so ", "é🌊", "\n"]
 
-fn scraps_of(picks: [u8]) -> Text { picks.map(it => scraps[Int(it) % scraps.size]).join("") }
-
 test "a change of key leaves the caret between the same words" (head: List<u8>, tail: List<u8>) {
-  typed = "{scraps_of(head)}{each("", "@KEY", "[@KEY")}| {scraps_of(tail)}"
+  typed = "{jumble_of(scraps, head)}{each("", "@KEY", "[@KEY")}| {jumble_of(scraps, tail)}"
   for key in ["n", "ng2020", "ong", "tides"] {
     expected = typed.replace("KEY", key)
     expect moved(typed.replace("KEY", "ng"), expected.replace("|", "")) == expected
@@ -27,7 +27,8 @@ test "a change of key leaves the caret between the same words" (head: List<u8>, 
 }
 
 test "so does any other edit on one side of it" (kept: List<u8>, cut: List<u8>, added: List<u8>) {
-  (same, before, after) = (scraps_of(kept), scraps_of(cut), scraps_of(added))
+  (same, before, after) =
+    (jumble_of(scraps, kept), jumble_of(scraps, cut), jumble_of(scraps, added))
   for frame in ["{same}EDIT One| two {same}", "{same}One| two EDIT{same}"] {
     expected = frame.replace("EDIT", after)
     expect moved(frame.replace("EDIT", before), expected.replace("|", "")) == expected

@@ -78,3 +78,10 @@ pub fn marked(spans: [Span]) -> Text {
     })
     .join("")
 }
+
+// Turns a number that a test has drawn into one of the choices.
+pub fn one_of(choices: [Str], pick: u8) -> Text { choices[Int(pick) % choices.size] }
+
+pub fn jumble_of(scraps: [Str], picks: [u8]) -> Text {
+  picks.map(it => one_of(scraps, it)).join("")
+}

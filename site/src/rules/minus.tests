@@ -1,5 +1,5 @@
 // A minus before a key, from the typed text to the printed words.
-import ./fixtures { book, books, having }
+import ./fixtures { book, books, having, one_of }
 import ./parse { parse_essay }
 import ./printed { paper_of, printed }
 import ./source { Source }
@@ -132,8 +132,8 @@ fn typed_out(citations: [(List<Keyed>, Bool)], minus: Str) -> Text {
   citations
     .map(((mentions, is_in_aside)) => {
       inside = mentions.map(it => {
-        (lead, place) = (leads[Int(it.lead) % leads.size], places[Int(it.place) % places.size])
-        "{lead}{if it.has_minus { minus } else { "" }}@{keys[Int(it.key) % keys.size]}{place}"
+        (lead, place) = (one_of(leads, it.lead), one_of(places, it.place))
+        "{lead}{if it.has_minus { minus } else { "" }}@{one_of(keys, it.key)}{place}"
       })
 
       citation = "[{inside.join("").trim_start()}]"
@@ -145,7 +145,7 @@ fn typed_out(citations: [(List<Keyed>, Bool)], minus: Str) -> Text {
 test "a list of one author's dates never has a work twice" (drawn: List<(u8, Bool, Bool)>) {
   works: [(Str, Str)] = [("ng", "2020"), ("war", "2000"), ("dunes", "2021")]
   typed = drawn.map(((pick, has_minus, has_page)) => {
-    key = works[Int(pick) % works.size].0
+    key = one_of(works.map(it => it.0), pick)
     "{if has_minus { "-" } else { "" }}@{key}{if has_page { ", 12" } else { "" }}"
   })
 

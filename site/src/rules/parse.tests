@@ -1,3 +1,5 @@
+import ./fixtures { jumble_of }
+
 // Writes out what was read, with its structure in tags.
 fn outline(inlines: [Inline]) -> Text {
   inlines
@@ -38,10 +40,10 @@ test "a possessive is part of its citation" {
   expect line("@a's view and @b’s [4] view") == "<a>| view and |<b>| view"
 }
 
-const scraps = ["[", "]", "@", "@a", "^[", "*", "\\", "\n", " ", ";", "é", "# ", "1", ","]
+const scraps: [Str] = ["[", "]", "@", "@a", "^[", "*", "\\", "\n", " ", ";", "é", "# ", "1", ","]
 
 test "any jumble of markup gives citations that are in order and don't overlap" (picks: List<u8>) {
-  text = picks.map(it => "{scraps[Int(it) % scraps.size]}").join("")
+  text = jumble_of(scraps, picks)
   var end = 0
   for place, citation in parse_essay(text).citations() {
     expect citation.place == place and citation.start >= end

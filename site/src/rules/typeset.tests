@@ -1,3 +1,4 @@
+import ./fixtures { jumble_of }
 import ./printed { body, footnotes, paper_of, printed }
 import ./style { Style }
 
@@ -143,7 +144,7 @@ const scraps: [Str] = [
 
 // The essay is saved before it's typeset, so a panic here would come back after every reload.
 test "no jumble of markup makes typesetting panic" (chosen: Style, picks: List<u8>) {
-  _ = paper_of(chosen, picks.map(it => scraps[Int(it) % scraps.size]).join(""))
+  _ = paper_of(chosen, jumble_of(scraps, picks))
 }
 
 test "a source that's cited only in an aside is listed" {

@@ -1,5 +1,5 @@
 // Follows the writer's own words round a citation, from the typed text to the printed one.
-import ./fixtures { work }
+import ./fixtures { jumble_of, one_of, work }
 import ./naming { Named }
 import ./printed { author_date, body, footnotes, in_each_style }
 import ./rich { plain }
@@ -32,8 +32,6 @@ const list_signs: [Str] = [", ", ",", " and ", " & ", ", and "]
 const page_numbers: [Str] = ["12", "112", "120", "xii", "3.4"]
 
 type Stretch { from: u8, to: (u8, u8)?, before: u8 }
-
-fn one_of(choices: [Str], pick: u8) -> Text { choices[Int(pick) % choices.size] }
 
 test "the label counts the pages, of a citation or a source, and no range ends where it began" (
   first: Stretch,
@@ -299,8 +297,7 @@ const scraps: [Str] = [
 
 test "no jumble of pages and marks loses a word" (chosen: Style, picks: List<u8>) {
   // The words all differ, so that no mention that has one is an exact repeat.
-  typed =
-    List.filled_by(picks.size, at => scraps[Int(picks[at]) % scraps.size].replace("é", "é{at}é"))
+  typed = List.filled_by(picks.size, at => one_of(scraps, picks[at]).replace("é", "é{at}é"))
   text = "[@ng, {typed.join("")}]"
   expect in_each_style(text)[Int(chosen)].count("é") == text.count("é")
 }
@@ -417,8 +414,7 @@ fn source_numbers(printed: Str) -> List<Text> {
 }
 
 test "no place reads as a source's number" (picks: List<u8>) {
-  choices = place_scraps + dashes
-  place = picks.first_items(6).map(it => choices[Int(it) % choices.size]).join("")
+  place = jumble_of(place_scraps + dashes, picks.first_items(6))
   expect source_numbers(body(:numbered, "[@ng, 7{place}]")) == ["1"]
   expect source_numbers(body(:numbered, "[@ng, p. 7{place}; @ito]")) == ["1", "2"]
   expect source_numbers(body(:numbered, "[@ng; @ito, ch. 7{place}]")) == ["1", "2"]
