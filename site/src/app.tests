@@ -1,4 +1,5 @@
 import test_tabs { css, open_tab, role }
+import ./import_steps { import_entries }
 
 with test_tabs
 
@@ -62,12 +63,10 @@ test "joining words, a remark and a possessive reach the page" {
 test "typing a page that makes two sources look alike tells them apart" {
   set_time_limit(120s)
   tab = open_tab("/")
-  tab.click("Import")
-  tab.paste(
-    "BibTeX",
-    `@book{a, author=Ng, title=War, year=2020} @book{b, author=Ng, title={War, 1914}, year=2021}`,
-  )
-  tab.click("Add 2 sources")
+  import_entries(tab, [
+    `@book{a, author=Ng, title=War, year=2020}`,
+    `@book{b, author=Ng, title={War, 1914}, year=2021}`,
+  ])
   tab.click("Footnotes")
   tab.type("Essay text", "[@a; @b] [@a, 191] [@b]")
   expect tab.texts(css(".notes li"))[1..] == ["Ng, War, 191.", "Ng, War, 1914."]
@@ -112,12 +111,10 @@ test "a dissertation with a hundred look-alike sources gives each its own letter
   set_time_limit(120s)
   tab = open_tab("/")
   tab.click("Start your own")
-  tab.click("Import")
-  tab.paste(
-    "BibTeX",
-    List.filled_by(100, at => "@book\{k{at}, author=Ng, title=Part {at}, year=2020}").join("\n"),
+  import_entries(
+    tab,
+    List.filled_by(100, at => "@book\{k{at}, author=Ng, title=Part {at}, year=2020}"),
   )
-  tab.click("Add 100 sources")
   tab.paste(
     "Essay text",
     List.filled_by(300, at => "{"Word ".repeat(40)}[@k{at % 100}].").join("\n"),

@@ -1,5 +1,6 @@
 // Editors, translators, editions, volumes and original years, from the form to the preview.
 import test_tabs { BrowserTab, css, open_tab, role }
+import ./import_steps { import_entries }
 import ./rules/style { Style }
 
 with test_tabs
@@ -24,11 +25,7 @@ fn entries_in(tab: BrowserTab) -> List<Text> {
   entries
 }
 
-fn import_book(tab: BrowserTab, key: Str, fields: Str) {
-  tab.click("Import")
-  tab.paste("BibTeX", "@book\{{key}, publisher=\{Faber}, {fields}}")
-  tab.click("Add 1 source")
-}
+fn faber_book(key: Str, fields: Str) -> Text { "@book\{{key}, publisher=\{Faber}, {fields}}" }
 
 fn fill_in(tab: BrowserTab, fields: [(Str, Str)]) {
   for (label, typed) in fields { tab.type(label, typed) }
@@ -43,11 +40,12 @@ const all_five: [(Str, Str)] = [
 test "a book is imported with all five, and three are then cleared" {
   set_time_limit(120s)
   tab = open_with("@ng [12] argues")
-  import_book(
-    tab,
-    "ng",
-    `author={Ng, Al}, title={Tides}, editor={Ito, Kei}, translator={Roy, Uma}, edition=2, volume=3, origdate={1920-05-01}, year=2020`,
-  )
+  import_entries(tab, [
+    faber_book(
+      "ng",
+      `author={Ng, Al}, title={Tides}, editor={Ito, Kei}, translator={Roy, Uma}, edition=2, volume=3, origdate={1920-05-01}, year=2020`,
+    ),
+  ])
   expect tab.texts(css(".paper p")) == ["Ng (1920/2020, p. 12) argues"]
   expect entries_in(tab) == [
     "Ng, A. (2020). Tides (K. Ito, Ed.; U. Roy, Trans.; 2nd ed., Vol. 3). Faber. (Original work published 1920)",
@@ -75,11 +73,12 @@ test "a book is imported with all five, and three are then cleared" {
 test "an edited book is offered and cited by its editors" {
   set_time_limit(120s)
   tab = open_with("")
-  import_book(
-    tab,
-    "salt",
-    `editor={Ito, Kei and Roy, Uma}, title={Salt}, edition={Revised edition}, year=1999`,
-  )
+  import_entries(tab, [
+    faber_book(
+      "salt",
+      `editor={Ito, Kei and Roy, Uma}, title={Salt}, edition={Revised edition}, year=1999`,
+    ),
+  ])
   tab.type("Essay text", "[@roy")
   expect tab.texts(css(".offer > *")) == ["Ito and Roy 1999", "@salt", "Salt", "Revised ed."]
   tab.type("Essay text", "[@salt, 4] [@salt]")
@@ -98,7 +97,9 @@ test "a second volume under the same key is added, and each list shows which is 
   set_time_limit(120s)
   tab = open_with("[@roy, 5] [@roy2001, 5] [@roy, 5] [@roy, 5]")
   for volume in [10, 2] {
-    import_book(tab, "roy", "author=\{Roy, Uma}, title=Reeds, volume={volume}, year=2001")
+    import_entries(tab, [
+      faber_book("roy", "author=\{Roy, Uma}, title=Reeds, volume={volume}, year=2001"),
+    ])
   }
 
   expect tab.texts(css(".report li")) == ["Reeds, vol. 2 came as roy, and is now roy2001."]
@@ -124,11 +125,9 @@ test "an edition that's worded another way is already here" {
   for (key, edition, year) in [
     ("ng", "11", 2020), ("later", "21", 2024), ("ng", "11th ed.", 2020),
   ] {
-    import_book(
-      tab,
-      key,
-      "author=\{Ng, Al}, title=Tides, volume=3, edition=\{{edition}}, year={year}",
-    )
+    import_entries(tab, [
+      faber_book(key, "author=\{Ng, Al}, title=Tides, volume=3, edition=\{{edition}}, year={year}"),
+    ])
   }
 
   expect tab.texts(css(".report li"))
@@ -228,12 +227,9 @@ test "a chapter's editors that were saved as one line stay as typed, until they'
   tab.click("Save source")
   expect tab.texts(css(".reference")) == [as_typed]
 
-  tab.click("Import")
-  tab.paste(
-    "BibTeX",
+  import_entries(tab, [
     `@incollection{ebb, author={Ng, Al}, title={Ebb}, booktitle={Tides}, editor={Ito, Kei and Roy, Uma}, pages={5-9}, publisher={Faber}, year=2020}`,
-  )
-  tab.click("Add 1 source")
+  ])
   expect tab.texts(css(".report li"))
     == ["Ebb came as ebb, and was left out because it’s here as ebb."]
   expect tab.texts(css(".reference")) == [as_typed]

@@ -1,4 +1,5 @@
 import test_tabs { BrowserTab, css, open_tab, role }
+import ../import_steps { paste_entries }
 import ../two_books { open_two_books, rename }
 
 with test_tabs
@@ -79,9 +80,8 @@ test "nothing that's typed or open is lost or put out of reach by a change of la
 
   tab.resize(1440, 800)
   tab.type("Find a source", "salt")
-  tab.click("Import")
   entry = `@book{ng, title=Dunes}`
-  tab.paste("BibTeX", entry)
+  paste_entries(tab, [entry])
   tab.resize(720, 800)
   expect tab.is_visible("BibTeX") and tab.value("BibTeX") == entry
   tab.click("Add 1 source")

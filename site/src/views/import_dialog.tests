@@ -1,12 +1,7 @@
 import random
-import test_tabs { BrowserTab, css, open_tab, role, wait }
+import test_tabs { css, open_tab, role, wait }
+import ../import_steps { import_entries, paste_entries }
 import ../two_books { open_two_books, saved_in }
-
-fn import_entries(tab: BrowserTab, entries: [Text]) {
-  tab.click("Import")
-  tab.paste("BibTeX", entries.join("\n"))
-  tab.click("Add {entries.size.with_noun("source", "sources")}")
-}
 
 const dunes = `@book{ng, author={Ng, Bo}, title={Dunes}, publisher={Faber}, year=2020}`
 const salt = `@book{salt, author={Ito, Kei}, title={Salt}, publisher={Faber}, year=1999}`
@@ -52,8 +47,7 @@ test "an import lists the entries that it can't read, and adds those after them"
     `@book{lee, author={Lee, Jo}, title={Moss}, publisher={Faber}, year=1995`,
   ]
   tab = open_two_books("")
-  tab.click("Import")
-  tab.paste("BibTeX", entries.join("\n"))
+  paste_entries(tab, entries)
   expect tab.texts(css("dialog .unread")) == ["fox and 1 other entry couldn’t be read."]
   tab.click("Add 2 sources")
   tab.reload()
@@ -70,8 +64,7 @@ test "an import says so if no entry can be read" with test_tabs {
   set_time_limit(120s)
   (entry, name) = each((fox, "fox"), (`@book{title={Dew}`, "An entry with no key"))
   tab = open_two_books("")
-  tab.click("Import")
-  tab.paste("BibTeX", entry)
+  paste_entries(tab, [entry])
   expect tab.texts(css("dialog .unread")) == ["{name} couldn’t be read."]
   tab.click("Add 0 sources")
   expect tab.texts(css(".report p, .report li")) == [
@@ -175,12 +168,9 @@ test "imported sources never replace others, and importing twice adds nothing" w
 test "a list of authors that ends in others is cited with et al." with test_tabs {
   set_time_limit(120s)
   tab = open_tab("/")
-  tab.click("Import")
-  tab.type(
-    "BibTeX",
+  import_entries(tab, [
     `@book{lecun, author={LeCun, Yann and others}, title={Nets}, publisher={Faber}, year=1998}`,
-  )
-  tab.click("Add 1 source")
+  ])
   tab.type("Essay text", "[@lecun]")
   tab.reload()
   expect tab.texts(css(".citation, .reference"))
