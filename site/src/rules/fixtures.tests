@@ -53,11 +53,20 @@ pub const books: List<Source> = [
   having(book("dunes", "Ng, Al", "2021", "Dunes"), original_year: "1950"),
   book("other_ng", "Ng, Bo", "2022", "Ice"),
   book("ito", "Ito, Kei", "1999", "Salt"),
+  book("kelp", "Ito, Kei", "2020", "Kelp"),
+  book("fen", "Ito, K.", "2005", "Fen"),
+  having(book("brine", "", "2003", "Brine"), editors: "Ito, Kei"),
   book("roy", "Roy, Uma", "2001", "Reeds"),
   book("mud", "Roy, Uma", "", "Mud"),
   book("jones", "Jones, Al", "2000", "Fog"),
   book("pair", "Ito, Bo; Roy, Cy", "1999", "The Mist: A Life"),
   book("beo", "", "1998", "Beowulf"),
+  book("dew", "Fox, Di", "2001", "Dew"),
+  having(
+    book("ebb", "Ng, Al", "1990", "Ebb"),
+    editors: "King, Martin Luther, Jr.",
+    translators: "Tolkien, JRR",
+  ),
   work("fox", :article, "Fox, Di", [
     (:title, "Dew"), (:journal, "Sea"), (:year, "2001"), (:pages, "5-9"),
   ]),

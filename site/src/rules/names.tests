@@ -40,6 +40,15 @@ test printed_names {
   "SMITH, JOHN"              => ["SMITH, J.", "J. SMITH,", "SMITH, JOHN.", "JOHN SMITH,"]
 }
 
+test "editors and translators have their initials and suffixes as authors do" {
+  entries =
+    [Style.author_date, :footnote].map(it => paper_of(it, "[@ebb]").bibliography.fair_copy())
+  expect entries.map(it => plain(it[0])) == [
+    "Ng, A. (1990). Ebb (M. L. King, Jr., Ed.; J. R. R. Tolkien, Trans.). Faber.",
+    "Ng, Al. Ebb. Edited by Martin Luther King Jr. Translated by JRR Tolkien. Faber, 1990.",
+  ]
+}
+
 table GivenWord    | typed: Str  | initials: Str {
   name             | "Francis"   | "F."
   short_name       | "Al"        | "A."

@@ -26,6 +26,14 @@ test "pages that a word joins are several, and a range of one page is that page"
     == "(Ng, 2020, p. 12 or 15) (Ng, 2020, p. 12 and p. 15)"
 }
 
+test "a range of one page is that page in a list too, and for ibid." {
+  text = "[@ng, 12-12, 15-15] [@ng, 12 or 15-16] [@ng, 12 to 12] [@ng, 12]"
+  expect author_date(text)
+    == "(Ng, 2020, pp. 12, 15) (Ng, 2020, pp. 12 or 15–16) (Ng, 2020, p. 12) (Ng, 2020, p. 12)"
+  expect footnotes(text)
+    == ["Al Ng, Tides (Faber, 2020), 12, 15.", "Ibid., 12 or 15–16.", "Ibid., 12.", "Ibid."]
+}
+
 const range_signs: [Str] = ["-", "--", " - ", "–", " – ", "—", " to "]
 const list_signs: [Str] = [", ", ",", " and ", " & ", ", and "]
 const page_numbers: [Str] = ["12", "112", "120", "xii", "3.4"]

@@ -1,5 +1,5 @@
 import test_tabs { css, open_tab }
-import ../two_books { correct, open_two_books }
+import ../few_books { correct, open_books, open_two_books }
 
 test "the checklist has unknown keys, gaps and likely duplicates, of cited sources only"
     with test_tabs {
@@ -64,4 +64,55 @@ test "it says once why a minus left a name in after another author's" with test_
   tab.click("Author–date")
   tab.type("Essay text", "[-@ng; @ito] [-@ito; -@ng] [@ito; -@ng; @ng]")
   expect tab.is_visible("Nothing missing")
+}
+
+// Returns the essay's citations, and then the things to check.
+fn cited_and_listed(essay: Str) -> (List<Text>, List<Text>) {
+  tab = open_books(essay, ["ng", "ito", "kelp", "fen", "brine", "roy", "dew"])
+  citations = tab.texts(css(".citation"))
+  if not tab.is_visible("Nothing missing") { tab.click(css(".status.warning")) }
+  (citations, tab.texts(css(".problem")))
+}
+
+const ng_after_ito = "-@ng keeps its name after @ito, or its date would seem to be that author’s."
+
+test "a minus that's refused for both reasons is listed just for the one that holds everywhere"
+    with test_tabs {
+  set_time_limit(120s)
+  expect cited_and_listed("[@ito; -@ng] [-@kelp]")
+    == (
+      ["(Ito, 1999; Ng, 2020)", "(Ito, 2020)"],
+      [
+        "-@kelp keeps its name, or it would look like @ng.",
+        "-@ng keeps its name, or it would look like @kelp.",
+      ],
+    )
+}
+
+test "names that are kept everywhere are listed before those kept in one citation" with test_tabs {
+  set_time_limit(120s)
+  (citations, listed) = cited_and_listed("[@ito; -@ng] [-@roy] [-@dew]")
+  expect citations == ["(Ito, 1999; Ng, 2020)", "(Roy, 2001)", "(Fox, 2001)"]
+  expect listed == [
+    "-@dew keeps its name, or it would look like @roy.",
+    "-@roy keeps its name, or it would look like @dew.",
+    ng_after_ito,
+  ]
+}
+
+test "an editor who stands in is the same author, but a name with an initial isn't" with test_tabs {
+  set_time_limit(120s)
+  expect cited_and_listed("[@ito; -@brine]") == (["(Ito, 1999, 2003)"], [])
+  expect cited_and_listed("[@ito; -@fen]")
+    == (
+      ["(Ito, 1999; Ito, 2005)"],
+      ["-@fen keeps its name after @ito, or its date would seem to be that author’s."],
+    )
+}
+
+test "a name that's kept in a note of one's own is listed too" with test_tabs {
+  set_time_limit(120s)
+  essay = "So.^[Twice [@ito; -@ng].]"
+  expect open_two_books(essay).texts(css(".notes li")) == ["Twice (Ito, 1999; Ng, 2020)."]
+  expect cited_and_listed(essay).1 == [ng_after_ito]
 }

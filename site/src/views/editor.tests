@@ -1,5 +1,5 @@
 import test_tabs { BrowserTab, css, open_tab }
-import ../two_books { open_two_books, rename }
+import ../few_books { open_two_books, rename }
 
 with test_tabs
 

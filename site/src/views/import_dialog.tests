@@ -1,7 +1,7 @@
 import random
 import test_tabs { css, open_tab, role, wait }
 import ../import_steps { import_entries, paste_entries }
-import ../two_books { open_two_books, saved_in }
+import ../few_books { open_two_books, saved_in }
 
 const dunes = `@book{ng, author={Ng, Bo}, title={Dunes}, publisher={Faber}, year=2020}`
 const salt = `@book{salt, author={Ito, Kei}, title={Salt}, publisher={Faber}, year=1999}`
@@ -57,6 +57,26 @@ test "an import lists the entries that it can't read, and adds those after them"
     "Added 2 sources. Couldn’t read 2 entries.",
     "fox couldn’t be read, and was left out.",
     "lee couldn’t be read, and was left out.",
+  ]
+}
+
+test "the list has the unread entries first, and then the others as they came" with test_tabs {
+  set_time_limit(120s)
+  tab = open_two_books("[@ng]")
+  paste_entries(tab, [
+    `@book{ng, author={Ng, Bo}, title={Dunes}, publisher={Faber}, year=2021}`,
+    salt,
+    `@book{blank, year=1990}`,
+    `@book{lee, author={Lee, Jo}, title={Moss}`,
+  ])
+  tab.click("Add 3 sources")
+  expect tab.texts(css(".citation")) == ["(Ng, 2020)"]
+  expect tab.texts(css(".report p, .report li")) == [
+    "Added 1 source. Left out 2, as blank or already here. Couldn’t read 1 entry.",
+    "lee couldn’t be read, and was left out.",
+    "Dunes came as ng, and is now ng2021.",
+    "Salt came as salt, and was left out because it’s here as ito.",
+    "An entry came as blank, and was left out because it has no author or title.",
   ]
 }
 

@@ -2,7 +2,7 @@ import json
 import test_tabs { BrowserTab, css, open_tab }
 import ../rules/fixtures { book, library_of }
 import ../rules/project { Project }
-import ../two_books { correct, open_two_books, rename, saved_in }
+import ../few_books { correct, open_two_books, rename, saved_in }
 
 with test_tabs
 

@@ -1,22 +1,20 @@
-// Opens the page on a project that has just two books, for the other tests.
+// Opens the page on a project that has just a few books, for the other tests.
 import json
 import test_tabs { BrowserTab, open_tab }
 import ./rules/fixtures { books, library_of }
 import ./rules/project { Project }
 
-// They're as the form saves them, with an empty link.
-fn two_books(essay: Str) -> Project {
-  var saved = books.filter(it => it.key is "ng" | "ito")
+// The books are as the form saves them, with an empty link.
+pub fn open_books(essay: Str, keys: [Str]) -> BrowserTab {
+  var saved = books.filter(it => keys.has(it.key))
   for edit listed in saved { listed.details[:link] = "" }
-  Project { essay, library: library_of(saved) }
-}
-
-pub fn open_two_books(essay: Str) -> BrowserTab {
   tab = open_tab("/")
-  tab.store(:unsent, "project", json.encode(two_books(essay)))
+  tab.store(:unsent, "project", json.encode(Project { essay, library: library_of(saved) }))
   tab.reload()
   tab
 }
+
+pub fn open_two_books(essay: Str) -> BrowserTab { open_books(essay, ["ng", "ito"]) }
 
 pub fn saved_in(tab: BrowserTab) -> Project {
   json.decode<Project>(tab.stored(:unsent, "project") else "")
