@@ -4,7 +4,7 @@ import widgets/toasts
 import ./rules/bibliography { Bibliography }
 import ./rules/draft { Draft }
 import ./rules/import_report { ImportReport, report_on }
-import ./rules/in_text { names_kept_after_others }
+import ./rules/minus { all_kept_names }
 import ./rules/parse { parse_essay }
 import ./rules/problems { find_problems }
 import ./rules/project { Project }
@@ -34,8 +34,10 @@ live mentions = @essay.mentions()
 live cited_keys = @mentions.map(it => it.key)
 pub live listed = Bibliography(@chosen_style, @shelf, @mentions)
 pub live paper = typeset(@essay, @listed)
-live kept_after_others = names_kept_after_others(@listed, @citations)
-pub live problems = find_problems(@cited_keys, @listed, @kept_after_others)
+
+// The citations move with each keystroke but this rarely changes, so the problems aren't redone.
+live kept_names = all_kept_names(@listed, @citations)
+pub live problems = find_problems(@cited_keys, @listed, @kept_names)
 
 pub fn places_citing(key: Str) -> List<Int> { @places.get(key) else [] }
 

@@ -5,12 +5,11 @@ import ./essay { Mention, with_and_without_minuses }
 import ./label { Label, look, look_with_pages }
 import ./library { Library }
 import ./look_alikes { propose_namings }
+import ./minus { KeptName, is_heeded_or_listed, with_minuses_heeded }
 import ./naming { Named, without_article }
 import ./rich { Rich, plain, upright }
 import ./source { Source }
 import ./style { Style }
-
-part proofs/bibliography
 
 // `first` is how the source is first cited and `later` is how it's cited after that, without pages.
 // They differ only in footnotes. `looked_up` is `later` without any original year.
@@ -20,13 +19,15 @@ pub data Entry {
   first: Label,
   later: Label,
   looked_up: Label,
-  // A mention with a minus has just its date.
-  heeds_minus: Bool = false,
+  // Its date alone looks like no other source's citation, so a minus may leave out its name. One
+  // citation can still need the name, as minus.stet explains.
+  may_go_unnamed: Bool = false,
 }
 
 pub fn Entry.key(self) -> Str { @work.source.key }
 
-pub fn Entry.is_unnamed_in(self, mention: Mention) -> Bool { mention.has_minus and @heeds_minus }
+// This takes the minus as given, so minus.stet removes one that its citation refuses.
+pub fn Entry.is_unnamed_in(self, mention: Mention) -> Bool { mention.has_minus and @may_go_unnamed }
 
 // How a mention cites it, with its pages and its remark.
 pub fn Entry.citation(self, chosen: Style, mention: Mention, is_first: Bool) -> Rich {
@@ -55,13 +56,13 @@ spec fn are_told_apart(a: Entry, b: Entry) -> Bool {
 }
 
 // A date that stands alone isn't another source's citation, even without its original year.
-spec fn is_dated_apart(a: Entry, b: Entry) -> Bool {
-  if a.heeds_minus {
+pub spec fn is_dated_apart(a: Entry, b: Entry) -> Bool {
+  if a.may_go_unnamed {
     every date in [look(plain(a.work.cited_date())), look(plain(a.work.date()))] {
       date != b.first.look
         and date != b.later.look
         and date != b.looked_up.look
-        and if b.heeds_minus {
+        and if b.may_go_unnamed {
           date != look(plain(b.work.cited_date())) and date != look(plain(b.work.date()))
         }
     }
@@ -70,7 +71,7 @@ spec fn is_dated_apart(a: Entry, b: Entry) -> Bool {
 
 // No mention of one looks like any mention of the other, whether either is its first or a later
 // one.
-spec fn are_cited_apart(chosen: Style, a: Entry, b: Entry, cited: [Mention]) -> Bool {
+pub spec fn are_cited_apart(chosen: Style, a: Entry, b: Entry, cited: [Mention]) -> Bool {
   every of_a in cited {
     every of_b in cited {
       if of_a.key == a.key() and of_b.key == b.key() {
@@ -91,12 +92,10 @@ pub spec fn are_all_cited_apart(chosen: Style, entries: [Entry], cited: [Mention
   }
 }
 
-// A source whose minus isn't heeded, since its date alone would be taken for the other's.
-pub data KeptName { key: Text, other_key: Text }
-
 pub type Bibliography {
   pub readonly style: Style,
   pub readonly entries: List<Entry>,
+  // These are the names that are kept in every citation. `all_kept_names` adds the others.
   pub readonly kept_names: List<KeptName> = [],
 }
   // Two different sources never get the same citation, or even two that look alike.
@@ -107,17 +106,11 @@ pub type Bibliography {
     every j, b in @entries { i == j or is_dated_apart(a, b) }
   }
   // Only author-date ever leaves out a name.
-  claim every entry in @entries { @style == :author_date or not entry.heeds_minus }
+  claim every entry in @entries { @style == :author_date or not entry.may_go_unnamed }
   // None is named so that it reads as "the same source again".
   claim every entry in @entries { entry.first.look != "ibid" and entry.later.look != "ibid" }
   // In the numbered style, a source is cited by the number that it's listed under.
   claim every entry in @entries { @style != :numbered or entry.first.text == "{entry.number}" }
-
-spec fn is_heeded_or_listed(entry: Entry, cited: [Mention], kept_names: [KeptName]) -> Bool {
-  if has_minus_on(entry.key(), cited) {
-    entry.heeds_minus or any kept in kept_names { kept.key == entry.key() }
-  }
-}
 
 // `cited` has each mention in the essay, in reading order.
 pub fn Bibliography.new(chosen: Style, shelf: Library, cited: [Mention]) -> Bibliography {
@@ -151,22 +144,25 @@ pub fn Bibliography.new(chosen: Style, shelf: Library, cited: [Mention]) -> Bibl
   var sources = shelf.sources.filter(listed => cited.any(it => it.key == listed.key))
   sources.sort_by(it => position(chosen, it, cited))
   printable = with_and_without_minuses(cited)
-  named = with_citations(chosen, sources, printable)
+  with_names = with_citations(chosen, sources, printable)
   prove every j in 0..sources.size {
     every i in 0..j { sources[i].key != sources[j].key }
   }
 
-  if chosen == :author_date and cited.any(it => it.has_minus) {
-    with_minuses(named, printable)
-  } else {
-    named
-  }
+  if chosen != :author_date or not cited.any(it => it.has_minus) { return with_names }
+
+  // This comes after the names and year letters have been chosen, so that a minus never changes a
+  // date.
+  (entries, kept_names) = with_minuses_heeded(with_names.entries, printable)
+  Bibliography { style: chosen, entries, kept_names }
 }
 
 fn with_citations(chosen: Style, sources: [Source], cited: [Mention]) -> Bibliography {
   claim result.style == chosen and result.entries.size == sources.size
   claim every at, entry in result.entries {
-    identical(entry.work.source, sources[at]) and entry.number == at + 1 and not entry.heeds_minus
+    identical(entry.work.source, sources[at])
+      and entry.number == at + 1
+      and not entry.may_go_unnamed
   }
 
   claim are_all_cited_apart(chosen, result.entries, cited)
@@ -210,7 +206,12 @@ fn with_citations(chosen: Style, sources: [Source], cited: [Mention]) -> Bibliog
   Bibliography { style: chosen, entries }
 }
 
-spec fn are_looks_taken(chosen: Style, entry: Entry, cited: [Mention], taken: Set<Text>) -> Bool {
+pub spec fn are_looks_taken(
+  chosen: Style,
+  entry: Entry,
+  cited: [Mention],
+  taken: Set<Text>,
+) -> Bool {
   every mention in cited {
     every is_first: Bool {
       mention.key != entry.key() or taken.has(entry.look(chosen, mention, is_first))
@@ -219,7 +220,7 @@ spec fn are_looks_taken(chosen: Style, entry: Entry, cited: [Mention], taken: Se
 }
 
 // A source may always be read as cited whole, even if the essay only cites its pages.
-fn mentions_of(key: Str, cited: [Mention]) -> List<Mention> {
+pub fn mentions_of(key: Str, cited: [Mention]) -> List<Mention> {
   claim every mention in cited { mention.key != key or result.has(mention) }
 
   var found: List<Mention> = [Mention { key }]
@@ -248,7 +249,7 @@ fn first_free(
   }
 
   claim identical(result.0.work.source, proposed.source) and result.0.number == number
-  claim not result.0.heeds_minus
+  claim not result.0.may_go_unnamed
 
   var work = proposed
   loop {
@@ -266,7 +267,7 @@ fn first_free(
   }
 }
 
-fn Entry.looks(self, chosen: Style, mentions: [Mention]) -> List<Text> {
+pub fn Entry.looks(self, chosen: Style, mentions: [Mention]) -> List<Text> {
   claim result.has(@first.look) and result.has(@later.look) and result.has(@looked_up.look)
   claim every mention in mentions {
     every is_first: Bool { result.has(@look(chosen, mention, is_first)) }
@@ -279,77 +280,6 @@ fn Entry.looks(self, chosen: Style, mentions: [Mention]) -> List<Text> {
   }
 
   looks
-}
-
-// Decides which sources may lose their names. That comes after the names and year letters have been
-// chosen, so that a minus never changes a date.
-fn with_minuses(named: Bibliography, cited: [Mention]) -> Bibliography {
-  proved require named.style == :author_date
-    and every entry in named.entries { not entry.heeds_minus }
-  proved require are_all_cited_apart(:author_date, named.entries, cited)
-  claim are_all_cited_apart(:author_date, result.entries, cited)
-  claim result.style == named.style and result.entries.size == named.entries.size
-  claim every at, entry in result.entries {
-    identical(entry, Entry { ..named.entries[at], heeds_minus: entry.heeds_minus })
-  }
-
-  claim every entry in result.entries { is_heeded_or_listed(entry, cited, result.kept_names) }
-
-  looks = named.entries.map(it => it.possible_looks(cited))
-  var entries = copy named.entries, kept_names = List<KeptName>()
-  for at, entry in named.entries {
-    invariant entries.size == named.entries.size
-    invariant every i, decided in entries {
-      identical(decided, named.entries[i])
-        or (identical(decided, named.entries[i].heeding_minus())
-          and has_minus_on(decided.key(), cited)
-          and shares_no_look(i, looks))
-    }
-
-    invariant every done in entries[..at] { is_heeded_or_listed(done, cited, kept_names) }
-
-    if not has_minus_on(entry.key(), cited) { continue }
-    match first_alike(at, looks) {
-      some(other) =>
-        kept_names.push(KeptName { key: entry.key(), other_key: named.entries[other].key() })
-      none => entries[at] = entry.heeding_minus()
-    }
-  }
-
-  prove every at, entry in entries { has_only(looks[at], entry, cited) }
-  proof all_stay_apart(named.entries, entries, cited, looks)
-  Bibliography { style: named.style, entries, kept_names }
-}
-
-fn has_minus_on(key: Str, cited: [Mention]) -> Bool {
-  cited.any(it => it.has_minus and it.key == key)
-}
-
-fn Entry.heeding_minus(self) -> Entry { Entry { ..self, heeds_minus: true } }
-
-// Each look that it has in author-date, whether or not its minus is heeded. A date that stands
-// alone also counts without any original year.
-fn Entry.possible_looks(self, cited: [Mention]) -> Set<Text> {
-  claim @heeds_minus or has_only(result, self, cited)
-  claim if has_minus_on(@key(), cited) { has_only(result, @heeding_minus(), cited) }
-
-  mentions = mentions_of(@key(), cited)
-  named = @looks(:author_date, mentions)
-  if not has_minus_on(@key(), cited) { return Set.of(named) }
-  dates: List<Text> = [look(plain(@work.cited_date())), look(plain(@work.date()))]
-  Set.of(named + dates + @heeding_minus().looks(:author_date, mentions))
-}
-
-// Finds a source that shares a look with the one at `own`.
-fn first_alike(own: Int, looks: [Set<Text>]) -> Int? {
-  proved require 0 <= own < looks.size
-  claim (result is none) == shares_no_look(own, looks)
-
-  for at, others in looks {
-    if at != own and looks[own].any(it => others.has(it)) { return at }
-  }
-
-  none
 }
 
 // Numbers follow the essay. The other styles go by author, and the key settles a tie, so that

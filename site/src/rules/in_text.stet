@@ -1,6 +1,8 @@
 // Writes a citation that stands in the text, in the author-date or the numbered style.
-import ./bibliography { Bibliography, Entry, KeptName }
+import ./bibliography { Bibliography, Entry }
+import ./citation_order { in_listed_order }
 import ./essay { Citation, Inline, Mention }
+import ./minus { with_needed_names }
 import ./ranges { collapsed, collapsed_in_order, takes_in }
 import ./rich { Rich, Span, curled, followed, joined, shows, upright, wrapped }
 
@@ -103,101 +105,6 @@ pub fn author_date_citation(listed: Bibliography, citation: Citation) -> Rich {
   }
 
   joined(" ", [subject(listed, citation), wrapped("(", words, ")")])
-}
-
-// Words such as "but see" only make sense in the order that they were written, and so do remarks
-// and a date that has no name.
-fn in_listed_order(listed: Bibliography, citation: Citation) -> List<Mention> {
-  claim every mention in citation.mentions {
-    result.has(mention) or result.has(mention.without_minus())
-  }
-
-  claim every mention in result { citation.mentions.has(mention) }
-
-  mentions = citation.mentions
-  if citation.has_joining_words() { return mentions }
-
-  var ordered = List<Mention>()
-  for mention in mentions {
-    named = mention.without_minus()
-    ordered.push_unique(if mentions.has(named) { named } else { mention })
-  }
-
-  if mentions.all(it => it.prefix.is_empty() and not it.has_minus) {
-    ordered.sort_by(it => listed.entry(it.key)?.number else Int.max_value())
-  }
-
-  if with_remarks(ordered) == with_remarks(mentions) { ordered } else { mentions }
-}
-
-// A date with no name is read as a work by whoever was named last, so a mention loses its minus if
-// that's someone else. Returns the mentions, and the names that were kept for that reason.
-fn with_needed_names(listed: Bibliography, typed: [Mention]) -> (List<Mention>, List<KeptName>) {
-  claim has_no_date_under_another_name(listed, result.0)
-  claim result.0.size == typed.size
-  claim every at, mention in typed {
-    result.0[at] == mention
-      or (result.0[at] == mention.without_minus() and result.1.any(it => it.key == mention.key))
-  }
-
-  var mentions = List<Mention>(), kept_names = List<KeptName>()
-  for mention in typed {
-    if listed.entry(mention.key) is some(entry)
-        and entry.is_unnamed_in(mention)
-        and mentions.last_where(it => is_named(listed, it)) is some(before)
-        and listed.entry(before.key) is some(named)
-        and not have_same_authors(named, entry) {
-      kept_names.push(KeptName { key: mention.key, other_key: before.key })
-      mentions.push(mention.without_minus())
-    } else {
-      mentions.push(mention)
-    }
-  }
-
-  (mentions, kept_names)
-}
-
-// Between a date that has no name and any other authors' name before it, another name is given.
-spec fn has_no_date_under_another_name(listed: Bibliography, mentions: [Mention]) -> Bool {
-  every j in 0..mentions.size {
-    every i in 0..j {
-      if listed.entry(mentions[i].key) is some(named)
-          and listed.entry(mentions[j].key) is some(dated)
-          and not named.is_unnamed_in(mentions[i])
-          and dated.is_unnamed_in(mentions[j])
-          and named.work.source.creators() != dated.work.source.creators() {
-        any between in i + 1..j { is_named(listed, mentions[between]) }
-      }
-    }
-  }
-}
-
-fn is_named(listed: Bibliography, mention: Mention) -> Bool {
-  listed.entry(mention.key) is some(entry) and not entry.is_unnamed_in(mention)
-}
-
-// A source that has none goes by its title.
-fn have_same_authors(a: Entry, b: Entry) -> Bool {
-  creators = a.work.source.creators()
-  creators == b.work.source.creators()
-    and (not creators.is_empty() or a.work.subject() == b.work.subject())
-}
-
-// Each source whose minus is refused somewhere because of the name before it, with that name's.
-pub fn names_kept_after_others(listed: Bibliography, citations: [Citation]) -> List<KeptName> {
-  var kept_names = List<KeptName>()
-  for citation in citations {
-    if not citation.mentions.any(it => it.has_minus) { continue }
-    for kept in with_needed_names(listed, in_listed_order(listed, citation)).1 {
-      kept_names.push_unique(kept)
-    }
-  }
-
-  kept_names
-}
-
-fn with_remarks(mentions: [Mention]) -> List<Mention> {
-  mentions.filter(it => not it.remark.is_empty())
 }
 
 fn shares_name(listed: Bibliography, before: Mention, mention: Mention) -> Bool {

@@ -1,6 +1,7 @@
 // What's worth putting right before an essay is handed in.
-import ./bibliography { Bibliography, KeptName }
+import ./bibliography { Bibliography }
 import ./label { look }
+import ./minus { KeptName }
 import ./same_work { are_different_works }
 import ./source { Author, Detail, Source }
 
@@ -8,14 +9,9 @@ pub type Problem =
   | unknown_key(Text)
   | missing(key: Text, details: List<Detail>)
   | typed_twice(key: Text, other_key: Text)
-  | name_kept(key: Text, other_key: Text)
-  | name_kept_after(key: Text, other_key: Text)
+  | name_kept(KeptName)
 
-pub fn find_problems(
-  cited: [Text],
-  listed: Bibliography,
-  kept_after_others: [KeptName],
-) -> List<Problem> {
+pub fn find_problems(cited: [Text], listed: Bibliography, kept_names: [KeptName]) -> List<Problem> {
   var problems = List<Problem>(), earlier = Map<Text, List<Source>>()
   for key in Set.of(cited) {
     if listed.entry(key) is none { problems.push(:unknown_key(key)) }
@@ -33,9 +29,7 @@ pub fn find_problems(
     alike.push(work)
   }
 
-  problems
-    + listed.kept_names.map(it => Problem.name_kept(it.key, it.other_key))
-    + kept_after_others.map(it => Problem.name_kept_after(it.key, it.other_key))
+  problems + kept_names.map(it => Problem.name_kept(it))
 }
 
 // Two sources with the same fingerprint are probably one work, unless they're different volumes or
@@ -51,8 +45,9 @@ pub fn Problem.describe(self) -> Text {
     :missing(key, details) =>
       "@{key} has no {details.map(it => it.label.lower_ascii()).join(" or ")}."
     :typed_twice(key, other_key) => "@{key} may be the same work as @{other_key}."
-    :name_kept(key, other_key) => "-@{key} keeps its name, or it would look like @{other_key}."
-    :name_kept_after(key, other_key) =>
+    :name_kept(KeptName { key, refusal: :looks_like, other_key }) =>
+      "-@{key} keeps its name, or it would look like @{other_key}."
+    :name_kept(KeptName { key, refusal: :follows, other_key }) =>
       "-@{key} keeps its name after @{other_key}, or its date would seem to be that author’s."
   }
 }

@@ -34,6 +34,6 @@ fn attend_to(problem: Problem) {
     :unknown_key(key) => add_source(Draft { key })
     :missing(key, details) => edit_source(key, details[0])
     :typed_twice(key, _) => edit_source(key)
-    :name_kept(key, _) | :name_kept_after(key, _) => tour.visit(key)
+    :name_kept(kept) => tour.visit(kept.key)
   }
 }

@@ -1,5 +1,5 @@
 // Why sources are still told apart once some have lost their names.
-part of bibliography
+part of minus
 
 // Each look that the entry has in author-date is among `looks`.
 spec fn has_only(looks: Set<Text>, entry: Entry, cited: [Mention]) -> Bool {
@@ -8,7 +8,7 @@ spec fn has_only(looks: Set<Text>, entry: Entry, cited: [Mention]) -> Bool {
     and looks.has(entry.first.look)
     and looks.has(entry.later.look)
     and looks.has(entry.looked_up.look)
-    and if entry.heeds_minus {
+    and if entry.may_go_unnamed {
       looks.has(look(plain(entry.work.cited_date()))) and looks.has(look(plain(entry.work.date())))
     }
 }
@@ -44,11 +44,12 @@ proof fn apart_if_no_look_is_shared(
   }
 }
 
-proof fn all_stay_apart(named: [Entry], after: [Entry], cited: [Mention], looks: [Set<Text>]) {
-  require named.size == after.size == looks.size and are_all_cited_apart(:author_date, named, cited)
+proof fn all_stay_apart(before: [Entry], after: [Entry], cited: [Mention], looks: [Set<Text>]) {
+  require before.size == after.size == looks.size
+    and are_all_cited_apart(:author_date, before, cited)
   require every at, entry in after {
     has_only(looks[at], entry, cited)
-      and ((identical(entry, named[at]) and not entry.heeds_minus) or shares_no_look(at, looks))
+      and ((identical(entry, before[at]) and not entry.may_go_unnamed) or shares_no_look(at, looks))
   }
 
   claim are_all_cited_apart(:author_date, after, cited)
@@ -56,7 +57,7 @@ proof fn all_stay_apart(named: [Entry], after: [Entry], cited: [Mention], looks:
     every j, b in after { i == j or is_dated_apart(a, b) }
   }
 
-  each_pair_is_apart(named, cited)
+  each_pair_is_apart(before, cited)
   prove every j in 0..after.size {
     every i in 0..j {
       are_apart(after[i], after[j], cited)
