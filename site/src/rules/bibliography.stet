@@ -69,6 +69,13 @@ pub spec fn is_dated_apart(a: Entry, b: Entry) -> Bool {
   }
 }
 
+pub spec fn are_all_dated_apart(entries: [Entry]) -> Bool {
+  opaque
+  every i, a in entries {
+    every j, b in entries { i == j or is_dated_apart(a, b) }
+  }
+}
+
 // No mention of one looks like any mention of the other, whether either is its first or a later
 // one.
 pub spec fn are_cited_apart(chosen: Style, a: Entry, b: Entry, cited: [Mention]) -> Bool {
@@ -102,9 +109,7 @@ pub type Bibliography {
   claim every j in 0..@entries.size {
     every i in 0..j { are_told_apart(@entries[i], @entries[j]) }
   }
-  claim every i, a in @entries {
-    every j, b in @entries { i == j or is_dated_apart(a, b) }
-  }
+  claim are_all_dated_apart(@entries)
   // Only author-date ever leaves out a name.
   claim every entry in @entries { @style == :author_date or not entry.may_go_unnamed }
   // None is named so that it reads as "the same source again".

@@ -2,7 +2,7 @@
 import ./bibliography { Bibliography, Entry }
 import ./citation_order { in_listed_order }
 import ./essay { Citation, Inline, Mention }
-import ./minus { with_needed_names }
+import ./minus { is_cited_by_name, with_needed_names }
 import ./ranges { collapsed, collapsed_in_order, takes_in }
 import ./rich { Rich, Span, curled, followed, joined, shows, upright, wrapped }
 
@@ -54,7 +54,8 @@ pub fn author_date_citation(listed: Bibliography, citation: Citation) -> Rich {
     mentions.has(mention) or mentions.has(mention.without_minus())
   }
 
-  var words = Rich(), has_named = false, joined_keys = List<Text>()
+  // `list_start` is where the latest list of one author's dates began, even if it has just one.
+  var words = Rich(), list_start = 0
   for at, mention in mentions {
     invariant every done in mentions[..at] {
       if citation.is_narrative and listed.entry(done.key) is some(entry) {
@@ -70,47 +71,66 @@ pub fn author_date_citation(listed: Bibliography, citation: Citation) -> Rich {
       }
     }
 
-    invariant if has_named
-        and at > 0
+    invariant 0 <= list_start <= at
+    invariant if list_start < at
+        and is_cited_by_name(listed, mentions[list_start])
         and not citation.is_narrative
         and listed.entry(mentions[at - 1].key) is some(entry) {
       names_authors(listed, words, entry)
     }
 
-    // As in "(Ng, 2019, 2020)", where the name would only be said again. Joining words on either
-    // side of that would seem to be about both works. A key that keeps its name doesn't join dates
-    // that have none, and a work that's among them already would read as two.
     leads_on = mentions.get(at + 1)?.is_joined else false
-    is_unnamed = listed.entry(mention.key)?.is_unnamed_in(mention) else false
-    repeats_name = mentions.get(at - 1) is some(before)
-      and not before.is_joined
-      and not leads_on
-      and (has_named or is_unnamed)
-      and not joined_keys.has(mention.key)
-      and shares_name(listed, before, mention)
-    if not repeats_name {
-      has_named = not is_unnamed
-      joined_keys.clear()
-    }
-
-    joined_keys.push(mention.key)
-    label = match listed.entry(mention.key) {
-      some(entry) if citation.is_narrative or repeats_name or is_unnamed => entry.work.cited_date()
-      some(entry) => copy entry.first.spans
-      none => unknown(mention)
-    }
-
-    separator = if repeats_name { ", " } else { mention.separator() }
+    is_in_list = joins_dates(listed, mentions[list_start..at], mention, leads_on)
+    if not is_in_list { list_start = at }
+    label = dated_label(listed, citation, mention, is_in_list)
+    separator = if is_in_list { ", " } else { mention.separator() }
     words = followed(words, separator, with_own_words(listed, mention, label))
   }
 
   joined(" ", [subject(listed, citation), wrapped("(", words, ")")])
 }
 
-fn shares_name(listed: Bibliography, before: Mention, mention: Mention) -> Bool {
-  if before.locator != :whole or not mention.prefix.is_empty() { return false }
-  first = listed.entry(before.key)?.work else return false
-  second = listed.entry(mention.key)?.work else return false
+// A source's name is printed with its date, except in three cases: the sentence has it, as in "Ng
+// (2020)"; the date is in a list that follows it; or minus.stet has let a minus leave it out.
+fn dated_label(
+  listed: Bibliography,
+  citation: Citation,
+  mention: Mention,
+  is_in_list: Bool,
+) -> Rich {
+  entry = listed.entry(mention.key) else return unknown(mention)
+  if citation.is_narrative or is_in_list or entry.is_unnamed_in(mention) {
+    entry.work.cited_date()
+  } else {
+    entry.first.spans
+  }
+}
+
+// Whether a mention goes on the list of `dates` before it, as in "(Ng, 2019, 2020)", where its name
+// would only be said again. If it `leads_on`, joining words follow it.
+fn joins_dates(listed: Bibliography, dates: [Mention], mention: Mention, leads_on: Bool) -> Bool {
+  last = dates.last() else return false
+
+  // Pages or the writer's own words would come between the two dates.
+  if last.locator != :whole or not mention.prefix.is_empty() { return false }
+
+  // Joining words on either side of a list would seem to be about all of its works.
+  if last.is_joined or leads_on { return false }
+
+  // A work that's in the list already would read as two.
+  if dates.any(it => it.key == mention.key) { return false }
+
+  // A key that keeps its name doesn't join dates that have none.
+  if is_cited_by_name(listed, mention) and not is_cited_by_name(listed, dates[0]) { return false }
+
+  print_same_name(listed, last, mention)
+}
+
+// A list gives its name just once, so this asks more than minus.stet's `have_same_authors` does.
+// One of an author's works may be "A. Ng", to tell it from a namesake's, while another is "Ng".
+fn print_same_name(listed: Bibliography, a: Mention, b: Mention) -> Bool {
+  first = listed.entry(a.key)?.work else return false
+  second = listed.entry(b.key)?.work else return false
   first.source.creators() == second.source.creators() and first.subject() == second.subject()
 }
 

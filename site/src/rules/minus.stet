@@ -1,8 +1,8 @@
 // A minus before a key, as in "[-@ng]", asks author-date to leave out the name. This file has both
-// of the reasons to refuse that.
+// of the reasons to refuse that. in_text.stet's `dated_label` then prints the name or doesn't.
 import ./bibliography {
-  Bibliography, Entry, are_all_cited_apart, are_cited_apart, are_looks_taken, is_dated_apart,
-  mentions_of,
+  Bibliography, Entry, are_all_cited_apart, are_all_dated_apart, are_cited_apart, are_looks_taken,
+  is_dated_apart, mentions_of,
 }
 import ./citation_order { in_listed_order }
 import ./essay { Citation, Mention }
@@ -47,10 +47,7 @@ pub fn with_minuses_heeded(with_names: [Entry], cited: [Mention]) -> (List<Entry
   proved require every entry in with_names { not entry.may_go_unnamed }
   proved require are_all_cited_apart(:author_date, with_names, cited)
   claim are_all_cited_apart(:author_date, result.0, cited)
-  claim every i, a in result.0 {
-    every j, b in result.0 { i == j or is_dated_apart(a, b) }
-  }
-
+  claim are_all_dated_apart(result.0)
   claim result.0.size == with_names.size
   claim every at, entry in result.0 {
     identical(entry, Entry { ..with_names[at], may_go_unnamed: entry.may_go_unnamed })
@@ -162,7 +159,7 @@ spec fn has_no_date_under_another_name(listed: Bibliography, mentions: [Mention]
 }
 
 // Its key has a source, and no minus takes out that source's name.
-fn is_cited_by_name(listed: Bibliography, mention: Mention) -> Bool {
+pub fn is_cited_by_name(listed: Bibliography, mention: Mention) -> Bool {
   listed.entry(mention.key) is some(entry) and not entry.is_unnamed_in(mention)
 }
 

@@ -64,6 +64,11 @@ test "dates by the same authors are joined, but a key with no minus is always na
   expect set_in(:author_date, "[-@ng; -@ito]") == "(2020; 1999)"
 }
 
+test "a date may follow its author's name with initials, but isn't joined to it" {
+  expect set_in(:author_date, "[@ng; -@war] [@bo]", more: [book("bo", "Ng, Bo", "2020")])
+    == "(A. Ng, 2020; 2000) (B. Ng, 2020)"
+}
+
 test "a citation with a minus keeps its order, and gives a repeat once" {
   expect set_in(:author_date, "[@roy; @ito; -@ng; -@war]")
     == "(Roy, 2001; Ito, 1999; Ng, 2020, 2000)"

@@ -53,9 +53,7 @@ proof fn all_stay_apart(before: [Entry], after: [Entry], cited: [Mention], looks
   }
 
   claim are_all_cited_apart(:author_date, after, cited)
-  claim every i, a in after {
-    every j, b in after { i == j or is_dated_apart(a, b) }
-  }
+  claim are_all_dated_apart(after)
 
   each_pair_is_apart(before, cited)
   prove every j in 0..after.size {
