@@ -41,6 +41,3 @@ pub fn look_with_pages(text: Str) -> Text {
 
   noticed
 }
-
-// Two details may be one if they look the same, or if either hasn't been given.
-pub fn may_agree(a: Str, b: Str) -> Bool { a.is_empty() or b.is_empty() or look(a) == look(b) }

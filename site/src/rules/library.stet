@@ -2,8 +2,7 @@
 import json { Json }
 import text_search { fold }
 import ./keys { CiteKey }
-import ./label { may_agree }
-import ./same_work { are_copies }
+import ./same_work { are_copies, may_be_corrected_to }
 import ./source { Author, Source }
 
 pub type Library { pub readonly sources: List<Source> }
@@ -29,17 +28,6 @@ pub fn Library.still_here(self, earlier: Source) -> read Source? {
   was_renamed = @sources.any(it => are_copies(it, earlier))
   if was_renamed or not may_be_corrected_to(earlier, now) { none } else { now }
 }
-
-fn may_be_corrected_to(before: Source, after: Source) -> Bool {
-  agreements = [
-    may_agree(full_names(before), full_names(after)),
-    may_agree(before.get(:title), after.get(:title)),
-    may_agree(before.get(:year), after.get(:year)),
-  ]
-  before.kind == after.kind and agreements.count(it => it) >= 2
-}
-
-fn full_names(work: Source) -> Text { work.creators().map(it => "{it.given}{it.family}").join("") }
 
 // Returns false if the key is taken.
 pub fn Library.add(edit self, added: Source) -> Bool {

@@ -1,9 +1,8 @@
 // What's worth putting right before an essay is handed in.
 import ./bibliography { Bibliography }
-import ./label { look }
 import ./minus { KeptName }
-import ./same_work { are_different_works }
-import ./source { Author, Detail, Source }
+import ./same_work { are_different_works, fingerprint }
+import ./source { Detail, Source }
 
 pub type Problem =
   | unknown_key(Text)
@@ -21,7 +20,7 @@ pub fn find_problems(cited: [Text], listed: Bibliography, kept_names: [KeptName]
     missing = entry.work.source.missing()
     if not missing.is_empty() { problems.push(:missing(entry.key(), missing)) }
     work = entry.work.source
-    edit alike = earlier.get_or_insert(fingerprint(work.creators(), work), [])
+    edit alike = earlier.get_or_insert(fingerprint(work), [])
     if alike.first_where(it => not are_different_works(it, work)) is some(twin) {
       problems.push(:typed_twice(work.key, twin.key))
     }
@@ -30,13 +29,6 @@ pub fn find_problems(cited: [Text], listed: Bibliography, kept_names: [KeptName]
   }
 
   problems + kept_names.map(it => Problem.name_kept(it))
-}
-
-// Two sources with the same fingerprint are probably one work, unless they're different volumes or
-// the like. Only the writer can know for sure.
-pub fn fingerprint(names: [Author], work: Source) -> Text {
-  families = names.map(it => it.family).join("")
-  [families, work.get(:title), work.get(:year)].map(it => look(it)).join("/")
 }
 
 pub fn Problem.describe(self) -> Text {

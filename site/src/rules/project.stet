@@ -3,14 +3,13 @@ import json { Json }
 import ./draft { Draft, Mistake }
 import ./import_report { Fate }
 import ./keys { is_key, key_end }
-import ./label { may_agree }
 import ./library { Library }
 import ./mentions { begins_key }
-import ./names { given_names }
 import ./parse { parse_essay }
-import ./problems { fingerprint }
-import ./same_work { are_copies, are_different_works, have_same_book_details, may_be_same_printing }
-import ./source { Author, Source }
+import ./same_work {
+  are_copies, are_different_works, have_same_book_details, may_be_imported_as, may_be_same_printing,
+}
+import ./source { Source }
 import ./style { Style }
 
 pub data Project { essay: Text, library: Library, style: Style = :author_date }
@@ -77,7 +76,7 @@ pub fn Project.import_sources(edit self, drafts: [Draft]) -> List<Fate> {
   for found in drafts {
     here = @library.get(found.key) else continue
     entry = found.unkeyed()
-    if have_same_book_details(here, entry) and may_be_same_work(here, entry) {
+    if have_same_book_details(here, entry) and may_be_imported_as(here, entry) {
       entry_keys[found.key] = found.key
     }
   }
@@ -129,38 +128,17 @@ fn match_by_key(found: Draft, drafts: [Draft], shelf: Library) -> read Source? {
 
   here = try shelf.get(found.key)
   entry = Draft { ..copy found, replaced: here }.finish(shelf) catch _ { return none }
-  if not may_be_same_work(here, entry) { return none }
+  if not may_be_imported_as(here, entry) { return none }
   if have_same_book_details(here, entry) { return here }
 
   // A book with no volume, say, can't be both of two, and there's no telling which it is.
   for other in drafts {
     if other.key != found.key { continue }
     rival = other.unkeyed()
-    if are_different_works(rival, entry) and may_be_same_work(here, rival) { return none }
+    if are_different_works(rival, entry) and may_be_imported_as(here, rival) { return none }
   }
 
   shelf.sources.first_where(it => are_copies(it, entry)) else here
-}
-
-// Its gaps may have been filled since it was imported, but a detail that disagrees means that it's
-// another work. An earlier import may have dropped an edited book's editors, so that it has no
-// creators to compare.
-fn may_be_same_work(here: Source, entry: Source) -> Bool {
-  here.kind == entry.kind
-    and (look_alike(here, here.creators(), entry, entry.creators())
-      or look_alike(here, here.authors, entry, entry.authors))
-    and here.kind.main_details().all(it => may_agree(here.get(it), entry.get(it)))
-    and not are_different_works(here, entry)
-}
-
-fn look_alike(a: Source, by_a: [Author], b: Source, by_b: [Author]) -> Bool {
-  fingerprint(by_a, a) == fingerprint(by_b, b)
-    and (first_initials(by_a).starts_with(first_initials(by_b))
-      or first_initials(by_b).starts_with(first_initials(by_a)))
-}
-
-fn first_initials(names: [Author]) -> Text {
-  names.first().map(it => given_names(it, :initials)) else ""
 }
 
 fn with_key_renamed(text: Str, old_key: Str, new_key: Str) -> Text {

@@ -1,31 +1,20 @@
-// Compares sources by the details that tell one volume, edition or translation from another.
+// Every way of asking whether two sources are the same work. The more that a wrong "yes" would
+// cost, and the less else there is to go on, the stricter the test. From strictest to loosest:
+//
+// - `are_copies` knows a source under any key, since nothing else about it differs.
+// - `may_be_imported_as` compares an import's entry with the source that has its key. A "yes"
+//   leaves the entry out, so details may be blank, but none may disagree.
+// - `fingerprint` finds a work that may have been typed twice. That's only a warning, so it ignores
+//   given names and most details.
+// - `may_be_corrected_to` compares a source with what's under its key later. Any detail may have
+//   been corrected, so it only notices another work altogether.
+//
+// `are_different_works` and `have_same_book_details` only look at a book's five details, which are
+// its editors, translators, edition, volume and original year. Use them beside one of the above.
+// Whether two citations look alike is another question, for look_alikes.stet.
 import ./label { look, look_with_pages }
-import ./names { GivenNames, forward, inverted, others }
+import ./names { GivenNames, forward, given_names, inverted, others }
 import ./source { Author, Source }
-
-// Both have one of the five details, and they disagree in it.
-pub fn are_different_works(a: Source, b: Source) -> Bool {
-  claim result or may_be_same_printing(a, b)
-
-  disagree(a.book_volume(), b.book_volume())
-    or disagree(a.edition(), b.edition())
-    or disagree(a.get(:original_year), b.get(:original_year))
-    or names_disagree(a.translators, b.translators)
-    or (names_disagree(a.all_editors(), b.all_editors())
-      and not lists_editors_of(a, b, [:in_full, :initials])
-      and not lists_editors_of(b, a, [:in_full, :initials]))
-}
-
-pub spec fn may_be_same_printing(a: Source, b: Source) -> Bool {
-  are_blank_or_alike(a.book_volume(), b.book_volume())
-    and are_blank_or_alike(a.edition(), b.edition())
-    and are_blank_or_alike(a.get(:original_year), b.get(:original_year))
-    and not names_disagree(a.translators, b.translators)
-}
-
-spec fn are_blank_or_alike(a: Str, b: Str) -> Bool {
-  a == "" or b == "" or look_with_pages(a) == look_with_pages(b)
-}
 
 // They differ in nothing but their keys, and how an edition or a line of editors was typed.
 pub fn are_copies(a: Source, b: Source) -> Bool {
@@ -37,6 +26,77 @@ pub fn are_copies(a: Source, b: Source) -> Bool {
     and have_same_book_details(a, b)
 }
 
+// The gaps of the source that's `here` may have been filled since it was imported. An earlier
+// import may also have dropped an edited book's editors, so that it has no creators to compare.
+pub fn may_be_imported_as(here: Source, entry: Source) -> Bool {
+  here.kind == entry.kind
+    and (share_names_title_and_year(here, here.creators(), entry, entry.creators())
+      or share_names_title_and_year(here, here.authors, entry, entry.authors))
+    and here.kind.main_details().all(it => may_agree(here.get(it), entry.get(it)))
+    and not are_different_works(here, entry)
+}
+
+// Of the given names, only the first person's initials count, and one may have more of those.
+fn share_names_title_and_year(a: Source, by_a: [Author], b: Source, by_b: [Author]) -> Bool {
+  fingerprint_with(by_a, a) == fingerprint_with(by_b, b)
+    and (first_initials(by_a).starts_with(first_initials(by_b))
+      or first_initials(by_b).starts_with(first_initials(by_a)))
+}
+
+fn first_initials(names: [Author]) -> Text {
+  names.first().map(it => given_names(it, :initials)) else ""
+}
+
+// Two sources with the same fingerprint are probably one work, unless they `are_different_works`.
+// It's a text and not a test of two, so that a whole bibliography can be grouped by it.
+pub fn fingerprint(work: Source) -> Text { fingerprint_with(work.creators(), work) }
+
+fn fingerprint_with(names: [Author], work: Source) -> Text {
+  families = names.map(it => it.family).join("")
+  [families, work.get(:title), work.get(:year)].map(it => look(it)).join("/")
+}
+
+// It's of the same kind, and no more than one of its names, title and year has changed.
+pub fn may_be_corrected_to(before: Source, after: Source) -> Bool {
+  agreements = [
+    may_agree(full_names(before), full_names(after)),
+    may_agree(before.get(:title), after.get(:title)),
+    may_agree(before.get(:year), after.get(:year)),
+  ]
+  before.kind == after.kind and agreements.count(it => it) >= 2
+}
+
+fn full_names(work: Source) -> Text { work.creators().map(it => "{it.given}{it.family}").join("") }
+
+// Two details may be one if they look the same, or if either hasn't been given.
+fn may_agree(a: Str, b: Str) -> Bool { a.is_empty() or b.is_empty() or look(a) == look(b) }
+
+// Both have one of the five details, and they disagree in it.
+pub fn are_different_works(a: Source, b: Source) -> Bool {
+  claim result or may_be_same_printing(a, b)
+
+  numbers_disagree(a.book_volume(), b.book_volume())
+    or numbers_disagree(a.edition(), b.edition())
+    or numbers_disagree(a.get(:original_year), b.get(:original_year))
+    or names_disagree(a.translators, b.translators)
+    or (names_disagree(a.all_editors(), b.all_editors())
+      and not lists_editors_of(a, b, [:in_full, :initials])
+      and not lists_editors_of(b, a, [:in_full, :initials]))
+}
+
+// The claims' own account of that, apart from editors. It mustn't be merged with the code above.
+pub spec fn may_be_same_printing(a: Source, b: Source) -> Bool {
+  are_blank_or_alike(a.book_volume(), b.book_volume())
+    and are_blank_or_alike(a.edition(), b.edition())
+    and are_blank_or_alike(a.get(:original_year), b.get(:original_year))
+    and not names_disagree(a.translators, b.translators)
+}
+
+spec fn are_blank_or_alike(a: Str, b: Str) -> Bool {
+  a == "" or b == "" or look_with_pages(a) == look_with_pages(b)
+}
+
+// Each of the five details is the same in both, or blank in both.
 pub fn have_same_book_details(a: Source, b: Source) -> Bool {
   a.book_volume() == b.book_volume()
     and a.edition() == b.edition()
@@ -47,8 +107,8 @@ pub fn have_same_book_details(a: Source, b: Source) -> Bool {
       or lists_editors_of(b, a, [:in_full]))
 }
 
-// Volumes 1–2 aren't volume 12.
-fn disagree(a: Str, b: Str) -> Bool {
+// Unlike `may_agree`, this keeps numbers apart, since volumes 1–2 aren't volume 12.
+fn numbers_disagree(a: Str, b: Str) -> Bool {
   not a.is_empty() and not b.is_empty() and look_with_pages(a) != look_with_pages(b)
 }
 
@@ -70,10 +130,14 @@ fn all_pairs<T>(a: [T], b: [T], agree: fn(T, T) -> Bool) -> Bool {
 fn may_be_one_person(a: Author, b: Author) -> Bool {
   look(a.family) == look(b.family)
     and (look(a.given) == look(b.given)
-      or all_pairs(given_names(a), given_names(b), (x, y) => may_be_one_name(x, y)))
+      or all_pairs(
+        looks_of_given_names(a),
+        looks_of_given_names(b),
+        (x, y) => may_be_one_name(x, y),
+      ))
 }
 
-fn given_names(person: Author) -> List<Text> {
+fn looks_of_given_names(person: Author) -> List<Text> {
   person.given.split_in(ascii_set(" .-")).list().map(it => look(it)).filter(it => not it.is_empty())
 }
 
