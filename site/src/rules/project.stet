@@ -2,13 +2,11 @@
 import json { Json }
 import ./draft { Draft, Mistake }
 import ./import_report { Fate }
-import ./keys { is_key, key_end }
+import ./importing { import_into, is_true_of }
+import ./keys { key_end }
 import ./library { Library }
 import ./mentions { begins_key }
 import ./parse { parse_essay }
-import ./same_work {
-  are_copies, are_different_works, have_same_book_details, may_be_imported_as, may_be_same_printing,
-}
 import ./source { Source }
 import ./style { Style }
 
@@ -47,21 +45,7 @@ pub fn Project.save_source(edit self, saved: Source, replaced: Str?) -> Bool {
   @library.add(saved)
 }
 
-// A source that's said to be added wasn't here before, and has the entry's details. One that an
-// entry is taken for is never another volume, edition or translation.
-spec fn is_true_of(fate: Fate, found: Draft, before: Library, after: Library) -> Bool {
-  match fate {
-    :added(key) => not before.has(key)
-      and any listed in after.sources { listed.key == key and found.is_given_by(listed) }
-    :taken_for(key) => any listed in after.sources {
-      listed.key == key and may_be_same_printing(listed, found.unkeyed())
-    }
-    :blank => true
-  }
-}
-
-// Adds the sources that aren't blank or here already, and returns what became of each entry. Each
-// keeps its key if it can.
+// Returns what became of each entry.
 pub fn Project.import_sources(edit self, drafts: [Draft]) -> List<Fate> {
   // An import never loses or changes a source that was here, so each key still cites the same one.
   claim every kept in old @library.sources { @library.sources.has(kept) }
@@ -69,76 +53,7 @@ pub fn Project.import_sources(edit self, drafts: [Draft]) -> List<Fate> {
   claim result.size == drafts.size
   claim every at, found in drafts { is_true_of(result[at], found, old @library, @library) }
 
-  var entry_keys = Map<Text, Text>(), keyless = List<Int>()
-  var fates = List.filled(drafts.size, Fate.blank)
-
-  // A source that only may be an entry's volume or edition is left free for one that surely is.
-  for found in drafts {
-    here = @library.get(found.key) else continue
-    entry = found.unkeyed()
-    if have_same_book_details(here, entry) and may_be_imported_as(here, entry) {
-      entry_keys[found.key] = found.key
-    }
-  }
-
-  // New keys are made last, so that none is taken from an entry further on.
-  for at, found in drafts {
-    if is_key(found.key) and not @library.has(found.key) {
-      fates[at] = import_entry(edit @library, found, found.key, edit entry_keys)
-    } else if match_by_key(found, drafts, @library) is some(here) {
-      fates[at] = :taken_for(here.key)
-    } else {
-      keyless.push(at)
-    }
-  }
-
-  for at in keyless {
-    fates[at] = import_entry(edit @library, drafts[at], "", edit entry_keys)
-  }
-
-  fates
-}
-
-// `entry_keys` says which of this import's keys each source stands for. It can only stand for one,
-// since entries that look the same here may differ in a field that isn't read.
-fn import_entry(
-  edit shelf: Library,
-  found: Draft,
-  key: Str,
-  edit entry_keys: Map<Text, Text>,
-) -> Fate {
-  claim every kept in old shelf.sources { shelf.sources.has(kept) }
-  claim is_true_of(result, found, old shelf, shelf)
-
-  added = Draft { ..copy found, replaced: none, key }.finish(shelf) catch _ { return :blank }
-
-  // An earlier import of it may have been given another key.
-  same: read Source? = shelf.sources.first_where(
-    it => are_copies(it, added) and (entry_keys.get(it.key) else found.key) == found.key
-  )
-  entry_keys[same?.key else added.key] = found.key
-  if same is some(here) { return :taken_for(here.key) }
-  _ = shelf.add(added)
-  :added(added.key)
-}
-
-// Returns the source that an entry is here as, if the one under its key may be the same work.
-fn match_by_key(found: Draft, drafts: [Draft], shelf: Library) -> read Source? {
-  claim if result is some(same) { is_true_of(:taken_for(same.key), found, shelf, shelf) }
-
-  here = try shelf.get(found.key)
-  entry = Draft { ..copy found, replaced: here }.finish(shelf) catch _ { return none }
-  if not may_be_imported_as(here, entry) { return none }
-  if have_same_book_details(here, entry) { return here }
-
-  // A book with no volume, say, can't be both of two, and there's no telling which it is.
-  for other in drafts {
-    if other.key != found.key { continue }
-    rival = other.unkeyed()
-    if are_different_works(rival, entry) and may_be_imported_as(here, rival) { return none }
-  }
-
-  shelf.sources.first_where(it => are_copies(it, entry)) else here
+  import_into(edit @library, drafts)
 }
 
 fn with_key_renamed(text: Str, old_key: Str, new_key: Str) -> Text {
