@@ -2,9 +2,10 @@
 import unicode
 import ./essay { Locator, Mention }
 import ./keys { is_key, key_end }
+import ./page_wording { printed_pages }
 import ./pages {
   begins_with_any_number, begins_with_plain_number, ends_in_number, leading_pages, may_add_pages,
-  printed_pages, with_usual_dashes,
+  with_usual_dashes,
 }
 import ./source { tidy }
 

@@ -1,6 +1,6 @@
 // The pieces that every style builds its citations and references from.
 import ./names { GivenNames, short_names }
-import ./pages { printed_pages }
+import ./page_wording { printed_pages, with_page_label }
 import ./rich { Rich, Span, curled, italic, joined, quoted, shows, upright, wrapped }
 import ./source { Detail, Source, is_needed }
 
@@ -32,13 +32,6 @@ pub fn Named.detail(self, detail: Detail) -> Rich {
 pub fn Named.labeled_pages(self) -> Rich {
   pages = printed_pages(@source.get(:pages))
   if pages.is_empty() { @gap(:pages) } else { upright(with_page_label(pages)) }
-}
-
-// In "12 and p. 15", the second page has a label of its own.
-pub fn with_page_label(pages: Str) -> Text {
-  are_several = ["–", "—", ",", ";"].any(it => pages.contains(it))
-    or ([" and ", " & ", " to "].any(it => pages.contains(it)) and not pages.contains("p. "))
-  "{if are_several { "pp." } else { "p." }} {pages}"
 }
 
 pub fn Named.role_of_editors(self) -> Text {

@@ -1,4 +1,3 @@
-// How pages are printed, with their label and their dashes.
 import ./fixtures { one_of, work }
 import ./naming { Named }
 import ./printed { author_date, body, footnotes }

@@ -1,10 +1,16 @@
-// Tells page numbers from the words after them.
+// Tells page numbers from the words after them. page_wording.stet prints them.
 import unicode
+import ./page_joiners { Joiner }
 
 const gaps = ascii_set(" ,;-")
 const word_ends: [Str] = [" ", ",", ";", "-", "–", "—"]
 const plain_page_letters = ascii_set("0123456789-.f")
-const between_pages: [Str] = ["and", "&", "or", "to", "p.", "pp."]
+
+// The words that don't end a run of pages. A later page may have its own label, which joins
+// nothing.
+const between_pages: List<Str> =
+  Joiner.all.filter(it => it.is_word()).map(it => it.sign.trim()) + ["p.", "pp."]
+
 const after_pages: [Str] = [" n.", " nn.", " passim", " et seq"]
 const roman_tens: [Str] = ["", "x", "xx", "xxx", "xl", "l", "lx", "lxx", "lxxx", "xc"]
 const roman_units: [Str] = ["", "i", "ii", "iii", "iv", "v", "vi", "vii", "viii", "ix"]
@@ -120,31 +126,3 @@ fn is_roman(word: Str) -> Bool {
 }
 
 fn has_digit(text: Str) -> Bool { text.bytes.any(it => it.is_digit()) }
-
-pub fn printed_pages(pages: Str) -> Text { without_empty_ranges(with_en_dashes(pages)) }
-
-// "12–12" is just page 12, wherever it is in a list.
-fn without_empty_ranges(pages: Str) -> Text {
-  for separator in [",", ";", " and ", " & ", " or "] {
-    items = pages.split_text(separator)
-    if items.size > 1 {
-      return items.map(it => without_empty_ranges(it)).join(separator)
-    }
-  }
-
-  for sign in ["–", "—", " to "] {
-    (first, some(last)) = pages.cut_text(sign) else continue
-    if not last.is_blank() and first.trim() == last.trim() { return first.trim_end() }
-  }
-
-  pages
-}
-
-// A section's page, such as A-4, isn't a range.
-fn with_en_dashes(pages: Str) -> Text {
-  if pages.bytes is ['A'..='Z', '-', ..] and pages[2..].parse_digits(10) is not none {
-    return pages
-  }
-
-  pages.replace("--", "-").replace(" - ", "-").replace("-", "–")
-}

@@ -1,7 +1,8 @@
 // The three citation styles, and what each one writes for a single source.
 import unicode
 import ./essay { Locator, Mention }
-import ./naming { Named, with_page_label }
+import ./naming { Named }
+import ./page_wording { with_page_label }
 import ./rich { Rich, curled, joined, plain, punctuated, shows, upright, wrapped }
 import ./styles/author_date
 import ./styles/footnote
