@@ -52,8 +52,11 @@ pub fn read_mentions(text: Str) -> List<Mention> {
       (mention.locator, mention.remark) = read_locator(suffix)
       prefix = tidy(words)
     } else {
-      (mention.locator, mention.remark, prefix) = read_between_keys(between)
-      mention.has_pages_in_join = may_add_pages(" {prefix}")
+      Between { locator, remark, joining_words } = read_between_keys(between)
+      (mention.locator, mention.remark, prefix) = (locator, remark, joining_words)
+
+      // A remark keeps the space that parts it from its page, as in " et seq.", and these don't.
+      mention.has_pages_in_join = may_add_pages(" {joining_words}")
     }
 
     found.push(mention)
@@ -72,28 +75,46 @@ fn minus_start(text: Str, sign: Int) -> Int {
   if previous.is_space() or previous == ';' { sign - 1 } else { sign }
 }
 
-// Reads what's between two keys that no semicolon parts. Returns the first key's locator and
-// remark, and the words that join it to the second, if there are any.
-fn read_between_keys(typed: Str) -> (Locator, Text, Text) {
-  before_and = " {tidy(typed).trim_chars(separators)}".trim_suffix(" and").trim_suffix("&")
-  parted = split_off_joining_words(before_and)
-  if parted.2.is_empty() { return parted }
+// What's between two keys that no semicolon parts. The locator and the remark are the first key's.
+data Between { locator: Locator = :whole, remark: Text = "", joining_words: Text = "" }
 
-  (locator, remark, words) = split_off_joining_words(tidy(typed))
-  keeps_comma = not words.is_empty() and tidy(typed).ends_with(",")
-  (locator, remark, if keeps_comma { "{words}," } else { words })
+fn read_between_keys(typed: Str) -> Between {
+  text = tidy(typed)
+  words = text.trim_chars(separators)
+
+  // A last "and" only separates the keys, unless it ends joining words, as in "compare it and".
+  if before_last_and(words) is some(before) {
+    place = split_off_joining_words(before)
+    if place.joining_words.is_empty() { return place }
+  }
+
+  var between = split_off_joining_words(words)
+  if not between.joining_words.is_empty() and text.ends_with(",") { between.joining_words.add(",") }
+  between
+}
+
+// This is none unless the words end in "and" or "&".
+fn before_last_and(words: Str) -> Str? {
+  before = if words == "and" { "" } else { words.trim_suffix(" and").trim_suffix("&") }
+  if before == words { none } else { before }
 }
 
 // Only a parenthesis shows where a remark ends. Any other is printed as part of the joining words.
-fn split_off_joining_words(typed: Str) -> (Locator, Text, Text) {
+fn split_off_joining_words(typed: Str) -> Between {
   (locator, rest) = read_locator(typed, is_before_key: true)
 
   // Words that end in a number, such as "ch. 2", name a place and don't lead on to a source.
-  if ends_in_number(rest) { return (locator, rest, "") }
-  if locator is :other(words) and not ends_in_number(words) { return (:whole, "", words) }
+  if ends_in_number(rest) { return Between { locator, remark: rest } }
+  if locator is :other(words) and not ends_in_number(words) {
+    return Between { joining_words: words }
+  }
 
   remark_end = if rest.starts_with(" (") and rest.bytes.find(')') is some(at) { at + 1 } else { 0 }
-  (locator, rest[..remark_end], rest[remark_end..].trim_chars(separators))
+  Between {
+    locator,
+    remark: rest[..remark_end],
+    joining_words: rest[remark_end..].trim_chars(separators),
+  }
 }
 
 fn next_key(text: Str, from: Int) -> Int {

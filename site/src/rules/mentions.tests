@@ -10,6 +10,13 @@ test "keys are found even if the semicolon is forgotten" {
     == [Mention { key: "a" }, Mention { key: "b" }]
 }
 
+test "an and that ends joining words is one of them" {
+  expect read_mentions("@a, 12, compare it and @b") == [
+    Mention { key: "a", locator: :pages("12") },
+    Mention { key: "b", prefix: "compare it and", is_joined: true },
+  ]
+}
+
 test "a minus belongs to one key, and isn't among the words round it" {
   expect read_mentions("-@a, 4; see{each(" ", "\u{a0}", "\t")}-@b;-@c; @d") == [
     Mention { key: "a", has_minus: true, locator: :pages("4") },
