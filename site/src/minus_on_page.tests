@@ -1,7 +1,7 @@
 // A minus before a key, from typing it to what's handed in.
 import test_tabs { css }
-import ./formats/read_back { read_word_file }
 import ./few_books { open_two_books, rename }
+import ./formats/read_back { read_word_file }
 
 with test_tabs
 

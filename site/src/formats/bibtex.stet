@@ -45,7 +45,7 @@ fn read_entry(type_name: Str, body: Str, abbreviations: Map<Text, Text>) -> Draf
 
   for (name, detail) in detail_fields {
     latex = fields.get(name) else continue
-    if entry.get(detail).is_blank() { entry.details[detail] = read_field(name, latex) }
+    if entry.as_typed(detail).is_blank() { entry.details[detail] = read_field(name, latex) }
   }
 
   entry

@@ -12,7 +12,7 @@ test "an entry's values may be in braces, in quotes or bare" {
   [entry] = read_entries(lines.join("\n")).drafts else panic("there should be one entry")
   expect (entry.key, entry.kind) == ("ng:20", :article)
   expect entry.authors == authors("Ng, Al; van Gogh, Vincent; Food and Drug Agency")
-  expect [Detail.title, :year, :pages, :link].map(it => entry.get(it))
+  expect [Detail.title, :year, :pages, :link].map(it => entry.as_typed(it))
     == [`The "Sea", a=b`, "2020", "1–9", "10.1/a_b"]
 }
 
@@ -20,7 +20,7 @@ test "an entry that's cut short doesn't hide the next" {
   entries = read_entries(
     `@book{a, title={Ti @incollection{b, editor={Ito, Bo and Roy, Cy}, date={2001-05-01}}`
   ).drafts
-  expect entries.map(it => (it.kind, it.editors, it.get(:year)))
+  expect entries.map(it => (it.kind, it.editors, it.as_typed(:year)))
     == [(:chapter, authors("Ito, Bo; Roy, Cy"), "2001")]
 }
 
@@ -72,7 +72,9 @@ test "every entry is read or reported, and a sound one is read whatever is broke
   expect (entries.map(it => it.key) + unread_keys).sorted() == keys.sorted()
   for at, entry in drawn {
     if entry.damage is not none { continue }
-    expect entries.first_where(it => it.key == keys[at]).map(it => (it.get(:title), it.get(:year)))
+    expect entries
+        .first_where(it => it.key == keys[at])
+        .map(it => (it.as_typed(:title), it.as_typed(:year)))
       == some(("On DNA", "1990"))
   }
 }
@@ -107,7 +109,7 @@ test "the original year is origyear, or else origdate's year" {
     (`origdate={-03XX}`, "-03XX"),
     (`year=2020`, ""),
   )
-  expect only_entry(fields).get(:original_year) == year
+  expect only_entry(fields).as_typed(:original_year) == year
 }
 
 type Year = Int where 1 <= it <= 9999
@@ -117,7 +119,7 @@ test "a date before the year 1 is read as the year BCE that it stands for" (year
   counted = "{if year == 1 { "" } else { "-" }}{(year - 1).zero_pad(4)}"
   for (field, detail) in [("origdate", Detail.original_year), ("date", Detail.year)] {
     for ending in ["", "-05", "-05-01", "~", "/0001"] {
-      expect only_entry("{field}=\{{counted}{ending}}").get(detail) == "{year} BCE"
+      expect only_entry("{field}=\{{counted}{ending}}").as_typed(detail) == "{year} BCE"
     }
   }
 }
@@ -192,7 +194,7 @@ test "authors are read as themselves, in each way that BibTeX lets them be writt
 
 test "a command for punctuation or emphasis isn't printed as a word" {
   title = `Alzheimer{\textquoteright}s and CO\textsubscript{2} {\textbar} {BBC}`
-  expect only_entry("title=\{{title}}").get(:title) == "Alzheimer’s and CO2 | BBC"
+  expect only_entry("title=\{{title}}").as_typed(:title) == "Alzheimer’s and CO2 | BBC"
 }
 
 // These are the commands that LaTeX itself has for text, in the groups that its manual gives.
@@ -215,7 +217,7 @@ const font_commands = """
 
 const font_declarations = "em it bf sc sl rm sf tt itshape bfseries scshape upshape relax"
 
-fn title_of(latex: Str) -> Text { only_entry("title=\{{latex}}").get(:title) }
+fn title_of(latex: Str) -> Text { only_entry("title=\{{latex}}").as_typed(:title) }
 
 test "each of LaTeX's signs and letters is one character, which isn't its command's name" {
   command = each("{sign_commands} {letter_commands}".words().list().map(it => "{it}"))
@@ -245,12 +247,12 @@ test "an accent goes on its letter, and a font leaves just its words" {
 }
 
 test "a detail isn't lost to an empty field, a comment, an abbreviation or a join" {
-  expect only_entry(`url={x.test}, doi={}`).get(:link) == "x.test"
-  expect only_entry("title=\{T}, % checked\n year=2020").get(:year) == "2020"
-  expect only_entry(`organization={IEEE}, publisher={Faber}`).get(:publisher) == "Faber"
-  expect only_entry(`title="Salt " # "Tides"`).get(:title) == "Salt Tides"
+  expect only_entry(`url={x.test}, doi={}`).as_typed(:link) == "x.test"
+  expect only_entry("title=\{T}, % checked\n year=2020").as_typed(:year) == "2020"
+  expect only_entry(`organization={IEEE}, publisher={Faber}`).as_typed(:publisher) == "Faber"
+  expect only_entry(`title="Salt " # "Tides"`).as_typed(:title) == "Salt Tides"
   entries = read_entries(`@string{jos = {Journal of Seas}} @article{a, journal=jos}`).drafts
-  expect entries.map(it => it.get(:journal)) == ["Journal of Seas"]
+  expect entries.map(it => it.as_typed(:journal)) == ["Journal of Seas"]
 }
 
 // The ways of writing the value "Salt Tides".
@@ -284,5 +286,5 @@ test "each detail is read as it was given, however it's written and whatever is 
   abbreviations = `@string{second = "Tides"} @STRING{BOTH = {Salt } # second}`
   entries = read_entries("{abbreviations} @article\{key,\n{lines.join("\n")}\n{last.typed}}").drafts
   expect entries.size == 1
-  for (_, detail) in given { expect entries[0].get(detail) == "Salt Tides" }
+  for (_, detail) in given { expect entries[0].as_typed(detail) == "Salt Tides" }
 }

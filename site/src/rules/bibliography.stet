@@ -1,12 +1,12 @@
 // The bibliography decides which sources are listed, in what order, and how each one is cited.
 // Every citation in the essay takes its words from an entry here.
 import extra/text_order { sort_key }
+import ./citable { Citable, without_article }
 import ./essay { Mention, with_and_without_minuses }
-import ./label { Label, look, look_with_pages }
+import ./label { Label, look, look_with_numbers_apart }
 import ./library { Library }
 import ./look_alikes { propose_namings }
 import ./minus { KeptName, is_heeded_or_listed, with_minuses_heeded }
-import ./naming { Named, without_article }
 import ./rich { Rich, plain, upright }
 import ./source { Source }
 import ./style { Style }
@@ -14,7 +14,7 @@ import ./style { Style }
 // `first` is how the source is first cited and `later` is how it's cited after that, without pages.
 // They differ only in footnotes. `looked_up` is `later` without any original year.
 pub data Entry {
-  work: Named,
+  work: Citable,
   number: Int,
   first: Label,
   later: Label,
@@ -42,7 +42,7 @@ pub fn Entry.citation(self, chosen: Style, mention: Mention, is_first: Bool) -> 
 
 // What a reader notices of that.
 pub fn Entry.look(self, chosen: Style, mention: Mention, is_first: Bool) -> Text {
-  look_with_pages(plain(@citation(chosen, mention, is_first)))
+  look_with_numbers_apart(plain(@citation(chosen, mention, is_first)))
 }
 
 spec fn differ(a: Label, b: Label) -> Bool { a.text != b.text and a.look != b.look }
@@ -192,7 +192,7 @@ fn with_citations(chosen: Style, sources: [Source], cited: [Mention]) -> Bibliog
       every i in 0..j { are_cited_apart(chosen, entries[i], entries[j], cited) }
     }
 
-    work = Named { source: listed, naming: proposed[at] }
+    work = Citable { source: listed, naming: proposed[at] }
     (entry, looks) = first_free(chosen, work, at + 1, mentions[at], taken)
     prove every mention in cited { mention.key != entry.key() or mentions[at].has(mention) }
     prove every mention in cited {
@@ -240,7 +240,7 @@ pub fn mentions_of(key: Str, cited: [Mention]) -> List<Mention> {
 // then the source gets the next year letter that is. Returns the entry, and each look that it has.
 fn first_free(
   chosen: Style,
-  proposed: Named,
+  proposed: Citable,
   number: Int,
   mentions: [Mention],
   taken: Set<Text>,

@@ -31,27 +31,30 @@ pub fn draft_of(saved: Source) -> Draft {
   draft
 }
 
-pub fn Draft.get(self, detail: Detail) -> Text { @details.get(detail) else "" }
+// Unlike `Source.get`, this doesn't tidy the text, since a field has to show the spaces that are
+// being typed into it.
+pub fn Draft.as_typed(self, detail: Detail) -> Text { @details.get(detail) else "" }
 
+// It has any editor, translator, edition, volume or original year.
 pub fn Draft.has_book_details(self) -> Bool {
   not filled_in(@editors + @translators).is_empty()
-    or Kind.book.book_details().any(it => not tidy(@get(it)).is_empty())
+    or Kind.book.further_details().any(it => not tidy(@as_typed(it)).is_empty())
 }
 
 // The key that the source gets if none is typed.
 pub fn Draft.default_key(self, shelf: Library) -> Text {
-  @replaced?.key else shelf.suggest_key(@unkeyed().creators(), @get(:title), @get(:year))
+  @replaced?.key else shelf.suggest_key(@unkeyed().creators(), @as_typed(:title), @as_typed(:year))
 }
 
 pub spec fn Draft.is_given_by(self, listed: Source) -> Bool {
   listed.kind == @kind
     and listed.authors == filled_in(@authors)
-    and listed.details.get(:title) == tidy(@get(:title))
+    and listed.details.get(:title) == tidy(@as_typed(:title))
     and if @kind.has_book() {
       listed.editors == filled_in(@editors)
         and listed.translators == filled_in(@translators)
         and every detail in [Detail.edition, :volume, :original_year] {
-          (listed.details.get(detail) else "") == tidy(@get(detail))
+          (listed.details.get(detail) else "") == tidy(@as_typed(detail))
         }
     }
 }
@@ -60,7 +63,7 @@ pub fn Draft.finish(self, shelf: Library) -> Source {
   claim if succeeds { identical(result, Source { ..@unkeyed(), key: result.key }) }
 
   finished = @unkeyed()
-  if finished.creators().is_empty() and tidy(@get(:title)).is_empty() { fail Mistake.blank }
+  if finished.creators().is_empty() and tidy(@as_typed(:title)).is_empty() { fail Mistake.blank }
 
   typed: Text = @key.trim().trim_prefix("@")
   key = CiteKey.of(if typed.is_empty() { @default_key(shelf) } else { typed })
@@ -79,9 +82,9 @@ pub fn Draft.unkeyed(self) -> Source {
 
   // A plain book is saved as it always was, so that a tab with the older page can still read it.
   // Editors that are given by name replace a line of them.
-  given = @kind.book_details()
-    .filter(it => not tidy(@get(it)).is_empty() and (it != :editors or editors.is_empty()))
-  details = Map.of(@kind.main_details() + given, it => (it, tidy(@get(it))))
+  given = @kind.further_details()
+    .filter(it => not tidy(@as_typed(it)).is_empty() and (it != :editors or editors.is_empty()))
+  details = Map.of(@kind.main_details() + given, it => (it, tidy(@as_typed(it))))
   Source { key: "draft", kind: @kind, authors: filled_in(@authors), details, editors, translators }
 }
 
@@ -93,11 +96,12 @@ pub fn Draft.caught_up(self, shelf: Library) -> Draft {
   if @authors == start.authors { merged.authors = now.authors }
   if @translators == start.translators { merged.translators = now.translators }
   for detail in Detail.all {
-    if @get(detail) == start.get(detail) { merged.details[detail] = now.get(detail) }
+    if @as_typed(detail) == start.as_typed(detail) { merged.details[detail] = now.as_typed(detail) }
   }
 
   // Another tab's list of editors would replace a line of them that was corrected here.
-  has_new_line = @get(:editors) != start.get(:editors) and not @get(:editors).is_blank()
+  has_new_line =
+    @as_typed(:editors) != start.as_typed(:editors) and not @as_typed(:editors).is_blank()
   if @editors == start.editors and not has_new_line { merged.editors = now.editors }
 
   merged

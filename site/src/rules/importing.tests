@@ -61,7 +61,7 @@ fn Work.draft(self, key: Str) -> Draft {
 fn Work.matches(self, listed: Source) -> Bool {
   wanted = @draft("")
   (listed.kind, listed.authors) == (wanted.kind, wanted.authors)
-    and listed.kind.details().all(it => listed.get(it) == wanted.get(it))
+    and listed.kind.details().all(it => listed.get(it) == wanted.as_typed(it))
 }
 
 test "an import has every work, under its own key if that's free, and a repeat adds nothing" (

@@ -25,9 +25,9 @@ pub spec fn prints_by_date(listed: Bibliography, words: [Span], mention: Mention
 }
 
 spec fn names_authors(listed: Bibliography, words: [Span], entry: Entry) -> Bool {
-  any named in listed.entries {
-    named.work.source.creators() == entry.work.source.creators()
-      and (shows(words, named.first.spans) or shows(words, named.work.subject()))
+  any other in listed.entries {
+    other.work.source.creators() == entry.work.source.creators()
+      and (shows(words, other.first.spans) or shows(words, other.work.subject()))
   }
 }
 

@@ -23,8 +23,9 @@ pub fn look(text: Str) -> Text {
   noticed
 }
 
-// The same for a citation with its pages, where "Letters 1, 23" isn't taken for "Letters 12, 3".
-pub fn look_with_pages(text: Str) -> Text {
+// The same, but two numbers aren't run together. That's for pages, editions, volumes and years, so
+// that "Letters 1, 23" isn't taken for "Letters 12, 3", or volumes 1–2 for volume 12.
+pub fn look_with_numbers_apart(text: Str) -> Text {
   var noticed = "", last_noticed = Char(' '), previous = Char(' ')
   for letter in fold(text.replace("&", "and")).chars {
     if letter.is_digit() and last_noticed.is_digit() and not previous.is_digit() {

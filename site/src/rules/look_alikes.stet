@@ -1,9 +1,9 @@
 // Works out what to add to the citations of sources that would look alike. These are proposals,
 // and bibliography.stet has the last word on whether a citation is free.
+import ./citable { Citable, Naming }
 import ./essay { Mention }
-import ./label { look, look_with_pages }
+import ./label { look, look_with_numbers_apart }
 import ./names { given_names }
-import ./naming { Named, Naming }
 import ./rich { plain }
 import ./source { Source }
 import ./style { Style }
@@ -26,7 +26,7 @@ pub fn propose_namings(
   sources: [Source],
   mentions: [List<Mention>],
 ) -> List<Naming> {
-  var works = sources.map(it => Named { source: it })
+  var works = sources.map(it => Citable { source: it })
   var groups = look_alikes(chosen, works, mentions, List.filled_by(works.size, at => at))
   for addition in additions(chosen) {
     groups =
@@ -43,7 +43,7 @@ pub fn propose_namings(
 // Returns the groups that still look alike afterward.
 fn add_if_it_helps(
   chosen: Style,
-  edit works: List<Named>,
+  edit works: List<Citable>,
   mentions: [List<Mention>],
   group: [Int],
   addition: Addition,
@@ -82,7 +82,7 @@ fn has_only_initials(cited: Source) -> Bool {
 // their pages.
 fn look_alikes(
   chosen: Style,
-  works: [Named],
+  works: [Citable],
   mentions: [List<Mention>],
   among: [Int],
 ) -> List<List<Int>> {
@@ -91,7 +91,7 @@ fn look_alikes(
   for at in among {
     words = chosen.words_to_look_up(works[at], at + 1)
     looks = [look(plain(words))]
-      + mentions[at].map(it => look_with_pages(plain(chosen.with_pages(words, it))))
+      + mentions[at].map(it => look_with_numbers_apart(plain(chosen.with_pages(words, it))))
     group = looks.filter_map(it => group_by_look.get(it)).first() else at
     for seen in looks { _ = group_by_look.get_or_insert(seen, group) }
     groups.get_or_insert(group, []).push(at)

@@ -9,7 +9,7 @@ pub const others = Author { family: "others" }
 
 pub fn is_cut_short(authors: [Author]) -> Bool { authors.has(others) and authors[0] != others }
 
-pub fn named(authors: [Author]) -> List<Author> {
+pub fn without_others(authors: [Author]) -> List<Author> {
   if is_cut_short(authors) { authors.filter(it => it != others) } else { authors }
 }
 
@@ -99,7 +99,7 @@ pub fn series(names: [Text], conjunction: Str) -> Text {
   "{names[..names.size - 1].join(", ")}{comma} {conjunction} {names[names.size - 1]}"
 }
 
-// The authors as a bibliography lists them, given the `names` of those who are named.
+// The authors as a bibliography lists them, given their `names` without any "others".
 pub fn all_names(authors: [Author], names: [Text], conjunction: Str) -> Text {
   if not is_cut_short(authors) { return series(names, conjunction) }
   listed = names.join(", ")
@@ -108,7 +108,7 @@ pub fn all_names(authors: [Author], names: [Text], conjunction: Str) -> Text {
 
 // As in "K. Ito & U. Roy".
 pub fn all_forward(authors: [Author], given: GivenNames, conjunction: Str) -> Text {
-  all_names(authors, named(authors).map(it => forward(it, given)), conjunction)
+  all_names(authors, without_others(authors).map(it => forward(it, given)), conjunction)
 }
 
 // The authors as a citation names them. Only the first can have given names, and "et al." stands
@@ -119,7 +119,7 @@ pub fn short_names(
   given: GivenNames = :left_out,
   shown: Int = 1,
 ) -> Text {
-  known = named(authors)
+  known = without_others(authors)
   shows_all = authors.size <= shown + 1 and not is_cut_short(authors)
   count = if shows_all { known.size } else { min(shown, known.size) }
   names = List.filled_by(count, i => forward(known[i], if i == 0 { given } else { :left_out }))

@@ -1,5 +1,5 @@
+import ./citable { Citable }
 import ./fixtures { one_of, work }
-import ./naming { Named }
 import ./printed { author_date, body, footnotes }
 import ./rich { plain }
 
@@ -55,7 +55,7 @@ test "the label counts the pages, of a citation or a source, and no range ends w
   }
 
   cited = author_date("[@ng, p. {typed}]").trim_prefix("(Ng, 2020, ").trim_suffix(")")
-  listed = plain(Named { source: work("a", :article, "Ng", [(:pages, typed)]) }.labeled_pages())
+  listed = plain(Citable { source: work("a", :article, "Ng", [(:pages, typed)]) }.labeled_pages())
   for printed in [cited, listed] {
     words = printed.replace("–", " ").replace("—", " ").split_in(ascii_set(" ,"))
     expect words[0] == if numbers.size == 1 { "p." } else { "pp." }

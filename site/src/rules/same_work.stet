@@ -12,7 +12,7 @@
 // `are_different_works` and `have_same_book_details` only look at a book's five details, which are
 // its editors, translators, edition, volume and original year. Use them beside one of the above.
 // Whether two citations look alike is another question, for look_alikes.stet.
-import ./label { look, look_with_pages }
+import ./label { look, look_with_numbers_apart }
 import ./names { GivenNames, forward, given_names, inverted, others }
 import ./source { Author, Source }
 
@@ -93,7 +93,7 @@ pub spec fn may_be_same_printing(a: Source, b: Source) -> Bool {
 }
 
 spec fn are_blank_or_alike(a: Str, b: Str) -> Bool {
-  a == "" or b == "" or look_with_pages(a) == look_with_pages(b)
+  a == "" or b == "" or look_with_numbers_apart(a) == look_with_numbers_apart(b)
 }
 
 // Each of the five details is the same in both, or blank in both.
@@ -109,7 +109,7 @@ pub fn have_same_book_details(a: Source, b: Source) -> Bool {
 
 // Unlike `may_agree`, this keeps numbers apart, since volumes 1–2 aren't volume 12.
 fn numbers_disagree(a: Str, b: Str) -> Bool {
-  not a.is_empty() and not b.is_empty() and look_with_pages(a) != look_with_pages(b)
+  not a.is_empty() and not b.is_empty() and look_with_numbers_apart(a) != look_with_numbers_apart(b)
 }
 
 fn names_disagree(a: [Author], b: [Author]) -> Bool {

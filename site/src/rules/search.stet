@@ -1,8 +1,8 @@
 // Finds sources by their key, authors, title or year, or a book's edition or volume.
 import text_search { fold }
 import extra/text_order { sort_key }
-import ./names { named }
-import ./naming { Named }
+import ./citable { Citable }
+import ./names { without_others }
 import ./rich { plain }
 import ./source { Source }
 
@@ -21,19 +21,20 @@ pub fn search(sources: [Source], query: Str) -> List<Source> {
 
 // How a list names a source, as in "Watson and Crick 1953".
 pub fn byline(listed: Source) -> Text {
-  work = Named { source: listed }
+  work = Citable { source: listed }
   "{if listed.creators().is_empty() { "No author" } else { plain(work.short_authors()) }} {plain(work.date())}"
 }
 
 // What a list shows after a book's title, as in "2nd ed., vol. 3".
 pub fn which_book(listed: Source) -> Text {
-  if listed.kind == :book { plain(Named { source: listed }.edition_and_volume()) } else { "" }
+  if listed.kind == :book { plain(Citable { source: listed }.edition_and_volume()) } else { "" }
 }
 
 // A word matches best if it begins a key or a family name, and least if it begins nothing.
 fn distance(candidate: Source, words: [Str]) -> Int? {
-  names =
-    simplified(" {candidate.key} {named(candidate.creators()).map(it => it.family).join(" ")}")
+  names = simplified(
+    " {candidate.key} {without_others(candidate.creators()).map(it => it.family).join(" ")}"
+  )
   given_names = candidate.creators().map(it => it.given).join(" ")
   others = simplified(
     " {given_names} {candidate.get(:title)} {candidate.get(:year)} {which_book(candidate)}"

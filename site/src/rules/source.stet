@@ -45,10 +45,11 @@ pub Source is Json
 pub fn Kind.has_book(self) -> Bool { self is :book | :chapter }
 
 // What a kind of source has besides its lists of names.
-pub fn Kind.details(self) -> List<Detail> { @main_details() + @book_details() }
+pub fn Kind.details(self) -> List<Detail> { @main_details() + @further_details() }
 
+// These aren't quite a book's five details, whose editors and translators are lists of names. Here
 // `editors` is one line, which is how a chapter's were saved before they had a list.
-pub fn Kind.book_details(self) -> List<Detail> {
+pub fn Kind.further_details(self) -> List<Detail> {
   if @has_book() { [:editors, :edition, :volume, :original_year] } else { [] }
 }
 
@@ -80,7 +81,7 @@ pub fn tidy(text: Str) -> Text {
   spaced.words().list().join(" ")
 }
 
-// This is empty if the detail hasn't been given.
+// This is tidied, and is empty if the detail hasn't been given.
 pub fn Source.get(self, detail: Detail) -> Text { tidy(@details.get(detail) else "") }
 
 pub fn Source.edition(self) -> Text { printed_edition(@get(:edition)) }

@@ -1,7 +1,7 @@
 // The three citation styles, and what each one writes for a single source.
 import unicode
+import ./citable { Citable }
 import ./essay { Locator, Mention }
-import ./naming { Named }
 import ./page_wording { with_page_label }
 import ./rich { Rich, curled, joined, plain, punctuated, shows, upright, wrapped }
 import ./styles/author_date
@@ -15,11 +15,11 @@ pub table Style | label: Str    | list_heading: Str | model: Str {
 }
 
 // `number` is the source's position in the bibliography, counted from 1.
-pub fn Style.first_citation(self, work: Named, number: Int) -> Rich {
+pub fn Style.first_citation(self, work: Citable, number: Int) -> Rich {
   if self == :footnote { footnote.full_note(work) } else { @later_citation(work, number) }
 }
 
-pub fn Style.later_citation(self, work: Named, number: Int) -> Rich {
+pub fn Style.later_citation(self, work: Citable, number: Int) -> Rich {
   match self {
     :author_date => author_date.label(work)
     :numbered => upright("{number}")
@@ -28,7 +28,7 @@ pub fn Style.later_citation(self, work: Named, number: Int) -> Rich {
 }
 
 // What a reader looks up in the bibliography, where an original year is no help.
-pub fn Style.words_to_look_up(self, work: Named, number: Int) -> Rich {
+pub fn Style.words_to_look_up(self, work: Citable, number: Int) -> Rich {
   var undated = copy work
   undated.source.details.swap_remove(:original_year)
   @later_citation(undated, number)
@@ -61,7 +61,7 @@ fn reads_as_another_source(place: Str) -> Bool {
 }
 
 // Adds them to the `words` that first cite it.
-pub fn Style.first_with_pages(self, work: Named, words: Rich, mention: Mention) -> Rich {
+pub fn Style.first_with_pages(self, work: Citable, words: Rich, mention: Mention) -> Rich {
   claim shows(result, words)
   claim if self != :footnote { result == @with_pages(words, mention) }
 
@@ -77,8 +77,8 @@ fn labeled(locator: Locator) -> Rich {
   }
 }
 
-pub fn Style.reference(self, work: Named) -> Rich {
-  claim if work.source.kind.has_book() { work.has_numbers_in(result) }
+pub fn Style.reference(self, work: Citable) -> Rich {
+  claim if work.source.kind.has_book() { work.has_edition_volume_and_original_year_in(result) }
 
   match self {
     :author_date => author_date.reference(work)

@@ -4,8 +4,8 @@ import ./source { Detail, Kind, Source }
 
 // The reference in each of the three styles, and then the first footnote.
 fn written(cited: Source, shows_gaps: Bool = false) -> List<Text> {
-  references = Style.all.map(it => marked(it.reference(Named { source: cited, shows_gaps })))
-  references + [marked(Style.footnote.first_citation(Named { source: cited }, 1))]
+  references = Style.all.map(it => marked(it.reference(Citable { source: cited, shows_gaps })))
+  references + [marked(Style.footnote.first_citation(Citable { source: cited }, 1))]
 }
 
 test "a book" {
@@ -84,9 +84,9 @@ test "whichever details are left out, each style underlines just those that are 
     if kind == :book and given.has(:editors) { given.push(:authors) }
     expected = wanted.filter(it => not given.has(it)).map(it => Flaw.missing("a", it))
     for chosen in Style.all {
-      spans = chosen.reference(Named { source: cited, shows_gaps: true })
+      spans = chosen.reference(Citable { source: cited, shows_gaps: true })
       expect Set.of(spans.filter_map(it => it.flaw)) == Set.of(expected)
-      expect not marked(chosen.reference(Named { source: cited })).has('?')
+      expect not marked(chosen.reference(Citable { source: cited })).has('?')
     }
   }
 }
@@ -107,8 +107,8 @@ test "a list that was cut short is cited as a long one is" {
   chosen = each(Style.all)
   kind = each(Kind.all)
   named = each("Met Office", "Ng, Al", "Ng, Al; Ito, Bo", "Ng; Ito; Roy", "Ng; Ito; Roy; Fox")
-  cut = Named { source: work("a", kind, "{named}; others", []) }
-  long = Named { source: work("a", kind, "{named}; Day; Orr; Poe", []) }
+  cut = Citable { source: work("a", kind, "{named}; others", []) }
+  long = Citable { source: work("a", kind, "{named}; Day; Orr; Poe", []) }
   expect chosen.first_citation(cut, 1) == chosen.first_citation(long, 1)
   expect chosen.later_citation(cut, 1) == chosen.later_citation(long, 1)
   expect cut.subject() == long.subject()
@@ -218,5 +218,5 @@ test "translators and a chapter's editors don't stand in for authors" {
   cited = each(having(book("a", "", "1999"), translators: "Ito"), having(chapter, editors: "Ito"))
   expect cited.missing().has(:authors)
   expect written(cited, shows_gaps: true)[..3].all(it => it.starts_with("_author?_"))
-  expect not marked(each(Style.all).later_citation(Named { source: cited }, 1)).contains("Ito")
+  expect not marked(each(Style.all).later_citation(Citable { source: cited }, 1)).contains("Ito")
 }

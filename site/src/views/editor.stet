@@ -1,8 +1,8 @@
 // The essay's text, with its keys highlighted and a list that completes them.
 import widgets/combobox
 import ../desk
+import ../rules/citable { Citable }
 import ../rules/completion { Ahead, complete, query_at, steps_over_bracket }
-import ../rules/naming { Named }
 import ../rules/search { byline, search, which_book }
 import ../rules/source { Source }
 import ./essay_field
@@ -133,7 +133,7 @@ view Offer(offered: Source) {
   <div class="offer">
     <strong>{byline(offered)}</strong>
     <small class="key">"@{offered.key}"</small>
-    <span><Words spans={Named { source: offered }.title()}/></span>
+    <span><Words spans={Citable { source: offered }.title()}/></span>
     if not which_book(offered).is_empty() { <div class="which-book">{which_book(offered)}</div> }
   </div>
 }

@@ -1,6 +1,6 @@
 import test_tabs { BrowserTab, css, open_tab, role }
-import ../import_steps { paste_entries }
 import ../few_books { open_two_books, rename }
+import ../import_steps { paste_entries }
 
 with test_tabs
 

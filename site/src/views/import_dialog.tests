@@ -1,7 +1,7 @@
 import random
 import test_tabs { css, open_tab, role, wait }
-import ../import_steps { import_entries, paste_entries }
 import ../few_books { open_two_books, saved_in }
+import ../import_steps { import_entries, paste_entries }
 
 const dunes = `@book{ng, author={Ng, Bo}, title={Dunes}, publisher={Faber}, year=2020}`
 const salt = `@book{salt, author={Ito, Kei}, title={Salt}, publisher={Faber}, year=1999}`

@@ -1,7 +1,7 @@
 // The bibliography at the end of the preview.
 import ../desk
 import ../rules/bibliography { Entry }
-import ../rules/naming { Named }
+import ../rules/citable { Citable }
 import ./tour
 import ./words { FixableWords }
 
@@ -22,7 +22,9 @@ view Reference(entry: Entry) {
   <li class.toured={tour.is_touring(@key)} on.click={tour.visit(@key)}>
     if desk.chosen_style == :numbered { <span class="entry-number">"[{entry.number}]"</span> }
     <span class="reference">
-      <FixableWords spans={desk.chosen_style.reference(Named { ..entry.work, shows_gaps: true })}/>
+      <FixableWords
+        spans={desk.chosen_style.reference(Citable { ..entry.work, shows_gaps: true })}
+      />
     </span>
     <button
       id="entry-{@key}"

@@ -88,7 +88,7 @@ view SourceForm(start: Draft, focus: Detail) {
       }
       if @typed.kind.has_book() {
         if @shows_book_details {
-          <BookFields typed={edit @typed} has_line={not start.get(:editors).is_blank()}/>
+          <BookFields typed={edit @typed} has_line={not start.as_typed(:editors).is_blank()}/>
         } else {
           <button type="button" class="link more" on.click={show_book_details()}>
             "Add an editor, translator, edition, volume or original year"
@@ -124,7 +124,7 @@ view BookFields(edit typed: Draft, has_line: Bool) {
   if has_line {
     <label>
       "Editors, as one line"
-      <input value={@typed.get(:editors)} on.input={@typed.details[:editors] = value}/>
+      <input value={@typed.as_typed(:editors)} on.input={@typed.details[:editors] = value}/>
     </label>
     <small class="muted">"Any editors that you name below will replace this line."</small>
   }
@@ -143,7 +143,7 @@ view DetailField(edit typed: Draft, detail: Detail, has_focus: Bool = false) {
     <input
       autofocus={has_focus}
       placeholder={hint(detail)}
-      value={@typed.get(detail)}
+      value={@typed.as_typed(detail)}
       on.input={@typed.details[detail] = value}
     />
   </label>

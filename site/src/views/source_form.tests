@@ -1,8 +1,8 @@
 import json
 import test_tabs { BrowserTab, css, open_tab }
+import ../few_books { correct, open_two_books, rename, saved_in }
 import ../rules/fixtures { book, library_of }
 import ../rules/project { Project }
-import ../few_books { correct, open_two_books, rename, saved_in }
 
 with test_tabs
 

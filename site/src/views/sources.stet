@@ -1,7 +1,7 @@
 // The list of every source, cited or not.
 import icons { Icon }
 import ../desk
-import ../rules/naming { Named }
+import ../rules/citable { Citable }
 import ../rules/search { byline, search, which_book }
 import ../rules/source { Source }
 import ./essay_field
@@ -56,7 +56,7 @@ view SourceRow(listed: Source) {
       on.click={edit_source(listed.key, listed.missing().first() else :authors)}
     >
       <strong>{byline(listed)}</strong>
-      <span class="title"><Words spans={Named { source: listed }.title()}/></span>
+      <span class="title"><Words spans={Citable { source: listed }.title()}/></span>
       if not which_book(listed).is_empty() { <span class="which-book">{which_book(listed)}</span> }
       <small>
         <span class="key">"@{listed.key}"</span>

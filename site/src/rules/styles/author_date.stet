@@ -1,15 +1,15 @@
 // The author-date style, which follows APA's.
-import ../names { GivenNames, all_forward, all_names, inverted, named }
-import ../naming { Named }
+import ../citable { Citable }
+import ../names { GivenNames, all_forward, all_names, inverted, without_others }
 import ../rich { Rich, curled, italic, joined, punctuated, shows, upright, wrapped }
 import ../source { Author }
 
 // As in "Watson & Crick, 1953a".
-pub fn label(work: Named) -> Rich { joined(", ", [work.subject("&"), work.cited_date()]) }
+pub fn label(work: Citable) -> Rich { joined(", ", [work.subject("&"), work.cited_date()]) }
 
-pub fn reference(work: Named) -> Rich {
+pub fn reference(work: Citable) -> Rich {
   claim if work.source.kind.has_book() {
-    work.has_numbers_in(result)
+    work.has_edition_volume_and_original_year_in(result)
       and shows(result, names(work.source.translators))
       and (work.source.editors_stand_in() or shows(result, names(work.source.all_editors())))
   }
@@ -33,15 +33,15 @@ pub fn reference(work: Named) -> Rich {
 }
 
 // If a citation spells out a given name, the reader has to be able to find that here.
-fn byline(work: Named) -> Rich {
-  authors = named(work.source.creators())
+fn byline(work: Citable) -> Rich {
+  authors = without_others(work.source.creators())
   first = if work.naming.given == :in_full { GivenNames.in_full } else { :initials }
   listed =
     List.filled_by(authors.size, i => inverted(authors[i], if i == 0 { first } else { :initials }))
   work.byline(all_names(work.source.creators(), listed, "&"), " ({work.role_of_editors()})")
 }
 
-fn publication(work: Named) -> Rich {
+fn publication(work: Citable) -> Rich {
   match work.source.kind {
     :book => work.detail(:publisher)
     :web_page => work.detail(:site)
@@ -58,7 +58,7 @@ fn publication(work: Named) -> Rich {
 }
 
 // The parentheses after a book's title. A chapter's entry has named the editors before that.
-fn about_book(work: Named) -> Rich {
+fn about_book(work: Citable) -> Rich {
   is_chapter = work.source.kind == :chapter
   editors = if is_chapter { [] } else { names(work.source.later_editors()) }
   pages = if is_chapter { work.labeled_pages() } else { [] }

@@ -1,14 +1,14 @@
 // The footnote style, which follows Chicago's notes and bibliography.
+import ../citable { Citable }
 import ../essay { Locator }
-import ../names { all_forward, all_names, forward, inverted, is_cut_short, named, series }
-import ../naming { Named }
+import ../names { all_forward, all_names, forward, inverted, is_cut_short, without_others, series }
 import ../rich { Rich, curled, italic, joined, punctuated, shows, upright, wrapped }
 import ../source { Author }
 
 const most_authors_in_a_note = 3
 
 // How a note first cites a source. The pages are added after it.
-pub fn full_note(work: Named) -> Rich {
+pub fn full_note(work: Citable) -> Rich {
   byline = work.byline(names_in_note(work.source.creators()), editors_mark(work))
   opening = joined(", ", [byline, work.title()])
   match work.source.kind {
@@ -23,7 +23,7 @@ pub fn full_note(work: Named) -> Rich {
 }
 
 // The `opening` ends with the book's title.
-fn book_note(work: Named, opening: Rich) -> Rich {
+fn book_note(work: Citable, opening: Rich) -> Rich {
   editors = wrapped("ed. ", upright(curled(names_in_note(work.source.later_editors()))))
   translators = wrapped("trans. ", upright(curled(names_in_note(work.source.translators))))
   published = joined("; ", [work.detail(:original_year), imprint(work)])
@@ -33,7 +33,7 @@ fn book_note(work: Named, opening: Rich) -> Rich {
 
 // How later notes cite it, as in "Watson, Double Helix". A book's page is no use without its
 // volume.
-pub fn short_note(work: Named) -> Rich {
+pub fn short_note(work: Citable) -> Rich {
   volume = if work.source.kind == :book { wrapped("vol. ", work.detail(:volume)) } else { [] }
   short = joined(", ", [work.short_authors(), work.short_title(), volume])
   if work.naming.has_year or work.naming.letter > 0 {
@@ -44,7 +44,7 @@ pub fn short_note(work: Named) -> Rich {
 }
 
 // If no page is cited, a first note gives all the pages of an article or a chapter.
-pub fn full_note_with_locator(work: Named, words: Rich, locator: Locator) -> Rich {
+pub fn full_note_with_locator(work: Citable, words: Rich, locator: Locator) -> Rich {
   before_pages = if work.source.kind == :article { ": " } else { ", " }
   match locator {
     :whole => joined(before_pages, [words, work.detail(:pages)])
@@ -60,14 +60,14 @@ pub fn with_locator(words: Rich, locator: Locator) -> Rich {
   }
 }
 
-pub fn reference(work: Named) -> Rich {
+pub fn reference(work: Citable) -> Rich {
   claim if work.source.kind.has_book() {
-    work.has_numbers_in(result)
+    work.has_edition_volume_and_original_year_in(result)
       and shows(result, names(work.source.translators))
       and (work.source.editors_stand_in() or shows(result, names(work.source.all_editors())))
   }
 
-  authors = named(work.source.creators())
+  authors = without_others(work.source.creators())
   var listed = authors.map(it => forward(it, :in_full))
   if authors.first() is some(first) { listed[0] = inverted(first, :in_full) }
   byline = work.byline(all_names(work.source.creators(), listed, "and"), editors_mark(work))
@@ -76,7 +76,7 @@ pub fn reference(work: Named) -> Rich {
   punctuated(sentences, ".")
 }
 
-fn editors_mark(work: Named) -> Text { ", {work.role_of_editors().lower_ascii()}" }
+fn editors_mark(work: Citable) -> Text { ", {work.role_of_editors().lower_ascii()}" }
 
 fn names_in_note(people: [Author]) -> Text {
   listed = people.map(it => forward(it, :in_full))
@@ -86,7 +86,7 @@ fn names_in_note(people: [Author]) -> Text {
 
 fn names(people: [Author]) -> Rich { upright(curled(all_forward(people, :in_full, "and"))) }
 
-fn publication(work: Named) -> Rich {
+fn publication(work: Citable) -> Rich {
   match work.source.kind {
     :book => joined(". ", [
       wrapped("Edited by ", names(work.source.later_editors())),
@@ -110,9 +110,9 @@ fn publication(work: Named) -> Rich {
   }
 }
 
-fn imprint(work: Named) -> Rich { joined(", ", [work.detail(:publisher), work.date()]) }
+fn imprint(work: Citable) -> Rich { joined(", ", [work.detail(:publisher), work.date()]) }
 
-fn journal_issue(work: Named) -> Rich {
+fn journal_issue(work: Citable) -> Rich {
   volume = joined(" ", [italic(work.detail(:journal)), work.detail(:volume)])
   issue = joined(", ", [volume, wrapped("no. ", work.detail(:issue))])
   joined(" ", [issue, wrapped("(", work.date(), ")")])

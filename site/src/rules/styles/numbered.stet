@@ -1,12 +1,12 @@
 // The numbered style, which follows IEEE's.
+import ../citable { Citable }
 import ../names { all_forward }
-import ../naming { Named }
 import ../rich { Rich, curled, italic, joined, punctuated, shows, upright, wrapped }
 import ../source { Author }
 
-pub fn reference(work: Named) -> Rich {
+pub fn reference(work: Citable) -> Rich {
   claim if work.source.kind.has_book() {
-    work.has_numbers_in(result)
+    work.has_edition_volume_and_original_year_in(result)
       and shows(result, names(work.source.translators))
       and (work.source.editors_stand_in() or shows(result, names(work.source.all_editors())))
   }
@@ -18,7 +18,7 @@ pub fn reference(work: Named) -> Rich {
   joined(" ", [punctuated(sentences, "."), work.detail(:link)])
 }
 
-fn publication(work: Named) -> Rich {
+fn publication(work: Citable) -> Rich {
   imprint = joined(", ", [work.detail(:publisher), work.date()])
   match work.source.kind {
     :book => joined(". ", [joined(", ", [work.title(), about_book(work)]), imprint])
@@ -39,7 +39,7 @@ fn publication(work: Named) -> Rich {
   }
 }
 
-fn about_book(work: Named) -> Rich {
+fn about_book(work: Citable) -> Rich {
   joined(", ", [
     wrapped("", names(work.source.later_editors()), ", {work.role_of_editors()}"),
     wrapped("", names(work.source.translators), ", Trans."),

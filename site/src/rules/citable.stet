@@ -16,9 +16,9 @@ pub data Naming {
 
 // A source, with the choices about how to write it. If it `shows_gaps`, a detail that's missing is
 // written as a prompt, such as "publisher?".
-pub data Named { source: Source, naming: Naming = Naming {}, shows_gaps: Bool = false }
+pub data Citable { source: Source, naming: Naming = Naming {}, shows_gaps: Bool = false }
 
-pub fn Named.detail(self, detail: Detail) -> Rich {
+pub fn Citable.detail(self, detail: Detail) -> Rich {
   text = @source.get(detail)
   if text.is_empty() { return @gap(detail) }
   upright(match detail {
@@ -29,12 +29,12 @@ pub fn Named.detail(self, detail: Detail) -> Rich {
   })
 }
 
-pub fn Named.labeled_pages(self) -> Rich {
+pub fn Citable.labeled_pages(self) -> Rich {
   pages = printed_pages(@source.get(:pages))
   if pages.is_empty() { @gap(:pages) } else { upright(with_page_label(pages)) }
 }
 
-pub fn Named.role_of_editors(self) -> Text {
+pub fn Citable.role_of_editors(self) -> Text {
   are_several = if @source.has_line_of_editors() {
     [" and ", "&", ",", ";", " et al"].any(it => @source.get(:editors).contains(it))
   } else {
@@ -45,44 +45,43 @@ pub fn Named.role_of_editors(self) -> Text {
 }
 
 // As in "2nd ed., vol. 3".
-pub fn Named.edition_and_volume(self) -> Rich {
+pub fn Citable.edition_and_volume(self) -> Rich {
   joined(", ", [@detail(:edition), wrapped("vol. ", @detail(:volume))])
 }
 
-// An entry has the edition, the volume and the original year.
-pub spec fn Named.has_numbers_in(self, entry: [Span]) -> Bool {
+pub spec fn Citable.has_edition_volume_and_original_year_in(self, entry: [Span]) -> Bool {
   shows(entry, @detail(:edition))
     and shows(entry, @detail(:volume))
     and shows(entry, @detail(:original_year))
 }
 
-fn Named.gap(self, detail: Detail) -> Rich {
+fn Citable.gap(self, detail: Detail) -> Rich {
   if not @shows_gaps or not is_needed(@source.kind, detail) { return [] }
   @stand_in("{detail.label.lower_ascii()}?", detail)
 }
 
-fn Named.stand_in(self, text: Str, detail: Detail) -> Rich {
+fn Citable.stand_in(self, text: Str, detail: Detail) -> Rich {
   [Span { text, flaw: :missing(@source.key, detail) }]
 }
 
 // Takes the creators as a style has listed them, and shows the gap if there are none.
-pub fn Named.byline(self, listed: Str, editors_mark: Str) -> Rich {
+pub fn Citable.byline(self, listed: Str, editors_mark: Str) -> Rich {
   if listed.is_empty() { return @gap(:authors) }
   wrapped("", upright(curled(listed)), if @source.editors_stand_in() { editors_mark } else { "" })
 }
 
-pub fn Named.short_authors(self, conjunction: Str = "and") -> Rich {
+pub fn Citable.short_authors(self, conjunction: Str = "and") -> Rich {
   upright(
     curled(short_names(@source.creators(), conjunction, @naming.given, @naming.authors_shown))
   )
 }
 
 // What a sentence calls the source. With nobody to name, that's its title.
-pub fn Named.subject(self, conjunction: Str = "and") -> Rich {
+pub fn Citable.subject(self, conjunction: Str = "and") -> Rich {
   if @source.creators().is_empty() { @short_title() } else { @short_authors(conjunction) }
 }
 
-pub fn Named.date(self) -> Rich {
+pub fn Citable.date(self) -> Rich {
   year = @source.get(:year)
   is_number = year.bytes.last() is some('0'..='9')
   suffix = "{if is_number or @naming.letter == 0 { "" } else { "-" }}{year_letters(@naming.letter)}"
@@ -90,7 +89,7 @@ pub fn Named.date(self) -> Rich {
 }
 
 // As in "1920/2020a".
-pub fn Named.cited_date(self) -> Rich { joined("/", [@detail(:original_year), @date()]) }
+pub fn Citable.cited_date(self) -> Rich { joined("/", [@detail(:original_year), @date()]) }
 
 // Counts a, b and so on to z, and then aa.
 fn year_letters(letter: Int) -> Text {
@@ -98,18 +97,18 @@ fn year_letters(letter: Int) -> Text {
   "{year_letters((letter - 1) / 26)}{Char('a' + u8((letter - 1) % 26))}"
 }
 
-pub fn Named.bare_title(self) -> Rich {
+pub fn Citable.bare_title(self) -> Rich {
   if @source.get(:title).is_empty() { @stand_in("Untitled", :title) } else { @detail(:title) }
 }
 
-pub fn Named.title(self) -> Rich { @set_as_title(@bare_title()) }
+pub fn Citable.title(self) -> Rich { @set_as_title(@bare_title()) }
 
-pub fn Named.short_title(self) -> Rich {
+pub fn Citable.short_title(self) -> Rich {
   if @naming.has_full_title { return @title() }
   @set_as_title(@bare_title().map(it => Span { ..it, text: shortened(it.text) }))
 }
 
-fn Named.set_as_title(self, words: [Span]) -> Rich {
+fn Citable.set_as_title(self, words: [Span]) -> Rich {
   if @source.kind == :book { italic(words) } else { quoted(words) }
 }
 
